@@ -1,0 +1,54 @@
+import json { Json }
+import ./grid { Area, Heading, Point }
+
+// The call that a station is named from. The story has one for each day. A cubicle that a visitor
+// adds gets an aside, which is small talk from a lunchtime shortly before that day.
+pub type Topic = story(day: Int) | aside(number: Size, day: Int)
+pub Topic is Json
+
+// `side` is the side of its cubicle on which the red line stops.
+pub data Station { name: Text, topic: Topic, side: Heading }
+pub Station is Json
+
+// A cubicle covers three points by three. Its place is kept clear until the day that it's `due`.
+pub data Cubicle { center: Point, due: Int, station: Station? = none }
+pub Cubicle is Json
+
+// A line that's this many steps from a cubicle's center runs along its wall.
+pub const passing_distance = 2
+
+pub fn Cubicle.area(self) -> Area { Area.around(@center, 1) }
+
+// Where the red line stops, if this is a station.
+pub fn Cubicle.platform(self) -> Point? {
+  station = try @station
+  @center.moved(station.side, steps: passing_distance)
+}
+
+// The room for a station's name, which is across the line from its cubicle.
+pub fn Cubicle.label_area(self) -> Area? {
+  side = (try @station).side
+  platform = try @platform()
+  middle = platform.x + 4 * side.dx
+  (top, bottom) = match side.dy {
+    0 => (-1, 1)
+    1 => (1, 2)
+    else => (-2, -1)
+  }
+
+  Area { left: middle - 3, top: platform.y + top, right: middle + 3, bottom: platform.y + bottom }
+}
+
+pub fn Cubicle.is_in_story(self) -> Bool { @station?.topic is some(:story(_)) }
+
+// Whether two cubicles would have no aisle between them, or one would spoil the other's name.
+pub fn Cubicle.crowds(self, other: Cubicle) -> Bool {
+  @area().grown(1).overlaps(other.area())
+    or @covers(other.area())
+    or (other.label_area() is some(label) and @covers(label))
+}
+
+// Whether the cubicle or its name is on any of an area.
+pub fn Cubicle.covers(self, area: Area) -> Bool {
+  @area().overlaps(area) or (@label_area() is some(label) and label.overlaps(area))
+}

@@ -1,0 +1,42 @@
+import ./cubicle { Station }
+import ./grid { path_through }
+
+const direct = path_through([desk, Point(40, 11), window])
+
+fn story_cubicle(x: Int, y: Int, day: Int) -> Cubicle {
+  station = Station { name: "Did You Eat", topic: :story(day), side: :south }
+  Cubicle { center: Point(x, y), due: day, station }
+}
+
+test "the line has to go all the way from the desk to the window" {
+  expect serves(direct, [], 0)
+  expect not serves([], [], 0)
+  expect not serves(direct[1..], [], 0)
+  expect not serves(direct[..direct.size - 1], [], 0)
+  expect not serves([desk, window], [], 0)
+}
+
+test "it may cross a cubicle's place only until that cubicle comes" {
+  in_the_way = [Cubicle { center: Point(33, 11), due: 5 }]
+  expect serves(direct, in_the_way, 4)
+  expect not serves(direct, in_the_way, 5)
+}
+
+test "it passes a cubicle if and only if that's a station" {
+  expect serves(direct, [story_cubicle(33, 9, 0)], 0)
+  expect not serves(direct, [story_cubicle(33, 8, 0)], 0)
+  expect not serves(direct, [Cubicle { center: Point(33, 9), due: 0 }], 0)
+  expect serves(direct, [Cubicle { center: Point(33, 8), due: 0 }], 0)
+}
+
+test "it calls at the story's stations in order" {
+  expect serves(direct, [story_cubicle(36, 9, 2), story_cubicle(31, 9, 1)], 2)
+  expect not serves(direct, [story_cubicle(36, 9, 1), story_cubicle(31, 9, 2)], 2)
+}
+
+test "it can't cross itself, at a point or between two" {
+  at_point = [desk, Point(52, 11), Point(52, 13), Point(50, 13), window]
+  between = [desk, Point(28, 12), Point(27, 12), Point(38, 1), window]
+  expect not serves(path_through(at_point), [], 0)
+  expect not serves(path_through(between), [], 0)
+}
