@@ -1,0 +1,36 @@
+// The page shows one working day from every seven weeks, so its forty days cover five years.
+import time { Date }
+
+pub const last_day = 39
+
+pub type Day = Int where 0 <= it <= last_day
+pub type Season = spring | summer | autumn | winter
+
+pub table Weather | label: Str {
+  sun             | "Sunny"
+  heat            | "Baking"
+  cloud           | "Cloudy"
+  wind            | "Windy"
+  showers         | "Showers"
+  rain            | "Rain"
+  storm           | "Thunder"
+  fog             | "Fog"
+  frost           | "Frost"
+  snow            | "Snow"
+}
+
+const first_monday = Date { year: 1994, month: 10, day: 3 }
+
+pub fn date_of(day: Int) -> Date { weekday_in(7 * day, 3 * day) }
+
+// A working day in a week, where week 0 is the story's first. Any number will choose one.
+pub fn weekday_in(week: Int, choice: Int) -> Date {
+  first_monday.plus_days(7 * week + choice.floor_mod(5)) else panic("the date is off the calendar")
+}
+
+pub table season_of(month: Int) -> Season {
+  3..=5  => :spring
+  6..=8  => :summer
+  9..=11 => :autumn
+  else   => :winter
+}
