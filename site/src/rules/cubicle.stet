@@ -1,13 +1,13 @@
 import json { Json }
-import ./grid { Area, Heading, Point }
+import ./grid { Area, Point }
 
 // The call that a station is named from. The story has one for each day. A cubicle that a visitor
 // adds gets an aside, which is small talk from a lunchtime shortly before that day.
 pub type Topic = story(day: Int) | aside(number: Size, day: Int)
 pub Topic is Json
 
-// `side` is the side of its cubicle on which the red line stops.
-pub data Station { name: Text, topic: Topic, side: Heading }
+// `platform` is the point beside its cubicle where the red line stops.
+pub data Station { name: Text, topic: Topic, platform: Point }
 pub Station is Json
 
 // A cubicle covers three points by three. Its place is kept clear until the day that it's `due`.
@@ -19,16 +19,12 @@ pub const passing_distance = 2
 
 pub fn Cubicle.area(self) -> Area { Area.around(@center, 1) }
 
-// Where the red line stops, if this is a station.
-pub fn Cubicle.platform(self) -> Point? {
-  station = try @station
-  @center.moved(station.side, steps: passing_distance)
-}
+pub fn Cubicle.platform(self) -> Point? { @station?.platform }
 
 // The room for a station's name, which is across the line from its cubicle.
 pub fn Cubicle.label_area(self) -> Area? {
-  side = (try @station).side
   platform = try @platform()
+  side = @center.heading_to(platform)
   middle = platform.x + 4 * side.dx
   (top, bottom) = match side.dy {
     0 => (-1, 1)
@@ -51,4 +47,8 @@ pub fn Cubicle.crowds(self, other: Cubicle) -> Bool {
 // Whether the cubicle or its name is on any of an area.
 pub fn Cubicle.covers(self, area: Area) -> Bool {
   @area().overlaps(area) or (@label_area() is some(label) and label.overlaps(area))
+}
+
+pub fn Cubicle.is_passed_by(self, path: [Point]) -> Bool {
+  path.any(point => point.steps_to(@center) <= passing_distance)
 }

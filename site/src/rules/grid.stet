@@ -1,7 +1,10 @@
 // The floor is a grid of whole-numbered points, with y pointing away from the window.
 import json { Json }
 
-pub data Point { x: Int, y: Int }
+// This reaches far beyond the walls, and keeps sums of coordinates from overflowing.
+pub type Coordinate = Int where -1000 <= it <= 1000
+
+pub data Point { x: Coordinate, y: Coordinate }
 pub Point is Json
 
 pub fn Point.new(x: Int, y: Int) -> Point { Point { x, y } }

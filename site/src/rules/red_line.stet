@@ -19,7 +19,9 @@ pub fn serves(path: [Point], cubicles: [Cubicle], day: Int) -> Bool {
 // cubicle, since one that it passed would have to be a station.
 fn goes_round(path: [Point], cubicle: Cubicle) -> Bool {
   if cubicle.platform() is some(platform) {
-    path.has(platform) and path.all(point => point.steps_to(cubicle.center) >= passing_distance)
+    path.has(platform)
+      and platform.steps_to(cubicle.center) == passing_distance
+      and path.all(point => point.steps_to(cubicle.center) >= passing_distance)
   } else {
     path.all(point => point.steps_to(cubicle.center) > passing_distance)
   }

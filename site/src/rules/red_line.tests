@@ -4,7 +4,7 @@ import ./grid { path_through }
 const direct = path_through([desk, Point(40, 11), window])
 
 fn story_cubicle(x: Int, y: Int, day: Int) -> Cubicle {
-  station = Station { name: "Did You Eat", topic: :story(day), side: :south }
+  station = Station { name: "Did You Eat", topic: :story(day), platform: Point(x, y + 2) }
   Cubicle { center: Point(x, y), due: day, station }
 }
 

@@ -1,0 +1,74 @@
+// The office as it stands on one day. Its claims are the page's promises.
+import json { Json }
+import ./calendar { Day, last_day }
+import ./cord
+import ./cubicle { Cubicle }
+import ./grid { Point }
+import ./plan
+import ./red_line { position, serves }
+
+pub type Office {
+  pub readonly day: Day,
+  pub readonly has_rung: Bool,           // Whether today's call has named its station.
+  pub readonly cubicles: List<Cubicle>,  // This includes those that aren't due yet.
+  pub readonly way: List<Point>,         // Where the cord will run once they've all come.
+  pub readonly cord: List<Point>,
+}
+  // He can reach the window today, and he'll still be able to when the floor is at its fullest.
+  claim serves(@cord, @cubicles, @day)
+  claim serves(@way, @cubicles, last_day)
+  claim every method { keeps_stations(old self, self) }
+
+pub Office is Json
+
+// No cubicle is ever moved, removed or renamed, and no name that's on the map comes off it.
+spec fn keeps_stations(was: Office, now: Office) -> Bool {
+  every i, cubicle in was.cubicles {
+    now.cubicles.get(i) == cubicle and (now.is_named(cubicle) or not was.is_named(cubicle))
+  }
+}
+
+pub fn Office.new() -> Office {
+  (way, cubicles) = (plan.right_of_way(), plan.booked_cubicles())
+  if not serves(way, cubicles, last_day) { panic("the floor plan breaks the red line's rules") }
+  Office { day: 0, has_rung: false, cord: cord.lay(way, cubicles, 0), cubicles, way }
+}
+
+pub fn Office.ring(edit self) { @has_rung = true }
+
+pub fn Office.next_morning(edit self) {
+  claim @day == min(old @day + 1, last_day)
+
+  if @day == last_day { return }
+  tomorrow = @day + 1
+  if back_office_cubicle(@cubicles, @way, tomorrow) is some(cubicle) {
+    more = @cubicles + [cubicle]
+    if serves(@way, more, last_day) { @cubicles = more }
+  }
+
+  @cord = cord.lay(@way, @cubicles, tomorrow)
+  @day = tomorrow
+  @has_rung = false
+}
+
+// Each morning's second cubicle goes in the free place that's nearest to its first.
+fn back_office_cubicle(cubicles: [Cubicle], way: [Point], day: Day) -> Cubicle? {
+  first = plan.story_cubicle(day).center
+  plan.back_office_places()
+    .sorted_by(place => place.squared_distance(first))
+    .map(center => Cubicle { center, due: day })
+    .first_where(new => not new.is_passed_by(way) and not cubicles.any(other => other.crowds(new)))
+}
+
+pub fn Office.present(self) -> List<Cubicle> { @cubicles.filter(cubicle => cubicle.due <= @day) }
+
+// The story's station for today has no name until he has said it.
+pub fn Office.is_named(self, cubicle: Cubicle) -> Bool {
+  is_waiting = cubicle.due == @day and cubicle.is_in_story() and not @has_rung
+  cubicle.station is not none and cubicle.due <= @day and not is_waiting
+}
+
+// The stations that have names, from the desk to the window.
+pub fn Office.stations(self) -> List<Cubicle> {
+  @cubicles.filter(cubicle => @is_named(cubicle)).sorted_by(cubicle => position(@cord, cubicle))
+}
