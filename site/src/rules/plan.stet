@@ -35,7 +35,7 @@ const back_office = [
   (16, 34), (17, 21), (17, 43), (19, 25), (20, 10), (26, 37), (24, 16), (36, 47), (37, 29),
   (41, 8), (41, 29), (41, 34), (41, 42), (45, 40), (47, 53), (51, 51), (55, 33), (57, 49),
   (58, 6), (62, 6), (66, 6), (61, 53), (62, 19), (72, 15), (73, 32), (74, 22), (76, 14),
-  (77, 32), (80, 14), (81, 33), (84, 23), (85, 34), (89, 34), (89, 30), (70, 2),
+  (77, 32), (80, 14), (81, 34), (84, 23), (85, 34), (89, 34), (89, 30), (70, 2),
 ]
 
 // Nothing is built in front of the window, on either side of where Martin stands.

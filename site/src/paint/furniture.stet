@@ -1,0 +1,98 @@
+// Draws the floor and its cubicles, from above.
+import browser
+import math { tau }
+import ../rules/cubicle { Cubicle }
+import ../rules/grid { floor }
+import ../rules/red_line
+import ./color { Color, Inks, hex, white }
+import ./pen { Pen }
+import ./vector { Vector, at, spot }
+
+pub const floor_corner = at(-1.5, -1.0)
+pub const floor_size = at(F64(floor.right) + 3.0, F64(floor.bottom) + 2.5)
+
+// The carpet is banded like a map's fare zones, by how far it is from the window.
+pub fn draw_floor(pen: Pen, inks: Inks) {
+  pen.box(floor_corner, floor_size, inks.paper, radius: 0.8)
+  pen.stroke(0.3, inks.partition)
+  pen.context.save()
+  pen.context.clip()
+  for zone in reverse 1..=5 {
+    color = if zone % 2 == 0 { inks.carpet } else { inks.paper }
+    pen.polygon(octagon(spot(red_line.window) - at(5.0, 0.0), 16.0 * F64(zone)), color)
+  }
+
+  pen.context.restore()
+}
+
+fn octagon(center: Vector, radius: F64) -> List<Vector> {
+  List.filled_by(8, i => {
+    angle = (F64(i) + 0.5) * tau / 8.0
+    center + at(angle.cos(), angle.sin()) * radius
+  })
+}
+
+// A cubicle is lowered into place as `landed` goes from 0 to 1. `accent` is its line's color.
+pub fn draw_cubicle(pen: Pen, cubicle: Cubicle, accent: Color?, landed: F64, inks: Inks) {
+  height = (1.0 - landed) * (1.0 - landed)
+  variety = cubicle.center.x * 7 + cubicle.center.y * 13
+  pen.place(
+    spot(cubicle.center) - at(0.0, 3.0 * height),
+    scale: 1.0 + height,
+    opacity: landed,
+    () => {
+      pen.context.rotate(F64(quarter_turns(cubicle)) * tau / 4.0)
+      draw_booth(pen, accent else inks.partition, inks)
+      draw_belongings(pen, variety, inks)
+    },
+  )
+}
+
+// A station's cubicle opens toward its platform.
+fn quarter_turns(cubicle: Cubicle) -> Int {
+  platform = cubicle.platform() else return 2 * (cubicle.center.y % 2)
+  match cubicle.center.heading_to(platform) {
+    :south | :south_east | :south_west => 0
+    :west => 1
+    :north | :north_east | :north_west => 2
+    :east => 3
+  }
+}
+
+fn draw_booth(pen: Pen, accent: Color, inks: Inks) {
+  pen.box(at(-1.25, -1.25), at(2.5, 2.5), inks.cubicle.blend(accent, 0.08))
+  pen.box(at(-1.2, -1.2), at(2.4, 1.05), inks.desk)
+  pen.box(
+    at(-0.45, -1.0),
+    at(0.9, 0.42),
+    hex(0x596078).blend(hex(0x7fe0d0), inks.darkness),
+    radius: 0.1,
+  )
+  pen.box(at(-0.38, 0.08), at(0.76, 0.66), inks.partition.blend(accent, 0.45), radius: 0.26)
+  pen.line([at(-0.34, 0.86), at(0.34, 0.86)], 0.16, inks.partition.blend(accent, 0.6))
+  walls = [
+    at(-0.8, 1.25), at(-1.25, 1.25), at(-1.25, -1.25), at(1.25, -1.25), at(1.25, 1.25),
+    at(0.8, 1.25),
+  ]
+  pen.line(walls, 0.18, inks.partition)
+}
+
+fn draw_belongings(pen: Pen, variety: Int, inks: Inks) {
+  dimmed = 0.7 * inks.darkness
+  if variety % 3 != 0 {
+    pen.box(at(0.6, -0.85), at(0.38, 0.52), white.blend(inks.desk, dimmed))
+  }
+
+  mug_or_plant = [0x5c9e62, 0xffffff, 0xe39b3b, 0x5c9e62, 0x5b8fc9][variety.floor_mod(5)]
+  pen.disc(at(-0.8, -0.6), 0.19, hex(mug_or_plant).blend(inks.desk, dimmed))
+}
+
+// The tape on the carpet that shows where a cubicle is going to go.
+pub fn draw_tape(pen: Pen, center: Vector, color: Color) {
+  corners = [at(-1.0, -1.0), at(1.0, -1.0), at(1.0, 1.0), at(-1.0, 1.0), at(-1.0, -1.0)]
+  pen.dashed(
+    0.25,
+    0.375,
+    () => pen.line(corners.map(corner => center + corner * 1.25), 0.12, color),
+  )
+}

@@ -1,0 +1,66 @@
+// Draws the red line's stations and their names.
+import ../rules/cubicle { Cubicle }
+import ../rules/red_line
+import ./color { Inks, cord_red, navy, white }
+import ./pen { Lettering, Pen, in_two_lines }
+import ./vector { Vector, at, spot }
+
+// The story's stations get a ring, and a visitor's gets a smaller, red one.
+pub fn draw_platform(pen: Pen, cubicle: Cubicle, scale: F64) {
+  center = spot(cubicle.platform() else return)
+  if cubicle.is_in_story() {
+    draw_interchange(pen, center, center, scale: scale)
+  } else {
+    pen.disc(center, 0.54 * scale, cord_red)
+    pen.disc(center, 0.3 * scale, white)
+  }
+}
+
+// A ring, which is stretched if its two ends are apart.
+pub fn draw_interchange(pen: Pen, from: Vector, to: Vector, scale: F64 = 1.0) {
+  for (radius, color) in [(0.64 * scale, navy), (0.42 * scale, white)] {
+    reach = at(radius, radius)
+    pen.box(from - reach, to - from + reach * 2.0, color, radius: radius)
+  }
+}
+
+pub fn draw_name(pen: Pen, cubicle: Cubicle, is_lit: Bool, opacity: F64, inks: Inks) {
+  (some(station), some(area)) = (cubicle.station, cubicle.label_area()) else return
+  var style = Lettering {
+    size: 1.04,
+    color: if is_lit { cord_red.blend(white, 0.4 * inks.darkness) } else { inks.text },
+    weight: if cubicle.is_in_story() { 600 } else { 400 },
+    halo: inks.paper.faded(0.8),
+    max_width: F64(area.right - area.left) + 0.6,
+  }
+
+  var origin = at(F64(area.left + area.right), F64(area.top + area.bottom)) / 2.0
+  if area.left > station.platform.x {
+    style.align = :left
+    origin.x = F64(area.left)
+  } else if area.right < station.platform.x {
+    style.align = :right
+    origin.x = F64(area.right)
+  } else {
+    origin.y += 0.15 * (origin.y - F64(station.platform.y)).sign()
+  }
+
+  lines = in_two_lines(station.name, 12)
+  pen.place(origin, opacity: opacity, () => pen.write_lines(lines, Vector {}, 1.04, style))
+}
+
+pub fn draw_terminus(pen: Pen, inks: Inks) {
+  center = spot(red_line.window)
+  draw_interchange(pen, center, center, scale: 1.3)
+  pen.box(
+    center + at(1.7, -0.9),
+    at(13.0, 1.8),
+    navy.blend(inks.partition, inks.darkness),
+    radius: 0.2,
+  )
+  pen.write("Change Here for Mum", center + at(8.2, 0.05), Lettering {
+    size: 1.1,
+    color: white,
+    max_width: 12.0,
+  })
+}

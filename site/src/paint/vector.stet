@@ -1,0 +1,28 @@
+import ../rules/grid { Point }
+
+// A place in the picture, in steps of the floor's grid.
+pub data Vector { x: F64 = 0.0, y: F64 = 0.0 }
+pub Vector is vector
+
+pub fn at(x: F64, y: F64) -> Vector { Vector { x, y } }
+pub fn spot(point: Point) -> Vector { at(F64(point.x), F64(point.y)) }
+
+pub fn Vector.length(self) -> F64 { @x.hypot(@y) }
+pub fn Vector.toward(self, other: Vector, share: F64) -> Vector { self + (other - self) * share }
+
+// How far a value has come from `start` to `end`, from 0 to 1.
+pub fn progress(value: F64, start: F64, end: F64) -> F64 {
+  ((value - start) / (end - start)).clamp(0.0, 1.0)
+}
+
+// Makes a change from 0 to 1 start and stop gently.
+pub fn eased(share: F64) -> F64 { share * share * (3.0 - 2.0 * share) }
+
+// The place that's this many steps along a path.
+pub fn along(path: [Point], steps: F64) -> Vector {
+  i = steps.to_int_clamped(low: 0, high: path.size - 2)
+  spot(path[i]).toward(spot(path[i + 1]), steps - F64(i))
+}
+
+expect along([Point(0, 0), Point(1, 0), Point(2, 1)], 1.5) == at(1.5, 0.5)
+expect along([Point(0, 0), Point(1, 0), Point(2, 1)], 2.0) == at(2.0, 1.0)

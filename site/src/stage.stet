@@ -1,0 +1,63 @@
+// The canvas, and the loop that paints it.
+import browser
+import ./camera
+import ./paint/color { Inks }
+import ./paint/pen { Pen }
+import ./paint/scene { Scene }
+import ./paint/vector { Vector, at }
+import ./service
+
+pub view Stage() {
+  live cubicles = service.office.present().size.with_noun("cubicle", "cubicles")
+
+  <div class="stage">
+    <canvas
+      role="img"
+      aria-label="A transit map of an office with {@cubicles}. A red line runs from Martin's desk to the window."
+      on.mount={await animate(element)}
+    ></canvas>
+  </div>
+}
+
+fn animate(canvas: HTMLCanvasElement) {
+  pen = Pen { context: canvas.get_context("2d", alpha: false) else return }
+  var last_frame = await Window.next_frame()
+  loop {
+    now = await Window.next_frame()
+
+    // A hidden tab gets no frames, and the story waits for it to come back.
+    seconds = min(now - last_frame, 250.0) / 1000.0
+    last_frame = now
+    fit(canvas)
+    service.tick(seconds)
+    camera.glide(seconds)
+    paint(pen)
+  }
+}
+
+// Gives the canvas a pixel for each of the screen's.
+fn fit(canvas: HTMLCanvasElement) {
+  size = at(F64(max(canvas.client_width, 1)), F64(max(canvas.client_height, 1)))
+  pixels = size * window.device_pixel_ratio
+  if F64(canvas.width) != pixels.x.round() { canvas.width = pixels.x.round() }
+  if F64(canvas.height) != pixels.y.round() { canvas.height = pixels.y.round() }
+  camera.resize(size)
+}
+
+fn paint(pen: Pen) {
+  scene = Scene {
+    office: service.office,
+    before: service.before,
+    changed_for: service.changed_for,
+    inks: Inks(0.0),
+  }
+
+  pen.context.line_cap = :round
+  pen.context.line_join = :round
+  pen.context.text_baseline = :middle
+  pen.place(Vector {}, scale: window.device_pixel_ratio, () => {
+    pen.box(Vector {}, camera.size + at(1.0, 1.0), scene.inks.wall)
+    origin = at(camera.placement.x, camera.placement.y)
+    pen.place(origin, scale: camera.placement.scale, () => scene.draw(pen))
+  })
+}
