@@ -1,9 +1,11 @@
-import ./service
+import widgets/tooltips
+import ./controls { Controls }
 import ./stage { Stage }
 
 view Page() {
   <main class="light">
     <Stage/>
-    <div class="controls"><button on.click={service.next_day()}>"Next day"</button></div>
+    <Controls/>
+    <tooltips.Tooltips/>
   </main>
 }

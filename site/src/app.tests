@@ -1,10 +1,43 @@
-import test_tabs { css, open_tab }
+import test_tabs { css, open_blank_tab, wait }
+import ./helpers { color_of, map, open_after_calls, open_office, red }
 
 with test_tabs
 
-test "the office begins with one cubicle, and two more come the next morning" {
-  tab = open_tab("/")
-  expect tab.name_of(css("canvas")).contains("with 1 cubicle.")
-  tab.click("Next day")
-  expect tab.name_of(css("canvas")).contains("with 3 cubicles.")
+test "a day goes from morning to the night service, and then more cubicles come" {
+  tab = open_office()
+  expect tab.name_of(map()).contains("with 1 cubicle.")
+  expect tab.texts(css(".today > *")) == ["Monday 3 October 1994", "Morning deliveries"]
+  wait(5s)
+  expect tab.is_visible("Lunchtime call") and color_of(tab, 0, 60.0, 10.0).r > 230
+  wait(11s)
+  expect tab.is_visible("Night service") and color_of(tab, 0, 60.0, 10.0).r < 40
+  wait(3s)
+  expect tab.texts(css(".today > *")) == ["Thursday 24 November 1994", "Morning deliveries"]
+  expect tab.name_of(map()).contains("with 3 cubicles.")
+}
+
+test "the cord is drawn straight at first, and then round the cubicle that lands on it" {
+  tab = open_after_calls(0)
+  expect color_of(tab, 0, 33.0, 11.0) == red and color_of(tab, 0, 32.7, 13.0) != red
+  tab.click("Next call")
+  tab.click("Next call")
+  wait(3s)
+  expect color_of(tab, 1, 33.0, 11.0) != red and color_of(tab, 1, 32.7, 13.0) == red
+  expect color_of(tab, 1, 50.0, 3.0) == red
+}
+
+test "Pause stops the day, and the express takes two seconds over one" {
+  tab = open_after_calls(0)
+  expect tab.is_visible("Morning deliveries")
+  tab.click("Express")
+  tab.click("Play")
+  wait(5s)
+  expect tab.is_visible("Tuesday 10 January 1995")
+}
+
+test "it waits to be played for someone who has asked for less motion" {
+  tab = open_blank_tab()
+  tab.set_reduced_motion(true)
+  tab.visit("/")
+  expect tab.is_visible("Play")
 }

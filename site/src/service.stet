@@ -1,17 +1,56 @@
 // The office's state, and the passing of its days.
+import ./rules/calendar { last_day }
 import ./rules/office { Office }
+import ./rules/timetable { Phase, day_length }
+
+// On the express the nights are faint, or the screen would flash.
+pub table Pace | label: Str | speed: F64 | night_depth: F64 {
+  stopping     | "Stopping" | 1.0        | 1.0
+  fast         | "Fast"     | 3.0        | 1.0
+  express      | "Express"  | 9.0        | 0.12
+}
+
+// The last day never ends. It leaves him at the window.
+const closing_time = Phase.at_window.end() - 0.1
 
 pub var office = Office()
+pub var seconds = 0.0
+pub var pace = Pace.stopping
+pub var is_paused = Window.matches_media("(prefers-reduced-motion: reduce)")
+
+// Rain falls and people stroll by this clock, whatever the pace.
+pub var ambient_seconds = 0.0
 
 // The office before its latest change, and the seconds since, by which the change is animated.
 pub var before = Office()
 pub var changed_for = 0.0
 
-pub fn tick(seconds: F64) { @changed_for += seconds }
+pub live phase = Phase.at(@seconds)
+pub live has_last_call_begun = @office.day == last_day and @office.has_rung
 
-pub fn next_day() {
-  @office.ring()
+pub fn set_pace(to: Pace) { @pace = to }
+pub fn toggle_pause() { @is_paused = not @is_paused }
+
+pub fn tick(elapsed: F64) {
+  @changed_for += elapsed * @pace.speed
+  if @is_paused { return }
+  @ambient_seconds += elapsed
+  @seconds += elapsed * @pace.speed
+  if @office.day == last_day { @seconds = min(@seconds, closing_time) }
+  if @seconds >= Phase.talking.start and not @office.has_rung { @office.ring() }
+  if @seconds >= day_length { next_morning() }
+}
+
+fn next_morning() {
   @before = @office
   @changed_for = 0.0
+  @seconds = 0.0
   @office.next_morning()
+}
+
+pub fn skip_to_next_call() {
+  if @has_last_call_begun { return }
+  if @office.has_rung { next_morning() }
+  @seconds = Phase.talking.start
+  @office.ring()
 }

@@ -5,6 +5,7 @@ import ./paint/color { Inks }
 import ./paint/pen { Pen }
 import ./paint/scene { Scene }
 import ./paint/vector { Vector, at }
+import ./rules/timetable
 import ./service
 
 pub view Stage() {
@@ -49,15 +50,15 @@ fn paint(pen: Pen) {
     office: service.office,
     before: service.before,
     changed_for: service.changed_for,
-    inks: Inks(0.0),
+    seconds: service.seconds,
+    ambient_seconds: service.ambient_seconds,
+    inks: Inks(timetable.darkness_at(service.seconds) * service.pace.night_depth),
+    placement: camera.placement,
+    screen: camera.size,
   }
 
   pen.context.line_cap = :round
   pen.context.line_join = :round
   pen.context.text_baseline = :middle
-  pen.place(Vector {}, scale: window.device_pixel_ratio, () => {
-    pen.box(Vector {}, camera.size + at(1.0, 1.0), scene.inks.wall)
-    origin = at(camera.placement.x, camera.placement.y)
-    pen.place(origin, scale: camera.placement.scale, () => scene.draw(pen))
-  })
+  pen.place(Vector {}, scale: window.device_pixel_ratio, () => scene.draw(pen))
 }

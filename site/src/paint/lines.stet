@@ -1,9 +1,10 @@
 // Draws the transit lines, and the way that they change.
 import browser
 import ../rules/grid { Point }
+import ../rules/timetable { eased }
 import ./color { Color, Inks }
 import ./pen { Pen }
-import ./vector { along, eased, progress, spot }
+import ./vector { along, progress, spot }
 
 pub const cord_width = 0.72
 

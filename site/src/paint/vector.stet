@@ -15,9 +15,6 @@ pub fn progress(value: F64, start: F64, end: F64) -> F64 {
   ((value - start) / (end - start)).clamp(0.0, 1.0)
 }
 
-// Makes a change from 0 to 1 start and stop gently.
-pub fn eased(share: F64) -> F64 { share * share * (3.0 - 2.0 * share) }
-
 // The place that's this many steps along a path.
 pub fn along(path: [Point], steps: F64) -> Vector {
   i = steps.to_int_clamped(low: 0, high: path.size - 2)

@@ -1,5 +1,6 @@
 // The page shows one working day from every seven weeks, so its forty days cover five years.
 import time { Date }
+import zone
 
 pub const last_day = 39
 
@@ -27,6 +28,8 @@ pub fn date_of(day: Int) -> Date { weekday_in(7 * day, 3 * day) }
 pub fn weekday_in(week: Int, choice: Int) -> Date {
   first_monday.plus_days(7 * week + choice.floor_mod(5)) else panic("the date is off the calendar")
 }
+
+pub fn in_words(date: Date) -> Text { zone.format("%A %-d %B %Y", date.start_of_day()) }
 
 pub table season_of(month: Int) -> Season {
   3..=5  => :spring

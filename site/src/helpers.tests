@@ -1,0 +1,39 @@
+import test_tabs { BrowserTab, TestColor, css, open_tab, wait }
+import ./paint/framing
+import ./paint/vector { Vector, at }
+import ./rules/office { Office }
+
+pub fn map() -> Text { css("canvas") }
+
+// A few frames a second are enough, and keep the tests quick.
+pub fn open_office() -> BrowserTab {
+  tab = open_tab("/")
+  tab.set_frame_rate(5)
+  tab
+}
+
+// Opens the page, paused, once it has had this many calls and the view has settled.
+pub fn open_after_calls(calls: Int) -> BrowserTab {
+  tab = open_office()
+  tab.click("Pause")
+  for _ in 0..calls { tab.click("Next call") }
+  wait(3s)
+  tab
+}
+
+// Where a point of the floor is on the canvas, when that shows the whole office on this day.
+pub fn pixel_of(tab: BrowserTab, day: Int, x: F64, y: F64) -> Vector {
+  var office = Office()
+  for _ in 0..day { office.next_morning() }
+  box = tab.bounding_box(map())
+  placement = framing.whole_office(office, at(box.width, box.height))
+  at(placement.x, placement.y) + at(x, y) * placement.scale
+}
+
+pub fn color_of(tab: BrowserTab, day: Int, x: F64, y: F64) -> TestColor {
+  pixel = pixel_of(tab, day, x, y)
+  tab.color_at(map(), pixel.x, pixel.y)
+}
+
+pub const red = TestColor { r: 220, g: 36, b: 31, a: 255 }
+pub const white = TestColor { r: 255, g: 255, b: 255, a: 255 }
