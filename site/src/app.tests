@@ -41,3 +41,13 @@ test "it waits to be played for someone who has asked for less motion" {
   tab.visit("/")
   expect tab.is_visible("Play")
 }
+
+test "the tree in the window turns with the seasons" {
+  tab = open_after_calls(1)
+  october = color_of(tab, 0, 35.4, -8.6)
+  expect october.r > october.g and october.g > october.b
+  for _ in 0..5 { tab.click("Next call") }
+  wait(3s)
+  june = color_of(tab, 5, 35.4, -8.6)
+  expect june.g > june.r + 40 and june.g > june.b + 40
+}

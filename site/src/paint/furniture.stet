@@ -6,23 +6,20 @@ import ../rules/grid { floor }
 import ../rules/red_line
 import ./color { Color, Inks, hex, white }
 import ./pen { Pen }
-import ./vector { Vector, at, spot }
+import ./vector { Vector, at, outline, spot }
 
-pub const floor_corner = at(-1.5, -1.0)
-pub const floor_size = at(F64(floor.right) + 3.0, F64(floor.bottom) + 2.5)
+const walls = outline(at(-1.5, -1.0), at(F64(floor.right) + 3.0, F64(floor.bottom) + 2.5))
 
 // The carpet is banded like a map's fare zones, by how far it is from the window.
 pub fn draw_floor(pen: Pen, inks: Inks) {
-  pen.box(floor_corner, floor_size, inks.paper, radius: 0.8)
-  pen.stroke(0.3, inks.partition)
-  pen.context.save()
-  pen.context.clip()
-  for zone in reverse 1..=5 {
-    color = if zone % 2 == 0 { inks.carpet } else { inks.paper }
-    pen.polygon(octagon(spot(red_line.window) - at(5.0, 0.0), 16.0 * F64(zone)), color)
-  }
+  pen.clipped(walls, () => {
+    for zone in reverse 1..=5 {
+      color = if zone % 2 == 0 { inks.carpet } else { inks.paper }
+      pen.polygon(octagon(spot(red_line.window) - at(5.0, 0.0), 16.0 * F64(zone)), color)
+    }
+  })
 
-  pen.context.restore()
+  pen.line(walls, 0.3, inks.partition)
 }
 
 fn octagon(center: Vector, radius: F64) -> List<Vector> {
@@ -70,11 +67,11 @@ fn draw_booth(pen: Pen, accent: Color, inks: Inks) {
   )
   pen.box(at(-0.38, 0.08), at(0.76, 0.66), inks.partition.blend(accent, 0.45), radius: 0.26)
   pen.line([at(-0.34, 0.86), at(0.34, 0.86)], 0.16, inks.partition.blend(accent, 0.6))
-  walls = [
+  partitions = [
     at(-0.8, 1.25), at(-1.25, 1.25), at(-1.25, -1.25), at(1.25, -1.25), at(1.25, 1.25),
     at(0.8, 1.25),
   ]
-  pen.line(walls, 0.18, inks.partition)
+  pen.line(partitions, 0.18, inks.partition)
 }
 
 fn draw_belongings(pen: Pen, variety: Int, inks: Inks) {
@@ -89,10 +86,9 @@ fn draw_belongings(pen: Pen, variety: Int, inks: Inks) {
 
 // The tape on the carpet that shows where a cubicle is going to go.
 pub fn draw_tape(pen: Pen, center: Vector, color: Color) {
-  corners = [at(-1.0, -1.0), at(1.0, -1.0), at(1.0, 1.0), at(-1.0, 1.0), at(-1.0, -1.0)]
   pen.dashed(
     0.25,
     0.375,
-    () => pen.line(corners.map(corner => center + corner * 1.25), 0.12, color),
+    () => pen.line(outline(center - at(1.25, 1.25), at(2.5, 2.5)), 0.12, color),
   )
 }

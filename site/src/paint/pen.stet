@@ -74,6 +74,15 @@ pub fn Pen.place(self, origin: Vector, scale: F64 = 1.0, opacity: F64 = 1.0, dra
   @context.restore()
 }
 
+// Draws only inside a polygon.
+pub fn Pen.clipped(self, outline: [Vector], draw: fn()) {
+  @context.save()
+  @trace(outline)
+  @context.clip()
+  draw()
+  @context.restore()
+}
+
 pub fn Pen.dashed(self, dash: F64, gap: F64, draw: fn()) {
   @context.save()
   @context.set_line_dash([dash, gap])

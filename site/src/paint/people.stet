@@ -5,7 +5,6 @@ import ./vector { Vector, at }
 
 pub data Looks { clothes: Color, skin: Color, hair: Color }
 
-const martin = Looks { clothes: white, skin: hex(0xf2c6a4), hair: hex(0x5a3d2b) }
 const cleaner = Looks { clothes: hex(0x8fd0c8), skin: hex(0xc98f68), hair: hex(0xd8d8e0) }
 
 // Martin's height, which is where his words come from.
@@ -26,12 +25,27 @@ pub fn draw_person(pen: Pen, looks: Looks, stride: F64) {
 }
 
 // His hair turns gray as `age` goes from 0 to 1.
-pub fn draw_martin(pen: Pen, feet: Vector, stride: F64, is_on_phone: Bool, age: F64) {
+fn martin(age: F64) -> Looks {
+  Looks { clothes: white, skin: hex(0xf2c6a4), hair: hex(0x5a3d2b).blend(hex(0xa9a6a4), age) }
+}
+
+pub fn draw_martin(pen: Pen, feet: Vector, stride: F64, age: F64) {
   pen.place(feet, scale: 1.2, () => {
-    draw_person(pen, Looks { ..martin, hair: martin.hair.blend(hex(0xa9a6a4), age) }, stride)
+    draw_person(pen, martin(age), stride)
     pen.line([at(0.0, -1.85), at(0.0, -1.25)], 0.16, navy)
-    if is_on_phone { draw_phone(pen) }
+    draw_phone(pen)
   })
+}
+
+pub fn draw_martin_seated(pen: Pen, cubicle: Vector, age: F64) {
+  pen.place(cubicle, () => draw_seated(pen, martin(age)))
+}
+
+// Someone at work, seen from above, in a cubicle whose center is the origin.
+pub fn draw_seated(pen: Pen, looks: Looks) {
+  for side in [-1.0, 1.0] { pen.disc(at(0.34 * side, -0.3), 0.13, looks.skin) }
+  pen.line([at(-0.38, -0.1), at(-0.48, 0.5), at(0.48, 0.5), at(0.38, -0.1)], 0.32, looks.clothes)
+  pen.disc(at(0.0, 0.32), 0.34, looks.hair)
 }
 
 fn draw_phone(pen: Pen) {
@@ -56,8 +70,15 @@ pub fn draw_cleaner(pen: Pen, feet: Vector, stride: F64, opacity: F64) {
 
 // A speech bubble. It's drawn in the screen's pixels, so that it can be read at any zoom, and it's
 // left out if whoever is speaking is off the screen.
-pub fn draw_speech(pen: Pen, words: Str, mouth: Vector, color: Color, screen: Vector) {
-  if not (0.0 <= mouth.x <= screen.x and 0.0 <= mouth.y <= screen.y) { return }
+pub fn draw_speech(
+  pen: Pen,
+  words: Str,
+  tip: Vector,
+  is_below: Bool,
+  color: Color,
+  screen: Vector,
+) {
+  if not (0.0 <= tip.x <= screen.x and 0.0 <= tip.y <= screen.y) { return }
 
   style = Lettering {
     size: if screen.x < 600.0 { 12.0 } else { 15.0 },
@@ -70,10 +91,10 @@ pub fn draw_speech(pen: Pen, words: Str, mouth: Vector, color: Color, screen: Ve
   widest = lines.map(line => pen.width_of(line, style)).max() else 0.0
   spacing = 1.25 * style.size
   size = at(widest + 22.0, F64(lines.size) * spacing + 12.0)
-  corner =
-    at(max(4.0, min(mouth.x - 22.0, screen.x - size.x - 4.0)), max(4.0, mouth.y - size.y - 9.0))
-  bottom = corner.y + size.y
-  pen.polygon([at(mouth.x, bottom + 9.0), at(mouth.x, bottom), at(mouth.x + 9.0, bottom)], color)
+  edge = tip.y + (if is_below { 10.0 } else { -10.0 })
+  left = max(4.0, min(tip.x - 22.0, screen.x - size.x - 4.0))
+  corner = at(left, if is_below { edge } else { edge - size.y })
+  pen.polygon([tip, at(tip.x - 6.0, edge), at(tip.x + 6.0, edge)], color)
   pen.box(corner, size, white, radius: 9.0)
   pen.stroke(2.0, color)
   pen.write_lines(lines, corner + size / 2.0, spacing, style)

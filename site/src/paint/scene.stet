@@ -1,19 +1,21 @@
 // Puts the whole picture together, from the back to the front.
 import extra/gestures { Placement }
-import ../rules/calendar { last_day }
-import ../rules/cubicle { Cubicle }
+import ../rules/calendar { date_of, last_day }
+import ../rules/cubicle { Cubicle, passing_distance }
 import ../rules/office { Office }
 import ../rules/plan
 import ../rules/red_line
 import ../rules/story
 import ../rules/timetable { Phase }
-import ./color { Inks, cord_red }
+import ./color { Color, Inks, cord_red }
 import ./furniture
 import ./lines { cord_width }
 import ./pen { Pen }
 import ./people
+import ./sky { Sky }
 import ./stations
 import ./vector { Vector, along, at, progress, spot }
+import ./wall
 
 // All that one frame is drawn from.
 pub data Scene {
@@ -30,7 +32,7 @@ pub data Scene {
 pub fn Scene.draw(self, pen: Pen) {
   pen.box(Vector {}, @screen + at(1.0, 1.0), @inks.wall)
   pen.place(@on_screen(Vector {}), scale: @placement.scale, () => {
-    furniture.draw_floor(pen, @inks)
+    @draw_room(pen)
     @draw_lines(pen)
     @draw_cubicles(pen)
     @draw_stations(pen)
@@ -42,6 +44,19 @@ pub fn Scene.draw(self, pen: Pen) {
 
 fn Scene.on_screen(self, place: Vector) -> Vector {
   at(@placement.x, @placement.y) + place * @placement.scale
+}
+
+fn Scene.draw_room(self, pen: Pen) {
+  sky = Sky {
+    weather: story.calls[@office.day].weather,
+    hour: timetable.hour_at(@seconds),
+    darkness: @inks.darkness,
+    seconds: @ambient_seconds,
+  }
+
+  furniture.draw_floor(pen, @inks)
+  wall.draw_daylight(pen, sky)
+  wall.draw_wall(pen, date_of(@office.day), sky, @inks)
 }
 
 // A new cubicle lands first, and then the lines make way for it.
@@ -78,32 +93,39 @@ fn Scene.draw_stations(self, pen: Pen) {
 }
 
 fn Scene.martin(self) -> Vector {
-  station = red_line.position(@office.cord, plan.story_cubicle(@office.day))
-  along(@office.cord, timetable.steps_walked(@seconds, F64(station), F64(@office.cord.size - 1)))
+  stop = F64(@talking_place(plan.story_cubicle(@office.day)))
+  along(@office.cord, timetable.steps_walked(@seconds, stop, F64(@office.cord.size - 1)))
+}
+
+// He goes a little past a station if he would otherwise stand in front of its name, or his desk.
+fn Scene.talking_place(self, cubicle: Cubicle) -> Int {
+  is_name_above = cubicle.platform() == cubicle.center.moved(:north, steps: passing_distance)
+  max(3, red_line.position(@office.cord, cubicle) + (if is_name_above { 4 } else { 0 }))
 }
 
 fn Scene.draw_people(self, pen: Pen) {
-  phase = Phase.at(@seconds)
   stride = (@ambient_seconds * 14.0).sin()
-  if phase == :night {
-    // The cleaner does a stretch of the line each night, going back from the window.
-    steps = F64(@office.cord.size - 1) - 28.0 * timetable.share_of_phase(@seconds)
-    people.draw_cleaner(pen, along(@office.cord, steps), stride, progress(@inks.darkness, 0.5, 1.0))
-  } else {
-    is_walking = phase is :setting_off | :going_on | :going_back
-    age = F64(@office.day) / F64(last_day)
-    people.draw_martin(
-      pen,
-      @martin(),
-      if is_walking { stride } else { 0.0 },
-      phase != :morning,
-      age,
-    )
+  age = F64(@office.day) / F64(last_day)
+  match Phase.at(@seconds) {
+    :morning => people.draw_martin_seated(pen, spot(plan.story_cubicle(0).center), age)
+    :talking | :at_window => people.draw_martin(pen, @martin(), 0.0, age)
+    :setting_off | :going_on | :going_back => people.draw_martin(pen, @martin(), stride, age)
+    :night => {
+      steps = F64(@office.cord.size - 1) - 24.0 * timetable.share_of_phase(@seconds)
+      opacity = progress(@inks.darkness, 0.5, 1.0)
+      people.draw_cleaner(pen, along(@office.cord, steps), stride, opacity)
+    }
   }
 }
 
 fn Scene.draw_speech(self, pen: Pen) {
   words = timetable.words_at(@seconds, story.calls[@office.day]) else return
-  mouth = @on_screen(@martin() - at(0.0, people.head_height))
-  people.draw_speech(pen, words, mouth, cord_red, @screen)
+  @say(pen, words, @martin(), cord_red)
+}
+
+// Near the north wall a bubble hangs below the speaker, so that it doesn't hide the sky.
+fn Scene.say(self, pen: Pen, words: Str, feet: Vector, color: Color) {
+  is_below = feet.y < 7.0
+  tip = @on_screen(feet + at(0.0, if is_below { 1.0 } else { -people.head_height }))
+  people.draw_speech(pen, words, tip, is_below, color, @screen)
 }

@@ -10,6 +10,11 @@ pub fn spot(point: Point) -> Vector { at(F64(point.x), F64(point.y)) }
 pub fn Vector.length(self) -> F64 { @x.hypot(@y) }
 pub fn Vector.toward(self, other: Vector, share: F64) -> Vector { self + (other - self) * share }
 
+// A path round a rectangle, which ends where it began.
+pub fn outline(corner: Vector, size: Vector) -> List<Vector> {
+  [corner, corner + at(size.x, 0.0), corner + size, corner + at(0.0, size.y), corner]
+}
+
 // How far a value has come from `start` to `end`, from 0 to 1.
 pub fn progress(value: F64, start: F64, end: F64) -> F64 {
   ((value - start) / (end - start)).clamp(0.0, 1.0)
