@@ -6,6 +6,7 @@ import ./cubicle { Cubicle }
 import ./grid { Point }
 import ./plan
 import ./red_line { position, serves }
+import ./siting
 
 pub type Office {
   pub readonly day: Day,
@@ -58,6 +59,24 @@ fn back_office_cubicle(cubicles: [Cubicle], way: [Point], day: Day) -> Cubicle? 
     .sorted_by(place => place.squared_distance(first))
     .map(center => Cubicle { center, due: day })
     .first_where(new => not new.is_passed_by(way) and not cubicles.any(other => other.crowds(new)))
+}
+
+// Builds a cubicle as near to a point as there's room for one, and returns it.
+pub fn Office.add_cubicle(edit self, wanted: Point) -> Cubicle? {
+  claim if result is some(added) {
+    @cubicles == old @cubicles + [added]
+  } else {
+    identical(self, old self)
+  }
+
+  proposal = try siting.propose(self, wanted)
+  more = @cubicles + [proposal.cubicle]
+  if not serves(proposal.way, more, last_day) { return none }
+
+  @cord = cord.lay(proposal.way, more, @day)
+  @cubicles = more
+  @way = proposal.way
+  proposal.cubicle
 }
 
 pub fn Office.present(self) -> List<Cubicle> { @cubicles.filter(cubicle => cubicle.due <= @day) }

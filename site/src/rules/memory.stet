@@ -1,0 +1,34 @@
+// The call that a station recalls.
+import time { Date }
+import ./calendar { Season, Weather, date_of, season_of, weekday_in }
+import ./cubicle { Topic }
+import ./small_talk
+import ./story { Call }
+
+pub data Memory { date: Date, call: Call }
+
+pub fn recall(topic: Topic) -> Memory {
+  match topic {
+    :story(day) => Memory { date: date_of(day), call: story.calls[day] }
+    :aside(number, day) => recall_aside(number, day)
+  }
+}
+
+// An aside is from one of the six weeks before its day, which the page doesn't show.
+fn recall_aside(number: Size, day: Int) -> Memory {
+  date = weekday_in(max(0, 7 * day - 1 - number % 6), number)
+  (weather, sky) = ordinary_weather(season_of(date.month), number % 2 == 0)
+  aside = small_talk.aside(number)
+  Memory { date, call: Call { name: aside.name, weather, lines: aside.lines, sky } }
+}
+
+table ordinary_weather(season: Season, is_dull: Bool) -> (Weather, Str) {
+  :spring | true  => (:showers, "On and off. I'd risk the towels.")
+  :spring | false => (:wind, "A good drying wind.")
+  :summer | true  => (:cloud, "Muggy. It can't make up its mind.")
+  :summer | false => (:sun, "Lovely. Take your chair outside.")
+  :autumn | true  => (:rain, "That fine rain that gets you wet.")
+  :autumn | false => (:wind, "Gusty. The leaves are coming your way.")
+  :winter | true  => (:cloud, "It's hardly got light.")
+  :winter | false => (:frost, "Bright and bitter. Put the fire on.")
+}

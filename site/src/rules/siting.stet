@@ -1,0 +1,114 @@
+// Finds room for a cubicle that a visitor asks for. If it's on the cord, the right of way is bent
+// round it, and it becomes a station.
+import ./cord { arriving, leaving }
+import ./cubicle { Cubicle, Station, passing_distance }
+import ./grid { Area, Heading, Point, floor }
+import ./office { Office }
+import ./plan
+import ./red_line { position }
+import ./search { Pose, step_cost }
+import ./small_talk
+
+// A cubicle goes at most this many steps from where it was asked for.
+pub const reach = 5
+
+// These keep the search quick, and the detours short.
+const most_places_tried = 14
+const detour_budget = 36 * step_cost
+
+// Small talk is never from after this day of the story, when Mum stops being well enough for it.
+const last_ordinary_day = 29
+
+// A new cubicle, and the right of way that there would be with it.
+pub data Proposal { cubicle: Cubicle, way: List<Point> }
+
+pub fn propose(office: Office, wanted: Point) -> Proposal? {
+  if not floor.grown(1).has(wanted) { return none }
+
+  places = Area.around(wanted, reach)
+    .points()
+    .sorted_by(center => center.squared_distance(wanted))
+    .map(center => Cubicle { center, due: office.day })
+    .filter(cubicle => has_room(office, cubicle))
+  if office.cord.any(point => point.steps_to(wanted) <= passing_distance) {
+    for place in places[..min(places.size, most_places_tried)] {
+      if as_station(office, place) is some(proposal) { return proposal }
+    }
+  }
+
+  cubicle = try places.first_where(
+    it => not it.is_passed_by(office.way) and not it.is_passed_by(office.cord)
+  )
+  Proposal { cubicle, way: office.way }
+}
+
+fn has_room(office: Office, cubicle: Cubicle) -> Bool {
+  floor.encloses(cubicle.area())
+    and floor.encloses(cubicle.label_area() else floor)
+    and not plan.fixtures.any(fixture => cubicle.covers(fixture))
+    and not office.cubicles.any(other => other.crowds(cubicle))
+}
+
+// Tries a platform on each side of the cubicle, and takes the one that leaves the neatest line.
+fn as_station(office: Office, place: Cubicle) -> Proposal? {
+  number = office.cubicles.count(cubicle => cubicle.station?.topic is some(:aside(_, _)))
+  name = small_talk.aside(number).name
+  day = min(min(office.day, last_ordinary_day), day_of_stretch(office, place.center))
+  var proposals = List<Proposal>()
+  for side in Heading.all {
+    platform = place.center.moved(side, steps: passing_distance)
+    cubicle = Cubicle {
+      ..place,
+      station: Station { name: copy name, topic: :aside(number, day), platform },
+    }
+
+    if not has_room(office, cubicle) { continue }
+    for way in ways_past(office, cubicle, platform) {
+      proposals.push(Proposal { cubicle: copy cubicle, way })
+    }
+  }
+
+  proposals.min_by(proposal => untidiness(proposal.way))
+}
+
+// The day on which the story reaches this part of the line. Small talk from about then keeps the
+// dates running forward as one reads down it.
+fn day_of_stretch(office: Office, point: Point) -> Int {
+  here = nearest_position(office.way, point)
+  office.cubicles.count(cubicle => cubicle.is_in_story() and position(office.way, cubicle) < here)
+}
+
+// The ways to bend the nearest leg of the right of way through a new platform, in either direction.
+fn ways_past(office: Office, cubicle: Cubicle, platform: Point) -> List<List<Point>> {
+  way = office.way
+  stops = cord.stops_on(way, office.cubicles)
+  nearest = nearest_position(way, platform)
+  leg = max(1, stops.partition_point(stop => stop < nearest))
+  (from, to) = (stops[leg - 1], stops[leg])
+  (head, tail) = (way[..=from], way[to..])
+  unmoved = way[..=from + 1] + way[to - 1..]
+  if unmoved.any(point => cubicle.covers(Area.around(point, 0))) { return [] }
+
+  terrain = cord.terrain_among(office.cubicles + [cubicle], head + tail)
+  [-2, 2].filter_map(eighths => {
+    via = Pose { point: platform, heading: cubicle.center.heading_to(platform).turned(eighths) }
+    detour =
+      cord.path_via(copy terrain, leaving(way, from), via, arriving(way, to), budget: detour_budget)
+    some(head + (try detour) + tail)
+  })
+}
+
+fn nearest_position(path: [Point], point: Point) -> Int {
+  List.filled_by(path.size, i => i).min_by(i => path[i].squared_distance(point))
+    else panic("a line has no points")
+}
+
+// A bend is as bad as two more steps.
+fn untidiness(path: [Point]) -> Int {
+  var total = path.size
+  for i in 1..path.size - 1 {
+    if arriving(path, i).heading != leaving(path, i).heading { total += 2 }
+  }
+
+  total
+}
