@@ -13,7 +13,7 @@
 
 main {
   display: grid;
-  grid-template: "stage" minmax(0, 1fr) "controls" auto / minmax(0, 1fr);
+  grid-template: "stage panel" minmax(0, 1fr) "controls panel" auto / minmax(0, 1fr) 20.5rem;
   height: 100dvh;
   color: var(--navy);
   background: var(--paper);
@@ -21,3 +21,30 @@ main {
 
 .stage { grid-area: stage; position: relative; }
 .stage canvas { position: absolute; inset: 0; width: 100%; height: 100%; }
+
+.panel {
+  grid-area: panel;
+  display: flex;
+  flex-direction: column;
+  overflow-y: auto;
+  border-left: 1px solid var(--rule);
+}
+
+h1 {
+  display: flex;
+  align-items: center;
+  gap: 0.6rem;
+  margin: 0;
+  padding: 0.9rem 1.1rem;
+  font-size: 1.3rem;
+  color: white;
+  background: var(--navy);
+}
+
+h1 svg { box-sizing: content-box; padding: 0.4rem; border-radius: 50%; background: var(--red); }
+
+@media (max-width: 760px) and (orientation: portrait) {
+  main { grid-template: "stage" min(88vw, 52dvh) "controls" auto "panel" minmax(0, 1fr) / minmax(0, 1fr); }
+  .panel { border-left: 0; }
+  h1 { padding-block: 0.35rem; font-size: 1rem; }
+}

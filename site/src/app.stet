@@ -1,11 +1,20 @@
+import icons { Icon }
 import widgets/tooltips
+import ./call_card { CallCard }
 import ./controls { Controls }
+import ./line_diagram { LineDiagram }
+import ./recollection
 import ./stage { Stage }
 
 view Page() {
-  <main class="light">
+  <main class="light" on.keydown.escape={recollection.close()}>
     <Stage/>
     <Controls/>
+    <div class="panel">
+      <h1><Icon name={icons.phone}/>"Change Here for Mum"</h1>
+      <CallCard/>
+      <LineDiagram/>
+    </div>
     <tooltips.Tooltips/>
   </main>
 }

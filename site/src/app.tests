@@ -18,11 +18,11 @@ test "a day goes from morning to the night service, and then more cubicles come"
 
 test "the cord is drawn straight at first, and then round the cubicle that lands on it" {
   tab = open_after_calls(0)
-  expect color_of(tab, 0, 33.0, 11.0) == red and color_of(tab, 0, 32.7, 13.0) != red
+  expect color_of(tab, 0, 33.0, 11.0) == red and color_of(tab, 0, 31.0, 12.0) != red
   tab.click("Next call")
   tab.click("Next call")
   wait(3s)
-  expect color_of(tab, 1, 33.0, 11.0) != red and color_of(tab, 1, 32.7, 13.0) == red
+  expect color_of(tab, 1, 33.0, 11.0) != red and color_of(tab, 1, 31.0, 12.0) == red
   expect color_of(tab, 1, 50.0, 3.0) == red
 }
 

@@ -1,5 +1,6 @@
 // The bar under the map.
 import icons { Icon }
+import ./recollection
 import ./rules/calendar { date_of, in_words }
 import ./service { Pace }
 
@@ -7,7 +8,9 @@ pub view Controls() {
   <div class="controls">
     <p class="today">
       <strong>{in_words(date_of(service.office.day))}</strong>
-      <span>{service.phase.label}</span>
+      <span>
+        if recollection.station is none { {service.phase.label} } else { "Held while you remember" }
+      </span>
     </p>
     <PauseButton/>
     <div class="segmented" role="group" aria-label="Pace">

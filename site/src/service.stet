@@ -1,4 +1,5 @@
 // The office's state, and the passing of its days.
+import ./recollection
 import ./rules/calendar { last_day }
 import ./rules/office { Office }
 import ./rules/timetable { Phase, day_length }
@@ -29,12 +30,20 @@ pub live phase = Phase.at(@seconds)
 pub live has_last_call_begun = @office.day == last_day and @office.has_rung
 
 pub fn set_pace(to: Pace) { @pace = to }
-pub fn toggle_pause() { @is_paused = not @is_paused }
+
+pub fn toggle_pause() {
+  @is_paused = not @is_paused
+  if not @is_paused { recollection.close() }
+}
 
 pub fn tick(elapsed: F64) {
   @changed_for += elapsed * @pace.speed
   if @is_paused { return }
   @ambient_seconds += elapsed
+  if recollection.station is none { pass_time(elapsed) }
+}
+
+fn pass_time(elapsed: F64) {
   @seconds += elapsed * @pace.speed
   if @office.day == last_day { @seconds = min(@seconds, closing_time) }
   if @seconds >= Phase.talking.start and not @office.has_rung { @office.ring() }
@@ -50,6 +59,7 @@ fn next_morning() {
 
 pub fn skip_to_next_call() {
   if @has_last_call_begun { return }
+  recollection.close()
   if @office.has_rung { next_morning() }
   @seconds = Phase.talking.start
   @office.ring()

@@ -5,6 +5,7 @@ import ./paint/color { Inks }
 import ./paint/pen { Pen }
 import ./paint/scene { Scene }
 import ./paint/vector { Vector, at }
+import ./recollection
 import ./rules/timetable
 import ./service
 
@@ -46,13 +47,15 @@ fn fit(canvas: HTMLCanvasElement) {
 }
 
 fn paint(pen: Pen) {
+  darkness = timetable.darkness_at(service.seconds) * service.pace.night_depth
   scene = Scene {
     office: service.office,
     before: service.before,
     changed_for: service.changed_for,
     seconds: service.seconds,
     ambient_seconds: service.ambient_seconds,
-    inks: Inks(timetable.darkness_at(service.seconds) * service.pace.night_depth),
+    recalled: recollection.station,
+    inks: Inks(if recollection.station is none { darkness } else { 0.0 }),
     placement: camera.placement,
     screen: camera.size,
   }

@@ -1,7 +1,8 @@
 // Puts the whole picture together, from the back to the front.
 import extra/gestures { Placement }
-import ../rules/calendar { date_of, last_day }
-import ../rules/cubicle { Cubicle, passing_distance }
+import ../rules/calendar { last_day }
+import ../rules/cubicle { Cubicle, Station, passing_distance }
+import ../rules/memory { Memory }
 import ../rules/office { Office }
 import ../rules/plan
 import ../rules/red_line
@@ -24,6 +25,7 @@ pub data Scene {
   changed_for: F64,     // The seconds since that change.
   seconds: F64,         // The time of day, as the timetable has it.
   ambient_seconds: F64,
+  recalled: Station?,
   inks: Inks,
   placement: Placement,
   screen: Vector,
@@ -46,17 +48,20 @@ fn Scene.on_screen(self, place: Vector) -> Vector {
   at(@placement.x, @placement.y) + place * @placement.scale
 }
 
+// The window goes back to the lunchtime of a call that's being recalled.
+fn Scene.day_shown(self) -> Memory { memory.recall(@recalled?.topic else :story(@office.day)) }
+
 fn Scene.draw_room(self, pen: Pen) {
   sky = Sky {
-    weather: story.calls[@office.day].weather,
-    hour: timetable.hour_at(@seconds),
+    weather: @day_shown().call.weather,
+    hour: timetable.hour_at(if @recalled is none { @seconds } else { Phase.at_window.start }),
     darkness: @inks.darkness,
     seconds: @ambient_seconds,
   }
 
   furniture.draw_floor(pen, @inks)
   wall.draw_daylight(pen, sky)
-  wall.draw_wall(pen, date_of(@office.day), sky, @inks)
+  wall.draw_wall(pen, @day_shown().date, sky, @inks)
 }
 
 // A new cubicle lands first, and then the lines make way for it.
@@ -85,28 +90,39 @@ fn Scene.draw_cubicles(self, pen: Pen) {
 
 fn Scene.draw_stations(self, pen: Pen) {
   stations.draw_terminus(pen, @inks)
+  featured = @featured().center
   for cubicle in @office.cubicles {
     if not @office.is_named(cubicle) { continue }
+    is_featured = cubicle.center == featured
+    if is_featured { stations.draw_ringing(pen, cubicle, @ambient_seconds) }
     stations.draw_platform(pen, cubicle, 1.0)
-    stations.draw_name(pen, cubicle, false, 1.0, @inks)
+    stations.draw_name(pen, cubicle, is_featured, @inks)
   }
 }
 
+// The cubicle whose call is being recalled, or else today's.
+fn Scene.featured(self) -> Cubicle {
+  recalled = @office.cubicles.first_where(it => it.station is not none and it.station == @recalled)
+  recalled else plan.story_cubicle(@office.day)
+}
+
 fn Scene.martin(self) -> Vector {
-  stop = F64(@talking_place(plan.story_cubicle(@office.day)))
+  stop = F64(@talking_place(@featured()))
+  if @recalled is not none { return along(@office.cord, stop) }
   along(@office.cord, timetable.steps_walked(@seconds, stop, F64(@office.cord.size - 1)))
 }
 
 // He goes a little past a station if he would otherwise stand in front of its name, or his desk.
 fn Scene.talking_place(self, cubicle: Cubicle) -> Int {
   is_name_above = cubicle.platform() == cubicle.center.moved(:north, steps: passing_distance)
-  max(3, red_line.position(@office.cord, cubicle) + (if is_name_above { 4 } else { 0 }))
+  steps = red_line.position(@office.cord, cubicle) + (if is_name_above { 4 } else { 0 })
+  steps.clamp(3, @office.cord.size - 1)
 }
 
 fn Scene.draw_people(self, pen: Pen) {
   stride = (@ambient_seconds * 14.0).sin()
   age = F64(@office.day) / F64(last_day)
-  match Phase.at(@seconds) {
+  match if @recalled is none { Phase.at(@seconds) } else { Phase.talking } {
     :morning => people.draw_martin_seated(pen, spot(plan.story_cubicle(0).center), age)
     :talking | :at_window => people.draw_martin(pen, @martin(), 0.0, age)
     :setting_off | :going_on | :going_back => people.draw_martin(pen, @martin(), stride, age)
@@ -119,6 +135,7 @@ fn Scene.draw_people(self, pen: Pen) {
 }
 
 fn Scene.draw_speech(self, pen: Pen) {
+  if @recalled is not none { return }
   words = timetable.words_at(@seconds, story.calls[@office.day]) else return
   @say(pen, words, @martin(), cord_red)
 }

@@ -16,6 +16,15 @@ pub fn draw_platform(pen: Pen, cubicle: Cubicle, scale: F64) {
   }
 }
 
+// Ripples spread from the station whose call is on.
+pub fn draw_ringing(pen: Pen, cubicle: Cubicle, seconds: F64) {
+  center = spot(cubicle.platform() else return)
+  for head_start in [0.0, 0.5] {
+    spread = (0.5 * seconds + head_start).floor_mod(1.0)
+    pen.disc(center, 0.7 + 2.0 * spread, cord_red.faded(0.3 * (1.0 - spread)))
+  }
+}
+
 // A ring, which is stretched if its two ends are apart.
 pub fn draw_interchange(pen: Pen, from: Vector, to: Vector, scale: F64 = 1.0) {
   for (radius, color) in [(0.64 * scale, navy), (0.42 * scale, white)] {
@@ -24,7 +33,7 @@ pub fn draw_interchange(pen: Pen, from: Vector, to: Vector, scale: F64 = 1.0) {
   }
 }
 
-pub fn draw_name(pen: Pen, cubicle: Cubicle, is_lit: Bool, opacity: F64, inks: Inks) {
+pub fn draw_name(pen: Pen, cubicle: Cubicle, is_lit: Bool, inks: Inks) {
   (some(station), some(area)) = (cubicle.station, cubicle.label_area()) else return
   var style = Lettering {
     size: 1.04,
@@ -45,8 +54,7 @@ pub fn draw_name(pen: Pen, cubicle: Cubicle, is_lit: Bool, opacity: F64, inks: I
     origin.y += 0.15 * (origin.y - F64(station.platform.y)).sign()
   }
 
-  lines = in_two_lines(station.name, 12)
-  pen.place(origin, opacity: opacity, () => pen.write_lines(lines, Vector {}, 1.04, style))
+  pen.write_lines(in_two_lines(station.name, 12), origin, 1.04, style)
 }
 
 pub fn draw_terminus(pen: Pen, inks: Inks) {

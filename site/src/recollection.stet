@@ -1,0 +1,21 @@
+// Which station's call is being recalled. The day waits while one is.
+import ./rules/cubicle { Station }
+import ./service
+
+pub var station: Station? = none
+
+// The red line's stations, from the desk to the window.
+pub live line = service.office.stations().filter_map(cubicle => cubicle.station)
+
+// The station on the card is the one that's recalled, or else the story's latest.
+pub live featured = if @station is none {
+  @line.last_where(it => it.topic is :story(_))
+} else {
+  @station
+}
+
+pub fn open(chosen: Station) { @station = chosen }
+pub fn close() { @station = none }
+
+// The station that's this many stops down the line from the featured one.
+pub fn neighbor(stops: Int) -> Station? { @line.get((try @line.find(try @featured)) + stops) }
