@@ -20,7 +20,10 @@ main {
 }
 
 .stage { grid-area: stage; position: relative; }
-.stage canvas { position: absolute; inset: 0; width: 100%; height: 100%; }
+.stage canvas { position: absolute; inset: 0; width: 100%; height: 100%; touch-action: none; outline-offset: -2px; }
+.over-station { cursor: pointer; }
+.over-carpet { cursor: copy; }
+.toasts { --toasts-inset: 1rem auto auto 1rem; }
 
 .panel {
   grid-area: panel;

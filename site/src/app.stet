@@ -1,4 +1,5 @@
 import icons { Icon }
+import widgets/toasts
 import widgets/tooltips
 import ./call_card { CallCard }
 import ./controls { Controls }
@@ -15,6 +16,7 @@ view Page() {
       <CallCard/>
       <LineDiagram/>
     </div>
+    <toasts.ToastList/>
     <tooltips.Tooltips/>
   </main>
 }

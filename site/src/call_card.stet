@@ -13,7 +13,9 @@ pub view CallCard() {
         <StepButton label="Previous station" icon={icons.chevron_up} stops={-1}/>
         <StepButton label="Next station" icon={icons.chevron_down} stops={1}/>
         if recollection.station is none {
-          <small>"Touch a station to recall its call."</small>
+          <small>
+            "Touch a station to recall its call."<br/>"Click the floor to add a cubicle."
+          </small>
         } else {
           <button class="small" on.click={recollection.close()}>"Back to today"</button>
         }

@@ -1,5 +1,6 @@
 // The bar under the map.
 import icons { Icon }
+import ./pointing
 import ./recollection
 import ./rules/calendar { date_of, in_words }
 import ./service { Pace }
@@ -20,6 +21,13 @@ pub view Controls() {
         </button>
       }
     </div>
+    <button
+      aria-label="Add a cubicle"
+      data-tip="Or click the floor to choose where"
+      on.click={pointing.build_anywhere()}
+    >
+      <Icon name={icons.square_plus}/><span class="wide-only">"Add a cubicle"</span>
+    </button>
     <button
       class="primary"
       disabled={service.has_last_call_begun}

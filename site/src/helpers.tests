@@ -36,4 +36,15 @@ pub fn color_of(tab: BrowserTab, day: Int, x: F64, y: F64) -> TestColor {
 }
 
 pub const red = TestColor { r: 220, g: 36, b: 31, a: 255 }
-pub const white = TestColor { r: 255, g: 255, b: 255, a: 255 }
+
+pub fn click_floor(tab: BrowserTab, day: Int, x: F64, y: F64) {
+  pixel = pixel_of(tab, day, x, y)
+  tab.point_at(map(), pixel.x, pixel.y)
+  tab.pointer_down()
+  tab.pointer_up()
+}
+
+// The number in the map's description.
+pub fn cubicle_count(tab: BrowserTab) -> Int? {
+  tab.name_of(map()).split(' ').list().filter_map(word => word.to_int()).first()
+}

@@ -1,6 +1,8 @@
 // The office's state, and the passing of its days.
 import ./recollection
 import ./rules/calendar { last_day }
+import ./rules/cubicle { Cubicle }
+import ./rules/grid { Point }
 import ./rules/office { Office }
 import ./rules/timetable { Phase, day_length }
 
@@ -63,4 +65,12 @@ pub fn skip_to_next_call() {
   if @office.has_rung { next_morning() }
   @seconds = Phase.talking.start
   @office.ring()
+}
+
+pub fn add_cubicle(wanted: Point) -> Cubicle? {
+  was = copy @office
+  added = try @office.add_cubicle(wanted)
+  @before = was
+  @changed_for = 0.0
+  added
 }

@@ -1,10 +1,13 @@
 // The canvas, and the loop that paints it.
 import browser
+import extra/gestures
+import extra/zoomable/buttons
 import ./camera
 import ./paint/color { Inks }
 import ./paint/pen { Pen }
 import ./paint/scene { Scene }
 import ./paint/vector { Vector, at }
+import ./pointing
 import ./recollection
 import ./rules/timetable
 import ./service
@@ -16,8 +19,27 @@ pub view Stage() {
     <canvas
       role="img"
       aria-label="A transit map of an office with {@cubicles}. A red line runs from Martin's desk to the window."
+      tabindex="0"
+      class.over-station={pointing.hovered is :station(_)}
+      class.over-carpet={pointing.hovered is :carpet(_) and recollection.station is none}
       on.mount={await animate(element)}
+      on.pointerdown={pointing.press(event)}
+      on.pointermove={pointing.move(event)}
+      on.pointerup={pointing.lift(event)}
+      on.pointercancel={pointing.cancel(event)}
+      on.pointerleave={pointing.leave()}
+      on.wheel.prevent={camera.follow(gestures.wheel(event, always_zooms: true))}
+      on.keydown={
+        motion = gestures.key(event, camera.size.x, camera.size.y) else return
+        event.prevent_default()
+        camera.follow(motion)
+      }
     ></canvas>
+    <buttons.Buttons
+      can_zoom_in={camera.can_zoom_in}
+      can_zoom_out={camera.can_zoom_out}
+      on.zoom={camera.zoom(value)}
+    />
   </div>
 }
 
@@ -55,6 +77,8 @@ fn paint(pen: Pen) {
     seconds: service.seconds,
     ambient_seconds: service.ambient_seconds,
     recalled: recollection.station,
+    hovered: if pointing.hovered is :station(station) { some(station) } else { none },
+    preview: pointing.preview,
     inks: Inks(if recollection.station is none { darkness } else { 0.0 }),
     placement: camera.placement,
     screen: camera.size,

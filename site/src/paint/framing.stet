@@ -8,6 +8,10 @@ const first_corner = at(20.0, -15.0)
 const first_far_corner = at(68.0, 17.0)
 const margin = 4.0
 
+// The widest view, which has every wall in it.
+const last_corner = at(-3.0, -15.0)
+const last_far_corner = at(93.0, 58.0)
+
 // The placement that fits all that has been built into a canvas of this size.
 pub fn whole_office(office: Office, canvas: Vector) -> Placement {
   var corner = first_corner, far_corner = first_far_corner
@@ -17,6 +21,12 @@ pub fn whole_office(office: Office, canvas: Vector) -> Placement {
     far_corner = at(max(far_corner.x, place.x + margin), max(far_corner.y, place.y + margin))
   }
 
+  fitting(corner, far_corner, canvas)
+}
+
+pub fn whole_floor(canvas: Vector) -> Placement { fitting(last_corner, last_far_corner, canvas) }
+
+fn fitting(corner: Vector, far_corner: Vector, canvas: Vector) -> Placement {
   size = far_corner - corner
   centered_on(corner + size / 2.0, min(canvas.x / size.x, canvas.y / size.y), canvas)
 }
@@ -26,6 +36,22 @@ pub fn centered_on(center: Vector, scale: F64, canvas: Vector) -> Placement {
   Placement { x: origin.x, y: origin.y, scale }
 }
 
+// The middle of the canvas stays on the picture, so that it can't be dragged away and lost.
+pub fn kept_in_sight(placement: Placement, canvas: Vector) -> Placement {
+  (x, y) = placement.point_under(canvas.x / 2.0, canvas.y / 2.0)
+  middle = at(x.clamp(last_corner.x, last_far_corner.x), y.clamp(last_corner.y, last_far_corner.y))
+  centered_on(middle, placement.scale, canvas)
+}
+
+pub fn on_canvas(placement: Placement, place: Vector) -> Vector {
+  at(placement.x, placement.y) + place * placement.scale
+}
+
+pub fn shows(placement: Placement, place: Vector, canvas: Vector) -> Bool {
+  pixel = on_canvas(placement, place)
+  0.0 <= pixel.x <= canvas.x and 0.0 <= pixel.y <= canvas.y
+}
+
 pub fn between(from: Placement, to: Placement, share: F64) -> Placement {
   origin = at(from.x, from.y).toward(at(to.x, to.y), share)
   Placement { x: origin.x, y: origin.y, scale: from.scale + (to.scale - from.scale) * share }
@@ -33,3 +59,5 @@ pub fn between(from: Placement, to: Placement, share: F64) -> Placement {
 
 // The first view is 48 steps by 32, with its middle at (44, 1).
 expect whole_office(Office(), at(960.0, 800.0)) == Placement { x: -400.0, y: 380.0, scale: 20.0 }
+
+expect kept_in_sight(Placement { x: 9000.0, y: 0.0, scale: 10.0 }, at(200.0, 200.0)).x == 130.0

@@ -15,6 +15,11 @@ pub fn draw_line(pen: Pen, path: [Point], width: F64, color: Color, inks: Inks) 
   pen.stroke(width, color)
 }
 
+pub fn draw_dotted(pen: Pen, path: [Point], width: F64, color: Color) {
+  trace_line(pen, path)
+  pen.dashed(0.01, 2.0 * width, () => pen.stroke(width, color))
+}
+
 // The old route fades while the new one is drawn over it. Sliding from one to the other would take
 // the line through angles that don't belong on the map.
 pub fn draw_rerouting(

@@ -9,6 +9,7 @@ import ../rules/red_line
 import ../rules/story
 import ../rules/timetable { Phase }
 import ./color { Color, Inks, cord_red }
+import ./framing
 import ./furniture
 import ./lines { cord_width }
 import ./pen { Pen }
@@ -26,6 +27,8 @@ pub data Scene {
   seconds: F64,         // The time of day, as the timetable has it.
   ambient_seconds: F64,
   recalled: Station?,
+  hovered: Station?,
+  preview: read Office?,  // The office with one more cubicle, where the mouse is.
   inks: Inks,
   placement: Placement,
   screen: Vector,
@@ -38,15 +41,14 @@ pub fn Scene.draw(self, pen: Pen) {
     @draw_lines(pen)
     @draw_cubicles(pen)
     @draw_stations(pen)
+    @draw_preview(pen)
     @draw_people(pen)
   })
 
   @draw_speech(pen)
 }
 
-fn Scene.on_screen(self, place: Vector) -> Vector {
-  at(@placement.x, @placement.y) + place * @placement.scale
-}
+fn Scene.on_screen(self, place: Vector) -> Vector { framing.on_canvas(@placement, place) }
 
 // The window goes back to the lunchtime of a call that's being recalled.
 fn Scene.day_shown(self) -> Memory { memory.recall(@recalled?.topic else :story(@office.day)) }
@@ -73,6 +75,7 @@ fn Scene.is_new(self, number: Int, cubicle: Cubicle) -> Bool {
 }
 
 fn Scene.draw_lines(self, pen: Pen) {
+  if @preview is some(preview) { lines.draw_dotted(pen, preview.cord, 0.3, cord_red) }
   lines.draw_rerouting(pen, @before.cord, @office.cord, @rerouted(), cord_width, cord_red, @inks)
 }
 
@@ -95,9 +98,16 @@ fn Scene.draw_stations(self, pen: Pen) {
     if not @office.is_named(cubicle) { continue }
     is_featured = cubicle.center == featured
     if is_featured { stations.draw_ringing(pen, cubicle, @ambient_seconds) }
-    stations.draw_platform(pen, cubicle, 1.0)
-    stations.draw_name(pen, cubicle, is_featured, @inks)
+    stations.draw_platform(pen, cubicle, if cubicle.station == @hovered { 1.3 } else { 1.0 })
+    stations.draw_name(pen, cubicle, is_featured or cubicle.station == @hovered, @inks)
   }
+}
+
+fn Scene.draw_preview(self, pen: Pen) {
+  preview = @preview else return
+  cubicle = preview.cubicles.last() else return
+  pen.place(Vector {}, opacity: 0.55, () => furniture.draw_cubicle(pen, cubicle, none, 1.0, @inks))
+  furniture.draw_tape(pen, spot(cubicle.center), @inks.text)
 }
 
 // The cubicle whose call is being recalled, or else today's.

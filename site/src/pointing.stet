@@ -1,0 +1,92 @@
+// What a mouse or a finger does on the map.
+import extra/gestures
+import widgets/toasts
+import ./camera
+import ./paint/vector { Vector, spot }
+import ./recollection
+import ./rules/cubicle { Station }
+import ./rules/grid { Area, Point, floor }
+import ./rules/office { Office }
+import ./service
+
+// How near to a platform a touch has to be, in pixels.
+const touch_radius = 12.0
+
+pub type Target = station(Station) | carpet(Point) | nothing
+
+var pointers = gestures.Pointers.new()
+pub var hovered = Target.nothing
+
+// The office as a click would leave it, once the mouse has rested for a moment.
+pub var preview: Office? = none
+
+task look_ahead {
+  restart on @hovered, service.office.cubicles.size, service.office.day, recollection.station
+
+  @preview = none
+  if recollection.station is not none { return }
+  :carpet(point) = @hovered else return
+  await sleep(120ms)
+  var office = copy service.office
+  if office.add_cubicle(point) is not none { @preview = office }
+}
+
+pub fn press(event: PointerEvent) {
+  if event.button == 0 { @pointers.press(event) }
+}
+
+pub fn move(event: PointerEvent) {
+  if @pointers.move(event) is some(motion) {
+    camera.follow(motion)
+    leave()
+  } else if not event.touch {
+    @hovered = target_at(camera.place_under(event))
+  }
+}
+
+pub fn leave() { @hovered = :nothing }
+pub fn cancel(event: PointerEvent) { @pointers.cancel(event) }
+
+// A cubicle is there for good, so the click that ends a recollection doesn't also build one.
+pub fn lift(event: PointerEvent) {
+  if not @pointers.lift(event) { return }
+  leave()
+  match target_at(camera.place_under(event)) {
+    :station(station) => recollection.open(station)
+    :carpet(point) if recollection.station is none => build_near([point])
+    else => recollection.close()
+  }
+}
+
+fn target_at(place: Vector) -> Target {
+  point = Point(nearest_coordinate(place.x), nearest_coordinate(place.y))
+  nearest = recollection.line.min_by(station => station.platform.squared_distance(point))
+  if nearest is some(station)
+      and (spot(station.platform) - place).length() * camera.placement.scale <= touch_radius {
+    return :station(station)
+  }
+
+  under = service.office.stations().first_where(cubicle => cubicle.covers(Area.around(point, 0)))
+  if under?.station is some(station) { return :station(station) }
+  if floor.has(point) { :carpet(point) } else { :nothing }
+}
+
+fn nearest_coordinate(value: F64) -> Int { value.round().to_int_clamped(low: -1000, high: 1000) }
+
+// For someone who has no pointer, this tries some places along the cord, and then anywhere.
+pub fn build_anywhere() {
+  cord = service.office.cord
+  on_cord = List.filled_by(4, _ => cord[Random.below(cord.size)])
+  build_near(on_cord + floor.points().filter(point => point.x % 10 == 5 and point.y % 10 == 4))
+}
+
+fn build_near(points: [Point]) {
+  recollection.close()
+  for point in points {
+    cubicle = service.add_cubicle(point) else continue
+    if cubicle.station is some(station) { toasts.show("New station: {station.name}", duration: 3s) }
+    return
+  }
+
+  toasts.show("There's no room. Martin has to be able to get to the window.", duration: 3s)
+}

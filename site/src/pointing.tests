@@ -1,0 +1,89 @@
+import test_tabs { BrowserTab, css, wait }
+import ./helpers { click_floor, color_of, cubicle_count, map, open_after_calls, pixel_of, red }
+
+with test_tabs
+
+test "a station is recalled by its platform, its cubicle or its name" {
+  tab = open_after_calls(4)
+  for (x, y, name) in [
+    (40.0, 17.0, "Mind the Ice"), (34.0, 11.0, "Did You Eat"), (25.0, 13.0, "Hello, It's Me"),
+  ] {
+    click_floor(tab, 3, x, y)
+    expect tab.texts(css(".call h2")) == [name]
+  }
+}
+
+test "a click on the cord builds a cubicle there, which becomes a station with a call of its own" {
+  tab = open_after_calls(1)
+  expect color_of(tab, 0, 42.0, 11.0) == red
+  click_floor(tab, 0, 42.0, 11.0)
+  expect tab.is_visible("New station: Hang On, I'm Snagged")
+  expect tab.texts(css("li .name")) == ["Hello, It's Me", "Hang On, I'm Snagged"]
+  expect cubicle_count(tab) == 2 and tab.is_visible("39 calls to come")
+  tab.click("Next station")
+  expect tab.is_visible("No, it wasn't there this morning.")
+}
+
+test "a click on open carpet builds a cubicle that isn't a station, and one on the wall does nothing" {
+  tab = open_after_calls(1)
+  click_floor(tab, 0, 60.0, 7.0)
+  click_floor(tab, 0, 45.0, -8.0)
+  expect cubicle_count(tab) == 2 and tab.count(css("li .name")) == 1
+}
+
+test "nothing can be built in front of the window, and the page says why" {
+  tab = open_after_calls(1)
+  click_floor(tab, 0, 36.0, 0.0)
+  expect cubicle_count(tab) == 1
+  expect tab.is_visible("There's no room. Martin has to be able to get to the window.")
+}
+
+test "the click that ends a recollection builds nothing" {
+  tab = open_after_calls(1)
+  click_floor(tab, 0, 27.0, 11.0)
+  expect tab.is_visible("Back to today")
+  click_floor(tab, 0, 60.0, 7.0)
+  expect not tab.is_visible("Back to today") and cubicle_count(tab) == 1
+}
+
+test "resting the mouse shows where a cubicle would go, without building it" {
+  tab = open_after_calls(1)
+  carpet = color_of(tab, 0, 60.0, 7.8)
+  pixel = pixel_of(tab, 0, 60.0, 7.0)
+  tab.point_at(map(), pixel.x, pixel.y)
+  wait(1s)
+  expect color_of(tab, 0, 60.0, 7.8) != carpet and cubicle_count(tab) == 1
+  tab.hover("Next call")
+  wait(1s)
+  expect color_of(tab, 0, 60.0, 7.8) == carpet
+}
+
+test "a drag moves the map, and builds nothing" {
+  tab = open_after_calls(1)
+  (from, to) = (pixel_of(tab, 0, 60.0, 7.0), pixel_of(tab, 0, 60.0, 12.0))
+  tab.point_at(map(), from.x, from.y)
+  tab.pointer_down()
+  tab.point_at(map(), to.x, to.y)
+  tab.pointer_up()
+  wait(1s)
+  expect color_of(tab, 0, 42.0, 16.0) == red and cubicle_count(tab) == 1
+}
+
+test "a right click and an interrupted touch build nothing" {
+  tab = open_after_calls(1)
+  pixel = pixel_of(tab, 0, 60.0, 7.0)
+  tab.point_at(map(), pixel.x, pixel.y)
+  tab.right_click(map())
+  tab.finger_down(map(), pixel.x, pixel.y)
+  tab.cancel_touch()
+  expect cubicle_count(tab) == 1
+  tab.finger_down(map(), pixel.x, pixel.y)
+  tab.finger_up()
+  expect cubicle_count(tab) == 2
+}
+
+test "a cubicle can be added from the keyboard" {
+  tab = open_after_calls(1)
+  for _ in 0..3 { tab.press_in("Add a cubicle", "enter") }
+  expect cubicle_count(tab) == 4
+}
