@@ -2,6 +2,7 @@
 // in the story, so there's always somewhere for the cord to go.
 import ./cubicle { Cubicle, Station, passing_distance }
 import ./grid { Area, Heading, Point, path_through }
+import ./staff { colleagues }
 import ./story
 
 const corners = [
@@ -33,16 +34,17 @@ const platforms: List<(Int, Int, Heading)> = [
 const back_office = [
   (1, 42), (2, 20), (3, 27), (3, 31), (6, 9), (7, 28), (8, 36), (10, 9), (13, 21),
   (16, 34), (17, 21), (17, 43), (19, 25), (20, 10), (26, 37), (24, 16), (36, 47), (37, 29),
-  (41, 8), (41, 29), (41, 34), (41, 42), (45, 40), (47, 53), (51, 51), (55, 33), (57, 49),
+  (41, 8), (41, 29), (41, 34), (38, 38), (49, 35), (47, 53), (51, 51), (55, 33), (57, 49),
   (58, 6), (62, 6), (66, 6), (61, 53), (62, 19), (72, 15), (73, 32), (74, 22), (76, 14),
   (77, 32), (80, 14), (81, 34), (84, 23), (85, 34), (89, 34), (89, 30), (70, 2),
 ]
 
-// Nothing is built in front of the window, on either side of where Martin stands.
-pub const fixtures: List<Area> = [
-  Area { left: 20, top: 0, right: 48, bottom: 5 },
-  Area { left: 52, top: 0, right: 65, bottom: 3 },
-]
+// The words on the floor that aren't stations' names.
+pub const signs: List<Area> = colleagues.flat_map(it => [it.errand.area(), it.haunt.area()])
+  + [Area { left: 52, top: 0, right: 65, bottom: 2 }]
+
+// Nothing is built on a sign, or on the colleagues' lanes from the window to Martin's desk.
+pub const fixtures: List<Area> = signs + [Area { left: 19, top: 0, right: 48, bottom: 5 }]
 
 pub fn right_of_way() -> List<Point> { path_through(corners.map(((x, y)) => Point(x, y))) }
 
@@ -60,5 +62,5 @@ pub fn story_cubicle(day: Int) -> Cubicle {
 
 // The cubicles whose places are kept for them from the start.
 pub fn booked_cubicles() -> List<Cubicle> {
-  List.filled_by(platforms.size, day => story_cubicle(day))
+  List.filled_by(platforms.size, day => story_cubicle(day)) + colleagues.map(it => it.cubicle())
 }

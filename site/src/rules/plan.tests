@@ -13,4 +13,6 @@ test "everything in the plan has room" {
     expect cubicles[..i].filter(other => other.crowds(cubicle)) == []
     expect fixtures.filter(fixture => cubicle.covers(fixture)) == []
   }
+
+  expect not fixtures.any(fixture => right_of_way().any(point => fixture.has(point)))
 }

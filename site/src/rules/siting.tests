@@ -1,5 +1,6 @@
 import random
 import ./calendar { last_day }
+import ./routes { expect_threaded }
 import ./story
 
 test "a cubicle on the open floor goes just where it's asked for, and isn't a station" {
@@ -35,6 +36,7 @@ fn expect_legible(office: Office) {
   }
 
   expect office.cord.all(point => floor.has(point))
+  expect_threaded(office)
 }
 
 test "the whole story is told on a floor that was filled up on the first day" {

@@ -1,0 +1,31 @@
+import ./calendar { last_day }
+import ./grid { has_map_angles }
+
+expect colleagues.map(it => it.arrives) == colleagues.map(it => it.arrives).sorted()
+
+// These are the days on which Martin says who told him.
+expect [7, 8, 14, 38].map(day => staff.messenger(day).map(i => colleagues[i].name) else "")
+  == ["", "Anita", "Dot", "Gordon"]
+
+// Each line keeps to map angles, and goes through no cubicle.
+pub fn expect_threaded(office: Office) {
+  for route in routes_in(office) {
+    expect has_map_angles(route)
+    expect not office.present().any(cubicle => route.any(point => cubicle.area().has(point)))
+  }
+}
+
+test "lines thread between the cubicles, and one by one they come to go by the window" {
+  var office = Office()
+  var by_window = List<Int>()
+  for day in 0..=last_day {
+    expect_threaded(office)
+    if day % 5 == 0 {
+      by_window.push(routes_in(office).count(route => route.any(it => it.x == 41 and it.y <= 5)))
+    }
+
+    office.next_morning()
+  }
+
+  expect by_window == [0, 0, 1, 2, 3, 4, 5, 5]
+}
