@@ -1,4 +1,4 @@
-import test_tabs { css, open_blank_tab, wait }
+import test_tabs { TestColor, css, open_blank_tab, wait }
 import ./helpers { color_of, map, open_after_calls, open_office, red }
 
 with test_tabs
@@ -50,4 +50,13 @@ test "the tree in the window turns with the seasons" {
   wait(3s)
   june = color_of(tab, 5, 35.4, -8.6)
   expect june.g > june.r + 40 and june.g > june.b + 40
+}
+
+test "Anita's line goes to the fax, until she reroutes it by the window to Martin's desk" {
+  purple = TestColor { r: 155, g: 58, b: 150, a: 255 }
+  tab = open_after_calls(8)
+  expect color_of(tab, 7, 31.0, 20.0) == purple and color_of(tab, 7, 35.0, 5.0) != purple
+  tab.click("Next call")
+  wait(3s)
+  expect color_of(tab, 8, 31.0, 20.0) != purple and color_of(tab, 8, 35.0, 5.0) == purple
 }

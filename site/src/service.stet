@@ -4,6 +4,7 @@ import ./rules/calendar { last_day }
 import ./rules/cubicle { Cubicle }
 import ./rules/grid { Point }
 import ./rules/office { Office }
+import ./rules/routes { routes_in }
 import ./rules/timetable { Phase, day_length }
 
 // On the express the nights are faint, or the screen would flash.
@@ -26,8 +27,10 @@ pub var ambient_seconds = 0.0
 
 // The office before its latest change, and the seconds since, by which the change is animated.
 pub var before = Office()
+pub var lines_before = List<List<Point>>()
 pub var changed_for = 0.0
 
+pub live colleagues_lines = routes_in(@office)
 pub live phase = Phase.at(@seconds)
 pub live has_last_call_begun = @office.day == last_day and @office.has_rung
 
@@ -54,6 +57,7 @@ fn pass_time(elapsed: F64) {
 
 fn next_morning() {
   @before = @office
+  @lines_before = @colleagues_lines
   @changed_for = 0.0
   @seconds = 0.0
   @office.next_morning()
@@ -68,9 +72,10 @@ pub fn skip_to_next_call() {
 }
 
 pub fn add_cubicle(wanted: Point) -> Cubicle? {
-  was = copy @office
+  (was, lines) = (copy @office, copy @colleagues_lines)
   added = try @office.add_cubicle(wanted)
   @before = was
+  @lines_before = lines
   @changed_for = 0.0
   added
 }

@@ -26,9 +26,14 @@ pub fn whole_office(office: Office, canvas: Vector) -> Placement {
 
 pub fn whole_floor(canvas: Vector) -> Placement { fitting(last_corner, last_far_corner, canvas) }
 
+// Any width that's left over shows more of the floor before it shows what's outside the walls.
 fn fitting(corner: Vector, far_corner: Vector, canvas: Vector) -> Placement {
   size = far_corner - corner
-  centered_on(corner + size / 2.0, min(canvas.x / size.x, canvas.y / size.y), canvas)
+  scale = min(canvas.x / size.x, canvas.y / size.y)
+  half_width = min(canvas.x / scale, last_far_corner.x - last_corner.x) / 2.0
+  var center = corner + size / 2.0
+  center.x = min(max(center.x, last_corner.x + half_width), last_far_corner.x - half_width)
+  centered_on(center, scale, canvas)
 }
 
 pub fn centered_on(center: Vector, scale: F64, canvas: Vector) -> Placement {

@@ -6,20 +6,21 @@ import ../rules/grid { floor }
 import ../rules/red_line
 import ./color { Color, Inks, hex, white }
 import ./pen { Pen }
+import ./people
 import ./vector { Vector, at, outline, spot }
 
-const walls = outline(at(-1.5, -1.0), at(F64(floor.right) + 3.0, F64(floor.bottom) + 2.5))
+const room = outline(at(-1.5, -1.0), at(F64(floor.right) + 3.0, F64(floor.bottom) + 2.5))
 
 // The carpet is banded like a map's fare zones, by how far it is from the window.
 pub fn draw_floor(pen: Pen, inks: Inks) {
-  pen.clipped(walls, () => {
+  pen.clipped(room, () => {
     for zone in reverse 1..=5 {
       color = if zone % 2 == 0 { inks.carpet } else { inks.paper }
       pen.polygon(octagon(spot(red_line.window) - at(5.0, 0.0), 16.0 * F64(zone)), color)
     }
   })
 
-  pen.line(walls, 0.3, inks.partition)
+  pen.line(room, 0.3, inks.partition)
 }
 
 fn octagon(center: Vector, radius: F64) -> List<Vector> {
@@ -29,20 +30,30 @@ fn octagon(center: Vector, radius: F64) -> List<Vector> {
   })
 }
 
-// A cubicle is lowered into place as `landed` goes from 0 to 1. `accent` is its line's color.
-pub fn draw_cubicle(pen: Pen, cubicle: Cubicle, accent: Color?, landed: F64, inks: Inks) {
+// A cubicle is lowered into place as `landed` goes from 0 to 1. Its worker fades in with
+// `occupied`.
+pub fn draw_cubicle(
+  pen: Pen,
+  cubicle: Cubicle,
+  inks: Inks,
+  walls: Color? = none,
+  landed: F64 = 1.0,
+  occupied: F64 = 0.0,
+) {
   height = (1.0 - landed) * (1.0 - landed)
+  center = spot(cubicle.center) - at(0.0, 3.0 * height)
   variety = cubicle.center.x * 7 + cubicle.center.y * 13
-  pen.place(
-    spot(cubicle.center) - at(0.0, 3.0 * height),
-    scale: 1.0 + height,
-    opacity: landed,
-    () => {
-      pen.context.rotate(F64(quarter_turns(cubicle)) * tau / 4.0)
-      draw_booth(pen, accent else inks.partition, inks)
-      draw_belongings(pen, variety, inks)
-    },
-  )
+  shirt = hex([0x7f93b8, 0xb88f8a, 0x8aa896, 0x6d7590][variety.floor_mod(4)])
+  pen.place(center, scale: 1.0 + height, opacity: landed, () => {
+    pen.context.rotate(F64(quarter_turns(cubicle)) * tau / 4.0)
+    draw_booth(pen, walls else inks.partition, inks)
+    draw_belongings(pen, variety, inks)
+    pen.place(
+      Vector {},
+      opacity: occupied,
+      () => people.draw_seated(pen, people.worker(variety / 3, shirt)),
+    )
+  })
 }
 
 // A station's cubicle opens toward its platform.
@@ -71,7 +82,7 @@ fn draw_booth(pen: Pen, accent: Color, inks: Inks) {
     at(-0.8, 1.25), at(-1.25, 1.25), at(-1.25, -1.25), at(1.25, -1.25), at(1.25, 1.25),
     at(0.8, 1.25),
   ]
-  pen.line(partitions, 0.18, inks.partition)
+  pen.line(partitions, 0.18, accent)
 }
 
 fn draw_belongings(pen: Pen, variety: Int, inks: Inks) {

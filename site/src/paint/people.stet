@@ -1,6 +1,6 @@
-// Draws the people, who stand up out of the map, and what they say.
+// Draws the people, who stand up out of the map.
 import ./color { Color, cord_red, hex, lamplight, navy, white }
-import ./pen { Lettering, Pen, in_two_lines }
+import ./pen { Pen }
 import ./vector { Vector, at }
 
 pub data Looks { clothes: Color, skin: Color, hair: Color }
@@ -9,6 +9,13 @@ const cleaner = Looks { clothes: hex(0x8fd0c8), skin: hex(0xc98f68), hair: hex(0
 
 // Martin's height, which is where his words come from.
 pub const head_height = 3.9
+
+// Any number will choose somebody's looks.
+pub fn worker(number: Int, clothes: Color) -> Looks {
+  skins = [0xf5d0b5, 0xb97c50, 0xe9b490, 0xf2c6a4, 0x7a4b2e]
+  hairs = [0xc9c9d2, 0x211a1c, 0xb5622c, 0xd9b24c, 0x211a1c]
+  Looks { clothes, skin: hex(skins[number.floor_mod(5)]), hair: hex(hairs[number.floor_mod(5)]) }
+}
 
 // A person whose feet are at the origin. `stride` swings from -1 to 1 as they walk.
 pub fn draw_person(pen: Pen, looks: Looks, stride: F64) {
@@ -66,36 +73,4 @@ pub fn draw_cleaner(pen: Pen, feet: Vector, stride: F64, opacity: F64) {
     pen.line([at(0.4, -1.4), at(1.4, -0.2)], 0.14, white)
     pen.box(at(1.1, -0.35), at(0.9, 0.4), lamplight, radius: 0.15)
   })
-}
-
-// A speech bubble. It's drawn in the screen's pixels, so that it can be read at any zoom, and it's
-// left out if whoever is speaking is off the screen.
-pub fn draw_speech(
-  pen: Pen,
-  words: Str,
-  tip: Vector,
-  is_below: Bool,
-  color: Color,
-  screen: Vector,
-) {
-  if not (0.0 <= tip.x <= screen.x and 0.0 <= tip.y <= screen.y) { return }
-
-  style = Lettering {
-    size: if screen.x < 600.0 { 12.0 } else { 15.0 },
-    color: navy,
-    weight: 500,
-    max_width: screen.x,
-  }
-
-  lines = in_two_lines(words, 28)
-  widest = lines.map(line => pen.width_of(line, style)).max() else 0.0
-  spacing = 1.25 * style.size
-  size = at(widest + 22.0, F64(lines.size) * spacing + 12.0)
-  edge = tip.y + (if is_below { 10.0 } else { -10.0 })
-  left = max(4.0, min(tip.x - 22.0, screen.x - size.x - 4.0))
-  corner = at(left, if is_below { edge } else { edge - size.y })
-  pen.polygon([tip, at(tip.x - 6.0, edge), at(tip.x + 6.0, edge)], color)
-  pen.box(corner, size, white, radius: 9.0)
-  pen.stroke(2.0, color)
-  pen.write_lines(lines, corner + size / 2.0, spacing, style)
 }

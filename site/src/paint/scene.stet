@@ -1,30 +1,32 @@
 // Puts the whole picture together, from the back to the front.
 import extra/gestures { Placement }
-import ../rules/calendar { last_day }
-import ../rules/cubicle { Cubicle, Station, passing_distance }
-import ../rules/memory { Memory }
+import ../rules/cubicle { Cubicle, Station }
+import ../rules/grid { Point }
+import ../rules/memory
 import ../rules/office { Office }
 import ../rules/plan
-import ../rules/red_line
-import ../rules/story
+import ../rules/staff { colleagues }
 import ../rules/timetable { Phase }
+import ./cast
 import ./color { Color, Inks, cord_red }
 import ./framing
 import ./furniture
-import ./lines { cord_width }
+import ./lines { Stroke }
+import ./network { line_colors }
 import ./pen { Pen }
-import ./people
 import ./sky { Sky }
 import ./stations
-import ./vector { Vector, along, at, progress, spot }
+import ./vector { Vector, at, progress, spot }
 import ./wall
 
 // All that one frame is drawn from.
 pub data Scene {
   office: read Office,
+  routes: [List<Point>],
   before: read Office,  // The office before its latest change.
-  changed_for: F64,     // The seconds since that change.
-  seconds: F64,         // The time of day, as the timetable has it.
+  routes_before: [List<Point>],
+  changed_for: F64,  // The seconds since that change.
+  seconds: F64,      // The time of day, as the timetable has it.
   ambient_seconds: F64,
   recalled: Station?,
   hovered: Station?,
@@ -36,123 +38,111 @@ pub data Scene {
 
 pub fn Scene.draw(self, pen: Pen) {
   pen.box(Vector {}, @screen + at(1.0, 1.0), @inks.wall)
-  pen.place(@on_screen(Vector {}), scale: @placement.scale, () => {
+  pen.place(framing.on_canvas(@placement, Vector {}), scale: @placement.scale, () => {
     @draw_room(pen)
     @draw_lines(pen)
     @draw_cubicles(pen)
+    network.draw_stops(pen, @office.day, @inks)
     @draw_stations(pen)
     @draw_preview(pen)
-    @draw_people(pen)
+    cast.draw_people(pen, self)
   })
 
-  @draw_speech(pen)
+  cast.draw_speech(pen, self)
 }
 
-fn Scene.on_screen(self, place: Vector) -> Vector { framing.on_canvas(@placement, place) }
+// While a call is recalled, it's that day's lunchtime again.
+pub fn Scene.time_shown(self) -> F64 {
+  if @recalled is none { @seconds } else { Phase.talking.start }
+}
 
-// The window goes back to the lunchtime of a call that's being recalled.
-fn Scene.day_shown(self) -> Memory { memory.recall(@recalled?.topic else :story(@office.day)) }
+// This is 1 while people are at work, and fades to 0 as they go home.
+pub fn Scene.attendance(self) -> F64 { 1.0 - timetable.darkness_at(@time_shown()) }
+
+// The cubicle whose call is being recalled, or else today's.
+pub fn Scene.featured(self) -> Cubicle {
+  recalled = @office.cubicles.first_where(it => it.station is not none and it.station == @recalled)
+  recalled else plan.story_cubicle(@office.day)
+}
 
 fn Scene.draw_room(self, pen: Pen) {
+  day = memory.recall(@recalled?.topic else :story(@office.day))
   sky = Sky {
-    weather: @day_shown().call.weather,
-    hour: timetable.hour_at(if @recalled is none { @seconds } else { Phase.at_window.start }),
+    weather: day.call.weather,
+    hour: timetable.hour_at(@time_shown()),
     darkness: @inks.darkness,
     seconds: @ambient_seconds,
   }
 
   furniture.draw_floor(pen, @inks)
   wall.draw_daylight(pen, sky)
-  wall.draw_wall(pen, @day_shown().date, sky, @inks)
+  wall.draw_wall(pen, day.date, sky, @inks)
+  network.draw_key(pen, @office.day, @inks)
 }
 
 // A new cubicle lands first, and then the lines make way for it.
 fn Scene.landed(self) -> F64 { progress(@changed_for, 0.0, 0.7) }
-fn Scene.rerouted(self) -> F64 { progress(@changed_for, 0.5, 1.7) }
+fn Scene.rerouted(self) -> F64 { progress(@changed_for, 0.5, 1.5) }
+
+fn Scene.draw_lines(self, pen: Pen) {
+  for i, route in @routes {
+    stroke = Stroke {
+      width: 0.42,
+      color: line_colors[i].blend(@inks.paper, 0.7 * @inks.darkness),
+      edge: @inks.paper,
+    }
+
+    lines.draw_rerouting(pen, @routes_before.get(i) else [], route, @rerouted(), stroke)
+  }
+
+  if @preview is some(preview) { lines.draw_dotted(pen, preview.cord, 0.3, cord_red) }
+  lines.draw_glow(pen, @office.cord, cord_red.faded(@inks.darkness))
+  cord = Stroke { width: 0.72, color: cord_red, edge: @inks.paper }
+  lines.draw_rerouting(pen, @before.cord, @office.cord, @rerouted(), cord)
+}
 
 fn Scene.is_new(self, number: Int, cubicle: Cubicle) -> Bool {
   number >= @before.cubicles.size or cubicle.due > @before.day
 }
 
-fn Scene.draw_lines(self, pen: Pen) {
-  if @preview is some(preview) { lines.draw_dotted(pen, preview.cord, 0.3, cord_red) }
-  lines.draw_rerouting(pen, @before.cord, @office.cord, @rerouted(), cord_width, cord_red, @inks)
-}
-
 fn Scene.draw_cubicles(self, pen: Pen) {
   for number, cubicle in @office.cubicles {
-    if cubicle.due <= @office.day {
-      accent = if cubicle.station is none { none } else { some(cord_red) }
-      landed = if @is_new(number, cubicle) { @landed() } else { 1.0 }
-      furniture.draw_cubicle(pen, cubicle, accent, landed, @inks)
-    } else if cubicle.due == @office.day + 1 {
+    if cubicle.due == @office.day + 1 {
       furniture.draw_tape(pen, spot(cubicle.center), @inks.partition)
     }
+
+    if cubicle.due > @office.day { continue }
+
+    // Those who have lines are out walking them.
+    owner = owners_color(cubicle)
+    occupied = if owner is none { @attendance() } else { 0.0 }
+    landed = if @is_new(number, cubicle) { @landed() } else { 1.0 }
+    furniture.draw_cubicle(pen, cubicle, @inks, walls: owner, landed: landed, occupied: occupied)
   }
+}
+
+fn owners_color(cubicle: Cubicle) -> Color? {
+  if cubicle.station?.topic == :story(0) { return cord_red }
+  line_colors[try colleagues.find_where(it => it.cubicle() == cubicle)]
 }
 
 fn Scene.draw_stations(self, pen: Pen) {
   stations.draw_terminus(pen, @inks)
   featured = @featured().center
-  for cubicle in @office.cubicles {
+  for number, cubicle in @office.cubicles {
     if not @office.is_named(cubicle) { continue }
-    is_featured = cubicle.center == featured
-    if is_featured { stations.draw_ringing(pen, cubicle, @ambient_seconds) }
-    stations.draw_platform(pen, cubicle, if cubicle.station == @hovered { 1.3 } else { 1.0 })
-    stations.draw_name(pen, cubicle, is_featured or cubicle.station == @hovered, @inks)
+    (is_featured, is_hovered) = (cubicle.center == featured, cubicle.station == @hovered)
+    pen.place(Vector {}, opacity: if @is_new(number, cubicle) { @rerouted() } else { 1.0 }, () => {
+      if is_featured { stations.draw_ringing(pen, cubicle, @ambient_seconds) }
+      stations.draw_name(pen, cubicle, is_featured or is_hovered, @inks)
+      stations.draw_platform(pen, cubicle, if is_hovered { 1.3 } else { 1.0 })
+    })
   }
 }
 
 fn Scene.draw_preview(self, pen: Pen) {
   preview = @preview else return
   cubicle = preview.cubicles.last() else return
-  pen.place(Vector {}, opacity: 0.55, () => furniture.draw_cubicle(pen, cubicle, none, 1.0, @inks))
+  pen.place(Vector {}, opacity: 0.55, () => furniture.draw_cubicle(pen, cubicle, @inks))
   furniture.draw_tape(pen, spot(cubicle.center), @inks.text)
-}
-
-// The cubicle whose call is being recalled, or else today's.
-fn Scene.featured(self) -> Cubicle {
-  recalled = @office.cubicles.first_where(it => it.station is not none and it.station == @recalled)
-  recalled else plan.story_cubicle(@office.day)
-}
-
-fn Scene.martin(self) -> Vector {
-  stop = F64(@talking_place(@featured()))
-  if @recalled is not none { return along(@office.cord, stop) }
-  along(@office.cord, timetable.steps_walked(@seconds, stop, F64(@office.cord.size - 1)))
-}
-
-// He goes a little past a station if he would otherwise stand in front of its name, or his desk.
-fn Scene.talking_place(self, cubicle: Cubicle) -> Int {
-  is_name_above = cubicle.platform() == cubicle.center.moved(:north, steps: passing_distance)
-  steps = red_line.position(@office.cord, cubicle) + (if is_name_above { 4 } else { 0 })
-  steps.clamp(3, @office.cord.size - 1)
-}
-
-fn Scene.draw_people(self, pen: Pen) {
-  stride = (@ambient_seconds * 14.0).sin()
-  age = F64(@office.day) / F64(last_day)
-  match if @recalled is none { Phase.at(@seconds) } else { Phase.talking } {
-    :morning => people.draw_martin_seated(pen, spot(plan.story_cubicle(0).center), age)
-    :talking | :at_window => people.draw_martin(pen, @martin(), 0.0, age)
-    :setting_off | :going_on | :going_back => people.draw_martin(pen, @martin(), stride, age)
-    :night => {
-      steps = F64(@office.cord.size - 1) - 24.0 * timetable.share_of_phase(@seconds)
-      opacity = progress(@inks.darkness, 0.5, 1.0)
-      people.draw_cleaner(pen, along(@office.cord, steps), stride, opacity)
-    }
-  }
-}
-
-fn Scene.draw_speech(self, pen: Pen) {
-  if @recalled is not none { return }
-  words = timetable.words_at(@seconds, story.calls[@office.day]) else return
-  @say(pen, words, @martin(), cord_red)
-}
-
-// Near the north wall a bubble hangs below the speaker, so that it doesn't hide the sky.
-fn Scene.say(self, pen: Pen, words: Str, feet: Vector, color: Color) {
-  is_below = feet.y < 7.0
-  tip = @on_screen(feet + at(0.0, if is_below { 1.0 } else { -people.head_height }))
-  people.draw_speech(pen, words, tip, is_below, color, @screen)
 }

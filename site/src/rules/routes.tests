@@ -7,6 +7,9 @@ expect colleagues.map(it => it.arrives) == colleagues.map(it => it.arrives).sort
 expect [7, 8, 14, 38].map(day => staff.messenger(day).map(i => colleagues[i].name) else "")
   == ["", "Anita", "Dot", "Gordon"]
 
+expect staff.report(25) == "Tell her to get the washing in."
+expect staff.report(34) == "Rain today. Thought you'd like to know."
+
 // Each line keeps to map angles, and goes through no cubicle.
 pub fn expect_threaded(office: Office) {
   for route in routes_in(office) {

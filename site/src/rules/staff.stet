@@ -3,6 +3,7 @@ import ./calendar { Weather }
 import ./cubicle { Cubicle, passing_distance }
 import ./grid { Area, Heading, Point }
 import ./search { Pose }
+import ./story
 
 pub data Landmark { name: Text, pose: Pose }
 
@@ -57,7 +58,7 @@ pub const colleagues: List<Colleague> = [
     reroutes: 23,
     errand: landmark("Copier", 78, 44, :west),
     door: pose(69, 40, :north_west),
-    haunt: landmark("Water Cooler", 21, 35, :west),
+    haunt: landmark("Cooler", 20, 34, :west),
     lane: 2,
   },
   Colleague {
@@ -100,7 +101,17 @@ pub fn messenger(day: Int) -> Int? {
   if rerouted.is_empty() { none } else { rerouted[(day - 1) % rerouted.size] }
 }
 
-pub table report(weather: Weather) -> Str {
+// What the messenger says. They go on coming after there's nobody to tell.
+pub fn report(day: Int) -> Text {
+  weather = story.calls[day].weather
+  if day <= story.last_call_with_mum {
+    message_for_mum(weather)
+  } else {
+    "{weather.label} today. Thought you'd like to know."
+  }
+}
+
+table message_for_mum(weather: Weather) -> Str {
   :sun     => "Not a cloud, Martin."
   :heat    => "Tell her it's baking."
   :cloud   => "Just grey today. Sorry."

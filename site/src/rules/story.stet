@@ -5,6 +5,8 @@ import ./calendar { Weather }
 // He says `lines` on the way, and `sky` at the window. The station's name is among his words.
 pub data Call { name: Text, weather: Weather, lines: List<Text>, sky: Text }
 
+pub const last_call_with_mum = 33
+
 pub const calls: List<Call> = [
   Call {
     name: "Hello, It's Me",

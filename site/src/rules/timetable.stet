@@ -55,6 +55,15 @@ pub fn steps_walked(seconds: F64, station: F64, window: F64) -> F64 {
   from + (to - from) * eased(share_of_phase(seconds))
 }
 
+pub const chat_length = 2.7
+
+// How many steps along their line a colleague is. They get to its end at `arrival` and stop for a
+// chat, and for the rest of the day they go up and down it.
+pub fn steps_strolled(seconds: F64, arrival: F64, length: F64) -> F64 {
+  seconds_away = max(arrival - seconds, max(0.0, seconds - arrival - chat_length))
+  ((8.0 * seconds_away).floor_mod(2.0 * length) - length).abs()
+}
+
 // Makes a change from 0 to 1 start and stop gently.
 pub fn eased(share: F64) -> F64 { share * share * (3.0 - 2.0 * share) }
 

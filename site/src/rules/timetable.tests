@@ -14,3 +14,8 @@ test "the night ends where the next day begins" {
   expect [0.0, 12.0, 16.0, day_length].map(darkness_at) == [0.0, 0.0, 1.0, 0.0]
   expect hour_at(day_length) == hour_at(0.0) + 24.0
 }
+
+test "a colleague waits at the end of the line, and turns round at its start" {
+  steps = [0.0, 1.0, 3.0, 4.0, 6.5].map(seconds => steps_strolled(seconds, 4.0, 24.0))
+  expect steps == [8.0, 0.0, 16.0, 24.0, 24.0]
+}
