@@ -33,6 +33,13 @@ main {
   border-left: 1px solid var(--rule);
 }
 
+.panel > footer {
+  display: flex;
+  justify-content: space-between;
+  padding: 0.35rem 0.6rem;
+  border-top: 1px solid var(--rule);
+}
+
 h1 {
   display: flex;
   align-items: center;

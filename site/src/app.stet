@@ -1,10 +1,13 @@
 import icons { Icon }
+import widgets/dialog
 import widgets/toasts
 import widgets/tooltips
 import ./call_card { CallCard }
+import ./camera
 import ./controls { Controls }
 import ./line_diagram { LineDiagram }
 import ./recollection
+import ./service
 import ./stage { Stage }
 
 view Page() {
@@ -15,8 +18,27 @@ view Page() {
       <h1><Icon name={icons.phone}/>"Change Here for Mum"</h1>
       <CallCard/>
       <LineDiagram/>
+      <footer>
+        <button class="ghost small" on.click={await start_again()}>
+          <Icon name={icons.rotate_ccw}/>"Start again"
+        </button>
+      </footer>
     </div>
+    <dialog.ConfirmDialog/>
     <toasts.ToastList/>
     <tooltips.Tooltips/>
   </main>
+}
+
+fn start_again() {
+  detail = "Every station will go, along with the cubicles that you added."
+  if await dialog.confirm(
+    "Go back to the first day?",
+    detail: detail,
+    accept: "Clear the floor",
+    is_destructive: true,
+  ) {
+    service.start_again()
+    camera.zoom(0.0)
+  }
 }

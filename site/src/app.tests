@@ -55,8 +55,8 @@ test "the tree in the window turns with the seasons" {
 test "Anita's line goes to the fax, until she reroutes it by the window to Martin's desk" {
   purple = TestColor { r: 155, g: 58, b: 150, a: 255 }
   tab = open_after_calls(8)
-  expect color_of(tab, 7, 31.0, 20.0) == purple and color_of(tab, 7, 35.0, 5.0) != purple
+  expect color_of(tab, 7, 32.0, 20.0) == purple and color_of(tab, 7, 35.0, 5.0) != purple
   tab.click("Next call")
   wait(3s)
-  expect color_of(tab, 8, 31.0, 20.0) != purple and color_of(tab, 8, 35.0, 5.0) == purple
+  expect color_of(tab, 8, 32.0, 20.0) != purple and color_of(tab, 8, 35.0, 5.0) == purple
 }

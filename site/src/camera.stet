@@ -59,9 +59,10 @@ pub fn zoom(factor: F64) {
   @chosen = if factor == 0.0 { none } else { moved(@target, motion) }
 }
 
-fn moved(take from: Placement, motion: Motion) -> Placement {
-  from.follow(motion, min_scale: @smallest_scale, max_scale: largest_scale)
-  framing.kept_in_sight(from, @size)
+fn moved(from: Placement, motion: Motion) -> Placement {
+  var to = from
+  to.follow(motion, min_scale: @smallest_scale, max_scale: largest_scale)
+  framing.kept_in_sight(to, @size)
 }
 
 pub fn place_under(event: PointerEvent) -> Vector {

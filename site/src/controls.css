@@ -10,3 +10,11 @@
 
 .today { display: grid; flex: 1 0 14.5rem; margin: 0; line-height: 1.25; }
 .today span { font-size: 0.85rem; color: var(--muted-foreground); }
+
+@media (max-width: 980px) {
+  .controls { gap: 0.35rem; padding: 0.4rem 0.6rem; }
+  .segmented { flex: 1; }
+  .segmented button { flex: 1; padding-inline: 0.4rem; }
+  .today { display: flex; flex-basis: 100%; justify-content: space-between; font-size: 0.85rem; }
+  .optional { display: none; }
+}

@@ -5,36 +5,29 @@ import ./recollection
 import ./rules/calendar { date_of, in_words }
 import ./service { Pace }
 
+live status = if recollection.station is not none {
+  "Held while you remember"
+} else if service.has_last_call_begun {
+  "End of the line"
+} else {
+  service.phase.label
+}
+
 pub view Controls() {
   <div class="controls">
     <p class="today">
-      <strong>{in_words(date_of(service.office.day))}</strong>
-      <span>
-        if recollection.station is none { {service.phase.label} } else { "Held while you remember" }
-      </span>
+      <strong>{in_words(date_of(service.office.day))}</strong><span>{@status}</span>
     </p>
     <PauseButton/>
-    <div class="segmented" role="group" aria-label="Pace">
-      for pace in Pace.all {
-        <button aria-pressed={pace == service.pace} on.click={service.set_pace(pace)}>
-          {pace.label}
-        </button>
-      }
-    </div>
+    <PaceButtons/>
     <button
       aria-label="Add a cubicle"
       data-tip="Or click the floor to choose where"
       on.click={pointing.build_anywhere()}
     >
-      <Icon name={icons.square_plus}/><span class="wide-only">"Add a cubicle"</span>
+      <Icon name={icons.square_plus}/><span class="optional">"Add a cubicle"</span>
     </button>
-    <button
-      class="primary"
-      disabled={service.has_last_call_begun}
-      on.click={service.skip_to_next_call()}
-    >
-      <Icon name={icons.phone}/>"Next call"
-    </button>
+    <OnwardButton/>
   </div>
 }
 
@@ -43,5 +36,30 @@ view PauseButton() {
 
   <button class="icon" aria-label={@label} data-tip={@label} on.click={service.toggle_pause()}>
     <Icon name={if service.is_paused { icons.play } else { icons.pause }}/>
+  </button>
+}
+
+view PaceButtons() {
+  <div class="segmented" role="group" aria-label="Pace">
+    for pace in Pace.all {
+      <button aria-pressed={pace == service.pace} on.click={service.set_pace(pace)}>
+        {pace.label}
+      </button>
+    }
+  </div>
+}
+
+// Once there are no more calls to come, it goes through the old ones.
+view OnwardButton() {
+  live is_over = service.has_last_call_begun
+  live label = if @is_over { "Read down the line" } else { "Next call" }
+
+  <button
+    class="primary"
+    aria-label={@label}
+    on.click={if @is_over { recollection.read_on() } else { service.skip_to_next_call() }}
+  >
+    <Icon name={if @is_over { icons.book_open } else { icons.skip_forward }}/>
+    <span class="optional">{@label}</span>
   </button>
 }

@@ -19,3 +19,8 @@ pub fn close() { @station = none }
 
 // The station that's this many stops down the line from the featured one.
 pub fn neighbor(stops: Int) -> Station? { @line.get((try @line.find(try @featured)) + stops) }
+
+// Goes to the next station, or from the last one back to the first.
+pub fn read_on() {
+  @station = if neighbor(1) is none { @line.first() } else { neighbor(1) }
+}

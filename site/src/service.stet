@@ -1,10 +1,11 @@
 // The office's state, and the passing of its days.
+import storage
 import ./recollection
 import ./rules/calendar { last_day }
 import ./rules/cubicle { Cubicle }
 import ./rules/grid { Point }
 import ./rules/office { Office }
-import ./rules/routes { routes_in }
+import ./rules/routes { routes_among }
 import ./rules/timetable { Phase, day_length }
 
 // On the express the nights are faint, or the screen would flash.
@@ -17,22 +18,40 @@ pub table Pace | label: Str | speed: F64 | night_depth: F64 {
 // The last day never ends. It leaves him at the window.
 const closing_time = Phase.at_window.end() - 0.1
 
-pub var office = Office()
-pub var seconds = 0.0
+// Stations keep their names for good, so the office outlasts a reload.
+live saved = storage.slot("office", Office(), on.outside_change: catch_up())
+
+pub live office = @saved.value
+pub var seconds = starting_time(@office)
 pub var pace = Pace.stopping
 pub var is_paused = Window.matches_media("(prefers-reduced-motion: reduce)")
 
-// Rain falls and people stroll by this clock, whatever the pace.
+// Rain falls and clouds drift by this clock, whatever the pace.
 pub var ambient_seconds = 0.0
 
-// The office before its latest change, and the seconds since, by which the change is animated.
-pub var before = Office()
-pub var lines_before = List<List<Point>>()
+// The map before its latest change, and the seconds since, by which the change is animated.
+pub var before = @office
+pub var routes_before = List<List<Point>>()
 pub var changed_for = 0.0
 
-pub live colleagues_lines = routes_in(@office)
+// The routes take a while to find, so they follow just the parts of the office that they depend on.
+live day = @office.day
+live cubicles = @office.present()
+live cord = @office.cord
+pub live routes = routes_among(@cubicles, @cord, @day)
+
 pub live phase = Phase.at(@seconds)
-pub live has_last_call_begun = @office.day == last_day and @office.has_rung
+pub live has_last_call_begun = @day == last_day and @office.has_rung
+
+fn starting_time(of: Office) -> F64 {
+  if of.has_rung { Phase.talking.start } else { 0.0 }
+}
+
+// Another tab has changed the office, so this one's clock may be on the wrong side of lunch.
+fn catch_up() {
+  recollection.close()
+  if @office.has_rung != (@seconds >= Phase.talking.start) { @seconds = starting_time(@office) }
+}
 
 pub fn set_pace(to: Pace) { @pace = to }
 
@@ -50,32 +69,42 @@ pub fn tick(elapsed: F64) {
 
 fn pass_time(elapsed: F64) {
   @seconds += elapsed * @pace.speed
-  if @office.day == last_day { @seconds = min(@seconds, closing_time) }
-  if @seconds >= Phase.talking.start and not @office.has_rung { @office.ring() }
+  if @day == last_day { @seconds = min(@seconds, closing_time) }
+  if @seconds >= Phase.talking.start and not @office.has_rung { @saved.change(it => it.ring()) }
   if @seconds >= day_length { next_morning() }
 }
 
+// If two tabs get to the morning together, only one day passes.
 fn next_morning() {
-  @before = @office
-  @lines_before = @colleagues_lines
-  @changed_for = 0.0
+  animate_from(@office, @routes)
   @seconds = 0.0
-  @office.next_morning()
+  today = @day
+  @saved.change(it => if it.day == today { it.next_morning() })
+}
+
+fn animate_from(was: Office, old_routes: [List<Point>]) {
+  @before = was
+  @routes_before = old_routes
+  @changed_for = 0.0
 }
 
 pub fn skip_to_next_call() {
-  if @has_last_call_begun { return }
   recollection.close()
   if @office.has_rung { next_morning() }
   @seconds = Phase.talking.start
-  @office.ring()
+  @saved.change(it => it.ring())
 }
 
 pub fn add_cubicle(wanted: Point) -> Cubicle? {
-  (was, lines) = (copy @office, copy @colleagues_lines)
-  added = try @office.add_cubicle(wanted)
-  @before = was
-  @lines_before = lines
-  @changed_for = 0.0
+  (was, old_routes) = (copy @office, copy @routes)
+  added = try @saved.change(it => it.add_cubicle(wanted))
+  animate_from(was, old_routes)
   added
+}
+
+pub fn start_again() {
+  recollection.close()
+  @saved.set(Office())
+  animate_from(@office, [])
+  @seconds = 0.0
 }

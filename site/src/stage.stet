@@ -72,9 +72,9 @@ fn paint(pen: Pen) {
   darkness = timetable.darkness_at(service.seconds) * service.pace.night_depth
   scene = Scene {
     office: service.office,
-    routes: service.colleagues_lines,
+    routes: service.routes,
     before: service.before,
-    routes_before: service.lines_before,
+    routes_before: service.routes_before,
     changed_for: service.changed_for,
     seconds: service.seconds,
     ambient_seconds: service.ambient_seconds,

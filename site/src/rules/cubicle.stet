@@ -1,9 +1,10 @@
 import json { Json }
+import ./calendar { Day }
 import ./grid { Area, Point }
 
 // The call that a station is named from. The story has one for each day. A cubicle that a visitor
 // adds gets an aside, which is small talk from a lunchtime shortly before that day.
-pub type Topic = story(day: Int) | aside(number: Size, day: Int)
+pub type Topic = story(day: Day) | aside(number: Size, day: Day)
 pub Topic is Json
 
 // `platform` is the point beside its cubicle where the red line stops.
@@ -11,7 +12,7 @@ pub data Station { name: Text, topic: Topic, platform: Point }
 pub Station is Json
 
 // A cubicle covers three points by three. Its place is kept clear until the day that it's `due`.
-pub data Cubicle { center: Point, due: Int, station: Station? = none }
+pub data Cubicle { center: Point, due: Day, station: Station? = none }
 pub Cubicle is Json
 
 // A line that's this many steps from a cubicle's center runs along its wall.

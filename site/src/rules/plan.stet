@@ -39,12 +39,15 @@ const back_office = [
   (77, 32), (80, 14), (81, 34), (84, 23), (85, 34), (89, 34), (89, 30), (70, 2),
 ]
 
-// The words on the floor that aren't stations' names.
-pub const signs: List<Area> = colleagues.flat_map(it => [it.errand.area(), it.haunt.area()])
-  + [Area { left: 52, top: 0, right: 65, bottom: 2 }]
+const landmarks = colleagues.flat_map(it => [it.errand.area(), it.haunt.area()])
+const window_sign = Area { left: 52, top: 0, right: 65, bottom: 2 }
+pub const colleagues_lanes = Area { left: 19, top: 0, right: 48, bottom: 5 }
 
-// Nothing is built on a sign, or on the colleagues' lanes from the window to Martin's desk.
-pub const fixtures: List<Area> = signs + [Area { left: 19, top: 0, right: 48, bottom: 5 }]
+// Nothing is built on these.
+pub const fixtures: List<Area> = landmarks + [window_sign, colleagues_lanes]
+
+// The words on the floor that aren't stations' names.
+pub const signs: List<Area> = landmarks.map(it => Area { ..it, top: it.bottom }) + [window_sign]
 
 pub fn right_of_way() -> List<Point> { path_through(corners.map(((x, y)) => Point(x, y))) }
 

@@ -2,7 +2,6 @@
 import ./staff { Colleague, colleagues }
 import ./cubicle { Cubicle }
 import ./grid { Area, Point, path_through }
-import ./office { Office }
 import ./plan
 import ./search { Pose, Terrain, step_cost }
 
@@ -11,14 +10,15 @@ const line_toll = 5 * step_cost
 const name_toll = 14 * step_cost
 
 // The lines of those who have arrived, in the order that they're listed in `colleagues`.
-pub fn routes_in(office: Office) -> List<List<Point>> {
-  var terrain = terrain_of(office.present(), office.cord)
-  var routes = List<List<Point>>()
-  for colleague in colleagues {
-    if colleague.arrives > office.day { break }
-    route = route_of(colleague, office.day, terrain) else panic("{colleague.name} is walled in")
-    terrain.add_toll(route, line_toll)
-    routes.push(route)
+pub fn routes_among(cubicles: [Cubicle], cord: [Point], day: Int) -> List<List<Point>> {
+  arrived = colleagues.filter(colleague => colleague.arrives <= day)
+  var terrain = terrain_of(cubicles, cord)
+  var routes = List.filled(arrived.size, List<Point>())
+
+  // The inside lane goes first, so that the others curve round it without crossing.
+  for i in List.filled_by(arrived.size, i => i).sorted_by(i => -arrived[i].lane) {
+    routes[i] = route_of(arrived[i], day, terrain) else panic("{arrived[i].name} is walled in")
+    terrain.add_toll(routes[i], line_toll)
   }
 
   routes
@@ -35,9 +35,11 @@ fn route_of(colleague: Colleague, day: Int, terrain: Terrain) -> List<Point>? {
   to_door + (try terrain.find_path(colleague.door, window))[1..] + to_desk[1..]
 }
 
-// Only cubicles are walls. There's an aisle round each of those, so there's always a way through.
+// There's an aisle round every cubicle, so there's always a way through. The lanes to Martin's desk
+// can only be entered from the window's end.
 fn terrain_of(cubicles: [Cubicle], cord: [Point]) -> Terrain {
   var terrain = Terrain()
+  terrain.wall_off(Area { ..plan.colleagues_lanes, right: staff.window_column - 1 }.points())
   terrain.add_toll(cord, line_toll)
   for sign in plan.signs { terrain.add_toll(sign.points(), name_toll) }
   for cubicle in cubicles {

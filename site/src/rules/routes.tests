@@ -1,5 +1,6 @@
 import ./calendar { last_day }
 import ./grid { has_map_angles }
+import ./office { Office }
 
 expect colleagues.map(it => it.arrives) == colleagues.map(it => it.arrives).sorted()
 
@@ -9,6 +10,10 @@ expect [7, 8, 14, 38].map(day => staff.messenger(day).map(i => colleagues[i].nam
 
 expect staff.report(25) == "Tell her to get the washing in."
 expect staff.report(34) == "Rain today. Thought you'd like to know."
+
+fn routes_in(office: Office) -> List<List<Point>> {
+  routes_among(office.present(), office.cord, office.day)
+}
 
 // Each line keeps to map angles, and goes through no cubicle.
 pub fn expect_threaded(office: Office) {

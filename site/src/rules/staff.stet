@@ -38,7 +38,7 @@ pub const colleagues: List<Colleague> = [
     reroutes: 8,
     errand: landmark("Stationery", 3, 34, :east),
     door: pose(30, 27, :east),
-    haunt: landmark("Fax", 29, 17, :north_west),
+    haunt: landmark("Fax", 29, 17, :west),
     lane: 5,
   },
   Colleague {
@@ -56,7 +56,7 @@ pub const colleagues: List<Colleague> = [
     job: "Personnel",
     arrives: 10,
     reroutes: 23,
-    errand: landmark("Copier", 78, 44, :west),
+    errand: landmark("Copier", 78, 43, :west),
     door: pose(69, 40, :north_west),
     haunt: landmark("Cooler", 20, 34, :west),
     lane: 2,
@@ -68,7 +68,7 @@ pub const colleagues: List<Colleague> = [
     reroutes: 30,
     errand: landmark("Lifts", 55, 52, :north),
     door: pose(53, 45, :north_west),
-    haunt: landmark("Fire Escape", 11, 12, :north),
+    haunt: landmark("Fire Escape", 11, 12, :west),
     lane: 3,
   },
 ]
@@ -91,7 +91,9 @@ pub fn Colleague.cubicle(self) -> Cubicle {
   Cubicle { center: @door.point.moved(side, steps: passing_distance), due: @arrives }
 }
 
-pub fn Colleague.window_stop(self) -> Point { Point(41, @lane) }
+pub const window_column = 41
+
+pub fn Colleague.window_stop(self) -> Point { Point(window_column, @lane) }
 pub fn Colleague.desk_stop(self) -> Point { Point(27, @lane) }
 
 // Whoever has just rerouted brings the morning's report, and otherwise they take turns.

@@ -1,0 +1,75 @@
+import json
+import test_tabs { BrowserTab, css, open_blank_tab, wait }
+import ./helpers { click_floor, cubicle_count, open_after_calls, open_office }
+import ./rules/office { office_on }
+import ./rules/story
+
+with test_tabs
+
+fn names(tab: BrowserTab) -> List<Text> { tab.texts(css("li .name")) }
+
+fn open_saved(saved: Str) -> BrowserTab {
+  tab = open_blank_tab()
+  tab.store(:local, "office", saved)
+  tab.visit("/")
+  tab.set_frame_rate(4)
+  tab
+}
+
+test "stations keep their names after a reload" {
+  tab = open_after_calls(1)
+  click_floor(tab, 0, 42.0, 11.0)
+  tab.click("Next call")
+  tab.reload()
+  expect names(tab) == ["Hello, It's Me", "Did You Eat", "Hang On, I'm Snagged"]
+  expect tab.texts(css(".today > *")) == ["Thursday 24 November 1994", "Lunchtime call"]
+}
+
+test "two tabs share one office, and don't hurry its days" {
+  (first, second) = (open_office(), open_office())
+  click_floor(first, 0, 60.0, 7.0)
+  click_floor(second, 0, 42.0, 11.0)
+  wait(24s)
+  for tab in [first, second] {
+    expect names(tab) == ["Hello, It's Me", "Did You Eat", "Hang On, I'm Snagged"]
+    expect cubicle_count(tab) == 5
+  }
+}
+
+test "Start again asks first" {
+  tab = open_after_calls(3)
+  tab.click("Previous station")
+  tab.click("Start again")
+  tab.click("Cancel")
+  expect names(tab).size == 3
+  tab.click("Start again")
+  tab.click("Clear the floor")
+  expect names(tab) == [] and cubicle_count(tab) == 1 and tab.is_visible("Nearly lunchtime")
+}
+
+test "a saved office that's damaged, or whose cord doesn't reach, is set aside" {
+  good = json.encode(office_on(3))
+  expect cubicle_count(
+    open_saved(each(good[..200], good.replace(`"x":50,"y":1}`, `"x":51,"y":1}`)))
+  ) == 1
+}
+
+test "the story goes on when the browser can't save it" {
+  tab = open_after_calls(1)
+  tab.set_storage_full(true)
+  for _ in 0..2 { tab.click("Next call") }
+  expect names(tab) == ["Hello, It's Me", "Did You Eat", "Mind the Ice"]
+}
+
+test "the last day doesn't end, and the whole line can then be read from the top" {
+  set_time_limit(120s)
+  tab = open_saved(json.encode(office_on(last_day)))
+  tab.click("Express")
+  wait(4s)
+  expect tab.texts(css(".today > *")) == ["Wednesday 29 December 1999", "End of the line"]
+  expect names(tab) == story.calls.map(call => call.name) and tab.count(css(".to-come")) == 0
+  for name in ["Hello, It's Me", "Did You Eat"] {
+    tab.click("Read down the line")
+    expect tab.texts(css(".call h2")) == [name]
+  }
+}
