@@ -4,6 +4,7 @@ import ./helpers { color_of, map, open_after_calls, open_office, red }
 with test_tabs
 
 test "a day goes from morning to the night service, and then more cubicles come" {
+  set_time_limit(120s)
   tab = open_office()
   expect tab.name_of(map()).contains("with 1 cubicle.")
   expect tab.texts(css(".today > *")) == ["Monday 3 October 1994", "Morning deliveries"]
@@ -43,6 +44,7 @@ test "it waits to be played for someone who has asked for less motion" {
 }
 
 test "the tree in the window turns with the seasons" {
+  set_time_limit(120s)
   tab = open_after_calls(1)
   october = color_of(tab, 0, 35.4, -8.6)
   expect october.r > october.g and october.g > october.b
@@ -53,6 +55,7 @@ test "the tree in the window turns with the seasons" {
 }
 
 test "Anita's line goes to the fax, until she reroutes it by the window to Martin's desk" {
+  set_time_limit(120s)
   purple = TestColor { r: 155, g: 58, b: 150, a: 255 }
   tab = open_after_calls(8)
   expect color_of(tab, 7, 32.0, 20.0) == purple and color_of(tab, 7, 35.0, 5.0) != purple

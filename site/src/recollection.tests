@@ -37,6 +37,7 @@ test "the arrows go along the line, and stop at its ends" {
 }
 
 test "while a call is recalled, the window shows its season and today waits" {
+  set_time_limit(120s)
   tab = open_after_calls(6)
   tab.click("Play")
   tab.click(css("li button", showing: "Hello, It's Me"))

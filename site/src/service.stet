@@ -50,6 +50,7 @@ fn starting_time(of: Office) -> F64 {
 // Another tab has changed the office, so this one's clock may be on the wrong side of lunch.
 fn catch_up() {
   recollection.close()
+  animate_from(@office, @routes)
   if @office.has_rung != (@seconds >= Phase.talking.start) { @seconds = starting_time(@office) }
 }
 

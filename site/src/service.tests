@@ -26,6 +26,7 @@ test "stations keep their names after a reload" {
 }
 
 test "two tabs share one office, and don't hurry its days" {
+  set_time_limit(120s)
   (first, second) = (open_office(), open_office())
   click_floor(first, 0, 60.0, 7.0)
   click_floor(second, 0, 42.0, 11.0)

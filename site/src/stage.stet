@@ -5,8 +5,8 @@ import extra/zoomable/buttons
 import ./camera
 import ./paint/color { Inks }
 import ./paint/pen { Pen }
-import ./paint/scene { Scene }
-import ./paint/vector { Vector, at }
+import ./paint/scene { MapStamp, Scene }
+import ./paint/vector { at }
 import ./pointing
 import ./recollection
 import ./rules/timetable
@@ -44,7 +44,11 @@ pub view Stage() {
 }
 
 fn animate(canvas: HTMLCanvasElement) {
-  pen = Pen { context: canvas.get_context("2d", alpha: false) else return }
+  var painter = Painter {
+    screen: Pen { context: canvas.get_context("2d", alpha: false) else return },
+    map: Pen.offscreen() else return,
+  }
+
   var last_frame = await Window.next_frame()
   loop {
     now = await Window.next_frame()
@@ -52,25 +56,32 @@ fn animate(canvas: HTMLCanvasElement) {
     // A hidden tab gets no frames, and the story waits for it to come back.
     seconds = min(now - last_frame, 250.0) / 1000.0
     last_frame = now
-    fit(canvas)
+    camera.resize(at(F64(max(canvas.client_width, 4)), F64(max(canvas.client_height, 4))))
     service.tick(seconds)
     camera.glide(seconds)
-    paint(pen)
+    paint_frame(edit painter)
   }
 }
 
-// Gives the canvas a pixel for each of the screen's.
-fn fit(canvas: HTMLCanvasElement) {
-  size = at(F64(max(canvas.client_width, 1)), F64(max(canvas.client_height, 1)))
-  pixels = size * window.device_pixel_ratio
-  if F64(canvas.width) != pixels.x.round() { canvas.width = pixels.x.round() }
-  if F64(canvas.height) != pixels.y.round() { canvas.height = pixels.y.round() }
-  camera.resize(size)
+// The map is kept on a canvas of its own from one frame to the next.
+type Painter { screen: Pen, map: Pen, map_stamp: MapStamp? = none }
+
+fn Painter.paint(edit self, scene: Scene) {
+  @screen.start(scene.screen, window.device_pixel_ratio)
+  if @map_stamp != scene.map_stamp() or @map.size() != @screen.size() {
+    @map_stamp = scene.map_stamp()
+    @map.start(scene.screen, window.device_pixel_ratio)
+    scene.draw_map(@map)
+  }
+
+  scene.draw_room(@screen)
+  @screen.overlay(@map)
+  scene.draw_people(@screen)
 }
 
-fn paint(pen: Pen) {
+fn paint_frame(edit painter: Painter) {
   darkness = timetable.darkness_at(service.seconds) * service.pace.night_depth
-  scene = Scene {
+  painter.paint(Scene {
     office: service.office,
     routes: service.routes,
     before: service.before,
@@ -84,10 +95,5 @@ fn paint(pen: Pen) {
     inks: Inks(if recollection.station is none { darkness } else { 0.0 }),
     placement: camera.placement,
     screen: camera.size,
-  }
-
-  pen.context.line_cap = :round
-  pen.context.line_join = :round
-  pen.context.text_baseline = :middle
-  pen.place(Vector {}, scale: window.device_pixel_ratio, () => scene.draw(pen))
+  })
 }

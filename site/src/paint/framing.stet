@@ -57,7 +57,10 @@ pub fn shows(placement: Placement, place: Vector, canvas: Vector) -> Bool {
   0.0 <= pixel.x <= canvas.x and 0.0 <= pixel.y <= canvas.y
 }
 
+// This jumps the last fraction of a pixel, so that the view comes to rest.
 pub fn between(from: Placement, to: Placement, share: F64) -> Placement {
+  corners = [last_corner, last_far_corner]
+  if corners.all(it => (on_canvas(to, it) - on_canvas(from, it)).length() < 0.5) { return to }
   origin = at(from.x, from.y).toward(at(to.x, to.y), share)
   Placement { x: origin.x, y: origin.y, scale: from.scale + (to.scale - from.scale) * share }
 }

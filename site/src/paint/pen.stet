@@ -2,7 +2,7 @@
 import browser
 import math { tau }
 import ./color { Color }
-import ./vector { Vector }
+import ./vector { Vector, at }
 
 const typeface = `"Johnston", "Gill Sans", "Gill Sans MT", "Helvetica Neue", Arial, sans-serif`
 
@@ -10,6 +10,38 @@ const typeface = `"Johnston", "Gill Sans", "Gill Sans MT", "Helvetica Neue", Ari
 const type_size = 32.0
 
 pub data Pen { context: CanvasRenderingContext2D }
+
+// A pen for a canvas that isn't on the page.
+pub fn Pen.offscreen() -> Pen? {
+  canvas = try document.create_element("canvas").as<HTMLCanvasElement>()
+  Pen { context: try canvas.get_context("2d") }
+}
+
+pub fn Pen.size(self) -> Vector { at(F64(@context.canvas.width), F64(@context.canvas.height)) }
+
+// Gives the pen a blank canvas of this size, with `density` pixels to each unit.
+pub fn Pen.start(self, size: Vector, density: F64) {
+  pixels = at((size.x * density).round(), (size.y * density).round())
+  if pixels != @size() {
+    @context.canvas.width = pixels.x
+    @context.canvas.height = pixels.y
+  }
+
+  @context.reset_transform()
+  @context.clear_rect(0, 0, pixels.x, pixels.y)
+  @context.scale(density, density)
+  @context.line_cap = :round
+  @context.line_join = :round
+  @context.text_baseline = :middle
+}
+
+// Lays another pen's canvas over this one, pixel for pixel.
+pub fn Pen.overlay(self, layer: Pen) {
+  @context.save()
+  @context.reset_transform()
+  @context.draw_image(layer.context.canvas, 0, 0)
+  @context.restore()
+}
 
 pub fn Pen.box(self, corner: Vector, size: Vector, color: Color, radius: F64 = 0.0) {
   @context.begin_path()

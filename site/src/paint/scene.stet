@@ -19,6 +19,8 @@ import ./stations
 import ./vector { Vector, at, progress, spot }
 import ./wall
 
+const change_length = 1.5
+
 // All that one frame is drawn from.
 pub data Scene {
   office: read Office,
@@ -36,19 +38,54 @@ pub data Scene {
   screen: Vector,
 }
 
-pub fn Scene.draw(self, pen: Pen) {
+// The picture has three layers: the room, the map, and the people on it.
+pub fn Scene.draw_room(self, pen: Pen) {
   pen.box(Vector {}, @screen + at(1.0, 1.0), @inks.wall)
-  pen.place(framing.on_canvas(@placement, Vector {}), scale: @placement.scale, () => {
-    @draw_room(pen)
+  @on_floor(pen, () => {
+    @draw_floor_and_wall(pen)
+    if @office.is_named(@featured()) { stations.draw_ringing(pen, @featured(), @ambient_seconds) }
+  })
+}
+
+pub fn Scene.draw_map(self, pen: Pen) {
+  @on_floor(pen, () => {
     @draw_lines(pen)
     @draw_cubicles(pen)
     network.draw_stops(pen, @office.day, @inks)
+    network.draw_key(pen, @office.day, @inks)
     @draw_stations(pen)
     @draw_preview(pen)
-    cast.draw_people(pen, self)
   })
+}
 
+pub fn Scene.draw_people(self, pen: Pen) {
+  @on_floor(pen, () => cast.draw_people(pen, self))
   cast.draw_speech(pen, self)
+}
+
+fn Scene.on_floor(self, pen: Pen, draw: fn()) {
+  pen.place(framing.on_canvas(@placement, Vector {}), scale: @placement.scale, draw)
+}
+
+// The map is most of a frame's work, and only has to be drawn again when one of these changes.
+pub type MapStamp {
+  changed_for: F64,
+  office: (Int, Bool, Int),
+  light: (F64, F64),
+  marked: (Station?, Station?),
+  previewed: Cubicle?,
+  placement: Placement,
+}
+
+pub fn Scene.map_stamp(self) -> MapStamp {
+  MapStamp {
+    changed_for: min(@changed_for, change_length),
+    office: (@office.day, @office.has_rung, @office.cubicles.size),
+    light: (@inks.darkness, @attendance()),
+    marked: (@recalled, @hovered),
+    previewed: @preview?.cubicles.last(),
+    placement: @placement,
+  }
 }
 
 // While a call is recalled, it's that day's lunchtime again.
@@ -65,7 +102,7 @@ pub fn Scene.featured(self) -> Cubicle {
   recalled else plan.story_cubicle(@office.day)
 }
 
-fn Scene.draw_room(self, pen: Pen) {
+fn Scene.draw_floor_and_wall(self, pen: Pen) {
   day = memory.recall(@recalled?.topic else :story(@office.day))
   sky = Sky {
     weather: day.call.weather,
@@ -77,12 +114,11 @@ fn Scene.draw_room(self, pen: Pen) {
   furniture.draw_floor(pen, @inks)
   wall.draw_daylight(pen, sky)
   wall.draw_wall(pen, day.date, sky, @inks)
-  network.draw_key(pen, @office.day, @inks)
 }
 
 // A new cubicle lands first, and then the lines make way for it.
 fn Scene.landed(self) -> F64 { progress(@changed_for, 0.0, 0.7) }
-fn Scene.rerouted(self) -> F64 { progress(@changed_for, 0.5, 1.5) }
+fn Scene.rerouted(self) -> F64 { progress(@changed_for, 0.5, change_length) }
 
 fn Scene.draw_lines(self, pen: Pen) {
   for i, route in @routes {
@@ -133,7 +169,6 @@ fn Scene.draw_stations(self, pen: Pen) {
     if not @office.is_named(cubicle) { continue }
     (is_featured, is_hovered) = (cubicle.center == featured, cubicle.station == @hovered)
     pen.place(Vector {}, opacity: if @is_new(number, cubicle) { @rerouted() } else { 1.0 }, () => {
-      if is_featured { stations.draw_ringing(pen, cubicle, @ambient_seconds) }
       stations.draw_name(pen, cubicle, is_featured or is_hovered, @inks)
       stations.draw_platform(pen, cubicle, if is_hovered { 1.3 } else { 1.0 })
     })
