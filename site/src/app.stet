@@ -6,6 +6,7 @@ import ./call_card { CallCard }
 import ./camera
 import ./controls { Controls }
 import ./line_diagram { LineDiagram }
+import ./poster
 import ./recollection
 import ./service
 import ./stage { Stage }
@@ -19,6 +20,9 @@ view Page() {
       <CallCard/>
       <LineDiagram/>
       <footer>
+        <button class="ghost small" on.click={await poster.save()}>
+          <Icon name={icons.download}/>"Save the map"
+        </button>
         <button class="ghost small" on.click={await start_again()}>
           <Icon name={icons.rotate_ccw}/>"Start again"
         </button>

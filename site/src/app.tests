@@ -1,4 +1,4 @@
-import test_tabs { TestColor, css, open_blank_tab, wait }
+import test_tabs { TestColor, becomes_true, css, open_blank_tab, wait }
 import ./helpers { color_of, map, open_after_calls, open_office, red }
 
 with test_tabs
@@ -62,4 +62,18 @@ test "Anita's line goes to the fax, until she reroutes it by the window to Marti
   tab.click("Next call")
   wait(3s)
   expect color_of(tab, 8, 32.0, 20.0) != purple and color_of(tab, 8, 35.0, 5.0) == purple
+}
+
+test "the map is saved as a large picture" {
+  tab = open_after_calls(2)
+  tab.click("Save the map")
+  expect becomes_true(20s, () => tab.downloads().size == 1)
+  png = tab.downloads()[0].body
+  expect png[1..4] == "PNG".bytes and png.be32(16) == 2880 and png.be32(20) == 2190
+}
+
+test "it fits a phone" {
+  tab = open_after_calls(2)
+  tab.resize(340, 700)
+  expect not tab.overflows_horizontally(css("html, .controls, .panel"))
 }

@@ -4,6 +4,7 @@ import time { Date }
 import zone
 import ../rules/calendar { date_of, last_day, season_of }
 import ./color { Color, Inks, cord_red, hex, navy, white }
+import ./keepsakes
 import ./pen { Lettering, Pen }
 import ./sky { Sky, scatter, view_size }
 import ./town
@@ -24,6 +25,7 @@ pub fn draw_wall(pen: Pen, date: Date, sky: Sky, inks: Inks) {
   pen.place(at(45.0, -2.7), () => draw_geranium(pen, date, inks))
   pen.place(at(25.2, -8.2), opacity: 1.0 - 0.5 * inks.darkness, () => draw_calendar(pen, date))
   pen.place(at(64.2, -8.2), opacity: 1.0 - 0.5 * inks.darkness, () => draw_clock(pen, sky.hour))
+  keepsakes.draw_keepsakes(pen, date, inks)
 }
 
 fn draw_view(pen: Pen, date: Date, sky: Sky) {
