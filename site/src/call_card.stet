@@ -6,7 +6,7 @@ import ./rules/cubicle { Station }
 import ./rules/memory
 
 pub view CallCard() {
-  <section class="call" aria-label="The call" tabindex="-1">
+  <section id="call" class="call" aria-label="The call" tabindex="-1">
     if recollection.featured is some(station) {
       <Transcript station={station}/>
       <footer>

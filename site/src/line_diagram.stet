@@ -12,9 +12,11 @@ pub view LineDiagram() {
   task show_recalled_station {
     restart on recollection.station
 
-    if recollection.station is some(station) {
-      Window.scroll_into_view("stop-{station.platform.x}-{station.platform.y}")
-    }
+    station = recollection.station else return
+    Window.scroll_into_view("stop-{station.platform.x}-{station.platform.y}")
+
+    // On a phone there isn't room for both, and the call matters more than its row.
+    Window.scroll_into_view("call")
   }
 
   <section class="diagram" aria-label="Stations on the red line" follow={0}>

@@ -88,5 +88,5 @@ fn build_near(points: [Point]) {
     return
   }
 
-  toasts.show("There's no room. Martin has to be able to get to the window.", duration: 3s)
+  toasts.show("There's no room. People have to be able to get past.", duration: 3s)
 }

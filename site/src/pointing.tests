@@ -35,7 +35,7 @@ test "nothing can be built in front of the window, and the page says why" {
   tab = open_after_calls(1)
   click_floor(tab, 0, 36.0, 0.0)
   expect cubicle_count(tab) == 1
-  expect tab.is_visible("There's no room. Martin has to be able to get to the window.")
+  expect tab.is_visible("There's no room. People have to be able to get past.")
 }
 
 test "the click that ends a recollection builds nothing" {

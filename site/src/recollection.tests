@@ -58,3 +58,13 @@ test "Play and Next call both come back to today" {
     expect not tab.is_visible("Back to today")
   }
 }
+
+test "on a phone, choosing a station far down the list brings its call into sight" {
+  set_time_limit(120s)
+  tab = open_after_calls(9)
+  tab.resize(390, 800)
+  tab.click(css("li button", showing: "Anita Says Fog"))
+  wait(1s)
+  (heading, panel) = (tab.bounding_box(css(".call h2")), tab.bounding_box(css(".panel")))
+  expect panel.y <= heading.y < 700.0
+}
