@@ -6,12 +6,12 @@ import ./color { Inks, cord_red, hex, navy, white }
 import ./pen { Pen }
 import ./vector { Vector, at }
 
-table Keepsake | day: Int | x: F64 | y: F64 | tilt: F64 {
-  swimming_badge | 11 | 71.0 | -11.0 | -0.1
-  postcard | 22 | 77.5 | -10.8 | 0.07
-  beach_photo | 28 | 72.6 | -5.2 | -0.06
-  green_hat | 34 | 85.6 | -9.6 | 0.2
-  iris_drawing | 39 | 80.6 | -5.0 | 0.05
+table Keepsake   | day: Int | x: F64 | y: F64 | tilt: F64 {
+  swimming_badge | 11       | 71.0   | -11.0  | -0.1
+  postcard       | 22       | 77.5   | -10.8  | 0.07
+  beach_photo    | 28       | 72.6   | -5.2   | -0.06
+  green_hat      | 34       | 85.6   | -9.6   | 0.2
+  iris_drawing   | 39       | 80.6   | -5.0   | 0.05
 }
 
 const sea = hex(0x3f86d6)
@@ -86,7 +86,10 @@ fn draw_hat(pen: Pen) {
 fn draw_crayon_cloud(pen: Pen) {
   scribble = List.filled_by(60, i => {
     turn = 0.6 * F64(i)
-    at(0.045 * F64(i) - 1.4 + 0.6 * turn.cos(), (0.5 + 0.2 * (0.23 * F64(i)).sin()) * turn.sin() - 0.6)
+    at(
+      0.045 * F64(i) - 1.4 + 0.6 * turn.cos(),
+      (0.5 + 0.2 * (0.23 * F64(i)).sin()) * turn.sin() - 0.6,
+    )
   })
 
   draw_card(pen, () => {

@@ -89,5 +89,12 @@ pub fn Office.is_named(self, cubicle: Cubicle) -> Bool {
 
 // The stations that have names, from the desk to the window.
 pub fn Office.stations(self) -> List<Cubicle> {
+  claim is_permutation(result, @cubicles.filter(cubicle => @is_named(cubicle)))
+  claim every j in 0..result.size {
+    every i in 0..j {
+      if result[i].is_in_story() and result[j].is_in_story() { result[i].due <= result[j].due }
+    }
+  }
+
   @cubicles.filter(cubicle => @is_named(cubicle)).sorted_by(cubicle => position(@cord, cubicle))
 }
