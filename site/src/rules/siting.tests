@@ -1,5 +1,6 @@
 import random
 import ./calendar { last_day }
+import ./office { office_on }
 import ./routes { expect_threaded }
 import ./story
 
@@ -73,4 +74,10 @@ test "every proposal is accepted when someone keeps building on the cord" {
   }
 
   expect office.stations().size >= 50
+}
+
+test "small talk is dated by where it is on the line, and is never from after Mum's last summer" {
+  var office = office_on(last_day)
+  expect office.add_cubicle(Point(14, 3))?.station?.topic == :aside(0, 7)
+  expect office.add_cubicle(Point(51, 8))?.station?.topic == :aside(1, 29)
 }
