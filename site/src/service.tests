@@ -1,6 +1,6 @@
 import json
-import test_tabs { BrowserTab, css, open_blank_tab, wait }
-import ./helpers { click_floor, cubicle_count, open_after_calls, open_office }
+import test_tabs { BrowserTab, TestColor, css, open_blank_tab, wait }
+import ./helpers { click_floor, color_of, cubicle_count, open_after_calls, open_office }
 import ./rules/office { office_on }
 import ./rules/story
 
@@ -69,6 +69,9 @@ test "the last day doesn't end, and the whole line can then be read from the top
   wait(4s)
   expect tab.texts(css(".today > *")) == ["Wednesday 29 December 1999", "End of the line"]
   expect names(tab) == story.calls.map(call => call.name) and tab.count(css(".to-come")) == 0
+
+  // Anita, in purple, has stopped at the window.
+  expect color_of(tab, last_day, 31.5, 3.8) == TestColor { r: 155, g: 58, b: 150, a: 255 }
   for name in ["Hello, It's Me", "Did You Eat"] {
     tab.click("Read down the line")
     expect tab.texts(css(".call h2")) == [name]

@@ -50,7 +50,7 @@ fn talking_place(scene: Scene, cubicle: Cubicle) -> Int {
   steps.clamp(3, scene.office.cord.size - 1)
 }
 
-fn is_helping(scene: Scene, number: Int) -> Bool { colleagues[number].reroutes <= scene.office.day }
+fn is_helping(scene: Scene, number: Int) -> Bool { colleagues[number].reroutes <= scene.office.day < last_day }
 
 // The seconds at which a colleague gets to the end of their line. The day's messenger is first.
 fn arrival_time(scene: Scene, number: Int) -> F64 {
@@ -59,10 +59,17 @@ fn arrival_time(scene: Scene, number: Int) -> F64 {
 
 fn colleagues_place(scene: Scene, number: Int) -> Vector {
   route = scene.routes[number]
-  along(
-    route,
-    timetable.steps_strolled(scene.seconds, arrival_time(scene, number), F64(route.size - 1)),
-  )
+  end = F64(route.size - 1)
+  if scene.office.day < last_day {
+    return along(route, timetable.steps_strolled(scene.seconds, arrival_time(scene, number), end))
+  }
+
+  // On the last day they all stop at the window, side by side, to watch the snow with him.
+  colleague = colleagues[number]
+  window = end - F64(colleague.window_stop().steps_to(colleague.desk_stop()))
+  stop = window + 1.9 * F64(colleague.lane)
+  gathered = Phase.at_window.start
+  along(route, timetable.steps_strolled(min(scene.seconds, gathered), gathered, stop))
 }
 
 // Between the window and Martin's desk, they carry the weather over their heads.

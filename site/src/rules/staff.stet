@@ -1,5 +1,5 @@
 // The five colleagues who have lines of their own.
-import ./calendar { Weather }
+import ./calendar { Weather, last_day }
 import ./cubicle { Cubicle, passing_distance }
 import ./grid { Area, Heading, Point }
 import ./search { Pose }
@@ -100,7 +100,7 @@ pub fn Colleague.desk_stop(self) -> Point { Point(27, @lane) }
 pub fn messenger(day: Int) -> Int? {
   if colleagues.find_where(it => it.reroutes == day) is some(newest) { return newest }
   rerouted = List.filled_by(colleagues.size, i => i).filter(i => colleagues[i].reroutes <= day)
-  if rerouted.is_empty() { none } else { rerouted[(day - 1) % rerouted.size] }
+  if rerouted.is_empty() or day == last_day { none } else { rerouted[(day - 1) % rerouted.size] }
 }
 
 // What the messenger says. They go on coming after there's nobody to tell.
