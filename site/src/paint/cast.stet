@@ -50,7 +50,9 @@ fn talking_place(scene: Scene, cubicle: Cubicle) -> Int {
   steps.clamp(3, scene.office.cord.size - 1)
 }
 
-fn is_helping(scene: Scene, number: Int) -> Bool { colleagues[number].reroutes <= scene.office.day < last_day }
+fn is_helping(scene: Scene, number: Int) -> Bool {
+  colleagues[number].reroutes <= scene.office.day < last_day
+}
 
 // The seconds at which a colleague gets to the end of their line. The day's messenger is first.
 fn arrival_time(scene: Scene, number: Int) -> F64 {
