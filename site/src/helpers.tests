@@ -1,4 +1,4 @@
-import test_tabs { BrowserTab, TestColor, css, open_tab, wait }
+import test_tabs { BrowserTab, TestColor, css, open_blank_tab, open_tab, wait }
 import ./paint/framing
 import ./paint/vector { Vector, at }
 import ./rules/office { Office }
@@ -9,6 +9,14 @@ pub fn map() -> Text { css("canvas") }
 pub fn open_office() -> BrowserTab {
   tab = open_tab("/")
   tab.set_frame_rate(5)
+  tab
+}
+
+pub fn open_saved(saved: Str) -> BrowserTab {
+  tab = open_blank_tab()
+  tab.store(:local, "office", saved)
+  tab.visit("/")
+  tab.set_frame_rate(4)
   tab
 }
 

@@ -1,5 +1,5 @@
 import test_tabs { css, wait }
-import ./helpers { color_of, open_after_calls, open_office }
+import ./helpers { click_floor, color_of, open_after_calls, open_office, open_saved }
 
 with test_tabs
 
@@ -67,4 +67,35 @@ test "on a phone, choosing a station far down the list brings its call into sigh
   wait(1s)
   (heading, panel) = (tab.bounding_box(css(".call h2")), tab.bounding_box(css(".panel")))
   expect panel.y <= heading.y < 700.0
+}
+
+test "a station that's added on the first day recalls that day" {
+  tab = open_after_calls(1)
+  rainy_sky = color_of(tab, 0, 45.0, -8.0)
+  click_floor(tab, 0, 41.0, 11.0)
+  click_floor(tab, 0, 51.0, 7.0)
+  tab.click(css("li button", showing: "Is That the Kettle"))
+  expect tab.texts(css(".call p")) == [
+    "Monday 3 October 1994 · Rain",
+    "Is that the kettle? Go and see to it.",
+    "No, I'll hold. I like listening to the kitchen.",
+    "That fine rain that gets you wet.",
+  ]
+  wait(1s)
+  expect color_of(tab, 0, 45.0, -8.0) == rainy_sky
+}
+
+// The page's first version saved this, once six stations had been added on the first day.
+const first_day_office: [u8] = embed "samples/first_day_office.json"
+
+test "so do those in an office that's already saved, which keep their names and places" {
+  tab = open_saved(first_day_office.utf8_lossy())
+  for (platform, name) in [
+    ("43-11", "Hang On, I'm Snagged"), ("53-5", "Is That the Kettle"),
+    ("47-17", "Cheese and Pickle"), ("49-25", "Seven Letters"), ("43-24", "I've Got a Coat"),
+    ("44-30", "Which Maureen"),
+  ] {
+    tab.click(css("#stop-{platform} button"))
+    expect tab.texts(css(".call h2, .call .date")) == [name, "Monday 3 October 1994 · Rain"]
+  }
 }

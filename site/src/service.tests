@@ -1,20 +1,12 @@
 import json
-import test_tabs { BrowserTab, TestColor, css, open_blank_tab, wait }
-import ./helpers { click_floor, color_of, cubicle_count, open_after_calls, open_office }
+import test_tabs { BrowserTab, TestColor, css, wait }
+import ./helpers { click_floor, color_of, cubicle_count, open_after_calls, open_office, open_saved }
 import ./rules/office { office_on }
 import ./rules/story
 
 with test_tabs
 
 fn names(tab: BrowserTab) -> List<Text> { tab.texts(css("li .name")) }
-
-fn open_saved(saved: Str) -> BrowserTab {
-  tab = open_blank_tab()
-  tab.store(:local, "office", saved)
-  tab.visit("/")
-  tab.set_frame_rate(4)
-  tab
-}
 
 test "stations keep their names after a reload" {
   tab = open_after_calls(1)

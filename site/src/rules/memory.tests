@@ -1,3 +1,7 @@
+import ./calendar { in_words, last_day }
+import ./grid { Point }
+import ./office { Office, office_on }
+
 test "an aside is named for something that he says" {
   for aside in small_talk.asides {
     expect aside.lines.any(line => line.lower_ascii().contains(aside.name.lower_ascii()))
@@ -13,4 +17,29 @@ test "an aside is from a working day between two of the story's" {
   (number, day) = (each(0..12), each(1, 20))
   date = recall(:aside(number, day)).date
   expect date_of(day - 1) < date < date_of(day) and date.weekday() <= 5
+}
+
+// The date and the weather of each station that a visitor has added, oldest first.
+fn asides_in(office: Office) -> List<Text> {
+  added = office.cubicles.filter(it => not it.is_in_story()).filter_map(it => it.station)
+  added.map(it => recall(it.topic)).map(it => "{in_words(it.date)} · {it.call.weather.label}")
+}
+
+test "six stations that are added on the first day all recall it, and still do on the last" {
+  var office = Office()
+  office.ring()
+  for (x, y) in [(41, 11), (51, 7), (47, 14), (50, 20), (42, 21), (42, 27)] {
+    _ = office.add_cubicle(Point(x, y))
+  }
+
+  for _ in 0..each(0, last_day) { office.next_morning() }
+  expect asides_in(office) == List.filled(6, "Monday 3 October 1994 · Rain")
+}
+
+test "those that are added after the second call recall days between the two" {
+  var office = office_on(1)
+  office.ring()
+  expect office.add_cubicle(Point(51, 7))?.station?.name == "Hang On, I'm Snagged"
+  expect office.add_cubicle(Point(47, 16))?.station?.name == "Is That the Kettle"
+  expect asides_in(office) == ["Monday 14 November 1994 · Rain", "Tuesday 8 November 1994 · Windy"]
 }
