@@ -26,6 +26,8 @@ pub fn date_of(day: Int) -> Date { weekday_in(7 * day, 3 * day) }
 
 // A working day in a week, where week 0 is the story's first. Any number will choose one.
 pub fn weekday_in(week: Int, choice: Int) -> Date {
+  claim result.day_number() == first_monday.day_number() + 7 * week + choice.floor_mod(5)
+
   first_monday.plus_days(7 * week + choice.floor_mod(5)) else panic("the date is off the calendar")
 }
 

@@ -38,6 +38,14 @@ pub fn Cubicle.label_area(self) -> Area? {
 
 pub fn Cubicle.is_in_story(self) -> Bool { @station?.topic is some(:story(_)) }
 
+// Whether any call that it's named from is from the day that it's due, or before.
+pub spec fn Cubicle.looks_back(self) -> Bool {
+  match @station?.topic {
+    some(:story(day)) | some(:aside(_, day)) => day <= @due
+    none => true
+  }
+}
+
 // Whether two cubicles would have no aisle between them, or one would spoil the other's name.
 pub fn Cubicle.crowds(self, other: Cubicle) -> Bool {
   @area().grown(1).overlaps(other.area())

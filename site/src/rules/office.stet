@@ -19,6 +19,9 @@ pub type Office {
   claim serves(@cord, @cubicles, @day)
   claim serves(@way, @cubicles, last_day)
   claim every method { keeps_stations(old self, self) }
+  claim every method {
+    if looks_back(old @cubicles) { looks_back(@cubicles) }
+  }
 
 pub Office is Json
 
@@ -29,7 +32,13 @@ spec fn keeps_stations(was: Office, now: Office) -> Bool {
   }
 }
 
+pub spec fn looks_back(cubicles: [Cubicle]) -> Bool {
+  every cubicle in cubicles { cubicle.looks_back() }
+}
+
 pub fn Office.new() -> Office {
+  claim looks_back(result.cubicles)
+
   (way, cubicles) = (plan.right_of_way(), plan.booked_cubicles())
   if not serves(way, cubicles, last_day) { panic("the floor plan breaks the red line's rules") }
   Office { day: 0, has_rung: false, cord: cord.lay(way, cubicles, 0), cubicles, way }

@@ -1,6 +1,9 @@
 // What a visitor is promised, in words that don't lean on how the red line is checked. Each is
 // proved of every office that there can be.
-import ./office { Office }
+import ./calendar { date_of }
+import ./cubicle { Topic }
+import ./memory { recall }
+import ./office { Office, looks_back }
 import ./red_line { desk, window }
 
 pub proof fn he_can_reach_the_window(office: Office) {
@@ -29,6 +32,34 @@ pub proof fn the_cubicles_that_it_passes_are_the_stations(office: Office) {
   claim every cubicle in office.cubicles {
     if cubicle.due <= office.day {
       cubicle.is_passed_by(office.cord) == (cubicle.station is not none)
+    }
+  }
+}
+
+pub proof fn no_station_recalls_a_day_after_today_or_before_his_first(office: Office) {
+  require looks_back(office.cubicles)  // A new office does, and every change keeps it so.
+  claim every cubicle in office.cubicles {
+    if cubicle.due <= office.day and cubicle.station is some(station) {
+      date_of(0) <= recall(station.topic).date <= date_of(office.day)
+    }
+  }
+}
+
+pub proof fn calls_on_one_date_have_the_same_weather(a: Topic, b: Topic) {
+  claim if recall(a).date == recall(b).date { recall(a).call.weather == recall(b).call.weather }
+
+  if recall(a).date != recall(b).date { return }
+
+  // Calls on one date belong to the same day of the story, and asides to the same week before it.
+  prove recall(a).date.day_number() == recall(b).date.day_number()
+  match (a, b) {
+    (:story(day), :story(other)) => { prove day == other }
+    (:story(day), :aside(_, other)) => { prove day == 0 and other == 0 }
+    (:aside(_, day), :story(other)) => { prove day == 0 and other == 0 }
+    (:aside(m, day), :aside(n, other)) => {
+      prove day == other
+      prove day == 0 or m % 6 == n % 6
+      prove day == 0 or m % 2 == n % 2
     }
   }
 }

@@ -23,6 +23,8 @@ const last_ordinary_day = 29
 pub data Proposal { cubicle: Cubicle, way: List<Point> }
 
 pub fn propose(office: Office, wanted: Point) -> Proposal? {
+  claim if result is some(proposal) { proposal.cubicle.looks_back() }
+
   if not floor.grown(1).has(wanted) { return none }
 
   places = Area.around(wanted, reach)
@@ -51,11 +53,16 @@ fn has_room(office: Office, cubicle: Cubicle) -> Bool {
 
 // Tries a platform on each side of the cubicle, and takes the one that leaves the neatest line.
 fn as_station(office: Office, place: Cubicle) -> Proposal? {
+  proved require place.due == office.day
+  claim if result is some(proposal) { proposal.cubicle.looks_back() }
+
   number = office.cubicles.count(cubicle => cubicle.station?.topic is some(:aside(_, _)))
   name = small_talk.aside(number).name
   day = min(min(office.day, last_ordinary_day), day_of_stretch(office, place.center))
   var proposals = List<Proposal>()
   for side in Heading.all {
+    invariant every proposal in proposals { proposal.cubicle.looks_back() }
+
     platform = place.center.moved(side, steps: passing_distance)
     cubicle = Cubicle {
       ..place,
