@@ -16,7 +16,7 @@ It's written in Stet, whose pages are experimental. It has only been tried in Ch
 - **Drag, scroll or pinch** to look closer. The arrow keys, + and - work when the map has the focus.
 - **Save the map** downloads it as a picture. The office stays in your browser until you *Start again*.
 
-The stations that you add have red rings, and are named from small talk. One on an old stretch of the line recalls a lunchtime from about then. One that's ahead of the story recalls a recent one, and none is later than Mum's last summer, so their dates can be out of order. The last day doesn't end.
+The stations that you add have red rings, and are named from small talk. One on an old stretch of the line recalls a lunchtime from about then. One that's ahead of the story recalls a recent one, and none is later than Mum's last summer, so their dates can be out of order. Any from his first week recalls Monday 3 October 1994, in the rain. The last day doesn't end.
 
 ## The rules
 
@@ -27,6 +27,8 @@ These are proved of every office, whatever is built in it and whenever. The clai
 - **Stations keep their names.** No change to an office moves, removes or renames a cubicle, or takes a name off the map. *Start again* makes a new office.
 - **The cubicles that the cord passes are exactly the stations.** To pass one is to come within a step of it.
 - **The story's stations are in order** along the cord, and in the list that the page is given.
+- **No station recalls a day later than today, or one before his first.** This one isn't checked of a saved office that has been edited by hand.
+- **Two calls with the same date have the same weather.**
 
 The route search itself isn't proved. What it finds is checked each time. The office always holds a right of way that has passed that check, and the cord falls back on it if a shortcut fails. A cubicle that would spoil the right of way is refused. The first floor plan is checked whenever an office is made.
 

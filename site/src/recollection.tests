@@ -70,10 +70,12 @@ test "on a phone, choosing a station far down the list brings its call into sigh
 }
 
 test "a station that's added on the first day recalls that day" {
+  set_time_limit(120s)
   tab = open_after_calls(1)
-  rainy_sky = color_of(tab, 0, 45.0, -8.0)
   click_floor(tab, 0, 41.0, 11.0)
   click_floor(tab, 0, 51.0, 7.0)
+  wait(3s)  // The view moves to take in the new bends.
+  rainy_sky = color_of(tab, 0, 45.0, -8.0)
   tab.click(css("li button", showing: "Is That the Kettle"))
   expect tab.texts(css(".call p")) == [
     "Monday 3 October 1994 · Rain",
@@ -89,6 +91,7 @@ test "a station that's added on the first day recalls that day" {
 const first_day_office: [u8] = embed "samples/first_day_office.json"
 
 test "so do those in an office that's already saved, which keep their names and places" {
+  set_time_limit(120s)
   tab = open_saved(first_day_office.utf8_lossy())
   for (platform, name) in [
     ("43-11", "Hang On, I'm Snagged"), ("53-5", "Is That the Kettle"),

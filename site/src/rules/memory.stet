@@ -14,10 +14,11 @@ pub fn recall(topic: Topic) -> Memory {
   }
 }
 
-// An aside is from one of the six weeks before its day, which the page doesn't show.
+// An aside is from one of the six weeks before its day, which the page doesn't show. His first day
+// has none before it, so its asides are from that same wet Monday.
 fn recall_aside(number: Size, day: Int) -> Memory {
-  date = weekday_in(max(0, 7 * day - 1 - number % 6), number)
-  (weather, sky) = ordinary_weather(season_of(date.month), number % 2 == 0)
+  date = if day == 0 { date_of(0) } else { weekday_in(7 * day - 1 - number % 6, number) }
+  (weather, sky) = ordinary_weather(season_of(date.month), day == 0 or number % 2 == 0)
   aside = small_talk.aside(number)
   Memory { date, call: Call { name: aside.name, weather, lines: aside.lines, sky } }
 }
