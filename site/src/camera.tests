@@ -1,0 +1,59 @@
+import json
+import test_tabs { BoundingBox, BrowserTab, css, wait }
+import ./helpers { map, open_after_calls, open_saved, pixel_of, red }
+import ./rules/office { office_on }
+
+with test_tabs
+
+// The name that's written here is all on the canvas, and isn't behind the zoom buttons.
+fn expect_name_in_sight(tab: BrowserTab, day: Int, x: F64, y: F64) {
+  (from, to) = (pixel_of(tab, day, x - 2.6, y - 1.6), pixel_of(tab, day, x + 2.6, y + 0.6))
+  canvas = tab.bounding_box(map())
+  expect 0.0 <= from.x and to.x <= canvas.width and 0.0 <= from.y and to.y <= canvas.height
+  box = BoundingBox { x: from.x, y: from.y, width: to.x - from.x, height: to.y - from.y }
+  expect not box.overlaps(tab.bounding_box(css(".zoomable-buttons")))
+
+  // Some of it is darker than the carpet.
+  middle = pixel_of(tab, day, x, y)
+  expect [-2.0, -1.0, 0.0, 1.0, 2.0].any(dx => tab.color_at(map(), middle.x + dx, middle.y).r < 210)
+}
+
+test "the ends of the colleagues' lines are in sight, with their names" {
+  set_time_limit(120s)
+  (width, height) = each((1440, 900), (390, 800))
+  tab = open_after_calls(3)
+  tab.resize(width, height)
+  wait(1s)
+  expect_name_in_sight(tab, 2, 78.0, 22.1)  // Kettle
+  for _ in 3..12 { tab.click("Next call") }
+  wait(3s)
+
+  // These are Kettle, Copier, Post Room and Stationery.
+  for (x, y) in [(78.0, 22.1), (78.0, 44.1), (14.0, 46.1), (3.0, 35.1)] {
+    expect_name_in_sight(tab, 11, x, y)
+  }
+}
+
+test "on a phone, the zoom buttons don't hide Was I Like This" {
+  set_time_limit(120s)
+  tab = open_saved(json.encode(office_on(26)))
+  tab.resize(390, 800)
+  wait(2s)
+  expect_name_in_sight(tab, 26, 75.0, 53.1)
+}
+
+test "on a phone, Show all leaves the close-up of a station, and the next one gets its own" {
+  set_time_limit(120s)
+  tab = open_after_calls(8)
+  tab.resize(390, 800)
+  wait(1s)
+  cord = pixel_of(tab, 7, 50.0, 4.0)
+  for (button, shows_all) in [
+    ("Previous station", false), ("Show all", true), ("Previous station", false),
+  ] {
+    tab.click(button)
+    wait(3s)
+    expect (tab.color_at(map(), cord.x, cord.y) == red) == shows_all
+    expect tab.is_visible("Held while you remember")
+  }
+}
