@@ -13,7 +13,7 @@ It's written in Stet, whose pages are experimental. It has only been tried in Ch
 - **Watch,** or press *Next call* to go at your own speed. It starts paused if your device asks for less motion.
 - **Touch a station,** on the map or in the list, to recall its call. The window goes back to that day, and today waits until you press *Back to today* or Escape.
 - **Click the floor** to add a cubicle. It goes there, or up to five steps away if that place is taken or kept for the story. On the cord it makes a new bend and a new station, if there's room for a name. Rest the mouse to see what a click would do.
-- **Drag, scroll or pinch** to look closer. The arrow keys, + and - work when the map has the focus.
+- **Drag, scroll or pinch** to look closer. The arrow keys, + and - work when the map has the focus. *Show all* goes back to the page's own view, even from the close-up that a recalled station gets on a small screen.
 - **Save the map** downloads it as a picture. The office stays in your browser until you *Start again*.
 
 The stations that you add have red rings, and are named from small talk. One on an old stretch of the line recalls a lunchtime from about then. One that's ahead of the story recalls a recent one, and none is later than Mum's last summer, so their dates can be out of order. Any from his first week recalls Monday 3 October 1994, in the rain. The last day doesn't end.
@@ -37,6 +37,7 @@ These are only tested:
 - That cubicles do get built: at least two each morning if you leave them room, and yours near where you ask. One test fills the floor on the first day, and then plays the whole story.
 - That the colleagues' lines keep to map angles, go through no cubicle, and come to go by the window. On a crowded floor they may share track, or run under a name.
 - That cubicles and the room for their names don't overlap, and that the cord stays inside the walls.
+- That the page's own view, *Show all* and the saved picture hold every line that has arrived, from end to end, with its stops and their names, and none behind the zoom buttons. The picture's framing is tested, and the file itself was checked by eye.
 - That each name is different, and is taken from its call.
 - Saving, reloading, two tabs at once, and the controls.
 - What's drawn. Tests read back the list, the call and the date, and sample the canvas for the cord, Anita's line, Martin, the night, the tree and the sun. The words on the canvas, and the rest of the picture, were checked by eye.

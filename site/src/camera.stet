@@ -12,13 +12,15 @@ const smallest_legible_scale = 8.0
 pub var size = at(1.0, 1.0)
 pub var placement = Placement {}
 var chosen: Placement? = none
+var has_left_close_up = false
 
-live whole_office = framing.whole_office(service.office, @size)
-live smallest_scale = min(framing.whole_floor(@size).scale, largest_scale)
+live whole_office = framing.whole_office(service.office, service.routes, @size)
+live smallest_scale = min(min(framing.whole_floor(@size).scale, @whole_office.scale), largest_scale)
 live target = @chosen else (@close_up else @whole_office)
 
 // Where the names are too small to read, as on a phone, the view closes in on a recalled station.
 live close_up = if recollection.station is some(station)
+    and not @has_left_close_up
     and @whole_office.scale < smallest_legible_scale {
   some(framing.centered_on(spot(station.platform), 1.4 * smallest_legible_scale, @size))
 } else {
@@ -32,6 +34,7 @@ pub live can_zoom_out = @chosen is not none or @target.scale > @smallest_scale
 task show_recalled_station {
   restart on recollection.station
 
+  @has_left_close_up = false
   (some(station), some(own)) = (recollection.station, @chosen) else return
   if not framing.shows(own, spot(station.platform), @size) {
     @chosen = framing.centered_on(spot(station.platform), own.scale, @size)
@@ -53,8 +56,9 @@ pub fn follow(motion: Motion) {
   @chosen = @placement
 }
 
-// A factor of 0 goes back to following the office.
+// A factor of 0 goes back to following the office, even from a close-up.
 pub fn zoom(factor: F64) {
+  if factor == 0.0 { @has_left_close_up = true }
   motion = Motion { x: @size.x / 2.0, y: @size.y / 2.0, scale: factor }
   @chosen = if factor == 0.0 { none } else { moved(@target, motion) }
 }

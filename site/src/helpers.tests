@@ -2,6 +2,7 @@ import test_tabs { BrowserTab, TestColor, css, open_blank_tab, open_tab, wait }
 import ./paint/framing
 import ./paint/vector { Vector, at }
 import ./rules/office { Office }
+import ./rules/routes { routes_among }
 
 pub fn map() -> Text { css("canvas") }
 
@@ -34,7 +35,8 @@ pub fn pixel_of(tab: BrowserTab, day: Int, x: F64, y: F64) -> Vector {
   var office = Office()
   for _ in 0..day { office.next_morning() }
   box = tab.bounding_box(map())
-  placement = framing.whole_office(office, at(box.width, box.height))
+  routes = routes_among(office.present(), office.cord, day)
+  placement = framing.whole_office(office, routes, at(box.width, box.height))
   at(placement.x, placement.y) + at(x, y) * placement.scale
 }
 

@@ -39,7 +39,7 @@ fn draw_scene(pen: Pen) {
     hovered: none,
     preview: none,
     inks: Inks(0.0),
-    placement: framing.whole_office(service.office, size),
+    placement: framing.whole_office(service.office, service.routes, size),
     screen: size,
   }
 

@@ -1,27 +1,54 @@
 // Chooses how much of the picture to show, so that the view widens as the office grows.
 import extra/gestures { Placement }
+import ../rules/grid { Area, Point }
 import ../rules/office { Office }
+import ../rules/staff { colleagues }
 import ./vector { Vector, at, spot }
 
 // The first day's view, which has the desk and the window in it.
 const first_corner = at(20.0, -15.0)
 const first_far_corner = at(68.0, 17.0)
-const margin = 4.0
+const margin = 4
 
 // The widest view, which has every wall in it.
 const last_corner = at(-3.0, -15.0)
 const last_far_corner = at(93.0, 58.0)
 
-// The placement that fits all that has been built into a canvas of this size.
-pub fn whole_office(office: Office, canvas: Vector) -> Placement {
+// The zoom buttons lie over this many pixels of the canvas's bottom right corner.
+const room_for_buttons = at(112.0, 40.0)
+
+// The placement that fits all the cubicles, lines and names into a canvas of this size.
+pub fn whole_office(office: Office, routes: [List<Point>], canvas: Vector) -> Placement {
+  track = office.cord + routes.flat_map(route => route)
+  names = name_areas(office).map(area => area.grown(1))
+  points = office.present().map(cubicle => cubicle.center) + track
   var corner = first_corner, far_corner = first_far_corner
-  for point in office.present().map(cubicle => cubicle.center) + office.cord {
-    place = spot(point)
-    corner = at(min(corner.x, place.x - margin), min(corner.y, place.y - margin))
-    far_corner = at(max(far_corner.x, place.x + margin), max(far_corner.y, place.y + margin))
+  for area in points.map(point => Area.around(point, margin)) + names {
+    corner = at(min(corner.x, F64(area.left)), min(corner.y, F64(area.top)))
+    far_corner = at(max(far_corner.x, F64(area.right)), max(far_corner.y, F64(area.bottom)))
   }
 
-  fitting(corner, far_corner, canvas)
+  // The map only moves up for the buttons if they would hide some of it, and there's room above.
+  filled = fitting(corner, far_corner, canvas)
+  inked = track.map(point => Area.around(point, 1)) + names
+  above_buttons = canvas - at(0.0, room_for_buttons.y)
+  if above_buttons.y > 0.0 and inked.any(area => is_behind_buttons(filled, area, canvas)) {
+    fitting(corner, far_corner, above_buttons)
+  } else {
+    filled
+  }
+}
+
+// A haunt keeps its name on the map after its line has left it.
+fn name_areas(office: Office) -> List<Area> {
+  arrived = colleagues.filter(it => it.arrives <= office.day)
+  office.present().filter_map(cubicle => cubicle.label_area())
+    + arrived.flat_map(it => [it.errand.area(), it.haunt.area()])
+}
+
+fn is_behind_buttons(placement: Placement, area: Area, canvas: Vector) -> Bool {
+  gap = canvas - on_canvas(placement, at(F64(area.right), F64(area.bottom)))
+  gap.x < room_for_buttons.x and gap.y < room_for_buttons.y
 }
 
 pub fn whole_floor(canvas: Vector) -> Placement { fitting(last_corner, last_far_corner, canvas) }
@@ -66,6 +93,7 @@ pub fn between(from: Placement, to: Placement, share: F64) -> Placement {
 }
 
 // The first view is 48 steps by 32, with its middle at (44, 1).
-expect whole_office(Office(), at(960.0, 800.0)) == Placement { x: -400.0, y: 380.0, scale: 20.0 }
+expect whole_office(Office(), [], at(960.0, 800.0))
+  == Placement { x: -400.0, y: 380.0, scale: 20.0 }
 
 expect kept_in_sight(Placement { x: 9000.0, y: 0.0, scale: 10.0 }, at(200.0, 200.0)).x == 130.0

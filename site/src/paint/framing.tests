@@ -1,8 +1,6 @@
 import random
 import ../rules/calendar { last_day }
-import ../rules/grid { Point }
 import ../rules/routes { routes_among }
-import ../rules/staff { colleagues }
 
 // These are the canvases of a desktop, a phone held each way, and the saved picture.
 const usual_canvases = [at(1112.0, 847.0), at(390.0, 343.0), at(472.0, 315.0), at(1440.0, 1095.0)]
@@ -49,7 +47,7 @@ test "every line, stop and name is in sight, on any day and any canvas, whatever
     places = inked_places(office, routes)
     others = List.filled_by(12, _ => at(F64(280 + rng.below(1700)), F64(200 + rng.below(1200))))
     for canvas in usual_canvases + others {
-      view = whole_office(office, canvas)
+      view = whole_office(office, routes, canvas)
       expect places.filter(place => not is_in_sight(on_canvas(view, place), canvas)) == []
     }
 
