@@ -1,7 +1,8 @@
+import extra/gestures { Placement }
 import test_tabs { BrowserTab, TestColor, css, open_blank_tab, open_tab, wait }
 import ./paint/framing
 import ./paint/vector { Vector, at }
-import ./rules/office { Office }
+import ./rules/office { Office, office_on }
 import ./rules/routes { routes_among }
 
 pub fn map() -> Text { css("canvas") }
@@ -30,14 +31,16 @@ pub fn open_after_calls(calls: Int) -> BrowserTab {
   tab
 }
 
+// The view that the page chooses for an office.
+pub fn view_of(tab: BrowserTab, office: Office) -> Placement {
+  box = tab.bounding_box(map())
+  routes = routes_among(office.present(), office.cord, office.day)
+  framing.whole_office(office, routes, at(box.width, box.height))
+}
+
 // Where a point of the floor is on the canvas, when that shows the whole office on this day.
 pub fn pixel_of(tab: BrowserTab, day: Int, x: F64, y: F64) -> Vector {
-  var office = Office()
-  for _ in 0..day { office.next_morning() }
-  box = tab.bounding_box(map())
-  routes = routes_among(office.present(), office.cord, day)
-  placement = framing.whole_office(office, routes, at(box.width, box.height))
-  at(placement.x, placement.y) + at(x, y) * placement.scale
+  framing.on_canvas(view_of(tab, office_on(day)), at(x, y))
 }
 
 pub fn color_of(tab: BrowserTab, day: Int, x: F64, y: F64) -> TestColor {

@@ -1,11 +1,19 @@
-import test_tabs { TestColor, wait }
-import ./helpers { color_of, open_after_calls, open_office, red }
+import json
+import test_tabs { BrowserTab, TestColor, wait }
+import ./helpers { color_of, map, open_after_calls, open_office, open_saved, red, view_of }
+import ./paint/framing { on_canvas }
+import ./paint/vector { spot }
+import ./rules/calendar { last_day }
+import ./rules/grid { Point }
+import ./rules/office { Office }
 
 with test_tabs
 
+const face = TestColor { r: 242, g: 198, b: 164, a: 255 }
+const bubble_white = TestColor { r: 255, g: 255, b: 255, a: 255 }
+
 test "Martin is at the window by the end of his call, and gone at night" {
   set_time_limit(120s)
-  face = TestColor { r: 242, g: 198, b: 164, a: 255 }
   tab = open_after_calls(1)
   expect color_of(tab, 0, 30.0, 8.4) == face and color_of(tab, 0, 50.0, -1.6) != face
   tab.click("Play")
@@ -40,4 +48,44 @@ test "zooming in moves the map, and it can be put back" {
 test "nothing that's done at random breaks the page" {
   set_time_limit(240s)
   open_office().run_random_steps(30)
+}
+
+// The stations that have a bubble over either end of their cubicle or their name.
+fn covered_stations(tab: BrowserTab, office: Office) -> List<Text> {
+  view = view_of(tab, office)
+  covered = office.stations().filter(cubicle => {
+    name = cubicle.label_area() else panic("a station has room for its name")
+    ends =
+      [cubicle.area(), name].flat_map(it => [Point(it.left, it.top), Point(it.right, it.bottom)])
+    ends.any(point => {
+      pixel = on_canvas(view, spot(point))
+      tab.color_at(map(), pixel.x, pixel.y) == bubble_white
+    })
+  })
+
+  covered.filter_map(cubicle => cubicle.station?.name)
+}
+
+// It has had a visitor's station by the window since the first day.
+fn visited_office_on(day: Int) -> Office {
+  var office = Office()
+  _ = office.add_cubicle(Point(51, 7))
+  for _ in 0..day { office.next_morning() }
+  office.ring()
+  office
+}
+
+test "his last words can be read, and then they're off the stations but still on the card" {
+  set_time_limit(120s)
+  (width, height) = each((390, 800), (1440, 900))
+  office = visited_office_on(last_day)
+  tab = open_saved(json.encode(office))
+  tab.resize(width, height)
+  wait(13s)
+  expect covered_stations(tab, office).has("Hang On, I'm Snagged")
+  wait(17s)
+  expect covered_stations(tab, office) == []
+  martin = on_canvas(view_of(tab, office), at(50.0, -1.7))
+  expect tab.color_at(map(), martin.x, martin.y) == face
+  expect tab.is_visible("What's it doing? That's right. It's doing that here too.")
 }
