@@ -89,3 +89,31 @@ test "his last words can be read, and then they're off the stations but still on
   expect tab.color_at(map(), martin.x, martin.y) == face
   expect tab.is_visible("What's it doing? That's right. It's doing that here too.")
 }
+
+test "however the story comes to rest, no bubble is left over a station" {
+  set_time_limit(240s)
+  presses: List<Text> = each(
+    ["Next call"],  // It stays paused, as it does for someone who has asked for less motion.
+    ["Next call", "Fast", "Play"],
+    ["Express", "Play", "Pause"],
+    ["Express", "Play", "Read down the line", "Back to today"],
+  )
+
+  // On any other day, a bubble stays for as long as the page is paused.
+  eve = visited_office_on(last_day - 1)
+  tab = open_saved(json.encode(eve))
+  tab.click("Pause")
+  tab.resize(390, 800)
+  wait(10s)
+  expect covered_stations(tab, eve) != []
+
+  last = visited_office_on(last_day)
+  for button in presses {
+    tab.click(button)
+    wait(4s)
+  }
+
+  wait(10s)
+  expect tab.is_visible("End of the line")
+  expect covered_stations(tab, last) == []
+}
