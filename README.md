@@ -16,7 +16,9 @@ It's written in Stet, whose pages are experimental. It has only been tried in Ch
 - **Drag, scroll or pinch** to look closer. The arrow keys, + and - work when the map has the focus. *Show all* goes back to the page's own view, even from the close-up that a recalled station gets on a small screen.
 - **Save the map** downloads it as a picture. The office stays in your browser until you *Start again*.
 
-The stations that you add have red rings, and are named from small talk. One on an old stretch of the line recalls a lunchtime from about then. One that's ahead of the story recalls a recent one, and none is later than Mum's last summer, so their dates can be out of order. Any from his first week recalls Monday 3 October 1994, in the rain. The last day doesn't end.
+The stations that you add have red rings, and are named from small talk. One on an old stretch of the line recalls a lunchtime from about then. One that's ahead of the story recalls a recent one, and none is later than Mum's last summer, so their dates can be out of order. Any from his first week recalls Monday 3 October 1994, in the rain.
+
+The last day doesn't end. Once it has stood still for eight seconds, at the window or paused, his bubble goes, and his words stay on the card.
 
 ## The rules
 
@@ -39,8 +41,9 @@ These are only tested:
 - That cubicles and the room for their names don't overlap, and that the cord stays inside the walls.
 - That the page's own view, *Show all* and the saved picture hold every line that has arrived, from end to end, with its stops and their names, and none behind the zoom buttons. The picture's framing is tested, and the file itself was checked by eye.
 - That each name is different, and is taken from its call.
+- That no bubble is left over a station or its name once the story has come to rest.
 - Saving, reloading, two tabs at once, and the controls.
-- What's drawn. Tests read back the list, the call and the date, and sample the canvas for the cord, Anita's line, Martin, the night, the tree and the sun. The words on the canvas, and the rest of the picture, were checked by eye.
+- What's drawn. Tests read back the list, the call and the date, and sample the canvas for the cord, Anita's line, Martin, his bubble, the night, the tree and the sun. The words on the canvas, and the rest of the picture, were checked by eye.
 
 ## The code
 

@@ -35,6 +35,7 @@ fn draw_scene(pen: Pen) {
     changed_for: 0.0,
     seconds: Phase.going_back.start,
     ambient_seconds: 0.0,
+    is_at_rest: service.is_at_rest,
     recalled: none,
     hovered: none,
     preview: none,

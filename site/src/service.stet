@@ -17,6 +17,7 @@ pub table Pace | label: Str | speed: F64 | night_depth: F64 {
 
 // The last day never ends. It leaves him at the window.
 const closing_time = Phase.at_window.end() - 0.1
+const reading_time = 8s
 
 // Stations keep their names for good, so the office outlasts a reload.
 live saved = storage.slot("office", Office(), on.outside_change: catch_up())
@@ -42,6 +43,20 @@ pub live routes = routes_among(@cubicles, @cord, @day)
 
 pub live phase = Phase.at(@seconds)
 pub live has_last_call_begun = @day == last_day and @office.has_rung
+
+// The story is at rest once the last day has stood still, at its end or paused, for long enough to
+// read what he's saying.
+pub var is_at_rest = false
+live time_on_last_day = if @day == last_day { some(@seconds) } else { none }
+
+task come_to_rest {
+  restart on @time_on_last_day
+
+  @is_at_rest = false
+  if @time_on_last_day is none { return }
+  await sleep(reading_time)
+  @is_at_rest = true
+}
 
 fn starting_time(of: Office) -> F64 {
   if of.has_rung { Phase.talking.start } else { 0.0 }

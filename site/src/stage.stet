@@ -89,6 +89,7 @@ fn paint_frame(edit painter: Painter) {
     changed_for: service.changed_for,
     seconds: service.seconds,
     ambient_seconds: service.ambient_seconds,
+    is_at_rest: service.is_at_rest,
     recalled: recollection.station,
     hovered: if pointing.hovered is :station(station) { some(station) } else { none },
     preview: pointing.preview,

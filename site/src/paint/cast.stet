@@ -95,7 +95,7 @@ fn draw_colleague(pen: Pen, scene: Scene, number: Int) {
 }
 
 pub fn draw_speech(pen: Pen, scene: Scene) {
-  if scene.recalled is not none { return }
+  if scene.recalled is not none or scene.is_at_rest { return }
   call = story.calls[scene.office.day]
   if timetable.words_at(scene.seconds, call) is some(words) {
     say(pen, scene, words, martins_place(scene), cord_red)

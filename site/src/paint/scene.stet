@@ -30,6 +30,7 @@ pub data Scene {
   changed_for: F64,  // The seconds since that change.
   seconds: F64,      // The time of day, as the timetable has it.
   ambient_seconds: F64,
+  is_at_rest: Bool,  // Whether the story is over, and its last words have had their time.
   recalled: Station?,
   hovered: Station?,
   preview: read Office?,  // The office with one more cubicle, where the mouse is.
