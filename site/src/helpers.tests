@@ -1,5 +1,5 @@
-import extra/gestures { Placement }
 import test_tabs { BrowserTab, TestColor, css, open_blank_tab, open_tab, wait }
+import extra/gestures { Placement }
 import ./paint/framing
 import ./paint/vector { Vector, at }
 import ./rules/office { Office, office_on }

@@ -50,16 +50,14 @@ pub proof fn calls_on_one_date_have_the_same_weather(a: Topic, b: Topic) {
 
   if recall(a).date != recall(b).date { return }
 
-  // Calls on one date belong to the same day of the story, and asides to the same week before it.
+  // Calls on one date belong to the same day of the story.
   prove recall(a).date.day_number() == recall(b).date.day_number()
   match (a, b) {
-    (:story(day), :story(other)) => { prove day == other }
-    (:story(day), :aside(_, other)) => { prove day == 0 and other == 0 }
-    (:aside(_, day), :story(other)) => { prove day == 0 and other == 0 }
-    (:aside(m, day), :aside(n, other)) => {
-      prove day == other
-      prove day == 0 or m % 6 == n % 6
-      prove day == 0 or m % 2 == n % 2
+    (:story(_), :story(_)) => {}
+    (:story(day), :aside(_, other)) | (:aside(_, other), :story(day)) => {
+      // Only the first day has both a call of the story's and asides.
+      prove day == 0 and other == 0
     }
+    (:aside(_, day), :aside(_, other)) => { prove day == other }
   }
 }
