@@ -94,6 +94,16 @@ pub fn has_map_angles(path: [Point]) -> Bool {
   every i in 1..path.size { path[i - 1].steps_to(path[i]) == 1 }
 }
 
+// Whether a path never turns by more than a right angle.
+pub fn never_doubles_back(path: [Point]) -> Bool {
+  every i in 2..path.size { not is_sharp(path[i - 2], path[i - 1], path[i]) }
+}
+
+// Whether the step out of a corner undoes some of the step into it.
+fn is_sharp(from: Point, corner: Point, to: Point) -> Bool {
+  (corner.x - from.x) * (to.x - corner.x) + (corner.y - from.y) * (to.y - corner.y) < 0
+}
+
 // Fills in every point of the path that has these corners.
 pub fn path_through(corners: [Point]) -> List<Point> {
   var path: List<Point> = [corners[0]]

@@ -12,6 +12,13 @@ test "a knight's move, a gap and a step on the spot aren't map angles" {
   expect not has_map_angles([Point(0, 0), to])
 }
 
+test "a turn of more than a right angle doubles back" {
+  (heading, eighths) = (Heading.all[each(0..8)], each(-3..5))
+  corner = Point(5, 5)
+  path = [corner.moved(heading.opposite()), corner, corner.moved(heading.turned(eighths))]
+  expect never_doubles_back(path) == (eighths.abs() <= 2)
+}
+
 test "areas overlap only if they share a point" {
   (x, y) = (each(-4..5), each(-4..5))
   (a, b) = (Area.around(Point(0, 0), 1), Area.around(Point(x, y), 2))

@@ -1,5 +1,6 @@
 // Threads the colleagues' lines between the cubicles.
 import ./staff { Colleague, colleagues }
+import ./cord { arriving }
 import ./cubicle { Cubicle }
 import ./grid { Area, Point, path_through }
 import ./plan
@@ -26,13 +27,16 @@ pub fn routes_among(cubicles: [Cubicle], cord: [Point], day: Int) -> List<List<P
 
 fn route_of(colleague: Colleague, day: Int, terrain: Terrain) -> List<Point>? {
   to_door = try terrain.find_path(colleague.errand.pose, colleague.door)
+
+  // They may come to the door at an angle, and have to turn from the way that they're then facing.
+  door = Pose { ..colleague.door, heading: arriving(to_door, to_door.size - 1).heading }
   if day < colleague.reroutes {
-    return to_door + (try terrain.find_path(colleague.door, colleague.haunt.pose))[1..]
+    return to_door + (try terrain.find_path(door, colleague.haunt.pose))[1..]
   }
 
   window = Pose { point: colleague.window_stop(), heading: :west }
   to_desk = path_through([window.point, colleague.desk_stop()])
-  to_door + (try terrain.find_path(colleague.door, window))[1..] + to_desk[1..]
+  to_door + (try terrain.find_path(door, window))[1..] + to_desk[1..]
 }
 
 // There's an aisle round every cubicle, so there's always a way through. The lanes to Martin's desk

@@ -1,5 +1,5 @@
 import ./calendar { last_day }
-import ./grid { has_map_angles }
+import ./grid { has_map_angles, never_doubles_back }
 import ./office { Office }
 
 expect colleagues.map(it => it.arrives) == colleagues.map(it => it.arrives).sorted()
@@ -18,7 +18,7 @@ fn routes_in(office: Office) -> List<List<Point>> {
 // Each line keeps to map angles, and goes through no cubicle.
 pub fn expect_threaded(office: Office) {
   for route in routes_in(office) {
-    expect has_map_angles(route)
+    expect has_map_angles(route) and never_doubles_back(route)
     expect not office.present().any(cubicle => route.any(point => cubicle.area().has(point)))
   }
 }
@@ -36,4 +36,20 @@ test "lines thread between the cubicles, and one by one they come to go by the w
   }
 
   expect by_window == [0, 0, 1, 2, 3, 4, 5, 5]
+}
+
+test "Dot doesn't double back at her door, when the way to the window is behind her" {
+  var office = Office()
+  for day in 0..23 {
+    for (morning, x, y) in [(2, 36, 21), (3, 42, 23), (21, 59, 21)] {
+      if day == morning { expect office.add_cubicle(Point(x, y)) is not none }
+    }
+
+    office.next_morning()
+  }
+
+  line = routes_in(office)[0]
+  door = line.find(Point(56, 17)) else panic("she doesn't pass her door")
+  expect line[door - 1..=door + 1] == [Point(57, 16), Point(56, 17), Point(55, 16)]
+  expect_threaded(office)
 }
