@@ -47,6 +47,15 @@ test "a saved office that's damaged, or whose cord doesn't reach, is set aside" 
   ) == 1
 }
 
+// An earlier version saved this, after six clicks on each of 31 days.
+const busy_office: [u8] = embed "samples/busy_office.json"
+
+test "a busy office that an earlier version saved still opens, with all its stations" {
+  set_time_limit(120s)
+  tab = open_saved(busy_office.utf8_lossy())
+  expect cubicle_count(tab) == 116 and names(tab).size == 49
+}
+
 test "the story goes on when the browser can't save it" {
   tab = open_after_calls(1)
   tab.set_storage_full(true)

@@ -15,9 +15,16 @@ fn routes_in(office: Office) -> List<List<Point>> {
   routes_among(office.present(), office.cord, office.day)
 }
 
-// Each line keeps to map angles, and goes through no cubicle.
+// Everyone who has arrived has a line. It calls at their stops, keeps to map angles, and goes
+// through no cubicle.
 pub fn expect_threaded(office: Office) {
-  for route in routes_in(office) {
+  routes = routes_in(office)
+  expect routes.size == colleagues.count(it => it.arrives <= office.day)
+  for i, route in routes {
+    owner = colleagues[i]
+    end = if office.day < owner.reroutes { owner.haunt.pose.point } else { owner.desk_stop() }
+    expect route.first() == owner.errand.pose.point and route.last() == end
+    expect route.has(owner.door.point)
     expect has_map_angles(route) and never_doubles_back(route)
     expect not office.present().any(cubicle => route.any(point => cubicle.area().has(point)))
   }

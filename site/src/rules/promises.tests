@@ -1,0 +1,56 @@
+// Plays whole visits, and looks at the office without the helpers that its own checks use.
+import json
+import random
+import ./calendar { last_day }
+import ./grid { Point }
+import ./routes { expect_threaded }
+import ./siting
+
+// Marks out the floor a point at a time, and expects that none is wanted twice.
+fn expect_room_for_everything(office: Office) {
+  var marked = office.cord
+  for cubicle in office.present() {
+    marked.extend(cubicle.area().points())
+    if cubicle.label_area() is some(label) { marked.extend(label.points()) }
+  }
+
+  expect Set.of(marked).size == marked.size
+  expect marked.all(point => 0 <= point.x <= 90 and 0 <= point.y <= 54)
+}
+
+// After a turn of more than a right angle, a line is on or next to where it was two steps ago.
+fn expect_no_sharp_turn(line: [Point]) {
+  for i in 2..line.size { expect line[i].squared_distance(line[i - 2]) >= 2 }
+}
+
+fn expect_named_from_calls(office: Office) {
+  stations = office.stations().filter_map(cubicle => cubicle.station)
+  names = stations.map(station => station.name)
+  expect names == stations.map(station => recall(station.topic).call.name)
+  expect Set.of(names).size == names.size
+}
+
+test "whatever a visitor builds, the map stays clean and can be saved" {
+  set_time_limit(240s)
+  var rng = random.new(each(0..16))
+  var office = Office()
+  most_clicks = 1 + rng.below(6)
+  for day in 0..=last_day {
+    for _ in 0..rng.below(most_clicks + 1) {
+      on_cord = office.cord[rng.below(office.cord.size)]
+      wanted = if rng.below(2) == 0 { on_cord } else { Point(rng.below(91), rng.below(55)) }
+      proposed = siting.propose(office, wanted)?.cubicle
+      expect office.add_cubicle(wanted) == proposed
+    }
+
+    office.ring()
+    expect office.stations().count(cubicle => cubicle.is_in_story()) == day + 1
+    expect_room_for_everything(office)
+    expect_no_sharp_turn(office.cord)
+    expect_no_sharp_turn(office.way)
+    expect_named_from_calls(office)
+    expect_threaded(office)
+    expect json.try_decode<Office>(json.encode(office)) == office
+    office.next_morning()
+  }
+}
