@@ -2,6 +2,7 @@
 // proved of every office that there can be.
 import ./calendar { date_of }
 import ./cubicle { Topic }
+import ./grid { Point }
 import ./memory { recall }
 import ./office { Office, looks_back }
 import ./red_line { desk, window }
@@ -19,12 +20,25 @@ pub proof fn he_can_reach_the_window(office: Office) {
   }
 }
 
+pub proof fn the_cord_stays_inside_the_walls(office: Office) {
+  claim every point in office.cord { 0 <= point.x <= 90 and 0 <= point.y <= 54 }
+}
+
 // Each step goes one across, one down, or one of each.
 pub proof fn the_cord_keeps_to_map_angles(office: Office) {
   claim every i in 1..office.cord.size {
     office.cord[i] != office.cord[i - 1]
       and (office.cord[i].x - office.cord[i - 1].x).abs() <= 1
       and (office.cord[i].y - office.cord[i - 1].y).abs() <= 1
+  }
+}
+
+pub proof fn the_cord_never_doubles_back(office: Office) { claim has_no_sharp_turn(office.cord) }
+
+// After a turn of more than a right angle, a line is on or next to where it was two steps ago.
+spec fn has_no_sharp_turn(line: [Point]) -> Bool {
+  every i in 2..line.size {
+    (line[i].x - line[i - 2].x).abs() + (line[i].y - line[i - 2].y).abs() >= 2
   }
 }
 

@@ -2,7 +2,6 @@
 import json
 import random
 import ./calendar { last_day }
-import ./grid { Point }
 import ./routes { expect_threaded }
 import ./siting
 

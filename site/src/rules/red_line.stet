@@ -1,6 +1,6 @@
 // What has to be true of the red line. Other files search for routes, and these checks decide.
 import ./cubicle { Cubicle, passing_distance }
-import ./grid { Point, has_map_angles }
+import ./grid { Point, floor, has_map_angles, never_doubles_back }
 
 pub const desk = Point { x: 27, y: 11 }
 pub const window = Point { x: 50, y: 1 }
@@ -9,7 +9,9 @@ pub const window = Point { x: 50, y: 1 }
 pub fn serves(path: [Point], cubicles: [Cubicle], day: Int) -> Bool {
   path.first() == desk
     and path.last() == window
+    and path.all(point => floor.has(point))
     and has_map_angles(path)
+    and never_doubles_back(path)
     and never_crosses_itself(path)
     and (cubicles.all(cubicle => cubicle.due > day or goes_round(path, cubicle)))
     and tells_story_in_order(path, cubicles, day)

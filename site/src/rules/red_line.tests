@@ -40,3 +40,13 @@ test "it can't cross itself, at a point or between two" {
   expect not serves(path_through(at_point), [], 0)
   expect not serves(path_through(between), [], 0)
 }
+
+test "it may turn by a right angle, and no more" {
+  expect serves(path_through([desk, Point(50, 11), window]), [], 0)
+  expect not serves(path_through([desk, Point(60, 11), window]), [], 0)
+}
+
+test "it may run along a wall, but not beyond one" {
+  y = each(0, -1)
+  expect serves(path_through([desk, Point(27, y), Point(50, y), window]), [], 0) == (y == 0)
+}
