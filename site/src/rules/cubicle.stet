@@ -25,9 +25,8 @@ pub fn Cubicle.platform(self) -> Point? { @station?.platform }
 // The room for a station's name, which is across the line from its cubicle.
 pub fn Cubicle.label_area(self) -> Area? {
   platform = try @platform()
-  side = @center.heading_to(platform)
-  middle = platform.x + 4 * side.dx
-  (top, bottom) = match side.dy {
+  middle = platform.x + 4 * (platform.x - @center.x).sign()
+  (top, bottom) = match (platform.y - @center.y).sign() {
     0 => (-1, 1)
     1 => (1, 2)
     else => (-2, -1)

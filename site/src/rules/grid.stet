@@ -72,7 +72,7 @@ pub fn Area.has(self, point: Point) -> Bool {
 }
 
 pub fn Area.encloses(self, other: Area) -> Bool {
-  @has(Point(other.left, other.top)) and @has(Point(other.right, other.bottom))
+  @left <= other.left and other.right <= @right and @top <= other.top and other.bottom <= @bottom
 }
 
 pub fn Area.overlaps(self, other: Area) -> Bool {

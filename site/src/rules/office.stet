@@ -1,4 +1,5 @@
-// The office as it stands on one day. Its claims are the page's promises.
+// The office as it stands on one day. Its claims are the page's promises, and a saved office that
+// breaks one isn't opened.
 import json { Json }
 import ./calendar { Day, last_day }
 import ./cord
@@ -6,6 +7,7 @@ import ./cubicle { Cubicle }
 import ./grid { Point }
 import ./plan
 import ./red_line { position, serves }
+import ./room { all_have_room, has_room }
 import ./siting
 
 pub type Office {
@@ -18,10 +20,9 @@ pub type Office {
   // He can reach the window today, and he'll still be able to when the floor is at its fullest.
   claim serves(@cord, @cubicles, @day)
   claim serves(@way, @cubicles, last_day)
+  claim all_have_room(@cubicles)
+  claim every cubicle in @cubicles { cubicle.looks_back() }
   claim every method { keeps_stations(old self, self) }
-  claim every method {
-    if looks_back(old @cubicles) { looks_back(@cubicles) }
-  }
 
 pub Office is Json
 
@@ -32,15 +33,10 @@ spec fn keeps_stations(was: Office, now: Office) -> Bool {
   }
 }
 
-pub spec fn looks_back(cubicles: [Cubicle]) -> Bool {
-  every cubicle in cubicles { cubicle.looks_back() }
-}
-
 pub fn Office.new() -> Office {
-  claim looks_back(result.cubicles)
-
   (way, cubicles) = (plan.right_of_way(), plan.booked_cubicles())
   if not serves(way, cubicles, last_day) { panic("the floor plan breaks the red line's rules") }
+  if not all_have_room(cubicles) { panic("the floor plan has no room for its own cubicles") }
   Office { day: 0, has_rung: false, cord: cord.lay(way, cubicles, 0), cubicles, way }
 }
 
@@ -67,7 +63,7 @@ fn back_office_cubicle(cubicles: [Cubicle], way: [Point], day: Day) -> Cubicle? 
   plan.back_office_places()
     .sorted_by(place => place.squared_distance(first))
     .map(center => Cubicle { center, due: day })
-    .first_where(new => not new.is_passed_by(way) and not cubicles.any(other => other.crowds(new)))
+    .first_where(new => not new.is_passed_by(way) and has_room(new, cubicles))
 }
 
 // Builds a cubicle as near to a point as there's room for one, and returns it.

@@ -1,3 +1,4 @@
+import ./cubicle { Station, Topic }
 import ./grid { path_through }
 import ./story
 
@@ -38,4 +39,49 @@ test "every morning cubicles arrive and one lands on the cord, until the line te
 
   office.ring()
   expect names(office) == story.calls.map(call => call.name)
+}
+
+// A first day's office, as someone might write it by hand. The cord goes by way of these corners.
+pub fn written_by_hand(
+  cubicles: List<Cubicle>,
+  corners: [Point] = [Point(50, 11)],
+  day: Int = 0,
+) -> Text {
+  path = json.encode(path_through([red_line.desk] + corners + [red_line.window]))
+  "\{\"day\":{day},\"has_rung\":true,\"cubicles\":{json.encode(cubicles)},\"way\":{path},\"cord\":{path}}"
+}
+
+fn plain(x: Int, y: Int) -> Cubicle { Cubicle { center: Point(x, y), due: 0 } }
+
+fn station_at(x: Int, topic: Topic) -> Cubicle {
+  Cubicle { ..plain(x, 9), station: Station { name: "At {x}", topic, platform: Point(x, 11) } }
+}
+
+fn opens(saved: Str) -> Bool { json.try_decode<Office>(saved) is not none }
+
+test "a saved office isn't opened if its cord leaves the floor, doubles back or crosses a name" {
+  expect opens(written_by_hand([], corners: [Point(27, 0), Point(50, 0)]))
+  expect not opens(written_by_hand([], corners: [Point(27, -1), Point(50, -1)]))
+  expect not opens(written_by_hand([], corners: [Point(60, 11)]))
+  for x in [45, 46] {
+    corners = [Point(x, 11), Point(x, 20), Point(50, 20)]
+    expect opens(written_by_hand([station_at(42, :story(0))], corners: corners)) == (x == 46)
+  }
+}
+
+test "nor if a cubicle has no room" {
+  expect opens(written_by_hand([plain(45, 25), plain(49, 25)]))
+  expect not opens(written_by_hand([plain(45, 25), plain(each(45, 48, 90, 1000), 25)]))
+}
+
+test "nor if a station recalls a day that hasn't come" {
+  day = each(0, 1, last_day)
+  topic = each(Topic.story(day), Topic.aside(0, day))
+  expect opens(written_by_hand([station_at(42, topic)])) == (day == 0)
+}
+
+test "a saved platform that's a knight's move from its cubicle still has room for a name" {
+  askew = Cubicle { ..station_at(42, :story(0)), center: Point(41, 9) }
+  office = json.decode<Office>(written_by_hand([askew]))
+  expect office.stations().map(it => it.label_area()?.left) == [some(43)]
 }

@@ -1,10 +1,10 @@
 // What a visitor is promised, in words that don't lean on how the red line is checked. Each is
 // proved of every office that there can be.
 import ./calendar { date_of }
-import ./cubicle { Topic }
+import ./cubicle { Cubicle, Topic }
 import ./grid { Point }
 import ./memory { recall }
-import ./office { Office, looks_back }
+import ./office { Office }
 import ./red_line { desk, window }
 
 pub proof fn he_can_reach_the_window(office: Office) {
@@ -50,8 +50,34 @@ pub proof fn the_cubicles_that_it_passes_are_the_stations(office: Office) {
   }
 }
 
+// A cubicle is three points wide, so four steps between centers leave an aisle.
+pub proof fn cubicles_stand_apart_and_inside_the_walls(office: Office) {
+  claim every cubicle in office.cubicles {
+    1 <= cubicle.center.x <= 89 and 1 <= cubicle.center.y <= 53
+  }
+
+  claim every i, a in office.cubicles {
+    every j, b in office.cubicles {
+      i == j or (a.center.x - b.center.x).abs() >= 4 or (a.center.y - b.center.y).abs() >= 4
+    }
+  }
+}
+
+pub proof fn each_name_has_its_room_to_itself(office: Office, point: Point) {
+  claim every i, cubicle in office.cubicles {
+    if cubicle.due <= office.day and has_name_on(cubicle, point) {
+      not office.cord.has(point) and every j, other in office.cubicles {
+        point.steps_to(other.center) > 1 and (i == j or not has_name_on(other, point))
+      }
+    }
+  }
+}
+
+spec fn has_name_on(cubicle: Cubicle, point: Point) -> Bool {
+  cubicle.label_area() is some(label) and label.has(point)
+}
+
 pub proof fn no_station_recalls_a_day_after_today_or_before_his_first(office: Office) {
-  require looks_back(office.cubicles)  // A new office does, and every change keeps it so.
   claim every cubicle in office.cubicles {
     if cubicle.due <= office.day and cubicle.station is some(station) {
       date_of(0) <= recall(station.topic).date <= date_of(office.day)

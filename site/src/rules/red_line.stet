@@ -17,13 +17,14 @@ pub fn serves(path: [Point], cubicles: [Cubicle], day: Int) -> Bool {
     and tells_story_in_order(path, cubicles, day)
 }
 
-// The line stops beside a station without cutting through it. It keeps further from any other
-// cubicle, since one that it passed would have to be a station.
+// The line stops beside a station without cutting through it or its name. It keeps further from any
+// other cubicle, since one that it passed would have to be a station.
 fn goes_round(path: [Point], cubicle: Cubicle) -> Bool {
   if cubicle.platform() is some(platform) {
     path.has(platform)
       and platform.steps_to(cubicle.center) == passing_distance
       and path.all(point => point.steps_to(cubicle.center) >= passing_distance)
+      and not (cubicle.label_area() is some(label) and path.any(point => label.has(point)))
   } else {
     path.all(point => point.steps_to(cubicle.center) > passing_distance)
   }

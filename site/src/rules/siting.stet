@@ -4,8 +4,8 @@ import ./cord { arriving, leaving }
 import ./cubicle { Cubicle, Station, passing_distance }
 import ./grid { Area, Heading, Point, floor }
 import ./office { Office }
-import ./plan
 import ./red_line { position }
+import ./room { has_room }
 import ./search { Pose, step_cost }
 import ./small_talk
 
@@ -22,8 +22,12 @@ const last_ordinary_day = 29
 // A new cubicle, and the right of way that there would be with it.
 pub data Proposal { cubicle: Cubicle, way: List<Point> }
 
+spec fn may_join(cubicle: Cubicle, office: Office) -> Bool {
+  cubicle.due == office.day and cubicle.looks_back() and has_room(cubicle, office.cubicles)
+}
+
 pub fn propose(office: Office, wanted: Point) -> Proposal? {
-  claim if result is some(proposal) { proposal.cubicle.looks_back() }
+  claim if result is some(proposal) { may_join(proposal.cubicle, office) }
 
   if not floor.grown(1).has(wanted) { return none }
 
@@ -31,7 +35,7 @@ pub fn propose(office: Office, wanted: Point) -> Proposal? {
     .points()
     .sorted_by(center => center.squared_distance(wanted))
     .map(center => Cubicle { center, due: office.day })
-    .filter(cubicle => has_room(office, cubicle))
+    .filter(cubicle => has_room(cubicle, office.cubicles))
   if office.cord.any(point => point.steps_to(wanted) <= passing_distance) {
     for place in places[..min(places.size, most_places_tried)] {
       if as_station(office, place) is some(proposal) { return proposal }
@@ -44,24 +48,17 @@ pub fn propose(office: Office, wanted: Point) -> Proposal? {
   Proposal { cubicle, way: office.way }
 }
 
-fn has_room(office: Office, cubicle: Cubicle) -> Bool {
-  floor.encloses(cubicle.area())
-    and floor.encloses(cubicle.label_area() else floor)
-    and not plan.fixtures.any(fixture => cubicle.covers(fixture))
-    and not office.cubicles.any(other => other.crowds(cubicle))
-}
-
 // Tries a platform on each side of the cubicle, and takes the one that leaves the neatest line.
 fn as_station(office: Office, place: Cubicle) -> Proposal? {
   proved require place.due == office.day
-  claim if result is some(proposal) { proposal.cubicle.looks_back() }
+  claim if result is some(proposal) { may_join(proposal.cubicle, office) }
 
   number = office.cubicles.count(cubicle => cubicle.station?.topic is some(:aside(_, _)))
   name = small_talk.aside(number).name
   day = min(min(office.day, last_ordinary_day), day_of_stretch(office, place.center))
   var proposals = List<Proposal>()
   for side in Heading.all {
-    invariant every proposal in proposals { proposal.cubicle.looks_back() }
+    invariant every proposal in proposals { may_join(proposal.cubicle, office) }
 
     platform = place.center.moved(side, steps: passing_distance)
     cubicle = Cubicle {
@@ -69,7 +66,7 @@ fn as_station(office: Office, place: Cubicle) -> Proposal? {
       station: Station { name: copy name, topic: :aside(number, day), platform },
     }
 
-    if not has_room(office, cubicle) { continue }
+    if not has_room(cubicle, office.cubicles) { continue }
     for way in ways_past(office, cubicle, platform) {
       proposals.push(Proposal { cubicle: copy cubicle, way })
     }
