@@ -32,7 +32,7 @@ pub var ambient_seconds = 0.0
 
 // The map before its latest change, and the seconds since, by which the change is animated.
 pub var before = @office
-pub var routes_before = List<List<Point>>()
+pub var routes_before = List<List<Point>?>()
 pub var changed_for = 0.0
 
 // The routes take a while to find, so they follow just the parts of the office that they depend on.
@@ -98,7 +98,7 @@ fn next_morning() {
   @saved.change(it => if it.day == today { it.next_morning() })
 }
 
-fn animate_from(was: Office, old_routes: [List<Point>]) {
+fn animate_from(was: Office, old_routes: [List<Point>?]) {
   @before = was
   @routes_before = old_routes
   @changed_for = 0.0

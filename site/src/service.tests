@@ -1,7 +1,8 @@
 import json
 import test_tabs { BrowserTab, TestColor, css, wait }
 import ./helpers { click_floor, color_of, cubicle_count, open_after_calls, open_office, open_saved }
-import ./rules/office { office_on }
+import ./rules/grid { Point }
+import ./rules/office { office_on, written_by_hand }
 import ./rules/story
 
 with test_tabs
@@ -54,6 +55,17 @@ test "a busy office that an earlier version saved still opens, with all its stat
   set_time_limit(120s)
   tab = open_saved(busy_office.utf8_lossy())
   expect cubicle_count(tab) == 116 and names(tab).size == 49
+}
+
+test "the story goes on when a colleague has no way through" {
+  set_time_limit(120s)
+
+  // On this morning Anita would bring the weather, but there's a cubicle on her door.
+  tab = open_saved(written_by_hand([Cubicle { center: Point(30, 27), due: 0 }], day: 8))
+  wait(5s)
+  expect tab.texts(css(".today > *")) == ["Friday 3 November 1995", "Lunchtime call"]
+  tab.click("Next call")
+  expect tab.is_visible("Wednesday 20 December 1995")
 }
 
 test "the story goes on when the browser can't save it" {

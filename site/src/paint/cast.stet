@@ -59,8 +59,8 @@ fn arrival_time(scene: Scene, number: Int) -> F64 {
   if staff.messenger(scene.office.day) == number { 1.2 } else { 5.0 + 1.8 * F64(number) }
 }
 
-fn colleagues_place(scene: Scene, number: Int) -> Vector {
-  route = scene.routes[number]
+fn colleagues_place(scene: Scene, number: Int) -> Vector? {
+  route = try scene.routes[number]
   end = F64(route.size - 1)
   if scene.office.day < last_day {
     return along(route, timetable.steps_strolled(scene.seconds, arrival_time(scene, number), end))
@@ -76,7 +76,7 @@ fn colleagues_place(scene: Scene, number: Int) -> Vector {
 
 // Between the window and Martin's desk, they carry the weather over their heads.
 fn draw_colleague(pen: Pen, scene: Scene, number: Int) {
-  feet = colleagues_place(scene, number)
+  feet = colleagues_place(scene, number) else return
   window = spot(colleagues[number].window_stop())
   has_news = is_helping(scene, number)
     and feet.y == window.y
@@ -104,7 +104,8 @@ pub fn draw_speech(pen: Pen, scene: Scene) {
   number = staff.messenger(scene.office.day) else return
   if 0.0 <= scene.seconds - arrival_time(scene, number) < timetable.chat_length {
     words = "{colleagues[number].name}: {staff.report(scene.office.day)}"
-    say(pen, scene, words, colleagues_place(scene, number), line_colors[number])
+    feet = colleagues_place(scene, number) else return
+    say(pen, scene, words, feet, line_colors[number])
   }
 }
 

@@ -18,8 +18,8 @@ const last_far_corner = at(93.0, 58.0)
 const room_for_buttons = at(112.0, 40.0)
 
 // The placement that fits all the cubicles, lines and names into a canvas of this size.
-pub fn whole_office(office: Office, routes: [List<Point>], canvas: Vector) -> Placement {
-  track = office.cord + routes.flat_map(route => route)
+pub fn whole_office(office: Office, routes: [List<Point>?], canvas: Vector) -> Placement {
+  track = office.cord + routes.flat_map(route => route else [])
   names = name_areas(office).map(area => area.grown(1))
   points = office.present().map(cubicle => cubicle.center) + track
   var corner = first_corner, far_corner = first_far_corner

@@ -6,10 +6,10 @@ import ../rules/routes { routes_among }
 const usual_canvases = [at(1112.0, 847.0), at(390.0, 343.0), at(472.0, 315.0), at(1440.0, 1095.0)]
 
 // Opposite corners of the ink that's round each point of a line, each stop and each name.
-fn inked_places(office: Office, routes: [List<Point>]) -> List<Vector> {
+fn inked_places(office: Office, routes: [List<Point>?]) -> List<Vector> {
   // "Pass It On" begins at the first, and the sign by the window ends at the second.
   var places: List<Vector> = [at(20.5, 1.0), at(64.7, 1.9)]
-  for point in office.cord + routes.flat_map(route => route) {
+  for point in office.cord + routes.flat_map(route => route else []) {
     places.extend([spot(point) - at(0.65, 0.65), spot(point) + at(0.65, 0.65)])
   }
 

@@ -24,9 +24,9 @@ const change_length = 1.5
 // All that one frame is drawn from.
 pub data Scene {
   office: read Office,
-  routes: [List<Point>],
+  routes: [List<Point>?],
   before: read Office,  // The office before its latest change.
-  routes_before: [List<Point>],
+  routes_before: [List<Point>?],
   changed_for: F64,  // The seconds since that change.
   seconds: F64,      // The time of day, as the timetable has it.
   ambient_seconds: F64,
@@ -122,14 +122,16 @@ fn Scene.landed(self) -> F64 { progress(@changed_for, 0.0, 0.7) }
 fn Scene.rerouted(self) -> F64 { progress(@changed_for, 0.5, change_length) }
 
 fn Scene.draw_lines(self, pen: Pen) {
-  for i, route in @routes {
+  for i in 0..@routes.size {
+    route = @routes[i] else continue
     stroke = Stroke {
       width: 0.42,
       color: line_colors[i].blend(@inks.paper, 0.7 * @inks.darkness),
       edge: @inks.paper,
     }
 
-    lines.draw_rerouting(pen, @routes_before.get(i) else [], route, @rerouted(), stroke)
+    was = if i < @routes_before.size { @routes_before[i] } else { none }
+    lines.draw_rerouting(pen, was else [], route, @rerouted(), stroke)
   }
 
   if @preview is some(preview) { lines.draw_dotted(pen, preview.cord, 0.3, cord_red) }

@@ -10,16 +10,18 @@ import ./search { Pose, Terrain, step_cost }
 const line_toll = 5 * step_cost
 const name_toll = 14 * step_cost
 
-// The lines of those who have arrived, in the order that they're listed in `colleagues`.
-pub fn routes_among(cubicles: [Cubicle], cord: [Point], day: Int) -> List<List<Point>> {
+// The lines of those who have arrived, in the order that they're listed in `colleagues`. Anyone who
+// has no way through goes without one, so that the page can go on.
+pub fn routes_among(cubicles: [Cubicle], cord: [Point], day: Int) -> List<List<Point>?> {
   arrived = colleagues.filter(colleague => colleague.arrives <= day)
   var terrain = terrain_of(cubicles, cord)
-  var routes = List.filled(arrived.size, List<Point>())
+  var routes: List<List<Point>?> = List.filled(arrived.size, none)
 
   // The inside lane goes first, so that the others curve round it without crossing.
   for i in List.filled_by(arrived.size, i => i).sorted_by(i => -arrived[i].lane) {
-    routes[i] = route_of(arrived[i], day, terrain) else panic("{arrived[i].name} is walled in")
-    terrain.add_toll(routes[i], line_toll)
+    route = route_of(arrived[i], day, terrain) else continue
+    terrain.add_toll(route, line_toll)
+    routes[i] = route
   }
 
   routes
@@ -39,8 +41,8 @@ fn route_of(colleague: Colleague, day: Int, terrain: Terrain) -> List<Point>? {
   to_door + (try terrain.find_path(door, window))[1..] + to_desk[1..]
 }
 
-// There's an aisle round every cubicle, so there's always a way through. The lanes to Martin's desk
-// can only be entered from the window's end.
+// There's an aisle round every cubicle, which leaves a way through. The lanes to Martin's desk can
+// only be entered from the window's end.
 fn terrain_of(cubicles: [Cubicle], cord: [Point]) -> Terrain {
   var terrain = Terrain()
   terrain.wall_off(Area { ..plan.colleagues_lanes, right: staff.window_column - 1 }.points())

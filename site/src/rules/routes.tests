@@ -1,6 +1,7 @@
+import random
 import ./calendar { last_day }
 import ./grid { has_map_angles, never_doubles_back }
-import ./office { Office }
+import ./office { Office, office_on }
 
 expect colleagues.map(it => it.arrives) == colleagues.map(it => it.arrives).sorted()
 
@@ -13,6 +14,7 @@ expect staff.report(34) == "Rain today. Thought you'd like to know."
 
 fn routes_in(office: Office) -> List<List<Point>> {
   routes_among(office.present(), office.cord, office.day)
+    .map(route => route else panic("a colleague is walled in"))
 }
 
 // Everyone who has arrived has a line. It calls at their stops, keeps to map angles, and goes
@@ -59,4 +61,27 @@ test "Dot doesn't double back at her door, when the way to the window is behind 
   door = line.find(Point(56, 17)) else panic("she doesn't pass her door")
   expect line[door - 1..=door + 1] == [Point(57, 16), Point(56, 17), Point(55, 16)]
   expect_threaded(office)
+}
+
+test "a visitor can't wall anyone in by building all round their stops" {
+  set_time_limit(120s)
+
+  // Between them, these days have each line both before and after it's rerouted.
+  var office = office_on(each(7, 13, 30))
+  var rng = random.new(each(0..8))
+  for colleague in colleagues {
+    poses = [colleague.errand.pose, colleague.door, colleague.haunt.pose]
+    for stop in poses.map(it => it.point) + [Point(44, 6)] {
+      nearby = Area.around(stop, 4).points()
+      for _ in 0..6 { _ = office.add_cubicle(nearby[rng.below(nearby.size)]) }
+    }
+  }
+
+  expect_threaded(office)
+}
+
+test "someone who has no way through has no line, and the others keep theirs" {
+  on_the_kettle = Cubicle { center: Point(78, 21), due: 0 }
+  routes = routes_among([on_the_kettle], [], each(13, last_day))
+  expect routes.map(route => route is none) == [true, false, false, false, false]
 }
