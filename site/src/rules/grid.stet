@@ -79,10 +79,30 @@ pub fn Area.overlaps(self, other: Area) -> Bool {
   @left <= other.right and other.left <= @right and @top <= other.bottom and other.top <= @bottom
 }
 
+// The part of this area that's in another, which may have no points.
+pub fn Area.within(self, other: Area) -> Area {
+  Area {
+    left: max(@left, other.left),
+    top: max(@top, other.top),
+    right: min(@right, other.right),
+    bottom: min(@bottom, other.bottom),
+  }
+}
+
 pub fn Area.points(self) -> List<Point> {
+  claim every point: Point { result.has(point) == @has(point) }
+
   var points = List<Point>()
   for y in @top..=@bottom {
-    for x in @left..=@right { points.push(Point(x, y)) }
+    invariant every point: Point { points.has(point) == (@has(point) and point.y < y) }
+
+    for x in @left..=@right {
+      invariant every point: Point {
+        points.has(point) == (@has(point) and (point.y < y or (point.y == y and point.x < x)))
+      }
+
+      points.push(Point(x, y))
+    }
   }
 
   points

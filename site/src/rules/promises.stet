@@ -2,17 +2,39 @@
 // proved of every office that there can be.
 import ./calendar { date_of }
 import ./cubicle { Cubicle, Topic }
-import ./grid { Point }
+import ./grid { Point, has_map_angles, never_doubles_back }
 import ./memory { recall }
 import ./office { Office }
 import ./red_line { desk, window }
+import ./routes { routes_among }
 
 pub proof fn he_can_reach_the_window(office: Office) {
   claim office.cord.first() == desk and office.cord.last() == window
+  claim climbs_over_no_cubicle(office.cord, office)
+}
 
-  // He never has to climb over a cubicle.
-  claim every cubicle in office.cubicles {
-    every point in office.cord {
+pub proof fn the_cord_stays_inside_the_walls(office: Office) { claim is_indoors(office.cord) }
+
+pub proof fn the_cord_keeps_to_map_angles(office: Office) {
+  claim goes_a_step_at_a_time(office.cord)
+}
+
+pub proof fn the_cord_never_doubles_back(office: Office) { claim has_no_sharp_turn(office.cord) }
+
+pub proof fn the_colleagues_lines_are_as_clean_as_the_cord(office: Office) {
+  claim every route in routes_among(office.present(), office.cord, office.day) {
+    if route is some(line) {
+      is_indoors(line)
+        and goes_a_step_at_a_time(line)
+        and has_no_sharp_turn(line)
+        and climbs_over_no_cubicle(line, office)
+    }
+  }
+}
+
+spec fn climbs_over_no_cubicle(line: [Point], office: Office) -> Bool {
+  every cubicle in office.cubicles {
+    every point in line {
       cubicle.due > office.day
         or (point.x - cubicle.center.x).abs() > 1
         or (point.y - cubicle.center.y).abs() > 1
@@ -20,26 +42,29 @@ pub proof fn he_can_reach_the_window(office: Office) {
   }
 }
 
-pub proof fn the_cord_stays_inside_the_walls(office: Office) {
-  claim every point in office.cord { 0 <= point.x <= 90 and 0 <= point.y <= 54 }
+spec fn is_indoors(line: [Point]) -> Bool {
+  every point in line { 0 <= point.x <= 90 and 0 <= point.y <= 54 }
 }
 
 // Each step goes one across, one down, or one of each.
-pub proof fn the_cord_keeps_to_map_angles(office: Office) {
-  claim every i in 1..office.cord.size {
-    office.cord[i] != office.cord[i - 1]
-      and (office.cord[i].x - office.cord[i - 1].x).abs() <= 1
-      and (office.cord[i].y - office.cord[i - 1].y).abs() <= 1
+spec fn goes_a_step_at_a_time(line: [Point]) -> Bool {
+  every i in 1..line.size {
+    line[i] != line[i - 1]
+      and (line[i].x - line[i - 1].x).abs() <= 1
+      and (line[i].y - line[i - 1].y).abs() <= 1
   }
 }
-
-pub proof fn the_cord_never_doubles_back(office: Office) { claim has_no_sharp_turn(office.cord) }
 
 // After a turn of more than a right angle, a line is on or next to where it was two steps ago.
 spec fn has_no_sharp_turn(line: [Point]) -> Bool {
   every i in 2..line.size {
     (line[i].x - line[i - 2].x).abs() + (line[i].y - line[i - 2].y).abs() >= 2
   }
+}
+
+proof fn a_line_at_map_angles_turns_sharply_only_by_doubling_back(line: [Point]) {
+  about has_no_sharp_turn
+  claim if has_map_angles(line) and never_doubles_back(line) { has_no_sharp_turn(line) }
 }
 
 pub proof fn the_cubicles_that_it_passes_are_the_stations(office: Office) {

@@ -1,6 +1,5 @@
 import random
 import ./calendar { last_day }
-import ./grid { has_map_angles, never_doubles_back }
 import ./office { Office, office_on }
 
 expect colleagues.map(it => it.arrives) == colleagues.map(it => it.arrives).sorted()

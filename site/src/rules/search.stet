@@ -119,10 +119,11 @@ pub fn Terrain.find_trail(
   claim if result is some(trail) {
     is_trail(trail)
       and trail.first() == from
-      and (trail.last() is some(end) and end.point == to.point)
-      and (trail.size == 1 or trail[trail.size - 1].can_turn(to.heading))
+      and (trail.last() is some(end) and end.point == to.point and end.can_turn(to.heading))
       and every i in 1..trail.size { @is_open(trail[i].point) }
   }
+
+  if from.point == to.point and turn_cost(from.heading, to.heading) is none { return none }
 
   var visits: List<Visit> = [Visit { pose: from, cost: 0, previous: none }]
   var cheapest = Map<Int, Int>()

@@ -27,6 +27,12 @@ test "a path that's over budget isn't taken" {
   expect Terrain().find_path(eastward(0, 0), eastward(10, 0), budget: 99) is none
 }
 
+test "a path of no steps can't turn sharply either" {
+  (heading, is_gentle) = each((Heading.north, true), (Heading.north_west, false))
+  path = Terrain().find_path(eastward(5, 5), Pose { point: Point(5, 5), heading })
+  expect (path is not none) == is_gentle
+}
+
 test "a path keeps to map angles, and off the walls" (walls: List<(u8, u8)>) {
   var terrain = Terrain()
   for (x, y) in walls {
