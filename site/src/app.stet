@@ -11,6 +11,9 @@ import ./recollection
 import ./service
 import ./stage { Stage }
 
+// This takes every station's name away, so it's only done for someone who has agreed to that.
+claim before service.start_again() { dialog.confirm returned true }
+
 view Page() {
   <main class="light" on.keydown.escape={recollection.close()}>
     <Stage/>

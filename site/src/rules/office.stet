@@ -101,5 +101,14 @@ pub fn Office.stations(self) -> List<Cubicle> {
     }
   }
 
+  // Without this step, the order takes the prover's longer search.
+  prove every a in @cubicles {
+    every b in @cubicles {
+      if a.is_in_story() and b.is_in_story() and a.due < b.due <= @day {
+        position(@cord, a) < position(@cord, b)
+      }
+    }
+  }
+
   @cubicles.filter(cubicle => @is_named(cubicle)).sorted_by(cubicle => position(@cord, cubicle))
 }

@@ -75,6 +75,15 @@ pub proof fn the_cubicles_that_it_passes_are_the_stations(office: Office) {
   }
 }
 
+// Only today's story is waiting for a name, and only until he rings.
+pub proof fn every_station_that_has_come_is_named(office: Office, cubicle: Cubicle) {
+  spec is_waiting =
+    cubicle.station?.topic is some(:story(_)) and cubicle.due == office.day and not office.has_rung
+  spec has_come = office.cubicles.has(cubicle) and cubicle.due <= office.day
+  claim office.stations().has(cubicle)
+    == (cubicle.station is not none and has_come and not is_waiting)
+}
+
 // A cubicle is three points wide, so four steps between centers leave an aisle.
 pub proof fn cubicles_stand_apart_and_inside_the_walls(office: Office) {
   claim every cubicle in office.cubicles {
