@@ -1,0 +1,114 @@
+#!/usr/bin/env node
+// Reads the names on the built page's canvas. Stet's page tests can only ask for a pixel at a time.
+import assert from "node:assert/strict"
+import { readFileSync } from "node:fs"
+import { setTimeout as sleep } from "node:timers/promises"
+import { withTab } from "./support/chromium.mjs"
+
+const density = 2
+const busyOffice = readFileSync("site/src/samples/busy_office.json", "utf8")
+
+// This has the story's forty names, even those that are still to come, and the first of the others.
+const knownNames = JSON.parse(busyOffice).cubicles.flatMap(it => it.station?.name ?? [])
+
+await withTab(async (send, url) => {
+  async function run(expression) {
+    const options = { expression, awaitPromise: true, returnByValue: true }
+    const { result, exceptionDetails } = await send("Runtime.evaluate", options)
+    assert(!exceptionDetails, `${expression}: ${result.description}`)
+    return result.value
+  }
+
+  async function until(condition) {
+    for (let tries = 0; !(await run(`Boolean(${condition})`)); tries++) {
+      assert(tries < 1200, `gave up waiting for ${condition}`)
+      await sleep(50)
+    }
+  }
+
+  const canvas = `document.querySelector("canvas")`
+  const read = (picture = canvas) => run(`readCanvas(${picture})`)
+  const find = async words => (await read()).find(it => it.words === words)
+  const play = seconds => run(`play(${seconds})`)
+  const texts = css => run(`[...document.querySelectorAll("${css}")].map(it => it.textContent)`)
+  const beforeLoading = source => send("Page.addScriptToEvaluateOnNewDocument", { source })
+  const press = label => run(`[...document.querySelectorAll("button")]
+    .find(it => (it.ariaLabel ?? it.textContent) === "${label}").click()`)
+
+  async function openPaused() {
+    await send("Page.navigate", { url })
+    await until(canvas)
+    await press("Pause")
+    await play(3)
+  }
+
+  async function click(pixel) {
+    const box = await run(`${canvas}.getBoundingClientRect().toJSON()`)
+    const place = { x: box.x + pixel.x / density, y: box.y + pixel.y / density }
+    for (const type of ["mousePressed", "mouseReleased"]) {
+      await send("Input.dispatchMouseEvent", { type, ...place, button: "left", clickCount: 1 })
+    }
+  }
+
+  // Each of these names can be read once, and no other station's can.
+  async function expectNames(when, expected, picture = canvas) {
+    console.log(when)
+    const names = (await read(picture)).filter(it => knownNames.includes(it.words))
+    assert.deepEqual(names.map(it => it.words).sort(), expected.toSorted())
+    return names
+  }
+
+  await send("Page.enable")
+  await send("Emulation.setDeviceMetricsOverride", {
+    width: 1440, height: 900, deviceScaleFactor: density, mobile: false,
+  })
+  await beforeLoading(readFileSync("test/support/reader.js", "utf8"))
+  await openPaused()
+  await expectNames("before the first call", [])
+
+  await press("Next call")
+  await play(3)
+  await expectNames("after the first call", ["Hello, It's Me"])
+  assert(await find("Hello, it's me. Martin. How many people call you Mum?"))
+
+  await press("Next call")
+  await play(3)
+  const firstTwo = ["Hello, It's Me", "Did You Eat"]
+  const [hello, eat] = await expectNames("after the second", firstTwo)
+
+  // Those names are in columns 27 and 34, and the first is near row 13. This clicks on (51, 7).
+  const step = (eat.x - hello.x) / 7
+  await click({ x: hello.x + 24 * step, y: hello.y - 5.65 * step })
+  await play(3)
+  await expectNames("once a visitor has built on the cord", [...firstTwo, "Hang On, I'm Snagged"])
+
+  await press("Play")
+  await play(12)
+  assert((await texts(".today span")).includes("Night service"))
+  await expectNames("at night", [...firstTwo, "Hang On, I'm Snagged"])
+
+  await beforeLoading(`localStorage.setItem("office", ${JSON.stringify(busyOffice)})`)
+  await openPaused()
+
+  // His bubble would hide some names, and there's none while a call is recalled.
+  await press("Previous station")
+  await play(1)
+  const listed = await texts("li .name")
+  assert.equal(listed.length, 49)
+  await expectNames("in a busy office that was saved", listed)
+
+  for (let day = 31; day < 39; day++) await press("Next call")
+  await press("Read down the line")
+  await play(3)
+  const names = await expectNames("on its last day", knownNames)
+
+  console.log("each name is at its own station")
+  for (const name of names) {
+    await click(name)
+    assert.deepEqual(await texts(".call h2"), [name.words])
+  }
+
+  await press("Save the map")
+  await until("window.savedPicture")
+  await expectNames("in the saved picture", knownNames, "savedPicture")
+})

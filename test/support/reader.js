@@ -1,0 +1,85 @@
+// This runs in the tab before the page does. It notes what's written on each canvas, and can then
+// say which of those words still show in its pixels.
+{
+  const written = new WeakMap()
+  const linesOn = canvas => written.get(canvas) ?? []
+
+  function after(type, method, note) {
+    const original = type.prototype[method]
+    type.prototype[method] = function (...args) {
+      original.apply(this, args)
+      note(this, ...args)
+    }
+  }
+
+  const add = (pen, lines) => written.set(pen.canvas, [...linesOn(pen.canvas), ...lines])
+  after(CanvasRenderingContext2D, "clearRect", pen => written.delete(pen.canvas))
+  after(CanvasRenderingContext2D, "drawImage", (pen, layer) => add(pen, linesOn(layer)))
+  after(CanvasRenderingContext2D, "fillText", (pen, words, x, y, width) => {
+    const style = { font: pen.font, textAlign: pen.textAlign, textBaseline: pen.textBaseline }
+    add(pen, [{ words, width, style, place: pen.getTransform().translate(x, y) }])
+  })
+  after(HTMLCanvasElement, "toBlob", canvas => (window.savedPicture = canvas))
+
+  // Sets a line again as a stencil, and compares the picture inside its letters with that around
+  // them. They're alike if it was covered, faded out, off the edge or written in the paper's color.
+  function examine({ words, width, style, place }, picture, stencil) {
+    stencil.reset()
+    Object.assign(stencil, style).setTransform(place)
+    stencil.fillText(words, 0, 0, width)
+
+    const height = place.d * style.font.match(/([\d.]+)px/)[1]
+    const length = place.a * Math.min(stencil.measureText(words).width, width ?? Infinity)
+    const left = place.e - length * { left: 0, center: 0.5, right: 1 }[style.textAlign]
+    const box = [left, place.f - height / 2, length + 1, height + 1]
+    const [mask, pixels] = [stencil, picture].map(it => it.getImageData(...box).data)
+    const [ink, paper] = [[], []]
+    for (let i = 0; i < mask.length; i += 4) {
+      const brightness = (pixels[i] + pixels[i + 1] + pixels[i + 2]) / 3
+      if (mask[i + 3] > 200) ink.push(brightness)
+      if (mask[i + 3] === 0) paper.push(brightness)
+    }
+
+    const mean = numbers => numbers.reduce((a, b) => a + b, 0) / numbers.length
+    const isLegible = Math.abs(mean(ink) - mean(paper)) > 64
+    return { words, isLegible, height, margin: place.e, x: left + length / 2, y: place.f }
+  }
+
+  // Each phrase that can be read, with the middle of its first line, in the canvas's own pixels.
+  window.readCanvas = canvas => {
+    const blank = () =>
+      new OffscreenCanvas(canvas.width, canvas.height).getContext("2d", { willReadFrequently: true })
+    const [picture, stencil] = [blank(), blank()]
+    picture.drawImage(canvas, 0, 0)
+
+    const phrases = []
+    for (const line of linesOn(canvas).map(it => examine(it, picture, stencil))) {
+      if (!line.isLegible) continue
+      const last = phrases.at(-1)
+      const drop = (line.y - last?.y) / line.height
+      if (line.margin === last?.margin && 0.9 < drop && drop < 1.3) last.words += ` ${line.words}`
+      else phrases.push(line)
+    }
+
+    return phrases
+  }
+
+  // Frames come only when the test asks, so a slow machine sees the same pictures as a fast one.
+  const waiting = new Map()
+  let requests = 0
+  let now = 0
+  window.requestAnimationFrame = draw => {
+    waiting.set(++requests, draw)
+    return requests
+  }
+  window.cancelAnimationFrame = request => waiting.delete(request)
+  window.play = async seconds => {
+    for (let frame = 0; frame < 4 * seconds; frame++) {
+      now += 250
+      const due = [...waiting.values()]
+      waiting.clear()
+      for (const draw of due) draw(now)
+      await new Promise(resolve => setTimeout(resolve))
+    }
+  }
+}
