@@ -94,8 +94,6 @@ pub fn Area.points(self) -> List<Point> {
 
   var points = List<Point>()
   for y in @top..=@bottom {
-    invariant every point: Point { points.has(point) == (@has(point) and point.y < y) }
-
     for x in @left..=@right {
       invariant every point: Point {
         points.has(point) == (@has(point) and (point.y < y or (point.y == y and point.x < x)))

@@ -189,7 +189,6 @@ fn retrace(visits: [Visit], last: Size) -> List<Pose> {
   var backward: List<Pose> = [visits[last].pose]
   var number = last
   while visits[number].previous is some(previous) {
-    invariant number < visits.size
     invariant backward.first() == visits[last].pose and backward.last() == visits[number].pose
     invariant every i in 1..backward.size { backward[i].leads_to(backward[i - 1]) }
     invariant every i in 0..backward.size - 1 {
