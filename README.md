@@ -2,9 +2,10 @@
 
 Every lunchtime Martin rings his mum, and carries the phone to the window to tell her the weather. The cord is a red line on a transit map. An office grows up in its way, and each cubicle that it passes becomes a station, named for something he says. The page shows one day from every seven weeks, so forty calls cover five years of two lives. That takes twelve minutes, or 80 seconds on the Express.
 
-    stet run --watch    # serves it at http://127.0.0.1:8080
-    stet test           # needs Node 22.15 or later, and Chromium
-    stet release        # writes the site to site/dist
+    stet run --watch      # serves it at http://127.0.0.1:8080
+    stet test --scripts   # needs Node 22.15 or later, and Chromium
+    stet prove            # proves the rules below
+    stet release          # writes the site to site/dist
 
 It's written in Stet, whose pages are experimental. It has only been tried in Chromium.
 
@@ -22,33 +23,48 @@ The last day doesn't end. Once it has stood still for eight seconds, at the wind
 
 ## The rules
 
-These are proved of every office, whatever is built in it and whenever. The claims are in office.stet, cord.stet and promises.stet, in site/src/rules.
+### Proved
 
-- **He can always reach the window.** The cord runs unbroken from his desk to the window, through no cubicle, and never crosses itself.
-- **The cord stays at map angles,** which are multiples of 45 degrees.
-- **Stations keep their names.** No change to an office moves, removes or renames a cubicle, or takes a name off the map. *Start again* makes a new office.
+These hold of every office, whatever is built in it and whenever, and of any saved one that opens. The claims are in site/src/rules, and promises.stet is the place to start.
+
+- **He can always reach the window.** The cord runs unbroken from his desk to the window, and never crosses itself.
+- **Every line stays at clean map angles.** The cord and the colleagues' lines run at multiples of 45 degrees, and no corner turns by more than a right angle.
+- **Every line stays inside the walls, and goes through no cubicle.**
+- **A colleague's line calls at their stops.** It goes from their errand, past their door, to their haunt. From the day that they reroute, it goes by the window to Martin's desk instead.
+- **Finding the colleagues' lines never crashes the page.** Anyone who has no way through is left off the map, along with their line.
+- **Cubicles don't overlap.** They stand inside the walls, with an aisle between any two. The room for a name has no cubicle, other name or cord in it.
 - **The cubicles that the cord passes are exactly the stations.** To pass one is to come within a step of it.
-- **The story's stations are in order** along the cord, and in the list that the page is given.
-- **No station recalls a day later than today, or one before his first.** This one isn't checked of a saved office that has been edited by hand.
+- **Stations get their names, and keep them.** Each is in the list that the page is given once it's built, or for the story's, once he has rung. No change to an office moves, removes or renames a cubicle, or takes a name off that list. *Start again* makes a new office, and only runs once you've agreed to it (app.stet).
+- **The story's stations are in order** along the cord, and in that list.
+- **No station recalls a day later than today, or one before his first.**
 - **Two calls with the same date have the same weather.**
 
-The route search itself isn't proved. What it finds is checked each time. The office always holds a right of way that has passed that check, and the cord falls back on it if a shortcut fails. A cubicle that would spoil the right of way is refused. The first floor plan is checked whenever an office is made.
+The proofs stop at the points and lists that the painter is given, and say nothing of what's drawn. They cover each line that the search finds, but not that it finds one, or how long it takes. Nor do they say that a cubicle is ever accepted, or that a name's letters fit its room. Some take Stet's libraries on trust.
 
-These are only tested:
+### Checked as it runs
 
-- That cubicles do get built: at least two each morning if you leave them room, and yours near where you ask. One test fills the floor on the first day, and then plays the whole story.
-- That the colleagues' lines keep to map angles, go through no cubicle, and come to go by the window. On a crowded floor they may share track, or run under a name.
-- That cubicles and the room for their names don't overlap, and that the cord stays inside the walls.
-- That the page's own view, *Show all* and the saved picture hold every line that has arrived, from end to end, with its stops and their names, and none behind the zoom buttons. The picture's framing is tested, and the file itself was checked by eye.
+- **Each cord is checked before it's used,** and its rules are proved from that check. The office always holds a right of way that has passed, and the cord falls back on it if a shortcut fails. A cubicle that has no room, or would spoil the right of way, is refused.
+- **The first floor plan** is checked whenever an office is made. The page would stop if it failed, and a test shows that it passes.
+- **A saved office** is checked as it's opened, against the rules for the cord, the cubicles and the days recalled. If it breaks one, the page sets it aside and starts from the first day. One that's been edited by hand isn't checked for having the story's cubicles, or the right names.
+
+### Only tested
+
+- That cubicles do get built: at least two each morning if you leave them room, and yours near where you ask. One test fills the floor on the first day, and then plays the whole story. Sixteen more visits build at random, and are saved and read back each day.
+- That every colleague does have a line, even if you build all round their stops. On a crowded floor they may share track, run under a name, or loop round from their door and meet their own line.
 - That each name is different, and is taken from its call.
+- That each station's name can be read on the canvas, once, at its own station, and not before its call. test/canvas_names.mjs reads them from the built site: on the first days, at night, in a busy office and in the saved picture.
+- That the page's own view, *Show all* and the saved picture hold every line that has arrived, from end to end, with its stops and their names, and none behind the zoom buttons.
 - That no bubble is left over a station or its name once the story has come to rest.
-- Saving, reloading, two tabs at once, and the controls.
-- What's drawn. Tests read back the list, the call and the date, and sample the canvas for the cord, Anita's line, Martin, his bubble, the night, the tree and the sun. The words on the canvas, and the rest of the picture, were checked by eye.
+- Saving, reloading, opening offices that earlier versions saved, two tabs at once, and the controls.
+- What else is drawn. Tests read back the list, the call, the date and his first bubble, and sample the canvas for the cord, Anita's line, Martin, the night, the tree and the sun. The other words on the canvas, and the rest of the picture, were checked by eye.
 
 ## The code
 
 - site/src/rules has the floor, the routing and the script, with no vars or views.
 - site/src/paint draws a scene on a canvas.
 - site/src has the state and the views.
+- test has the script that reads the canvas. It's JavaScript, since it has to watch the browser's own drawing calls.
+
+A saved office is checked against the floor's fixtures, so moving a landmark could shut one out. `stet check` reports such a change.
 
 It uses Stet's look, icons, dialog, toasts and tooltips, extra/gestures, and extra/zoomable's buttons. It leaves out the `Zoomable` frame, which enlarges a finished picture, because this canvas is redrawn sharply at each scale and widens its own view as the office grows. It leaves out widgets/shortcuts because Escape is the only key that the whole page has.
