@@ -8,6 +8,20 @@ pub fn office_on(day: Int) -> Office {
   office
 }
 
+// The office on a morning, before which a visitor has built at each of these (day, x, y).
+pub fn office_after(clicks: [(Int, Int, Int)], day: Int) -> Office {
+  var office = Office()
+  for today in 0..day {
+    for (when, x, y) in clicks {
+      if when == today { expect office.add_cubicle(Point(x, y)) is not none }
+    }
+
+    office.next_morning()
+  }
+
+  office
+}
+
 fn names(office: Office) -> List<Text> {
   office.stations().filter_map(cubicle => cubicle.station?.name)
 }
@@ -39,6 +53,15 @@ test "every morning cubicles arrive and one lands on the cord, until the line te
 
   office.ring()
   expect names(office) == story.calls.map(call => call.name)
+}
+
+test "the cord still bends each morning after a visitor has narrowed its way ahead" {
+  var office = office_after([(0, 52, 46), (1, 47, 37), (6, 66, 41), (10, 72, 34)], 27)
+  for _ in 28..=32 {
+    yesterday = copy office.cord
+    office.next_morning()
+    expect office.cord != yesterday
+  }
 }
 
 // A first day's office, as someone might write it by hand. The cord goes by way of these corners.
