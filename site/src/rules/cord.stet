@@ -24,7 +24,7 @@ fn with_shortcuts(way: [Point], cubicles: [Cubicle], day: Day) -> List<Point> {
     (from, to) = (stops[i - 1], stops[i])
     var leg: List<Point> = way[from + 1..to]
     if to_come.first_where(cubicle => from < position(way, cubicle) < to) is some(next) {
-      terrain = terrain_among(present, copy cord + way[to..])
+      terrain = terrain_among(present, copy cord + way[to..], grazed: corners_cut_by(leg))
       via = if next.due == day + 1 { some(pose_through(next, way)) } else { none }
       leg = shortcut(terrain, leaving(way, from), via, arriving(way, to)) else leg
     }
@@ -80,20 +80,34 @@ pub fn arriving(path: [Point], stop: Int) -> Pose {
   Pose { point: path[stop - 1], heading: path[stop - 1].heading_to(path[stop]) }
 }
 
-// Where a leg of the cord may go, among these cubicles and the rest of the cord.
-pub fn terrain_among(cubicles: [Cubicle], rest_of_cord: [Point]) -> Terrain {
-  var terrain = Terrain()
-  for fixture in plan.fixtures { terrain.wall_off(fixture.points()) }
-  for cubicle in cubicles {
-    if cubicle.label_area() is some(label) {
-      terrain.wall_off(cubicle.area().points() + label.points())
-    } else {
-      terrain.wall_off(Area.around(cubicle.center, passing_distance).points())
-    }
+// The points on either side of each diagonal step.
+fn corners_cut_by(path: [Point]) -> List<Point> {
+  var corners = List<Point>()
+  for i in 1..path.size {
+    (from, to) = (path[i - 1], path[i])
+    if from.heading_to(to).is_diagonal() { corners += [Point(from.x, to.y), Point(to.x, from.y)] }
   }
 
+  corners
+}
+
+// Where a leg of the cord may go, among these cubicles and the rest of the cord. A search won't cut
+// a wall's corner, so to go wherever the right of way does, it has to be told which ones that cuts.
+pub fn terrain_among(cubicles: [Cubicle], rest_of_cord: [Point], grazed: [Point] = []) -> Terrain {
+  taken = plan.fixtures.flat_map(it => it.points()) + cubicles.flat_map(it => points_taken_by(it))
+  var terrain = Terrain()
+  terrain.rope_off(taken)
+  terrain.wall_off(taken.filter(point => not grazed.has(point)))
   keep_off(edit terrain, rest_of_cord)
   terrain
+}
+
+fn points_taken_by(cubicle: Cubicle) -> List<Point> {
+  if cubicle.label_area() is some(label) {
+    cubicle.area().points() + label.points()
+  } else {
+    Area.around(cubicle.center, passing_distance).points()
+  }
 }
 
 // Two stretches of cord side by side would be hard to follow, so that costs extra.

@@ -70,6 +70,9 @@ pub fn Terrain.add_toll(edit self, points: [Point], cost: Cost) {
   }
 }
 
+// No line can afford to step on these points, but one may cut their corners.
+pub fn Terrain.rope_off(edit self, points: [Point]) { @add_toll(points, largest_budget) }
+
 fn Terrain.toll(self, point: Point) -> Int? {
   if floor.has(point) { @tolls[index_of(point)] } else { none }
 }
