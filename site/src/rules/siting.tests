@@ -81,3 +81,11 @@ test "small talk is dated by where it is on the line, and is never from after Mu
   expect office.add_cubicle(Point(14, 3))?.station?.topic == :aside(0, 7)
   expect office.add_cubicle(Point(51, 8))?.station?.topic == :aside(1, 29)
 }
+
+test "a station between two stretches of the line is dated by the one that it joins" {
+  var office = office_on(14)
+  added = office.add_cubicle(Point(50, 18))
+  expect office.stations()[2..5].filter_map(it => it.station?.name)
+    == ["Mind the Ice", "Hang On, I'm Snagged", "No You Hang Up"]
+  expect added?.station?.topic == :aside(0, 3)
+}
