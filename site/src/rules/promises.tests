@@ -29,6 +29,20 @@ fn expect_named_from_calls(office: Office) {
   expect Set.of(names).size == names.size
 }
 
+// Where the story had already been, and Mum was well, small talk comes between the calls on either
+// side of it. Elsewhere it's from the seven weeks before it was built, or before she got worse.
+fn expect_dated_by_the_line(office: Office) {
+  var next_call = 0
+  for cubicle in office.stations() {
+    if cubicle.is_in_story() {
+      next_call = cubicle.due + 1
+    } else if cubicle.station is some(station) {
+      latest = min(next_call, min(cubicle.due, 29))
+      expect date_of(latest - 1) < recall(station.topic).date <= date_of(latest)
+    }
+  }
+}
+
 test "whatever a visitor builds, the map stays clean and can be saved" {
   set_time_limit(240s)
   var rng = random.new(each(0..16))
@@ -48,6 +62,7 @@ test "whatever a visitor builds, the map stays clean and can be saved" {
     expect_no_sharp_turn(office.cord)
     expect_no_sharp_turn(office.way)
     expect_named_from_calls(office)
+    expect_dated_by_the_line(office)
     expect_threaded(office)
     expect json.try_decode<Office>(json.encode(office)) == office
     office.next_morning()
