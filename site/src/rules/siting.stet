@@ -55,19 +55,21 @@ fn as_station(office: Office, place: Cubicle) -> Proposal? {
 
   number = office.cubicles.count(cubicle => cubicle.station?.topic is some(:aside(_, _)))
   name = small_talk.aside(number).name
-  day = min(min(office.day, last_ordinary_day), day_of_stretch(office, place.center))
+  stops = cord.stops_on(office.way, office.cubicles)
   var proposals = List<Proposal>()
   for side in Heading.all {
     invariant every proposal in proposals { may_join(proposal.cubicle, office) }
 
     platform = place.center.moved(side, steps: passing_distance)
+    leg = nearest_leg(office.way, stops, platform)
+    day = min(min(office.day, last_ordinary_day), day_of_leg(office, leg))
     cubicle = Cubicle {
       ..place,
       station: Station { name: copy name, topic: :aside(number, day), platform },
     }
 
     if not has_room(cubicle, office.cubicles) { continue }
-    for way in ways_past(office, cubicle, platform) {
+    for way in ways_past(office, leg, cubicle, platform) {
       proposals.push(Proposal { cubicle: copy cubicle, way })
     }
   }
@@ -75,20 +77,25 @@ fn as_station(office: Office, place: Cubicle) -> Proposal? {
   proposals.min_by(proposal => untidiness(proposal.way))
 }
 
-// The day on which the story reaches this part of the line. Small talk from about then keeps the
-// dates running forward as one reads down it.
-fn day_of_stretch(office: Office, point: Point) -> Int {
-  here = nearest_position(office.way, point)
-  office.cubicles.count(cubicle => cubicle.is_in_story() and position(office.way, cubicle) < here)
+// A stretch of the right of way, by the positions of the stops at its ends.
+type Leg { from: Int, to: Int }
+
+fn nearest_leg(way: [Point], stops: [Int], point: Point) -> Leg {
+  nearest = nearest_position(way, point)
+  next = max(1, stops.partition_point(stop => stop < nearest))
+  Leg { from: stops[next - 1], to: stops[next] }
 }
 
-// The ways to bend the nearest leg of the right of way through a new platform, in either direction.
-fn ways_past(office: Office, cubicle: Cubicle, platform: Point) -> List<List<Point>> {
+// The day on which the story reaches this part of the line. Small talk from about then keeps the
+// dates running forward as one reads down it.
+fn day_of_leg(office: Office, leg: Leg) -> Int {
+  office.cubicles.count(it => it.is_in_story() and position(office.way, it) <= leg.from)
+}
+
+// The ways to bend a leg through a new platform, in either direction.
+fn ways_past(office: Office, leg: Leg, cubicle: Cubicle, platform: Point) -> List<List<Point>> {
   way = office.way
-  stops = cord.stops_on(way, office.cubicles)
-  nearest = nearest_position(way, platform)
-  leg = max(1, stops.partition_point(stop => stop < nearest))
-  (from, to) = (stops[leg - 1], stops[leg])
+  Leg { from, to } = leg
   (head, tail) = (way[..=from], way[to..])
   unmoved = way[..=from + 1] + way[to - 1..]
   if unmoved.any(point => cubicle.covers(Area.around(point, 0))) { return [] }
