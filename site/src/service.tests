@@ -1,6 +1,7 @@
 import json
 import test_tabs { BrowserTab, TestColor, css, wait }
 import ./helpers { click_floor, color_of, cubicle_count, open_after_calls, open_office, open_saved }
+import ./rules/cubicle { Station }
 import ./rules/grid { Point }
 import ./rules/office { office_on, written_by_hand }
 import ./rules/story
@@ -66,6 +67,29 @@ test "the story goes on when a colleague has no way through" {
   expect tab.texts(css(".today > *")) == ["Friday 3 November 1995", "Lunchtime call"]
   tab.click("Next call")
   expect tab.is_visible("Wednesday 20 December 1995")
+}
+
+fn station_at(center: Point, platform: Point) -> Cubicle {
+  Cubicle { center, due: 0, station: Station { name: "You Too", topic: :aside(27, 0), platform } }
+}
+
+fn expect_playable(cubicles: List<Cubicle>) {
+  tab = open_saved(written_by_hand(cubicles))
+  wait(1s)
+  tab.click("Add a cubicle")
+  expect cubicle_count(tab) == cubicles.size + 1
+  tab.click("Next call")
+  expect tab.texts(css(".today strong")) == ["Thursday 24 November 1994"]
+}
+
+test "an edited save can be played with no station at his desk" { expect_playable([]) }
+
+test "or with a platform that's a knight's move from its cubicle" {
+  expect_playable([station_at(Point(41, 9), Point(42, 11))])
+}
+
+test "or with two stations on one platform" {
+  expect_playable([38, 42].map(x => station_at(Point(x, 9), Point(40, 11))))
 }
 
 test "the story goes on when the browser can't save it" {
