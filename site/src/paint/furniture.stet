@@ -58,6 +58,8 @@ pub fn draw_cubicle(
 
 // A station's cubicle opens toward its platform.
 fn quarter_turns(cubicle: Cubicle) -> Int {
+  claim never panics
+
   platform = cubicle.platform() else return 2 * (cubicle.center.y % 2)
   match cubicle.center.heading_to(platform) {
     :south | :south_east | :south_west => 0

@@ -1,5 +1,6 @@
+import random
 import ./cubicle { Station, Topic }
-import ./grid { path_through }
+import ./grid { Area, path_through }
 import ./story
 
 pub fn office_on(day: Int) -> Office {
@@ -107,4 +108,32 @@ test "a saved platform that's a knight's move from its cubicle still has room fo
   askew = Cubicle { ..station_at(42, :story(0)), center: Point(41, 9) }
   office = json.decode<Office>(written_by_hand([askew]))
   expect office.stations().map(it => it.label_area()?.left) == [some(43)]
+}
+
+test "whatever stations a saved office has, if it opens then it can be built in and go on" {
+  set_time_limit(120s)
+  var rng = random.new(each(0..12))
+  path = path_through([red_line.desk, Point(50, 11), red_line.window])
+  var cubicles = List<Cubicle>()
+  for _ in 0..rng.below(8) {
+    platform = path[rng.below(path.size)]
+    var centers = Area.around(platform, 2).points()
+    rng.shuffle(edit centers)
+    for center in centers {
+      station = Station { name: "You Too", topic: :aside(27, 0), platform }
+      more = cubicles + [Cubicle { center, due: rng.below(3), station }]
+      if opens(written_by_hand(more)) { cubicles = more }
+    }
+  }
+
+  var office = json.decode<Office>(written_by_hand(cubicles))
+  for _ in 0..3 {
+    for _ in 0..4 {
+      _ = office.add_cubicle(office.cord[rng.below(office.cord.size)])
+    }
+
+    office.next_morning()
+  }
+
+  expect office.day == 3 and cubicles.all(cubicle => office.stations().has(cubicle))
 }
