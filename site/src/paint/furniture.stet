@@ -61,11 +61,10 @@ fn quarter_turns(cubicle: Cubicle) -> Int {
   claim never panics
 
   platform = cubicle.platform() else return 2 * (cubicle.center.y % 2)
-  match cubicle.center.heading_to(platform) {
-    :south | :south_east | :south_west => 0
-    :west => 1
-    :north | :north_east | :north_west => 2
-    :east => 3
+  match (platform.y - cubicle.center.y).sign() {
+    1 => 0
+    -1 => 2
+    else => if platform.x < cubicle.center.x { 1 } else { 3 }
   }
 }
 

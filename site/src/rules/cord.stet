@@ -64,10 +64,11 @@ pub fn path_via(
   there + [via.point] + (try terrain.find_path(after, to, budget: budget))
 }
 
-// The positions of these cubicles' stations on a path, in order, and then that of the window.
+// The positions of a path's ends and of these cubicles' stations, in order, and each only once.
 pub fn stops_on(path: [Point], cubicles: [Cubicle]) -> List<Int> {
   stations = cubicles.filter(cubicle => cubicle.station is not none)
-  stations.map(cubicle => position(path, cubicle)).sorted() + [path.size - 1]
+  stops = Set.of(stations.map(cubicle => position(path, cubicle)) + [0, path.size - 1])
+  List.filled_by(path.size, i => i).filter(i => stops.has(i))
 }
 
 // The line runs straight through each stop, so a leg begins a step after one and ends a step
