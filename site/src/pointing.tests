@@ -1,5 +1,10 @@
+import json
 import test_tabs { BrowserTab, css, wait }
-import ./helpers { click_floor, color_of, cubicle_count, map, open_after_calls, pixel_of, red }
+import ./helpers {
+  click_floor, color_of, cubicle_count, map, open_after_calls, open_saved, pixel_of, red, view_of,
+}
+import ./paint/framing
+import ./paint/vector { at }
 
 with test_tabs
 
@@ -11,6 +16,29 @@ test "a station is recalled by its platform, its cubicle or its name" {
     click_floor(tab, 3, x, y)
     expect tab.texts(css(".call h2")) == [name]
   }
+}
+
+test "a click on the edge of a station's ring recalls it, and builds nothing" {
+  set_time_limit(120s)
+  tab = open_after_calls(1)
+  tab.resize(1440, 900)
+  wait(1s)
+  click_floor(tab, 0, 26.4, 11.0)
+  expect cubicle_count(tab) == 1 and tab.is_visible("Back to today")
+}
+
+const busy_office: [u8] = embed "samples/busy_office.json"
+
+test "on a phone, touching a name recalls its call, even if another's platform is near" {
+  set_time_limit(120s)
+  tab = open_saved(busy_office.utf8_lossy())
+  tab.resize(390, 800)
+  wait(1s)
+  view = view_of(tab, json.decode<Office>(busy_office.utf8_lossy()))
+  pixel = framing.on_canvas(view, at(40.0, 50.0))
+  tab.finger_down(map(), pixel.x, pixel.y)
+  tab.finger_up()
+  expect tab.texts(css(".call h2")) == ["Turn the Radio Down"]
 }
 
 test "a click on the cord builds a cubicle there, which becomes a station with a call of its own" {
