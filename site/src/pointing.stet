@@ -4,7 +4,7 @@ import widgets/toasts
 import ./camera
 import ./paint/vector { Vector, spot }
 import ./recollection
-import ./rules/cubicle { Station }
+import ./rules/cubicle { Cubicle, Station }
 import ./rules/grid { Area, Point, floor }
 import ./rules/office { Office }
 import ./service
@@ -59,14 +59,18 @@ pub fn lift(event: PointerEvent) {
 }
 
 fn target_at(place: Vector) -> Target {
+  target_among(service.office.stations(), place, camera.placement.scale)
+}
+
+fn target_among(stations: [Cubicle], place: Vector, scale: F64) -> Target {
   point = Point(nearest_coordinate(place.x), nearest_coordinate(place.y))
-  nearest = recollection.line.min_by(station => station.platform.squared_distance(point))
+  nearest = stations.filter_map(it => it.station).min_by(it => it.platform.squared_distance(point))
   if nearest is some(station)
-      and (spot(station.platform) - place).length() * camera.placement.scale <= touch_radius {
+      and (spot(station.platform) - place).length() * scale <= touch_radius {
     return :station(station)
   }
 
-  under = service.office.stations().first_where(cubicle => cubicle.covers(Area.around(point, 0)))
+  under = stations.first_where(cubicle => cubicle.covers(Area.around(point, 0)))
   if under?.station is some(station) { return :station(station) }
   if floor.has(point) { :carpet(point) } else { :nothing }
 }

@@ -41,6 +41,21 @@ test "on a phone, touching a name recalls its call, even if another's platform i
   expect tab.texts(css(".call h2")) == ["Turn the Radio Down"]
 }
 
+test "every part of a station's ring, cubicle and name is that station's, at any zoom" {
+  set_time_limit(120s)
+  stations = json.decode<Office>(busy_office.utf8_lossy()).stations()
+  scale = each(3.0, 4.0, 11.0, 23.0, 48.0)
+  for cubicle in stations {
+    (some(station), some(name)) = (cubicle.station, cubicle.label_area()) else panic("no station")
+
+    // This is the ring's size while the mouse is on it.
+    ring = List.filled_by(12, i => spot(station.platform) + at(F64(i).cos(), F64(i).sin()) * 0.84)
+    for place in ring + (cubicle.area().points() + name.points()).map(point => spot(point)) {
+      expect target_among(stations, place, scale) == :station(station)
+    }
+  }
+}
+
 test "a click on the cord builds a cubicle there, which becomes a station with a call of its own" {
   tab = open_after_calls(1)
   expect color_of(tab, 0, 42.0, 11.0) == red
