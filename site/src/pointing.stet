@@ -12,6 +12,9 @@ import ./service
 // How near to a platform a touch has to be, in pixels.
 const touch_radius = 12.0
 
+// The largest that a platform's ring is drawn, in steps.
+const ring_radius = 0.85
+
 pub type Target = station(Station) | carpet(Point) | nothing
 
 var pointers = gestures.Pointers.new()
@@ -62,17 +65,24 @@ fn target_at(place: Vector) -> Target {
   target_among(service.office.stations(), place, camera.placement.scale)
 }
 
+// What's drawn at a place comes before a platform that's only near it.
 fn target_among(stations: [Cubicle], place: Vector, scale: F64) -> Target {
-  point = Point(nearest_coordinate(place.x), nearest_coordinate(place.y))
-  nearest = stations.filter_map(it => it.station).min_by(it => it.platform.squared_distance(point))
-  if nearest is some(station)
-      and (spot(station.platform) - place).length() * scale <= touch_radius {
-    return :station(station)
-  }
+  if platform_within(ring_radius, place, stations) is some(station) { return :station(station) }
 
+  point = Point(nearest_coordinate(place.x), nearest_coordinate(place.y))
   under = stations.first_where(cubicle => cubicle.covers(Area.around(point, 0)))
   if under?.station is some(station) { return :station(station) }
+
+  near = platform_within(touch_radius / scale, place, stations)
+  if near is some(station) { return :station(station) }
   if floor.has(point) { :carpet(point) } else { :nothing }
+}
+
+fn platform_within(steps: F64, place: Vector, stations: [Cubicle]) -> Station? {
+  stations
+    .filter_map(cubicle => cubicle.station)
+    .filter(station => (spot(station.platform) - place).length() <= steps)
+    .min_by(station => (spot(station.platform) - place).length())
 }
 
 fn nearest_coordinate(value: F64) -> Int { value.round().to_int_clamped(low: -1000, high: 1000) }
