@@ -114,6 +114,28 @@ test "the cubicle that's shown stays under a resting mouse when the view widens"
   expect shown != color_of(tab, 2, 66.0, 12.8)
 }
 
+test "whatever changes under a resting mouse, a click does what the cursor says" {
+  set_time_limit(240s)
+
+  // The mouse is on his desk, which becomes a station with the first call.
+  (calls, control, key) = each(
+    (0, "Next call", "enter"),
+    (2, "Next call", "enter"),
+    (1, "Zoom in", "enter"),
+    (1, map()[..], "left"),
+    (1, "Fast", "enter"),
+  )
+  tab = open_after_calls(calls)
+  pixel = pixel_of(tab, max(calls - 1, 0), 27.0, 9.0)
+  tab.point_at(map(), pixel.x, pixel.y)
+  tab.press_in(control, key)
+  wait(3s)
+  offers_station = tab.count(css(".over-station")) == 1
+  tab.pointer_down()
+  tab.pointer_up()
+  expect tab.is_visible("Back to today") == offers_station
+}
+
 test "a drag moves the map, and builds nothing" {
   tab = open_after_calls(1)
   (from, to) = (pixel_of(tab, 0, 60.0, 7.0), pixel_of(tab, 0, 60.0, 12.0))
