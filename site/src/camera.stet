@@ -69,7 +69,7 @@ fn moved(from: Placement, motion: Motion) -> Placement {
   framing.kept_in_sight(to, @size)
 }
 
-pub fn place_under(event: PointerEvent) -> Vector {
-  (x, y) = @placement.point_under(event.x, event.y)
+pub fn place_under(pixel: Vector) -> Vector {
+  (x, y) = @placement.point_under(pixel.x, pixel.y)
   at(x, y)
 }

@@ -2,7 +2,7 @@
 import extra/gestures
 import widgets/toasts
 import ./camera
-import ./paint/vector { Vector, spot }
+import ./paint/vector { Vector, at, spot }
 import ./recollection
 import ./rules/cubicle { Cubicle, Station }
 import ./rules/grid { Area, Point, floor }
@@ -18,7 +18,10 @@ const ring_radius = 0.85
 pub type Target = station(Station) | carpet(Point) | nothing
 
 var pointers = gestures.Pointers.new()
-pub var hovered = Target.nothing
+
+// This is a pixel of the canvas, since the map can move and change under a mouse that's at rest.
+var aim: Vector? = none
+pub live hovered = if @aim is some(pixel) { target_at(pixel) } else { Target.nothing }
 
 // The office as a click would leave it, once the mouse has rested for a moment.
 pub var preview: Office? = none
@@ -43,26 +46,26 @@ pub fn move(event: PointerEvent) {
     camera.follow(motion)
     leave()
   } else if not event.touch {
-    @hovered = target_at(camera.place_under(event))
+    @aim = at(event.x, event.y)
   }
 }
 
-pub fn leave() { @hovered = :nothing }
+pub fn leave() { @aim = none }
 pub fn cancel(event: PointerEvent) { @pointers.cancel(event) }
 
 // A cubicle is there for good, so the click that ends a recollection doesn't also build one.
 pub fn lift(event: PointerEvent) {
   if not @pointers.lift(event) { return }
   leave()
-  match target_at(camera.place_under(event)) {
+  match target_at(at(event.x, event.y)) {
     :station(station) => recollection.open(station)
     :carpet(point) if recollection.station is none => build_near([point])
     else => recollection.close()
   }
 }
 
-fn target_at(place: Vector) -> Target {
-  target_among(service.office.stations(), place, camera.placement.scale)
+fn target_at(pixel: Vector) -> Target {
+  target_among(service.office.stations(), camera.place_under(pixel), camera.placement.scale)
 }
 
 // What's drawn at a place comes before a platform that's only near it.

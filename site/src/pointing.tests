@@ -104,14 +104,14 @@ test "resting the mouse shows where a cubicle would go, without building it" {
 test "the cubicle that's shown stays under a resting mouse when the view widens" {
   set_time_limit(120s)
   tab = open_after_calls(2)
-  pixel = pixel_of(tab, 2, 66.0, 12.0)
+  pixel = pixel_of(tab, 2, 60.0, 7.0)
   tab.point_at(map(), pixel.x, pixel.y)
   tab.press_in("Next call", "enter")
   wait(4s)
-  shown = color_of(tab, 2, 66.0, 12.8)
+  shown = color_of(tab, 2, 60.0, 7.8)
   tab.hover("Next call")
   wait(1s)
-  expect shown != color_of(tab, 2, 66.0, 12.8)
+  expect shown != color_of(tab, 2, 60.0, 7.8)
 }
 
 test "whatever changes under a resting mouse, a click does what the cursor says" {
