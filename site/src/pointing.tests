@@ -165,3 +165,13 @@ test "a cubicle can be added from the keyboard" {
   for _ in 0..3 { tab.press_in("Add a cubicle", "enter") }
   expect cubicle_count(tab) == 4
 }
+
+test "Enter on the map shows where a cubicle would go, and then builds it" {
+  tab = open_after_calls(1)
+  tab.press_in(map(), "enter")
+  expect cubicle_count(tab) == 1
+
+  // The middle of the first view is in front of the window, and the cord is below that.
+  for key in ["down", "down", "down", "enter"] { tab.press(key) }
+  expect tab.is_visible("New station: Hang On, I'm Snagged")
+}
