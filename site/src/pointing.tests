@@ -1,5 +1,5 @@
 import json
-import test_tabs { BrowserTab, css, wait }
+import test_tabs { BrowserTab, css, open_tab, wait }
 import ./helpers {
   click_floor, color_of, cubicle_count, map, open_after_calls, open_saved, pixel_of, red, view_of,
 }
@@ -174,4 +174,33 @@ test "Enter on the map shows where a cubicle would go, and then builds it" {
   // The middle of the first view is in front of the window, and the cord is below that.
   for key in ["down", "down", "down", "enter"] { tab.press(key) }
   expect tab.is_visible("New station: Hang On, I'm Snagged")
+}
+
+test "wherever the keys have moved the map, Enter does what a click on its middle does" {
+  set_time_limit(240s)
+  keys: List<Text> = each(
+    ["down", "down", "right", "right", "right"],  // Open carpet.
+    ["+", "+", "down", "down", "down", "down"],
+    ["down", "down", "down", "left", "left", "left"],  // A station's name.
+    ["up"],                                            // The wall.
+  )
+
+  var outcomes = List<(Text?, Bool)>()
+  for browser in ["mouse", "keyboard"] {
+    tab = open_tab("/", browser: browser)
+    tab.set_frame_rate(5)
+    for button in ["Pause", "Next call"] { tab.click(button) }
+    wait(1s)
+    for key in keys { tab.press_in(map(), key) }
+    if browser == "mouse" {
+      tab.click(map())
+    } else {
+      for _ in 0..2 { tab.press("enter") }
+    }
+
+    outcomes.push((tab.stored(:local, "office"), tab.is_visible("Back to today")))
+    tab.close()
+  }
+
+  expect outcomes[0] == outcomes[1]
 }
