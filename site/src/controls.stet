@@ -22,7 +22,7 @@ pub view Controls() {
     <PaceButtons/>
     <button
       aria-label="Add a cubicle"
-      data-tip="Or click the floor to choose where"
+      data-tip="To choose where, click the floor or press Enter on the map"
       on.click={pointing.build_anywhere()}
     >
       <Icon name={icons.square_plus}/><span class="optional">"Add a cubicle"</span>

@@ -53,11 +53,21 @@ pub fn move(event: PointerEvent) {
 pub fn leave() { @aim = none }
 pub fn cancel(event: PointerEvent) { @pointers.cancel(event) }
 
-// A cubicle is there for good, so the click that ends a recollection doesn't also build one.
 pub fn lift(event: PointerEvent) {
-  if not @pointers.lift(event) { return }
+  if @pointers.lift(event) { click(at(event.x, event.y)) }
+}
+
+// The first press points at the middle of the view, as a resting mouse would, and the next clicks.
+pub fn press_enter() {
+  if @aim is some(pixel) { return click(pixel) }
+  @aim = camera.size / 2.0
+  toasts.show("Bring a place to the middle with the arrow keys, and press Enter again.")
+}
+
+// A cubicle is there for good, so the click that ends a recollection doesn't also build one.
+fn click(pixel: Vector) {
   leave()
-  match target_at(at(event.x, event.y)) {
+  match target_at(pixel) {
     :station(station) => recollection.open(station)
     :carpet(point) if recollection.station is none => build_near([point])
     else => recollection.close()

@@ -29,6 +29,9 @@ pub view Stage() {
       on.pointercancel={pointing.cancel(event)}
       on.pointerleave={pointing.leave()}
       on.wheel.prevent={camera.follow(gestures.wheel(event, always_zooms: true))}
+      on.blur={pointing.leave()}
+      on.keydown.escape={pointing.leave()}
+      on.keydown.enter={if not event.repeat { pointing.press_enter() }}
       on.keydown={
         motion = gestures.key(event, camera.size.x, camera.size.y) else return
         event.prevent_default()
