@@ -31,6 +31,23 @@ test "two tabs share one office, and don't hurry its days" {
   }
 }
 
+test "a call that's asked for in one tab isn't cut short by the night in another" {
+  set_time_limit(120s)
+  (tab, _) = (open_office(), open_office())
+  wait(16s)
+  tab.click("Next call")
+  wait(4s)
+  expect tab.texts(css(".today > *")) == ["Thursday 24 November 1994", "Lunchtime call"]
+}
+
+test "a call that's recalled in one tab stays open while another goes on" {
+  set_time_limit(120s)
+  (reading, other) = (open_after_calls(3), open_office())
+  reading.click("Previous station")
+  other.click("Next call")
+  expect reading.texts(css(".call h2")) == ["Did You Eat"]
+}
+
 test "Start again asks first" {
   tab = open_after_calls(3)
   tab.click("Previous station")
