@@ -48,6 +48,31 @@ test "a call that's recalled in one tab stays open while another goes on" {
   expect reading.texts(css(".call h2")) == ["Did You Eat"]
 }
 
+fn saved_on(day: Int, has_rung: Bool) -> Text {
+  var on_day = office_on(day)
+  if has_rung { on_day.ring() }
+  json.encode(on_day)
+}
+
+test "whichever day another tab moves to, this one has all of its call" {
+  set_time_limit(240s)
+  tab = open_saved(saved_on(2, true))
+  wait(12s)
+  expect tab.is_visible("Night service")
+  (number, date) = each((0, "Monday 3 October 1994"), (3, "Friday 3 March 1995"))
+  tab.store(:local, "office", saved_on(number, each(false, true)))
+  wait(8s)
+  expect tab.texts(css(".today > *")) == [date, "Lunchtime call"]
+}
+
+test "whatever another tab saves, a call stays recalled for as long as its station is there" {
+  set_time_limit(240s)
+  tab = open_saved(saved_on(2, true))
+  tab.click("Previous station")
+  tab.store(:local, "office", saved_on(each(0, 1, 3), each(false, true)))
+  expect tab.is_visible("Back to today") == names(tab).has("Did You Eat")
+}
+
 test "Start again asks first" {
   tab = open_after_calls(3)
   tab.click("Previous station")
