@@ -62,9 +62,16 @@ fn starting_time(of: Office) -> F64 {
   if of.has_rung { Phase.talking.start } else { 0.0 }
 }
 
+// Whichever tab began the day, this one's clock starts over.
+task start_the_day {
+  restart on @day
+
+  @seconds = starting_time(@office)
+}
+
 // Another tab has changed the office, so this one's clock may be on the wrong side of lunch.
 fn catch_up() {
-  recollection.close()
+  if recollection.station is some(it) and not recollection.line.has(it) { recollection.close() }
   animate_from(@office, @routes)
   if @office.has_rung != (@seconds >= Phase.talking.start) { @seconds = starting_time(@office) }
 }
