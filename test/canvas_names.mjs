@@ -102,6 +102,10 @@ await withTab(async (send, url) => {
   await play(3)
   const names = await expectNames("on its last day", knownNames)
 
+  console.log("a name isn't written over the one below it")
+  const edgesOf = words => names.find(it => it.words === words).edges
+  assert(edgesOf("Keep Your Money").bottom <= edgesOf("What Sort of Tests").top)
+
   console.log("each name is at its own station")
   for (const name of names) {
     await click(name)

@@ -15,21 +15,27 @@
   const add = (pen, lines) => written.set(pen.canvas, [...linesOn(pen.canvas), ...lines])
   after(CanvasRenderingContext2D, "clearRect", pen => written.delete(pen.canvas))
   after(CanvasRenderingContext2D, "drawImage", (pen, layer) => add(pen, linesOn(layer)))
+
+  // The page saves its pen just before it moves to write, so that's the frame that the words are in.
+  const frames = new WeakMap()
+  after(CanvasRenderingContext2D, "save", pen => frames.set(pen, pen.getTransform()))
   after(CanvasRenderingContext2D, "fillText", (pen, words, x, y, width) => {
     const style = { font: pen.font, textAlign: pen.textAlign, textBaseline: pen.textBaseline }
-    add(pen, [{ words, width, style, place: pen.getTransform().translate(x, y) }])
+    const place = pen.getTransform().translate(x, y)
+    add(pen, [{ words, width, style, place, frame: frames.get(pen) }])
   })
   after(HTMLCanvasElement, "toBlob", canvas => (window.savedPicture = canvas))
 
   // Sets a line again as a stencil, and compares the picture inside its letters with that around
   // them. They're alike if it was covered, faded out, off the edge or written in the paper's color.
-  function examine({ words, width, style, place }, picture, stencil) {
+  function examine({ words, width, style, place, frame }, picture, stencil) {
     stencil.reset()
     Object.assign(stencil, style).setTransform(place)
     stencil.fillText(words, 0, 0, width)
 
     const height = place.d * style.font.match(/([\d.]+)px/)[1]
-    const length = place.a * Math.min(stencil.measureText(words).width, width ?? Infinity)
+    const metrics = stencil.measureText(words)
+    const length = place.a * Math.min(metrics.width, width ?? Infinity)
     const left = place.e - length * { left: 0, center: 0.5, right: 1 }[style.textAlign]
     const box = [left, place.f - height / 2, length + 1, height + 1]
     const [mask, pixels] = [stencil, picture].map(it => it.getImageData(...box).data)
@@ -42,10 +48,18 @@
 
     const mean = numbers => numbers.reduce((a, b) => a + b, 0) / numbers.length
     const isLegible = Math.abs(mean(ink) - mean(paper)) > 64
-    return { words, isLegible, height, margin: place.e, x: left + length / 2, y: place.f }
+    const edges = {
+      left: (left - frame.e) / frame.a,
+      right: (left + length - frame.e) / frame.a,
+      top: (place.f - place.d * metrics.actualBoundingBoxAscent - frame.f) / frame.d,
+      bottom: (place.f + place.d * metrics.actualBoundingBoxDescent - frame.f) / frame.d,
+    }
+
+    return { words, isLegible, height, edges, margin: place.e, x: left + length / 2, y: place.f }
   }
 
   // Each phrase that can be read, with the middle of its first line, in the canvas's own pixels.
+  // The `edges` of its letters are in its own frame, which for a name is the floor.
   window.readCanvas = canvas => {
     const blank = () =>
       new OffscreenCanvas(canvas.width, canvas.height).getContext("2d", { willReadFrequently: true })
@@ -57,8 +71,14 @@
       if (!line.isLegible) continue
       const last = phrases.at(-1)
       const drop = (line.y - last?.y) / line.height
-      if (line.margin === last?.margin && 0.9 < drop && drop < 1.3) last.words += ` ${line.words}`
-      else phrases.push(line)
+      if (line.margin === last?.margin && 0.9 < drop && drop < 1.3) {
+        last.words += ` ${line.words}`
+        last.edges.left = Math.min(last.edges.left, line.edges.left)
+        last.edges.right = Math.max(last.edges.right, line.edges.right)
+        last.edges.bottom = line.edges.bottom
+      } else {
+        phrases.push(line)
+      }
     }
 
     return phrases
