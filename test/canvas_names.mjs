@@ -11,6 +11,18 @@ const busyOffice = readFileSync("site/src/samples/busy_office.json", "utf8")
 // This has the story's forty names, even those that are still to come, and the first of the others.
 const knownNames = JSON.parse(busyOffice).cubicles.flatMap(it => it.station?.name ?? [])
 
+// A name has seven columns across the line from its cubicle, and two rows, or three beside it.
+function roomFor(name) {
+  const { center, station } = JSON.parse(busyOffice).cubicles.find(it => it.station?.name === name)
+  const { x, y } = station.platform
+  const middle = { x: x + 4 * Math.sign(x - center.x), y: y + 1.5 * Math.sign(y - center.y) }
+  const reach = y === center.y ? 1.5 : 1
+  return { left: middle.x - 3.5, right: middle.x + 3.5, top: middle.y - reach, bottom: middle.y + reach }
+}
+
+const encloses = (a, b) =>
+  a.left <= b.left && b.right <= a.right && a.top <= b.top && b.bottom <= a.bottom
+
 await withTab(async (send, url) => {
   async function run(expression) {
     const options = { expression, awaitPromise: true, returnByValue: true }
@@ -101,6 +113,10 @@ await withTab(async (send, url) => {
   await press("Read down the line")
   await play(3)
   const names = await expectNames("on its last day", knownNames)
+
+  console.log("each name's letters stay in its room")
+  const spilling = names.filter(it => !encloses(roomFor(it.words), it.edges)).map(it => it.words)
+  assert.equal(spilling.length, 0, `${spilling.length} spill out: ${spilling}`)
 
   console.log("a name isn't written over the one below it")
   const edgesOf = words => names.find(it => it.words === words).edges
