@@ -35,12 +35,14 @@ pub fn draw_interchange(pen: Pen, from: Vector, to: Vector, scale: F64 = 1.0) {
 
 pub fn draw_name(pen: Pen, cubicle: Cubicle, is_lit: Bool, inks: Inks) {
   (some(station), some(area)) = (cubicle.station, cubicle.label_area()) else return
+  lines = in_two_lines(station.name, 12)
+  rows = F64(area.bottom - area.top + 1)
   var style = Lettering {
-    size: 1.04,
+    size: min(1.04, (rows - 0.1) / F64(lines.size)),
     color: if is_lit { cord_red.blend(white, 0.4 * inks.darkness) } else { inks.text },
     weight: if cubicle.is_in_story() { 600 } else { 400 },
     halo: inks.paper.faded(0.8),
-    max_width: F64(area.right - area.left) + 0.6,
+    max_width: F64(area.right - area.left) + 0.4,
   }
 
   var origin = at(F64(area.left + area.right), F64(area.top + area.bottom)) / 2.0
@@ -51,10 +53,11 @@ pub fn draw_name(pen: Pen, cubicle: Cubicle, is_lit: Bool, inks: Inks) {
     style.align = :right
     origin.x = F64(area.right)
   } else {
-    origin.y += 0.15 * (origin.y - F64(station.platform.y)).sign()
+    spare = (rows - F64(lines.size) * style.size) / 2.0
+    origin.y += min(0.15, spare) * (origin.y - F64(station.platform.y)).sign()
   }
 
-  pen.write_lines(in_two_lines(station.name, 12), origin, 1.04, style)
+  pen.write_lines(lines, origin, style.size, style)
 }
 
 pub fn draw_terminus(pen: Pen, inks: Inks) {
