@@ -14,10 +14,13 @@ It's written in Stet, whose pages are experimental. It has only been tried in Ch
 - **Watch,** or press *Next call* to go at your own speed. It starts paused if your device asks for less motion.
 - **Touch a station,** on the map or in the list, to recall its call. The window goes back to that day, and today waits until you press *Back to today* or Escape.
 - **Click the floor** to add a cubicle. It goes there, or up to five steps away if that place is taken or kept for the story. On the cord it makes a new bend and a new station, if there's room for a name. Rest the mouse to see what a click would do.
+- **With no mouse,** press Enter on the map to point at the middle of the view, bring a place there with the arrow keys, and press Enter again to click it. Escape stops pointing.
 - **Drag, scroll or pinch** to look closer. The arrow keys, + and - work when the map has the focus. *Show all* goes back to the page's own view, even from the close-up that a recalled station gets on a small screen.
 - **Save the map** downloads it as a picture. The office stays in your browser until you *Start again*.
 
 The stations that you add have red rings, and are named from small talk. One on an old stretch of the line recalls a lunchtime from about then. One that's ahead of the story recalls a recent one, and none is later than Mum's last summer, so their dates can be out of order. Any from his first week recalls Monday 3 October 1994, in the rain.
+
+Two windows share one office. Pausing or recalling a call holds only that window's clock, so the other can still move the day on.
 
 The last day doesn't end. Once it has stood still for eight seconds, at the window or paused, his bubble goes, and his words stay on the card.
 
@@ -34,28 +37,31 @@ These hold of every office, whatever is built in it and whenever, and of any sav
 - **Finding the colleagues' lines never crashes the page.** Anyone who has no way through is left off the map, along with their line.
 - **Cubicles don't overlap.** They stand inside the walls, with an aisle between any two. The room for a name has no cubicle, other name or cord in it.
 - **The cubicles that the cord passes are exactly the stations.** To pass one is to come within a step of it.
-- **Stations get their names, and keep them.** Each is in the list that the page is given once it's built, or for the story's, once he has rung. No change to an office moves, removes or renames a cubicle, or takes a name off that list. *Start again* makes a new office, and only runs once you've agreed to it (app.stet).
+- **Stations get their names, and keep them.** Each is in the list that the page is given once it's built, or for the story's, once he has rung. No change to an office moves, removes or renames a cubicle, or takes a name off that list. *Start again* makes a new office, and only runs once you've agreed to it (app.stet). That nothing else replaces the office isn't proved.
 - **The story's stations are in order** along the cord, and in that list.
 - **No station recalls a day later than today, or one before his first.**
 - **Two calls with the same date have the same weather.**
 
-The proofs stop at the points and lists that the painter is given, and say nothing of what's drawn. They cover each line that the search finds, but not that it finds one, or how long it takes. Nor do they say that a cubicle is ever accepted, or that a name's letters fit its room. Some take Stet's libraries on trust.
+The proofs stop at the points and lists that the painter is given, and say nothing of what's drawn. They cover each line that the search finds, but not that it finds one, or how long it takes. Nor do they say that a cubicle is ever accepted, that the cord ever moves, that he ever rings, or that a name's letters fit its room. Some take Stet's libraries on trust.
 
 ### Checked as it runs
 
 - **Each cord is checked before it's used,** and its rules are proved from that check. The office always holds a right of way that has passed, and the cord falls back on it if a shortcut fails. A cubicle that has no room, or would spoil the right of way, is refused.
 - **The first floor plan** is checked whenever an office is made. The page would stop if it failed, and a test shows that it passes.
-- **A saved office** is checked as it's opened, against the rules for the cord, the cubicles and the days recalled. If it breaks one, the page sets it aside and starts from the first day. One that's been edited by hand isn't checked for having the story's cubicles, or the right names.
+- **A saved office** is checked as it's opened, against the rules for the cord, the cubicles and the days recalled. If it breaks one, the page sets it aside and starts from the first day, without saying so. One that's been edited by hand isn't checked for having the story's cubicles, or the right names, and is played as it stands.
 
 ### Only tested
 
 - That cubicles do get built: at least two each morning if you leave them room, and yours near where you ask. One test fills the floor on the first day, and then plays the whole story. Sixteen more visits build at random, and are saved and read back each day.
+- That the cord moves every morning, even if you've built all along its way ahead.
+- That your stations are dated by the stretch of line that they join.
 - That every colleague does have a line, even if you build all round their stops. On a crowded floor they may share track, run under a name, or loop round from their door and meet their own line.
-- That each name is different, and is taken from its call.
-- That each station's name can be read on the canvas, once, at its own station, and not before its call. test/canvas_names.mjs reads them from the built site: on the first days, at night, in a busy office and in the saved picture.
+- That each name is different, and is taken from its call. After 28 of your own, the small talk repeats, with "Again" added to its names.
+- That each station's name can be read on the canvas, once, within its room, at its own station, and for the story's, not before its call. test/canvas_names.mjs reads them from the built site: on the first days, at night, in a busy office and in the saved picture.
 - That the page's own view, *Show all* and the saved picture hold every line that has arrived, from end to end, with its stops and their names, and none behind the zoom buttons.
 - That no bubble is left over a station or its name once the story has come to rest.
-- Saving, reloading, opening offices that earlier versions saved, two tabs at once, and the controls.
+- That a station's ring, cubicle and name recall its own call at any zoom, and that a click does what a resting mouse showed.
+- Saving, reloading, playing offices that earlier versions saved or that were edited, two tabs at once, and the controls.
 - What else is drawn. Tests read back the list, the call, the date and his first bubble, and sample the canvas for the cord, Anita's line, Martin, the night, the tree and the sun. The other words on the canvas, and the rest of the picture, were checked by eye.
 
 ## The code
