@@ -112,7 +112,8 @@ test "the story goes on when a colleague has no way through" {
 }
 
 fn station_at(center: Point, platform: Point) -> Cubicle {
-  Cubicle { center, due: 0, station: Station { name: "You Too", topic: :aside(27, 0), platform } }
+  station = Station { name: "At {center.x}", topic: :aside(0, 0), platform }
+  Cubicle { center, due: 0, station }
 }
 
 fn expect_playable(cubicles: List<Cubicle>) {
