@@ -31,6 +31,14 @@ pub fn open_after_calls(calls: Int) -> BrowserTab {
   tab
 }
 
+// The same, in a window of this size.
+pub fn open_at_size(calls: Int, width: Int, height: Int) -> BrowserTab {
+  tab = open_after_calls(calls)
+  tab.resize(width, height)
+  wait(1s)
+  tab
+}
+
 // The view that the page chooses for an office.
 pub fn view_of(tab: BrowserTab, office: Office) -> Placement {
   box = tab.bounding_box(map())

@@ -1,10 +1,12 @@
 import json
-import test_tabs { BrowserTab, css, open_tab, wait }
+import test_tabs { BrowserTab, TestColor, css, open_tab, wait }
 import ./helpers {
-  click_floor, color_of, cubicle_count, map, open_after_calls, open_saved, pixel_of, red, view_of,
+  click_floor, color_of, cubicle_count, map, open_after_calls, open_at_size, open_saved, pixel_of,
+  red, view_of,
 }
 import ./paint/framing
 import ./paint/vector { at }
+import ./rules/office { office_on }
 
 with test_tabs
 
@@ -54,6 +56,83 @@ test "every part of a station's ring, cubicle and name is that station's, at any
       expect target_among(stations, place, scale) == :station(station)
     }
   }
+}
+
+fn messages(tab: BrowserTab) -> List<Text> { tab.texts(css(".toast")) }
+
+// The carpet in a square round a place, where a preview would show.
+fn colors_round(tab: BrowserTab, day: Int, x: F64, y: F64) -> List<TestColor> {
+  view = view_of(tab, office_on(day))
+  Area.around(Point(0, 0), 2).points().map(offset => {
+    pixel = framing.on_canvas(view, at(x, y) + spot(offset) * 2.0)
+    tab.color_at(map(), pixel.x, pixel.y)
+  })
+}
+
+test "the terminus and its sign preview nothing and build nothing" {
+  set_time_limit(120s)
+  tab = open_at_size(1, 1440, 900)
+  x = each(50.0, 58.0)
+  carpet = colors_round(tab, 0, x, 5.0)
+  pixel = pixel_of(tab, 0, x, 1.0)
+  tab.point_at(map(), pixel.x, pixel.y)
+  wait(1s)
+  expect colors_round(tab, 0, x, 5.0) == carpet and tab.count(css(".over-carpet")) == 0
+  click_floor(tab, 0, x, 1.0)
+  expect messages(tab) == [] and cubicle_count(tab) == 1
+
+  // Dot's stop isn't drawn yet.
+  click_floor(tab, 0, 56.0, 17.0)
+  expect cubicle_count(tab) == 2
+}
+
+test "nor does a colleague's stop or its name, an interchange, or a disused stop" {
+  set_time_limit(240s)
+  (calls, x, y, cubicles) = each(
+    (3, 78.0, 21.0, 6),  // Kettle
+    (3, 56.0, 17.0, 6),  // Dot's door
+    (3, 34.0, 8.0, 6),   // The words "Smoking Room"
+    (9, 41.0, 5.0, 20),
+    (9, 27.0, 5.0, 20),   // Pass It On
+    (9, 29.0, 17.0, 20),  // Fax
+  )
+  tab = open_at_size(calls, 1440, 900)
+  click_floor(tab, calls - 1, x, y)
+  expect messages(tab) == [] and cubicle_count(tab) == cubicles
+}
+
+test "on a phone, nor does a finger that's just beside a stop" {
+  set_time_limit(120s)
+  tab = open_at_size(3, 390, 800)
+  kettle = pixel_of(tab, 2, 78.0, 21.0)
+  tab.finger_down(map(), kettle.x - 8.0, kettle.y)
+  tab.finger_up()
+  expect messages(tab) == [] and cubicle_count(tab) == 6
+}
+
+test "nor does Enter on the terminus" {
+  set_time_limit(120s)
+  tab = open_at_size(1, 1440, 900)
+
+  // The terminus is dragged to the middle, six steps to its left.
+  (from, to) = (pixel_of(tab, 0, 50.0, 1.0), pixel_of(tab, 0, 44.0, 1.0))
+  tab.point_at(map(), from.x, from.y)
+  tab.pointer_down()
+  tab.point_at(map(), to.x, to.y)
+  tab.pointer_up()
+  tab.press_in(map(), "enter")
+  how_to_point = messages(tab)
+  tab.press("enter")
+  expect how_to_point.size == 1 and messages(tab) == how_to_point and cubicle_count(tab) == 1
+}
+
+test "a click on a stop ends a recollection" {
+  set_time_limit(120s)
+  tab = open_at_size(3, 1440, 900)
+  tab.click(css("li button", showing: "Did You Eat"))
+  expect tab.is_visible("Back to today")
+  click_floor(tab, 2, 78.0, 21.0)
+  expect not tab.is_visible("Back to today") and messages(tab) == [] and cubicle_count(tab) == 6
 }
 
 test "a click on the cord builds a cubicle there, which becomes a station with a call of its own" {
