@@ -2,10 +2,8 @@
 // Reads the names on the built page's canvas. Stet's page tests can only ask for a pixel at a time.
 import assert from "node:assert/strict"
 import { readFileSync } from "node:fs"
-import { setTimeout as sleep } from "node:timers/promises"
-import { withTab } from "./support/chromium.mjs"
+import { canvas, withPage } from "./support/page.mjs"
 
-const density = 2
 const busyOffice = readFileSync("site/src/samples/busy_office.json", "utf8")
 
 // This has the story's forty names, even those that are still to come, and the first of the others.
@@ -23,44 +21,9 @@ function roomFor(name) {
 const encloses = (a, b) =>
   a.left <= b.left && b.right <= a.right && a.top <= b.top && b.bottom <= a.bottom
 
-await withTab(async (send, url) => {
-  async function run(expression) {
-    const options = { expression, awaitPromise: true, returnByValue: true }
-    const { result, exceptionDetails } = await send("Runtime.evaluate", options)
-    assert(!exceptionDetails, `${expression}: ${result.description}`)
-    return result.value
-  }
-
-  async function until(condition) {
-    for (let tries = 0; !(await run(`Boolean(${condition})`)); tries++) {
-      assert(tries < 1200, `gave up waiting for ${condition}`)
-      await sleep(50)
-    }
-  }
-
-  const canvas = `document.querySelector("canvas")`
+await withPage(async ({ run, until, play, texts, beforeLoading, press, openPaused, click }) => {
   const read = (picture = canvas) => run(`readCanvas(${picture})`)
   const find = async words => (await read()).find(it => it.words === words)
-  const play = seconds => run(`play(${seconds})`)
-  const texts = css => run(`[...document.querySelectorAll("${css}")].map(it => it.textContent)`)
-  const beforeLoading = source => send("Page.addScriptToEvaluateOnNewDocument", { source })
-  const press = label => run(`[...document.querySelectorAll("button")]
-    .find(it => (it.ariaLabel ?? it.textContent) === "${label}").click()`)
-
-  async function openPaused() {
-    await send("Page.navigate", { url })
-    await until(canvas)
-    await press("Pause")
-    await play(3)
-  }
-
-  async function click(pixel) {
-    const box = await run(`${canvas}.getBoundingClientRect().toJSON()`)
-    const place = { x: box.x + pixel.x / density, y: box.y + pixel.y / density }
-    for (const type of ["mousePressed", "mouseReleased"]) {
-      await send("Input.dispatchMouseEvent", { type, ...place, button: "left", clickCount: 1 })
-    }
-  }
 
   // Each of these names can be read once, and no other station's can.
   async function expectNames(when, expected, picture = canvas) {
@@ -70,11 +33,6 @@ await withTab(async (send, url) => {
     return names
   }
 
-  await send("Page.enable")
-  await send("Emulation.setDeviceMetricsOverride", {
-    width: 1440, height: 900, deviceScaleFactor: density, mobile: false,
-  })
-  await beforeLoading(readFileSync("test/support/reader.js", "utf8"))
   await openPaused()
   await expectNames("before the first call", [])
 
