@@ -1,5 +1,5 @@
 // This runs in the tab before the page does. It notes what's written on each canvas, and can then
-// say which of those words still show in its pixels.
+// say which of those words still show in its pixels, and where the map's rings and words are.
 {
   const written = new WeakMap()
   const linesOn = canvas => written.get(canvas) ?? []
@@ -83,6 +83,45 @@
 
     return phrases
   }
+
+  // The map is drawn on a layer of its own, and these are the marks on that.
+  const layers = new WeakMap()
+  const marks = new WeakMap()
+  after(CanvasRenderingContext2D, "drawImage", (pen, layer) => layers.set(pen.canvas, layer))
+  after(CanvasRenderingContext2D, "clearRect", pen => marks.set(pen.canvas, []))
+
+  // Notes a mark's middle and its four edges in pixels, and its place in the frame that it's in.
+  function mark(pen, what, frame, left, top, right, bottom) {
+    const [x, y] = [(left + right) / 2, (top + bottom) / 2]
+    const pixels = [[x, y], [left, y], [right, y], [x, top], [x, bottom]]
+      .map(([x, y]) => pen.getTransform().transformPoint({ x, y }).toJSON())
+    const middle = frame.inverse().transformPoint(pixels[0])
+    marks.get(pen.canvas)?.push({ what, place: [middle.x, middle.y].map(Math.round), pixels })
+  }
+
+  after(CanvasRenderingContext2D, "fillText", (pen, words, x, y, width) => {
+    const ink = pen.measureText(words)
+    const squeeze = Math.min(1, (width ?? Infinity) / ink.width)
+    const [left, right] = [-ink.actualBoundingBoxLeft * squeeze, ink.actualBoundingBoxRight * squeeze]
+    const [top, bottom] = [-ink.actualBoundingBoxAscent, ink.actualBoundingBoxDescent]
+    mark(pen, words, frames.get(pen), x + left, y + top, x + right, y + bottom)
+  })
+
+  // A ring is anything that's round, white, and larger than a mug.
+  let shape = null
+  after(CanvasRenderingContext2D, "beginPath", () => (shape = null))
+  after(CanvasRenderingContext2D, "arc", (_, x, y, radius) => {
+    shape = { radius, edges: [x - radius, y - radius, x + radius, y + radius] }
+  })
+  after(CanvasRenderingContext2D, "roundRect", (_, x, y, width, height, radius) => {
+    shape = { radius, edges: [x, y, x + width, y + height] }
+  })
+  after(CanvasRenderingContext2D, "fill", pen => {
+    const isRing = shape?.radius > 0.25 && pen.fillStyle === "#ffffff"
+    if (isRing) mark(pen, "a ring", pen.getTransform(), ...shape.edges)
+  })
+
+  window.readMarks = canvas => marks.get(layers.get(canvas))
 
   // Frames come only when the test asks, so a slow machine sees the same pictures as a fast one.
   const waiting = new Map()
