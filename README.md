@@ -14,6 +14,7 @@ It's written in Stet, whose pages are experimental. It has only been tried in Ch
 - **Watch,** or press *Next call* to go at your own speed. It starts paused if your device asks for less motion.
 - **Touch a station,** on the map or in the list, to recall its call. The window goes back to that day, and today waits until you press *Back to today* or Escape.
 - **Click the floor** to add a cubicle. It goes there, or up to five steps away if that place is taken or kept for the story. On the cord it makes a new bend and a new station, if there's room for a name. Rest the mouse to see what a click would do.
+- **The terminus and the colleagues' stops** have no call to recall, and aren't floor. A touch on one, on the room for its name or sign, or as near as would recall a station, builds nothing. It still ends a recollection, and a station that's within reach comes first. Until a stop is drawn, its place is ordinary floor.
 - **With no mouse,** press Enter on the map to point at the middle of the view, bring a place there with the arrow keys, and press Enter again to click it. Escape stops pointing.
 - **Drag, scroll or pinch** to look closer. The arrow keys, + and - work when the map has the focus. *Show all* goes back to the page's own view, even from the close-up that a recalled station gets on a small screen.
 - **Save the map** downloads it as a picture. The office stays in your browser until you *Start again*.
@@ -61,6 +62,7 @@ The proofs stop at the points and lists that the painter is given, and say nothi
 - That the page's own view, *Show all* and the saved picture hold every line that has arrived, from end to end, with its stops and their names, and none behind the zoom buttons.
 - That no bubble is left over a station or its name once the story has come to rest.
 - That a station's ring, cubicle and name recall its own call at any zoom, and that a click does what a resting mouse showed.
+- That touching a station or a stop never builds a cubicle. test/canvas_stops.mjs clicks on every ring and word that the story puts on the map, and other tests try the stops at three zooms.
 - Saving, reloading, playing offices that earlier versions saved or that were edited, two tabs at once, and the controls.
 - What else is drawn. Tests read back the list, the call, the date and his first bubble, and sample the canvas for the cord, Anita's line, Martin, the night, the tree and the sun. The other words on the canvas, and the rest of the picture, were checked by eye.
 
@@ -69,7 +71,7 @@ The proofs stop at the points and lists that the painter is given, and say nothi
 - site/src/rules has the floor, the routing and the script, with no vars or views.
 - site/src/paint draws a scene on a canvas.
 - site/src has the state and the views.
-- test has the script that reads the canvas. It's JavaScript, since it has to watch the browser's own drawing calls.
+- test has the scripts that read the canvas. They're JavaScript, since they have to watch the browser's own drawing calls.
 
 A saved office is checked against the floor's fixtures, so moving a landmark could shut one out. `stet check` reports such a change.
 

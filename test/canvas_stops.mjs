@@ -11,7 +11,7 @@ await withPage(async ({ run, play, texts, press, openPaused, click }) => {
   await openPaused()
   for (let calls = 0; calls <= 40; calls++) {
     if (calls > 0) await press("Next call")
-    await play(3)
+    await play(1)
     const before = await state()
     for (const { what, place, pixels } of await run(`readMarks(${canvas})`)) {
       if (tried.has(`${what} at ${place}`)) continue

@@ -2,6 +2,8 @@
 import extra/gestures
 import widgets/toasts
 import ./camera
+import ./paint/network { is_at_stop }
+import ./paint/stations { is_at_terminus }
 import ./paint/vector { Vector, at, spot }
 import ./recollection
 import ./rules/cubicle { Cubicle, Station }
@@ -75,19 +77,23 @@ fn click(pixel: Vector) {
 }
 
 fn target_at(pixel: Vector) -> Target {
-  target_among(service.office.stations(), camera.place_under(pixel), camera.placement.scale)
+  place = camera.place_under(pixel)
+  target_among(service.office.stations(), service.office.day, place, camera.placement.scale)
 }
 
 // What's drawn at a place comes before a platform that's only near it.
-fn target_among(stations: [Cubicle], place: Vector, scale: F64) -> Target {
+fn target_among(stations: [Cubicle], day: Int, place: Vector, scale: F64) -> Target {
   if platform_within(ring_radius, place, stations) is some(station) { return :station(station) }
 
   point = Point(nearest_coordinate(place.x), nearest_coordinate(place.y))
   under = stations.first_where(cubicle => cubicle.covers(Area.around(point, 0)))
   if under?.station is some(station) { return :station(station) }
 
-  near = platform_within(touch_radius / scale, place, stations)
-  if near is some(station) { return :station(station) }
+  reach = max(ring_radius, touch_radius / scale)
+  if platform_within(reach, place, stations) is some(station) { return :station(station) }
+
+  // These look like stations, but have no call to recall.
+  if is_at_terminus(place, reach) or is_at_stop(place, reach, day) { return :nothing }
   if floor.has(point) { :carpet(point) } else { :nothing }
 }
 

@@ -3,7 +3,10 @@ import ../rules/cubicle { Cubicle }
 import ../rules/red_line
 import ./color { Inks, cord_red, navy, white }
 import ./pen { Lettering, Pen, in_two_lines }
-import ./vector { Vector, at, spot }
+import ./vector { Patch, Vector, at, spot }
+
+const terminus = spot(red_line.window)
+const terminus_sign = Patch { corner: terminus + at(1.7, -0.9), size: at(13.0, 1.8) }
 
 // The story's stations get a ring, and a visitor's gets a smaller, red one.
 pub fn draw_platform(pen: Pen, cubicle: Cubicle, scale: F64) {
@@ -61,17 +64,21 @@ pub fn draw_name(pen: Pen, cubicle: Cubicle, is_lit: Bool, inks: Inks) {
 }
 
 pub fn draw_terminus(pen: Pen, inks: Inks) {
-  center = spot(red_line.window)
-  draw_interchange(pen, center, center, scale: 1.3)
+  draw_interchange(pen, terminus, terminus, scale: 1.3)
   pen.box(
-    center + at(1.7, -0.9),
-    at(13.0, 1.8),
+    terminus_sign.corner,
+    terminus_sign.size,
     navy.blend(inks.partition, inks.darkness),
     radius: 0.2,
   )
-  pen.write("Change Here for Mum", center + at(8.2, 0.05), Lettering {
+  pen.write("Change Here for Mum", terminus_sign.middle() + at(0.0, 0.05), Lettering {
     size: 1.1,
     color: white,
     max_width: 12.0,
   })
+}
+
+// Whether a place is on the terminus's sign, or within `reach` of the middle of its ring.
+pub fn is_at_terminus(place: Vector, reach: F64) -> Bool {
+  terminus_sign.has(place) or (place - terminus).length() <= reach
 }

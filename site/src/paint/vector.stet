@@ -10,6 +10,17 @@ pub fn spot(point: Point) -> Vector { at(F64(point.x), F64(point.y)) }
 pub fn Vector.length(self) -> F64 { @x.hypot(@y) }
 pub fn Vector.toward(self, other: Vector, share: F64) -> Vector { self + (other - self) * share }
 
+// A rectangle of the picture, which may be as thin as a line or as small as a point.
+pub data Patch { corner: Vector, size: Vector = Vector {} }
+
+pub fn Patch.middle(self) -> Vector { @corner + @size / 2.0 }
+
+// Whether a place is on the patch, or within this many steps of it.
+pub fn Patch.has(self, place: Vector, within: F64 = 0.0) -> Bool {
+  offset = place - @corner
+  (offset - at(offset.x.clamp(0.0, @size.x), offset.y.clamp(0.0, @size.y))).length() <= within
+}
+
 // A path round a rectangle, which ends where it began.
 pub fn outline(corner: Vector, size: Vector) -> List<Vector> {
   [corner, corner + at(size.x, 0.0), corner + size, corner + at(0.0, size.y), corner]
