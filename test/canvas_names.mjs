@@ -5,6 +5,7 @@ import { readFileSync } from "node:fs"
 import { canvas, withPage } from "./support/page.mjs"
 
 const busyOffice = readFileSync("site/src/samples/busy_office.json", "utf8")
+const christmasOffice = readFileSync("site/src/samples/christmas_office.json", "utf8")
 
 // This has the story's forty names, even those that are still to come, and the first of the others.
 const knownNames = JSON.parse(busyOffice).cubicles.flatMap(it => it.station?.name ?? [])
@@ -89,4 +90,13 @@ await withPage(async ({ run, until, play, texts, beforeLoading, press, openPause
   await press("Save the map")
   await until("window.savedPicture")
   await expectNames("in the saved picture", knownNames, "savedPicture")
+
+  console.log("the wall calendar has the date of a call that's been moved off Christmas Day")
+  await beforeLoading(`localStorage.setItem("office", ${JSON.stringify(christmasOffice)})`)
+  await openPaused()
+  await run(`document.querySelector("#stop-37-51 button").click()`)
+  await play(1)
+  assert.deepEqual(await texts(".call h2"), ["Cheese and Pickle"])
+  const words = (await read()).map(it => it.words).join(" ")
+  assert.equal(words.match(/[A-Z]{3} \d{4} \d+ \w+/)?.[0], "DEC 1996 27 Friday")
 })

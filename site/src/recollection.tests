@@ -1,5 +1,11 @@
-import test_tabs { css, wait }
-import ./helpers { click_floor, color_of, open_after_calls, open_office, open_saved }
+import json
+import test_tabs { BrowserTab, css, wait }
+import ./helpers {
+  click_floor, color_of, map, open_after_calls, open_at_size, open_office, open_saved, view_of,
+}
+import ./paint/framing
+import ./paint/vector { at }
+import ./rules/office { Office }
 
 with test_tabs
 
@@ -100,5 +106,61 @@ test "so do those in an office that's already saved, which keep their names and 
   ] {
     tab.click(css("#stop-{platform} button"))
     expect tab.texts(css(".call h2, .call .date")) == [name, "Monday 3 October 1994 · Rain"]
+  }
+}
+
+fn saved_office(tab: BrowserTab) -> Office {
+  json.decode<Office>(tab.stored(:local, "office") else panic("nothing is saved"))
+}
+
+// Clicks on each place in turn, once the view has taken in what the last click built.
+fn build_at(tab: BrowserTab, places: [(Int, Int)]) {
+  for (x, y) in places {
+    wait(2s)
+    pixel = framing.on_canvas(view_of(tab, saved_office(tab)), at(F64(x), F64(y)))
+    tab.point_at(map(), pixel.x, pixel.y)
+    tab.pointer_down()
+    tab.pointer_up()
+  }
+}
+
+fn date_on_card(tab: BrowserTab, name: Str) -> Text {
+  tab.click(css("li button", showing: name))
+  date = tab.texts(css(".call .date")).join("")
+  tab.click("Back to today")
+  date
+}
+
+// The version that had him at work on Christmas Day saved this, after the nine clicks below.
+const christmas_office: [u8] = embed "samples/christmas_office.json"
+
+test "he doesn't ring from the office on Christmas Day or New Year's Day" {
+  set_time_limit(240s)
+  tab = open_at_size(18, 1440, 900)
+  build_at(tab, [(50, 6), (50, 14), (32, 49)])
+  expect date_on_card(tab, "Cheese and Pickle") == "Friday 27 December 1996 · Cloudy"
+  expect date_on_card(tab, "Is That the Kettle") == "Tuesday 31 December 1996 · Frost"
+  build_at(tab, [(49, 11), (58, 16), (69, 13), (73, 14), (81, 15), (75, 28)])
+  expect date_on_card(tab, "Still Here") == "Thursday 2 January 1997 · Frost"
+  expect date_on_card(tab, "It's Only a Sniff") == "Friday 27 December 1996 · Cloudy"
+  expect saved_office(tab) == json.decode<Office>(christmas_office.utf8_lossy())
+}
+
+test "nor in an office that's already saved, whose stations keep their names and places" {
+  set_time_limit(120s)
+  tab = open_saved(christmas_office.utf8_lossy())
+  for (platform, name, date) in [
+    ("52-6", "Hang On, I'm Snagged", "Monday 6 January 1997 · Cloudy"),
+    ("50-16", "Is That the Kettle", "Tuesday 31 December 1996 · Frost"),
+    ("37-51", "Cheese and Pickle", "Friday 27 December 1996 · Cloudy"),
+    ("47-12", "Seven Letters", "Thursday 19 December 1996 · Frost"),
+    ("64-16", "I've Got a Coat", "Friday 13 December 1996 · Cloudy"),
+    ("73-14", "Which Maureen", "Monday 2 December 1996 · Frost"),
+    ("78-15", "Press the Other One", "Tuesday 7 January 1997 · Cloudy"),
+    ("86-22", "Still Here", "Thursday 2 January 1997 · Frost"),
+    ("73-25", "It's Only a Sniff", "Friday 27 December 1996 · Cloudy"),
+  ] {
+    tab.click(css("#stop-{platform} button"))
+    expect tab.texts(css(".call h2, .call .date")) == [name, date]
   }
 }
