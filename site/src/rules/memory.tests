@@ -19,6 +19,15 @@ test "an aside is from a working day between two of the story's" {
   expect date_of(day - 1) < date < date_of(day) and date.weekday() <= 5
 }
 
+// Thirty asides go through each of the six weeks on each of the five weekdays.
+test "a call that would fall on a holiday is from the day after it, and no other moves" {
+  (number, day) = (each(0..30), each(1..=last_day))
+  monday = Date { year: 1994, month: 10, day: 3 }.plus_days(7 * (7 * day - 1 - number % 6))
+  usual = monday?.plus_days(number % 5) else panic("the date is off the calendar")
+  expected = "{usual}".replace("-12-25", "-12-27").replace("-12-26", "-12-27")
+  expect "{recall(:aside(number, day)).date}" == expected.replace("-01-01", "-01-02")
+}
+
 // The date and the weather of each station that a visitor has added, oldest first.
 fn asides_in(office: Office) -> List<Text> {
   added = office.cubicles.filter(it => not it.is_in_story()).filter_map(it => it.station)

@@ -119,6 +119,12 @@ pub proof fn no_station_recalls_a_day_after_today_or_before_his_first(office: Of
   }
 }
 
+pub proof fn no_call_is_from_christmas_day_boxing_day_or_new_years_day(topic: Topic) {
+  spec date = recall(topic).date
+  claim not (date.month == 12 and (date.day == 25 or date.day == 26))
+  claim not (date.month == 1 and date.day == 1)
+}
+
 pub proof fn calls_on_one_date_have_the_same_weather(a: Topic, b: Topic) {
   claim if recall(a).date == recall(b).date { recall(a).call.weather == recall(b).call.weather }
 
