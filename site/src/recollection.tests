@@ -5,6 +5,7 @@ import ./helpers {
 }
 import ./paint/framing
 import ./paint/vector { at }
+import ./rules/grid { Point }
 import ./rules/office { Office }
 
 with test_tabs
@@ -131,7 +132,7 @@ fn date_on_card(tab: BrowserTab, name: Str) -> Text {
   date
 }
 
-// The version that had him at work on Christmas Day saved this, after the nine clicks below.
+// The version that had him at work on Christmas Day saved this, with the nine cubicles below.
 const christmas_office: [u8] = embed "samples/christmas_office.json"
 
 test "he doesn't ring from the office on Christmas Day or New Year's Day" {
@@ -140,10 +141,17 @@ test "he doesn't ring from the office on Christmas Day or New Year's Day" {
   build_at(tab, [(50, 6), (50, 14), (32, 49)])
   expect date_on_card(tab, "Cheese and Pickle") == "Friday 27 December 1996 · Cloudy"
   expect date_on_card(tab, "Is That the Kettle") == "Tuesday 31 December 1996 · Frost"
-  build_at(tab, [(49, 11), (58, 16), (69, 13), (73, 14), (81, 15), (75, 28)])
+
+  // These are added as another tab would, since a click on (73, 14) would recall Which Maureen.
+  var office = saved_office(tab)
+  for (x, y) in [(49, 11), (58, 16), (69, 13), (73, 14), (81, 15), (75, 28)] {
+    _ = office.add_cubicle(Point(x, y))
+  }
+
+  tab.store(:local, "office", json.encode(office))
   expect date_on_card(tab, "Still Here") == "Thursday 2 January 1997 · Frost"
   expect date_on_card(tab, "It's Only a Sniff") == "Friday 27 December 1996 · Cloudy"
-  expect saved_office(tab) == json.decode<Office>(christmas_office.utf8_lossy())
+  expect office == json.decode<Office>(christmas_office.utf8_lossy())
 }
 
 test "nor in an office that's already saved, whose stations keep their names and places" {
