@@ -19,7 +19,7 @@ It's written in Stet, whose pages are experimental. It has only been tried in Ch
 - **Drag, scroll or pinch** to look closer. The arrow keys, + and - work when the map has the focus. *Show all* goes back to the page's own view, even from the close-up that a recalled station gets on a small screen.
 - **Save the map** downloads it as a picture. The office stays in your browser until you *Start again*.
 
-The stations that you add have red rings, and are named from small talk. One on an old stretch of the line recalls a lunchtime from about then. One that's ahead of the story recalls a recent one, and none is later than Mum's last summer, so their dates can be out of order. Any from his first week recalls Monday 3 October 1994, in the rain.
+The stations that you add have red rings, and are named from small talk. One on an old stretch of the line recalls a lunchtime from about then. One that's ahead of the story recalls a recent one, and none is later than Mum's last summer, so their dates can be out of order. Any from his first week recalls Monday 3 October 1994, in the rain. A call that would fall on 25 or 26 December is from 27 December, and one on 1 January from 2 January. No other holiday is skipped, so he may ring from the office at Easter or on a bank holiday.
 
 Two windows share one office. Pausing or recalling a call holds only that window's clock, so the other can still move the day on.
 
@@ -41,6 +41,7 @@ These hold of every office, whatever is built in it and whenever, and of any sav
 - **Stations get their names, and keep them.** Each is in the list that the page is given once it's built, or for the story's, once he has rung. No change to an office moves, removes or renames a cubicle, or takes a name off that list. *Start again* makes a new office, and only runs once you've agreed to it (app.stet). That nothing else replaces the office isn't proved.
 - **The story's stations are in order** along the cord, and in that list.
 - **No station recalls a day later than today, or one before his first.**
+- **No call is dated 25 December, 26 December or 1 January.**
 - **Two calls with the same date have the same weather.**
 
 The proofs stop at the points and lists that the painter is given, and say nothing of what's drawn. They cover each line that the search finds, but not that it finds one, or how long it takes. Nor do they say that a cubicle is ever accepted, that the cord ever moves, that he ever rings, or that a name's letters fit its room. Some take Stet's libraries on trust.
@@ -55,7 +56,7 @@ The proofs stop at the points and lists that the painter is given, and say nothi
 
 - That cubicles do get built: at least two each morning if you leave them room, and yours near where you ask. One test fills the floor on the first day, and then plays the whole story. Sixteen more visits build at random, and are saved and read back each day.
 - That the cord moves every morning, even if you've built all along its way ahead.
-- That your stations are dated by the stretch of line that they join.
+- That your stations are dated by the stretch of line that they join, and that a holiday moves a call to the day after it, and moves no other.
 - That every colleague does have a line, even if you build all round their stops. On a crowded floor they may share track, run under a name, or loop round from their door and meet their own line.
 - That each name is different, and is taken from its call. After 28 of your own, the small talk repeats, with "Again" added to its names.
 - That each station's name can be read on the canvas, once, within its room, at its own station, and for the story's, not before its call. test/canvas_names.mjs reads them from the built site: on the first days, at night, in a busy office and in the saved picture.

@@ -31,6 +31,17 @@ pub fn weekday_in(week: Int, choice: Int) -> Date {
   first_monday.plus_days(7 * week + choice.floor_mod(5)) else panic("the date is off the calendar")
 }
 
+// The office is shut on Christmas Day, Boxing Day and New Year's Day, so those give the day after.
+pub fn past_holidays(date: Date) -> Date {
+  claim date.day_number() <= result.day_number() <= date.day_number() + 2
+
+  match (date.month, date.day) {
+    (12, 25) | (12, 26) => date.with_day(27)
+    (1, 1) => date.with_day(2)
+    else => date
+  }
+}
+
 pub fn in_words(date: Date) -> Text { zone.format("%A %-d %B %Y", date.start_of_day()) }
 
 pub table season_of(month: Int) -> Season {

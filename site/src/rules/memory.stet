@@ -1,6 +1,6 @@
 // The call that a station recalls.
 import time { Date }
-import ./calendar { Season, Weather, date_of, season_of, weekday_in }
+import ./calendar { Season, Weather, date_of, past_holidays, season_of, weekday_in }
 import ./cubicle { Topic }
 import ./small_talk
 import ./story { Call }
@@ -17,7 +17,8 @@ pub fn recall(topic: Topic) -> Memory {
 // An aside is from one of the six weeks before its day, which the page doesn't show. His first day
 // has none before it, so its asides are from that same wet Monday.
 fn recall_aside(number: Size, day: Int) -> Memory {
-  date = if day == 0 { date_of(0) } else { weekday_in(7 * day - 1 - number % 6, number) }
+  weekday = if day == 0 { date_of(0) } else { weekday_in(7 * day - 1 - number % 6, number) }
+  date = past_holidays(weekday)
   (weather, sky) = ordinary_weather(season_of(date.month), day == 0 or number % 2 == 0)
   aside = small_talk.aside(number)
   Memory { date, call: Call { name: aside.name, weather, lines: aside.lines, sky } }
