@@ -1,6 +1,6 @@
 import json
-import test_tabs { BoundingBox, BrowserTab, css, wait }
-import ./helpers { map, open_after_calls, open_saved, pixel_of, red }
+import test_tabs { BoundingBox, BrowserTab, TestColor, css, wait }
+import ./helpers { map, open_after_calls, open_at_size, open_saved, pixel_of, red }
 import ./rules/office { office_on }
 
 with test_tabs
@@ -56,4 +56,29 @@ test "on a phone, Show all leaves the close-up of a station, and the next one ge
     expect (tab.color_at(map(), cord.x, cord.y) == red) == shows_all
     expect tab.is_visible("Held while you remember")
   }
+}
+
+// What the canvas shows, at a few dozen places across it.
+fn glimpse(tab: BrowserTab) -> List<TestColor> {
+  box = tab.bounding_box(map())
+  List.filled_by(36, i => {
+    tab.color_at(map(), box.width * F64(1 + i % 6) / 7.0, box.height * F64(1 + i / 6) / 7.0)
+  })
+}
+
+fn touch_in_list(tab: BrowserTab, name: Str) {
+  tab.click(css("li button", showing: name))
+  wait(3s)
+}
+
+test "on a phone, touching the recalled station after Show all closes in on it again" {
+  set_time_limit(120s)
+  tab = open_at_size(20, 390, 800)
+  touch_in_list(tab, "Mind the Ice")
+  first_time = glimpse(tab)
+  tab.click("Show all")
+  wait(3s)
+  expect glimpse(tab) != first_time
+  touch_in_list(tab, "Mind the Ice")
+  expect glimpse(tab) == first_time and tab.texts(css(".call h2")) == ["Mind the Ice"]
 }
