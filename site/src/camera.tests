@@ -1,6 +1,6 @@
 import json
 import test_tabs { BoundingBox, BrowserTab, TestColor, css, wait }
-import ./helpers { map, open_after_calls, open_at_size, open_saved, pixel_of, red }
+import ./helpers { click_floor, map, open_after_calls, open_at_size, open_saved, pixel_of, red }
 import ./rules/office { office_on }
 
 with test_tabs
@@ -81,4 +81,34 @@ test "on a phone, touching the recalled station after Show all closes in on it a
   expect glimpse(tab) != first_time
   touch_in_list(tab, "Mind the Ice")
   expect glimpse(tab) == first_time and tab.texts(css(".call h2")) == ["Mind the Ice"]
+}
+
+test "wherever the view has got to, touching a station moves it the same, recalled or not" {
+  set_time_limit(240s)
+  away: List<Text> = ["+", "+", "+", "right", "right", "right", "right", "right", "right"]
+  (width, height, keys, is_on_map) =
+    each((390, 800, List<Text>(), true), (390, 800, away, false), (1440, 900, away, false))
+  tab = open_at_size(9, width, height)
+  var outcomes = List<(List<TestColor>, BoundingBox)>()
+  for recalled in ["Did You Eat", "Mind the Ice"] {
+    touch_in_list(tab, recalled)
+    tab.click("Show all")
+    wait(3s)
+    for key in keys { tab.press_in(map(), key) }
+
+    // On a phone this leaves the card out of sight.
+    tab.scroll_by(css(".panel"), 0.0, 2000.0)
+    if is_on_map {
+      click_floor(tab, 8, 40.0, 17.0)
+      wait(3s)
+    } else {
+      touch_in_list(tab, "Mind the Ice")
+    }
+
+    expect tab.texts(css(".call h2")) == ["Mind the Ice"]
+    outcomes.push((glimpse(tab), tab.bounding_box(css(".call"))))
+  }
+
+  expect outcomes[0].1 == outcomes[1].1
+  expect outcomes[0].0 == outcomes[1].0
 }
