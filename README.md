@@ -16,7 +16,7 @@ It's written in Stet, whose pages are experimental. It has only been tried in Ch
 - **Click the floor** to add a cubicle. It goes there, or up to five steps away if that place is taken or kept for the story. On the cord it makes a new bend and a new station, if there's room for a name. Rest the mouse to see what a click would do.
 - **The terminus and the colleagues' stops** have no call to recall, and aren't floor. A touch on one, on the room for its name or sign, or as near as would recall a station, builds nothing. It still ends a recollection, and a station that's within reach comes first. Until a stop is drawn, its place is ordinary floor.
 - **With no mouse,** press Enter on the map to point at the middle of the view, bring a place there with the arrow keys, and press Enter again to click it. Escape stops pointing.
-- **Drag, scroll or pinch** to look closer. The arrow keys, + and - work when the map has the focus. *Show all* goes back to the page's own view, even from the close-up that a recalled station gets on a small screen.
+- **Drag, scroll or pinch** to look closer. The arrow keys, + and - work when the map has the focus. *Show all* goes back to the page's own view, even from the close-up that a recalled station gets on a small screen. Touching that station again moves the view as touching any other would.
 - **Save the map** downloads it as a picture. The office stays in your browser until you *Start again*.
 
 The stations that you add have red rings, and are named from small talk. One on an old stretch of the line recalls a lunchtime from about then. One that's ahead of the story recalls a recent one, and none is later than Mum's last summer, so their dates can be out of order. Any from his first week recalls Monday 3 October 1994, in the rain. A call that would fall on 25 or 26 December is from 27 December, and one on 1 January from 2 January. No other holiday is skipped, so he may ring from the office at Easter or on a bank holiday.
@@ -64,6 +64,7 @@ The proofs stop at the points and lists that the painter is given, and say nothi
 - That no bubble is left over a station or its name once the story has come to rest.
 - That a station's ring, cubicle and name recall its own call at any zoom, and that a click does what a resting mouse showed.
 - That touching a station or a stop never builds a cubicle. test/canvas_stops.mjs clicks on every ring and word that the story puts on the map, and other tests try the stops at three zooms.
+- That touching the recalled station again moves the view and the list as touching another would.
 - Saving, reloading, playing offices that earlier versions saved or that were edited, two tabs at once, and the controls.
 - What else is drawn. Tests read back the list, the call, the date and his first bubble, and sample the canvas for the cord, Anita's line, Martin, the night, the tree and the sun. The other words on the canvas, and the rest of the picture, were checked by eye.
 

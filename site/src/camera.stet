@@ -32,7 +32,7 @@ pub live can_zoom_out = @chosen is not none or @target.scale > @smallest_scale
 
 // Someone who has zoomed in is taken to the station that they recall, if it's out of sight.
 task show_recalled_station {
-  restart on recollection.station
+  restart on recollection.times_opened
 
   @has_left_close_up = false
   (some(station), some(own)) = (recollection.station, @chosen) else return

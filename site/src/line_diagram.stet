@@ -10,7 +10,7 @@ pub view LineDiagram() {
   live to_come = story.calls.size - recollection.line.count(station => station.topic is :story(_))
 
   task show_recalled_station {
-    restart on recollection.station
+    restart on recollection.times_opened
 
     station = recollection.station else return
     Window.scroll_into_view("stop-{station.platform.x}-{station.platform.y}")

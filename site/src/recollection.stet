@@ -4,6 +4,9 @@ import ./service
 
 pub var station: Station? = none
 
+// The view follows this and not the station, since the same one can be opened twice running.
+pub var times_opened = 0
+
 // The red line's stations, from the desk to the window.
 pub live line = service.office.stations().filter_map(cubicle => cubicle.station)
 
@@ -14,7 +17,11 @@ pub live featured = if @station is none {
   @station
 }
 
-pub fn open(chosen: Station) { @station = chosen }
+pub fn open(chosen: Station) {
+  @station = chosen
+  @times_opened += 1
+}
+
 pub fn close() { @station = none }
 
 // The station that's this many stops down the line from the featured one.
@@ -22,5 +29,6 @@ pub fn neighbor(stops: Int) -> Station? { @line.get((try @line.find(try @feature
 
 // Goes to the next station, or from the last one back to the first.
 pub fn read_on() {
-  @station = if neighbor(1) is none { @line.first() } else { neighbor(1) }
+  next = if neighbor(1) is none { @line.first() } else { neighbor(1) }
+  if next is some(chosen) { open(chosen) }
 }
