@@ -91,6 +91,48 @@ test "a saved office that's damaged, or whose cord doesn't reach, is set aside" 
   ) == 1
 }
 
+fn says_office_is_lost(tab: BrowserTab) -> Bool {
+  tab.screen().contains("Your saved office couldn't be opened, so this is a new one.")
+}
+
+fn cut_off_save() -> Text {
+  whole = saved_on(3, true)
+  whole[..whole.size / 2]
+}
+
+test "the page says that a damaged save couldn't be opened, until that's dismissed" {
+  set_time_limit(120s)
+  tab = open_saved(cut_off_save())
+  expect tab.is_visible("Monday 3 October 1994") and cubicle_count(tab) == 1
+  expect says_office_is_lost(tab)
+  wait(30s)
+  expect says_office_is_lost(tab)
+  tab.click("Dismiss")
+  wait(1s)
+  expect not says_office_is_lost(tab)
+}
+
+test "it doesn't say so again once the new office has been saved" {
+  tab = open_saved(cut_off_save())
+  tab.click("Next call")
+  expect says_office_is_lost(tab)
+  tab.reload()
+  expect names(tab) == ["Hello, It's Me"] and not says_office_is_lost(tab)
+}
+
+test "nor on a first visit" { expect not says_office_is_lost(open_office()) }
+
+test "nor after Start again, whatever was saved before" {
+  tab = open_saved(each(saved_on(3, true), cut_off_save()))
+  tab.click("Pause")
+  tab.click("Start again")
+  tab.click("Clear the floor")
+  wait(1s)
+  expect not says_office_is_lost(tab)
+  tab.reload()
+  expect not says_office_is_lost(tab)
+}
+
 // An earlier version saved this, after six clicks on each of 31 days.
 const busy_office: [u8] = embed "samples/busy_office.json"
 
