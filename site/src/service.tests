@@ -133,6 +133,27 @@ test "nor after Start again, whatever was saved before" {
   expect not says_office_is_lost(tab)
 }
 
+test "whatever is saved, and whenever, the page shows that office or says that it couldn't" {
+  set_time_limit(120s)
+  good = saved_on(3, true)
+  text: Text = each(
+    copy good,
+    "",
+    "null",
+    "\{}",
+    good[..good.size - 1],
+    good.replace(`"day":3`, `"day":40`),
+    good.replace(`"x":50,"y":1}`, `"x":51,"y":1}`),
+  )
+
+  // It's there when the page opens, or else another tab saves it later.
+  is_saved_later = each(false, true)
+  tab = open_saved(if is_saved_later { saved_on(1, true) } else { copy text })
+  if is_saved_later { tab.store(:local, "office", text) }
+  expect names(tab).size == (if text == good { 4 } else { 0 })
+  expect says_office_is_lost(tab) == (text != good)
+}
+
 // An earlier version saved this, after six clicks on each of 31 days.
 const busy_office: [u8] = embed "samples/busy_office.json"
 
