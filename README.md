@@ -17,9 +17,11 @@ It's written in Stet, whose pages are experimental. It has only been tried in Ch
 - **The terminus and the colleagues' stops** have no call to recall, and aren't floor. A touch on one, on the room for its name or sign, or as near as would recall a station, builds nothing. It still ends a recollection, and a station that's within reach comes first. Until a stop is drawn, its place is ordinary floor.
 - **With no mouse,** press Enter on the map to point at the middle of the view, bring a place there with the arrow keys, and press Enter again to click it. Escape stops pointing.
 - **Drag, scroll or pinch** to look closer. The arrow keys, + and - work when the map has the focus. *Show all* goes back to the page's own view, even from the close-up that a recalled station gets on a small screen. Touching that station again moves the view as touching any other would.
-- **Save the map** downloads it as a picture. The office stays in your browser until you *Start again*.
+- **Save the map** downloads it as a picture. The office stays in your browser until you *Start again*, though a browser that's killed may lose the last minute.
 
 The stations that you add have red rings, and are named from small talk. One on an old stretch of the line recalls a lunchtime from about then. One that's ahead of the story recalls a recent one, and none is later than Mum's last summer, so their dates can be out of order. Any from his first week recalls Monday 3 October 1994, in the rain. A call that would fall on 25 or 26 December is from 27 December, and one on 1 January from 2 January. No other holiday is skipped, so he may ring from the office at Easter or on a bank holiday.
+
+If the saved office can't be opened, the page starts from the first day and says so, until you dismiss the message or *Start again*. The damaged save isn't kept for you: the new office is saved over it within seconds of playing, and the page has no way to get it back.
 
 Two windows share one office. Pausing or recalling a call holds only that window's clock, so the other can still move the day on.
 
@@ -50,7 +52,7 @@ The proofs stop at the points and lists that the painter is given, and say nothi
 
 - **Each cord is checked before it's used,** and its rules are proved from that check. The office always holds a right of way that has passed, and the cord falls back on it if a shortcut fails. A cubicle that has no room, or would spoil the right of way, is refused.
 - **The first floor plan** is checked whenever an office is made. The page would stop if it failed, and a test shows that it passes.
-- **A saved office** is checked as it's opened, against the rules for the cord, the cubicles and the days recalled. If it breaks one, the page sets it aside and starts from the first day, without saying so. One that's been edited by hand isn't checked for having the story's cubicles, or the right names, and is played as it stands.
+- **A saved office** is checked as it's opened, against the rules for the cord, the cubicles and the days recalled. If it breaks one, the page starts a new one, and says so. One that's been edited by hand isn't checked for having the story's cubicles, or the right names, and is played as it stands.
 
 ### Only tested
 
@@ -65,6 +67,7 @@ The proofs stop at the points and lists that the painter is given, and say nothi
 - That a station's ring, cubicle and name recall its own call at any zoom, and that a click does what a resting mouse showed.
 - That touching a station or a stop never builds a cubicle. test/canvas_stops.mjs clicks on every ring and word that the story puts on the map, and other tests try the stops at three zooms.
 - That touching the recalled station again moves the view and the list as touching another would.
+- That the page says when a save couldn't be opened, and only then.
 - Saving, reloading, playing offices that earlier versions saved or that were edited, two tabs at once, and the controls.
 - What else is drawn. Tests read back the list, the call, the date and his first bubble, and sample the canvas for the cord, Anita's line, Martin, the night, the tree and the sun. The other words on the canvas, and the rest of the picture, were checked by eye.
 

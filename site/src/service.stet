@@ -1,5 +1,6 @@
 // The office's state, and the passing of its days.
 import storage
+import widgets/toasts
 import ./recollection
 import ./rules/calendar { last_day }
 import ./rules/cubicle { Cubicle }
@@ -18,9 +19,11 @@ pub table Pace | label: Str | speed: F64 | night_depth: F64 {
 // The last day never ends. It leaves him at the window.
 const closing_time = Phase.at_window.end() - 0.1
 const reading_time = 8s
+const save_key = "office"
 
 // Stations keep their names for good, so the office outlasts a reload.
-live saved = storage.slot("office", Office(), on.outside_change: catch_up())
+live saved = storage.slot(save_key, Office(), on.outside_change: catch_up())
+var has_started_again = false
 
 pub live office = @saved.value
 pub var seconds = starting_time(@office)
@@ -76,6 +79,16 @@ fn catch_up() {
   if @office.has_rung != (@seconds >= Phase.talking.start) { @seconds = starting_time(@office) }
 }
 
+// Only opening the page can lose an office, since a tab that has one keeps it if the save goes bad.
+// The toast has a button because that kind goes when its task is stopped.
+task report_lost_office {
+  run while not @has_started_again
+
+  if not @saved.is_unreadable { return }
+  message = "Your saved office couldn't be opened, so this is a new one."
+  _ = await toasts.show_with_button(message, "OK", kind: :warning, duration: 0s)
+}
+
 pub fn set_pace(to: Pace) { @pace = to }
 
 pub fn toggle_pause() {
@@ -127,6 +140,10 @@ pub fn add_cubicle(wanted: Point) -> Cubicle? {
 
 pub fn start_again() {
   recollection.close()
+  @has_started_again = true
+
+  // The slot doesn't save an office that it's already showing, which would leave a damaged save.
+  if @saved.is_unreadable { _ = Storage.set(:local, save_key, none) }
   @saved.set(Office())
   animate_from(@office, [])
   @seconds = 0.0

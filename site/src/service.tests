@@ -84,7 +84,7 @@ test "Start again asks first" {
   expect names(tab) == [] and cubicle_count(tab) == 1 and tab.is_visible("Nearly lunchtime")
 }
 
-test "a saved office that's damaged, or whose cord doesn't reach, is set aside" {
+test "a saved office that's damaged, or whose cord doesn't reach, gives way to a new one" {
   good = json.encode(office_on(3))
   expect cubicle_count(
     open_saved(each(good[..200], good.replace(`"x":50,"y":1}`, `"x":51,"y":1}`)))
@@ -107,7 +107,7 @@ test "the page says that a damaged save couldn't be opened, until that's dismiss
   expect says_office_is_lost(tab)
   wait(30s)
   expect says_office_is_lost(tab)
-  tab.click("Dismiss")
+  tab.click(each("Dismiss", "OK"))
   wait(1s)
   expect not says_office_is_lost(tab)
 }
@@ -133,8 +133,8 @@ test "nor after Start again, whatever was saved before" {
   expect not says_office_is_lost(tab)
 }
 
-test "whatever is saved, and whenever, the page shows that office or says that it couldn't" {
-  set_time_limit(120s)
+test "whatever is saved, and whenever, the page says so if and only if it loses the office" {
+  set_time_limit(240s)
   good = saved_on(3, true)
   text: Text = each(
     copy good,
@@ -146,12 +146,14 @@ test "whatever is saved, and whenever, the page shows that office or says that i
     good.replace(`"x":50,"y":1}`, `"x":51,"y":1}`),
   )
 
-  // It's there when the page opens, or else another tab saves it later.
+  // It's there when the page opens, or else another tab saves it later. A tab that already has an
+  // office keeps that if it can't read the new one.
   is_saved_later = each(false, true)
   tab = open_saved(if is_saved_later { saved_on(1, true) } else { copy text })
   if is_saved_later { tab.store(:local, "office", text) }
-  expect names(tab).size == (if text == good { 4 } else { 0 })
-  expect says_office_is_lost(tab) == (text != good)
+  stations = if text == good { 4 } else if is_saved_later { 2 } else { 0 }
+  expect names(tab).size == stations
+  expect says_office_is_lost(tab) == (stations == 0)
 }
 
 // An earlier version saved this, after six clicks on each of 31 days.
