@@ -36,8 +36,26 @@ test "it calls at the story's stations in order" {
 
 test "it can't cross itself, at a point or between two" {
   at_point = [desk, Point(52, 11), Point(52, 13), Point(50, 13), window]
+
+  // This crosses itself between (37, 12) and (38, 13).
+  between = [
+    desk,
+    Point(36, 11),
+    Point(40, 15),
+    Point(40, 17),
+    Point(36, 17),
+    Point(36, 14),
+    Point(49, 1),
+    window,
+  ]
+  for path in [path_through(at_point), path_through(between)] {
+    expect has_map_angles(path) and never_doubles_back(path) and path.all(it => floor.has(it))
+    expect not serves(path, [], 0)
+  }
+}
+
+test "nor can it cross between two points by turning sharply" {
   between = [desk, Point(28, 12), Point(27, 12), Point(38, 1), window]
-  expect not serves(path_through(at_point), [], 0)
   expect not serves(path_through(between), [], 0)
 }
 
