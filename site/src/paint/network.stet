@@ -30,8 +30,8 @@ pub fn draw_stops(pen: Pen, day: Int, inks: Inks) {
   if relay_on(day) is some(relay) { draw_relay(pen, relay, inks) }
 }
 
-// Whether a place is on the name of a stop that's drawn on this day, or within `reach` of the middle
-// of its ring.
+// Whether a place is on the name of a stop that's drawn on this day, or within `reach` of the
+// middle of its ring.
 pub fn is_at_stop(place: Vector, reach: F64, day: Int) -> Bool {
   arrived = colleagues.filter(it => it.arrives <= day)
   var rings = arrived
