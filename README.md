@@ -33,7 +33,8 @@ The last day doesn't end. Once it has stood still for eight seconds, at the wind
 
 These hold of every office, whatever is built in it and whenever, and of any saved one that opens. The claims are in site/src/rules, and promises.stet is the place to start.
 
-- **He can always reach the window.** The cord runs unbroken from his desk to the window, and never crosses itself.
+- **He can always reach the window.** The cord runs unbroken from his desk to the window.
+- **The cord never crosses or touches itself,** at a point or between two.
 - **Every line stays at clean map angles.** The cord and the colleagues' lines run at multiples of 45 degrees, and no corner turns by more than a right angle.
 - **Every line stays inside the walls, and goes through no cubicle.**
 - **A colleague's line calls at their stops.** It goes from their errand, past their door, to their haunt. From the day that they reroute, it goes by the window to Martin's desk instead.

@@ -21,6 +21,12 @@ pub proof fn the_cord_keeps_to_map_angles(office: Office) {
 
 pub proof fn the_cord_never_doubles_back(office: Office) { claim has_no_sharp_turn(office.cord) }
 
+// It goes a step at a time, so these are the only two ways in which it could meet itself.
+pub proof fn the_cord_never_crosses_or_touches_itself(office: Office) {
+  claim visits_no_point_twice(office.cord)
+  claim takes_both_diagonals_of_no_square(office.cord)
+}
+
 pub proof fn the_colleagues_lines_are_as_clean_as_the_cord(office: Office) {
   claim every route in routes_among(office.present(), office.cord, office.day) {
     if route is some(line) {
@@ -60,6 +66,26 @@ spec fn has_no_sharp_turn(line: [Point]) -> Bool {
   every i in 2..line.size {
     (line[i].x - line[i - 2].x).abs() + (line[i].y - line[i - 2].y).abs() >= 2
   }
+}
+
+spec fn visits_no_point_twice(line: [Point]) -> Bool {
+  every j in 0..line.size {
+    every i in 0..j { line[i] != line[j] }
+  }
+}
+
+spec fn takes_both_diagonals_of_no_square(line: [Point]) -> Bool {
+  every j in 1..line.size {
+    every i in 1..j {
+      not (is_other_diagonal(line[i - 1], line[i], line[j - 1], line[j])
+        or is_other_diagonal(line[i - 1], line[i], line[j], line[j - 1]))
+    }
+  }
+}
+
+// Whether a and b are opposite corners of a square, and c and d are its other two.
+spec fn is_other_diagonal(a: Point, b: Point, c: Point, d: Point) -> Bool {
+  a.x != b.x and a.y != b.y and c.x == a.x and c.y == b.y and d.x == b.x and d.y == a.y
 }
 
 proof fn a_line_at_map_angles_turns_sharply_only_by_doubling_back(line: [Point]) {
