@@ -59,7 +59,7 @@ The proofs stop at the points and lists that the painter is given, and say nothi
 
 - That cubicles do get built: at least two each morning if you leave them room, and yours near where you ask. One test fills the floor on the first day, and then plays the whole story. Sixteen more visits build at random, and are saved and read back each day.
 - That the cord moves every morning, even if you've built all along its way ahead.
-- That your stations are dated by the stretch of line that they join, and that a holiday moves a call to the day after it, and moves no other.
+- That your stations are dated by the stretch of line that they join, that a call which would fall on a holiday moves to the right day, and that no other moves.
 - That every colleague does have a line, even if you build all round their stops. On a crowded floor they may share track, run under a name, or loop round from their door and meet their own line.
 - That each name is different, and is taken from its call. After 28 of your own, the small talk repeats, with "Again" added to its names.
 - That each station's name can be read on the canvas, once, within its room, at its own station, and for the story's, not before its call. test/canvas_names.mjs reads them from the built site: on the first days, at night, in a busy office and in the saved picture.
@@ -70,7 +70,7 @@ The proofs stop at the points and lists that the painter is given, and say nothi
 - That touching the recalled station again moves the view and the list as touching another would.
 - That the page says when a save couldn't be opened, and only then.
 - Saving, reloading, playing offices that earlier versions saved or that were edited, two tabs at once, and the controls.
-- What else is drawn. Tests read back the list, the call, the date and his first bubble, and sample the canvas for the cord, Anita's line, Martin, the night, the tree and the sun. The other words on the canvas, and the rest of the picture, were checked by eye.
+- What else is drawn. Tests read back the list, the call, the date, one page of the wall calendar and his first bubble, and sample the canvas for the cord, Anita's line, Martin, the night, the tree and the sun. The other words on the canvas, and the rest of the picture, were checked by eye.
 
 ## The code
 
