@@ -19,13 +19,21 @@ It's written in Stet, whose pages are experimental. It has only been tried in Ch
 - **Drag, scroll or pinch** to look closer. The arrow keys, + and - work when the map has the focus. *Show all* goes back to the page's own view, even from the close-up that a recalled station gets on a small screen. Touching that station again moves the view as touching any other would.
 - **Save the map** downloads it as a picture. The office stays in your browser until you *Start again*, though a browser that's killed may lose the last minute.
 
-The stations that you add have red rings, and are named from small talk. One on an old stretch of the line recalls a lunchtime from about then. One that's ahead of the story recalls a recent one, and none is later than Mum's last summer, so their dates can be out of order. Any from his first week recalls Monday 3 October 1994, in the rain. A call that would fall on 25 or 26 December is from 27 December, and one on 1 January from 2 January. No other holiday is skipped, so he may ring from the office at Easter or on a bank holiday.
-
 If the saved office can't be opened, the page starts from the first day and says so, until you dismiss the message or *Start again*. The damaged save isn't kept for you: the new office is saved over it within seconds of playing, and the page has no way to get it back.
 
 Two windows share one office. Pausing or recalling a call holds only that window's clock, so the other can still move the day on.
 
 The last day doesn't end. Once it has stood still for eight seconds, at the window or paused, his bubble goes, and his words stay on the card.
+
+## Your own stations
+
+They have red rings, and each belongs where it stands. A *stretch* is the part of the finished line between two of the story's stations, or from the last to the window, so there are forty.
+
+- **Its date** is the middle working day between its two neighbours on the finished line, or the earlier of two middle ones. The neighbours may be yours, or the story's that haven't come yet. With no working day between them it has the earlier one's date, and beyond Hello, It's Daddy it's from that same day. Working days are Monday to Friday, except 25 and 26 December and 1 January, so he may ring from the office at Easter or on a bank holiday.
+- **Its words.** The first that you build on a stretch has a call written for that stretch. The rest have small talk: one kind before How Long Have You Known, another for Mum's last winter, a third from With You by Four, in which she never answers, and after Hello, It's Daddy, more of his call to Iris. When a kind runs out it repeats, with "Again" added to its names, and after that a number.
+- **It opens** when he makes the call at the far end of its stretch, or the last call for the last stretch, and the page says so. One that's built later is open at once. Until then it has a dashed ring, and shows only its name and the month that it opens. Touching it holds the day and moves the view, but the office stays on today.
+
+**Stations that you added before they joined the story can still be out of order.** They stay open, with the names, words, dates and weather that they had, and new stations are dated as if they weren't there. So in an office that has some, the dates may run backwards at those stations, and he may be talking to Mum after her funeral. Only *Start again* clears them.
 
 ## The rules
 
