@@ -42,6 +42,27 @@ pub fn past_holidays(date: Date) -> Date {
   }
 }
 
+pub fn is_working_day(date: Date) -> Bool { date.weekday() <= 5 and past_holidays(date) == date }
+
+// The middle one of the working days between two dates, or the earlier of two middle ones. If there
+// are none, it's the first date.
+pub fn midway(earlier: Date, later: Date) -> Date {
+  between =
+    earlier.through(later).filter(it => it != earlier and it != later and is_working_day(it))
+  if between.is_empty() { earlier } else { between[(between.size - 1) / 2] }
+}
+
+// Which of the story's weeks a date is in.
+pub fn week_of(date: Date) -> Int { (date.day_number() - first_monday.day_number()).floor_div(7) }
+
+// The latest of the story's days that isn't after a date.
+pub fn day_reached_by(date: Date) -> Day {
+  require date_of(0) <= date <= date_of(last_day)
+
+  day = week_of(date) / 7
+  if date < date_of(day) { day - 1 } else { day }
+}
+
 pub fn in_words(date: Date) -> Text { zone.format("%A %-d %B %Y", date.start_of_day()) }
 
 pub table season_of(month: Int) -> Season {
