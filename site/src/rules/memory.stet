@@ -19,18 +19,23 @@ pub fn recall(topic: Topic) -> Memory {
 fn recall_aside(number: Size, day: Int) -> Memory {
   weekday = if day == 0 { date_of(0) } else { weekday_in(7 * day - 1 - number % 6, number) }
   date = past_holidays(weekday)
-  (weather, sky) = ordinary_weather(season_of(date.month), day == 0 or number % 2 == 0)
-  aside = small_talk.aside(number)
+  weather = ordinary_weather(season_of(date.month), day == 0 or number % 2 == 0)
+  chat(:everyday, number, date, weather)
+}
+
+fn chat(kind: small_talk.Kind, number: Size, date: Date, weather: Weather) -> Memory {
+  aside = small_talk.aside(kind, number)
+  sky = small_talk.sky(kind, weather, season_of(date.month))
   Memory { date, call: Call { name: aside.name, weather, lines: aside.lines, sky } }
 }
 
-table ordinary_weather(season: Season, is_dull: Bool) -> (Weather, Str) {
-  :spring | true  => (:showers, "On and off. I'd risk the towels.")
-  :spring | false => (:wind, "A good drying wind.")
-  :summer | true  => (:cloud, "Muggy. It can't make up its mind.")
-  :summer | false => (:sun, "Lovely. Take your chair outside.")
-  :autumn | true  => (:rain, "That fine rain that gets you wet.")
-  :autumn | false => (:wind, "Gusty. The leaves are coming your way.")
-  :winter | true  => (:cloud, "It's hardly got light.")
-  :winter | false => (:frost, "Bright and bitter. Put the fire on.")
+table ordinary_weather(season: Season, is_dull: Bool) -> Weather {
+  :spring | true  => :showers
+  :spring | false => :wind
+  :summer | true  => :cloud
+  :summer | false => :sun
+  :autumn | true  => :rain
+  :autumn | false => :wind
+  :winter | true  => :cloud
+  :winter | false => :frost
 }

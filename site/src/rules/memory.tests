@@ -2,15 +2,24 @@ import ./calendar { in_words, last_day }
 import ./grid { Point }
 import ./office { Office, office_on }
 
-test "an aside is named for something that he says" {
-  for aside in small_talk.asides {
-    expect aside.lines.any(line => line.lower_ascii().contains(aside.name.lower_ascii()))
-  }
+test "an aside has the weather, and the words for it, that it always had" {
+  (number, day, weather, sky) = each(
+    (0, 4, Weather.showers, "On and off. I'd risk the towels."),
+    (1, 4, Weather.wind, "A good drying wind."),
+    (0, 6, Weather.cloud, "Muggy. It can't make up its mind."),
+    (1, 6, Weather.sun, "Lovely. Take your chair outside."),
+    (0, 8, Weather.rain, "That fine rain that gets you wet."),
+    (1, 8, Weather.wind, "Gusty. The leaves are coming your way."),
+    (0, 10, Weather.cloud, "It's hardly got light."),
+    (1, 10, Weather.frost, "Bright and bitter. Put the fire on."),
+  )
+  call = recall(:aside(number, day)).call
+  expect call.weather == weather and call.sky == sky
 }
 
 test "no two stations have the same name, however many there are" {
-  asides = List.filled_by(300, number => recall(:aside(number, 9)).call)
-  expect Set.of((asides + story.calls).map(call => call.name)).size == 340
+  asides = small_talk.Kind.all.flat_map(kind => List.filled_by(300, i => small_talk.aside(kind, i)))
+  expect Set.of(asides.map(it => it.name) + story.calls.map(it => it.name)).size == 1240
 }
 
 test "an aside is from a working day between two of the story's" {

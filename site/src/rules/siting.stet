@@ -54,7 +54,7 @@ fn as_station(office: Office, place: Cubicle) -> Proposal? {
   claim if result is some(proposal) { may_join(proposal.cubicle, office) }
 
   number = office.cubicles.count(cubicle => cubicle.station?.topic is some(:aside(_, _)))
-  name = small_talk.aside(number).name
+  name = small_talk.aside(:everyday, number).name
   stops = cord.stops_on(office.way, office.cubicles)
   var proposals = List<Proposal>()
   for side in Heading.all {

@@ -1,8 +1,20 @@
-// The calls in between, which name the stations that visitors add. They could be from any year.
+// The calls in between, which name the stations that visitors add. Each could be from any day in
+// its part of the story. A name may be on the map years early, so it gives nothing away.
+import ./calendar { Day, Season, Weather }
 
 pub data Aside { name: Text, lines: List<Text> }
 
-pub const asides: List<Aside> = [
+pub type Kind = everyday | last_winter | unanswered | to_iris
+
+// A stretch of the line has the number of the story's call that it begins at.
+pub table kind_on(stretch: Day) -> Kind {
+  0..=29  => :everyday     // Up to How Long Have You Known.
+  30..=32 => :last_winter  // Up to With You by Four.
+  33..=38 => :unanswered   // Up to Hello, It's Daddy.
+  else    => :to_iris
+}
+
+const everyday: List<Aside> = [
   Aside {
     name: "Hang On, I'm Snagged",
     lines: [
@@ -150,12 +162,176 @@ pub const asides: List<Aside> = [
   },
 ]
 
-// Once he has said everything, he starts repeating himself.
-pub fn aside(number: Size) -> Aside {
+const last_winter: List<Aside> = [
+  Aside {
+    name: "Three Spoonfuls",
+    lines: ["Did you manage any? Three spoonfuls.", "No, that's a dinner. I've changed the rules."],
+  },
+  Aside {
+    name: "Chapter Nine",
+    lines: [
+      "I've brought the book in. Shut your eyes. Chapter nine.",
+      "We'll skip the scenery. I want you to find out who did it.",
+    ],
+  },
+  Aside {
+    name: "The Blue Blanket",
+    lines: [
+      "Are you warm enough? Ask Leonard for the blue blanket.",
+      "Well, have it over the cat as well.",
+    ],
+  },
+  Aside {
+    name: "There's No Rush",
+    lines: [
+      "Get your breath. There's no rush.",
+      "I've got the whole hour, and I wasn't going to use it.",
+    ],
+  },
+  Aside {
+    name: "Is the Tide In",
+    lines: [
+      "Is the tide in? Don't sit up. Leonard can look.",
+      "Have him open it a crack, and we'll both listen.",
+    ],
+  },
+  Aside {
+    name: "Pear Drops",
+    lines: [
+      "I'm down on Friday. Is there anything you fancy? Pear drops.",
+      "You don't have to eat them. You can just have them by you.",
+    ],
+  },
+]
+
+// These don't need anything at the other end, since her line is cut off partway through.
+const unanswered: List<Aside> = [
+  Aside {
+    name: "Egg and Cress",
+    lines: [
+      "Egg and cress today, Mum. They'd run out of cheese.",
+      "I've left a gap there, for you to say something about it.",
+    ],
+  },
+  Aside {
+    name: "Two Stops Past",
+    lines: ["I saw your coat on the bus. Somebody else was in it.", "I went two stops past."],
+  },
+  Aside {
+    name: "Nine Across",
+    lines: [
+      "Nine across has been blank all week. It's a kind of stitch.",
+      "I'm not looking it up. Those were always yours.",
+    ],
+  },
+  Aside {
+    name: "Sunk in the Middle",
+    lines: [
+      "I had a go at your ginger cake. It's sunk in the middle.",
+      "There's something you did that isn't on the card.",
+    ],
+  },
+  Aside {
+    name: "I'm on Hold",
+    lines: [
+      "I haven't dialled, Mum. I just like the weight of it.",
+      "If anyone asks, I'm on hold.",
+    ],
+  },
+  Aside {
+    name: "That's You Told",
+    lines: ["Iris found a snail, and I thought, I must tell Mum.", "So that's you told."],
+  },
+]
+
+const to_iris: List<Aside> = [
+  Aside {
+    name: "Are You Nodding",
+    lines: [
+      "Are you nodding, Iris? You have to say it out loud.",
+      "There you are. I thought I'd lost you.",
+    ],
+  },
+  Aside {
+    name: "Hold It Closer",
+    lines: [
+      "It's a lovely drawing, Iris, but I can't see down the phone.",
+      "No, not even if you hold it closer. Oh, wait. Now I can.",
+    ],
+  },
+  Aside {
+    name: "Who's This, Then",
+    lines: [
+      "Who's this, then? Good afternoon, Rabbit.",
+      "And have you eaten? Good. Put Iris back on, please.",
+    ],
+  },
+  Aside {
+    name: "Wrap Up Warm",
+    lines: [
+      "You can go out in it, Iris, if you wrap up warm.",
+      "And mind the ice. Because Daddy's mummy said so.",
+    ],
+  },
+  Aside {
+    name: "He Can't Talk",
+    lines: [
+      "Is that Gerald? He can't talk, Iris. Let go of him.",
+      "All right. Tell him it's snowing.",
+    ],
+  },
+  Aside {
+    name: "One More Minute",
+    lines: [
+      "Daddy's got to do some work soon, Iris.",
+      "Go on, then. One more minute. It's a very long cord.",
+    ],
+  },
+]
+
+fn Kind.asides(self) -> [Aside] {
+  match self {
+    :everyday => everyday
+    :last_winter => last_winter
+    :unanswered => unanswered
+    :to_iris => to_iris
+  }
+}
+
+// Once he has said everything of a kind, he starts repeating himself.
+pub fn aside(kind: Kind, number: Size) -> Aside {
+  asides = kind.asides()
   first = asides[number % asides.size]
   match number / asides.size {
     0 => first
     1 => Aside { ..first, name: "{first.name} Again" }
     times => Aside { ..first, name: "{first.name} {times + 1}" }
   }
+}
+
+// What he says at the window. An aside can share a date with the story, and so have any weather.
+pub table sky(kind: Kind, weather: Weather, season: Season) -> Str {
+  :to_iris     | _                 | _       => "Still snowing. Yes, at your window too."
+  :unanswered  | :sun or :heat     | _       => "Sunny. You'd have been in the sea by now."
+  :unanswered  | :cloud or :fog    | _       => "Grey. I thought somebody should mention it."
+  :unanswered  | :wind             | _       => "Windy. It's still going your way."
+  :unanswered  | :showers          | _       => "On and off. Much like me."
+  :unanswered  | :rain or :storm   | _       => "Rain. It'll be on your roof by four."
+  :last_winter | :cloud or :fog    | _       => "Grey and quiet. A good day for a doze."
+  :last_winter | :wind             | _       => "Windy. You'll hear it in the chimney by four."
+  :last_winter | :rain or :showers | _       => "Wet. You're in the best place."
+  :last_winter | :frost            | _       => "Frost. Have the fire on, and never mind the bill."
+  _            | :showers          | _       => "On and off. I'd risk the towels."
+  _            | :wind             | :autumn => "Gusty. The leaves are coming your way."
+  _            | :wind             | _       => "A good drying wind."
+  _            | :cloud            | :summer => "Muggy. It can't make up its mind."
+  _            | :cloud            | :winter => "It's hardly got light."
+  _            | :cloud            | _       => "Grey, and it means to stay that way."
+  _            | :sun              | _       => "Lovely. Take your chair outside."
+  _            | :heat             | _       => "Baking. Keep the curtains drawn."
+  _            | :rain             | _       => "That fine rain that gets you wet."
+  _            | :storm            | _       => "Thunder. There, did you hear that one?"
+  _            | :fog              | _       => "Fog. They've taken the other side of the road away."
+  _            | :frost            | _       => "Bright and bitter. Put the fire on."
+  _            | :snow             | _       => "Snow. It's made everything go quiet."
 }
