@@ -1,6 +1,8 @@
 // The call that a station recalls.
 import time { Date }
-import ./calendar { Season, Weather, date_of, past_holidays, season_of, weekday_in }
+import ./calendar {
+  Season, Weather, date_of, day_reached_by, past_holidays, season_of, week_of, weekday_in,
+}
 import ./cubicle { Topic }
 import ./small_talk
 import ./story { Call }
@@ -27,6 +29,13 @@ fn chat(kind: small_talk.Kind, number: Size, date: Date, weather: Weather) -> Me
   aside = small_talk.aside(kind, number)
   sky = small_talk.sky(kind, weather, season_of(date.month))
   Memory { date, call: Call { name: aside.name, weather, lines: aside.lines, sky } }
+}
+
+// Between the story's days, the weeks are dull and bright by turns, just as they are for an aside.
+pub fn weather_on(date: Date) -> Weather {
+  day = day_reached_by(date)
+  if date == date_of(day) { return story.calls[day].weather }
+  ordinary_weather(season_of(date.month), week_of(date) % 7 % 2 == 0)
 }
 
 table ordinary_weather(season: Season, is_dull: Bool) -> Weather {

@@ -1,6 +1,7 @@
 import ./calendar { in_words, last_day }
 import ./grid { Point }
 import ./office { Office, office_on }
+import ./stretch_calls
 
 test "an aside has the weather, and the words for it, that it always had" {
   (number, day, weather, sky) = each(
@@ -17,9 +18,25 @@ test "an aside has the weather, and the words for it, that it always had" {
   expect call.weather == weather and call.sky == sky
 }
 
+test "a date has the weather of any call that's already from it" {
+  for day in 0..=last_day {
+    for topic in List.filled_by(30, number => Topic.aside(number, day)) + [Topic.story(day)] {
+      expect weather_on(recall(topic).date) == recall(topic).call.weather
+    }
+  }
+}
+
+test "every date's weather suits its season" {
+  for date in date_of(0).through(date_of(last_day)) {
+    if weather_on(date) is :snow | :frost { expect date.month is 12 | 1 | 2 }
+    if weather_on(date) == :heat { expect date.month is 6..=8 }
+  }
+}
+
 test "no two stations have the same name, however many there are" {
   asides = small_talk.Kind.all.flat_map(kind => List.filled_by(300, i => small_talk.aside(kind, i)))
-  expect Set.of(asides.map(it => it.name) + story.calls.map(it => it.name)).size == 1240
+  calls = story.calls + stretch_calls.calls
+  expect Set.of(asides.map(it => it.name) + calls.map(it => it.name)).size == 1280
 }
 
 test "an aside is from a working day between two of the story's" {
