@@ -8,7 +8,8 @@ const busyOffice = readFileSync("site/src/samples/busy_office.json", "utf8")
 const christmasOffice = readFileSync("site/src/samples/christmas_office.json", "utf8")
 
 // This has the story's forty names, even those that are still to come, and the first of the others.
-const knownNames = JSON.parse(busyOffice).cubicles.flatMap(it => it.station?.name ?? [])
+const busyNames = JSON.parse(busyOffice).cubicles.flatMap(it => it.station?.name ?? [])
+const knownNames = [...busyNames, "What Lunchtime's For"]
 
 // A name has seven columns across the line from its cubicle, and two rows, or three beside it.
 function roomFor(name) {
@@ -51,12 +52,12 @@ await withPage(async ({ run, until, play, texts, beforeLoading, press, openPause
   const step = (eat.x - hello.x) / 7
   await click({ x: hello.x + 24 * step, y: hello.y - 5.65 * step })
   await play(3)
-  await expectNames("once a visitor has built on the cord", [...firstTwo, "Hang On, I'm Snagged"])
+  await expectNames("once a visitor has built on the cord", [...firstTwo, "What Lunchtime's For"])
 
   await press("Play")
   await play(12)
   assert((await texts(".today span")).includes("Night service"))
-  await expectNames("at night", [...firstTwo, "Hang On, I'm Snagged"])
+  await expectNames("at night", [...firstTwo, "What Lunchtime's For"])
 
   await beforeLoading(`localStorage.setItem("office", ${JSON.stringify(busyOffice)})`)
   await openPaused()
@@ -71,7 +72,7 @@ await withPage(async ({ run, until, play, texts, beforeLoading, press, openPause
   for (let day = 31; day < 39; day++) await press("Next call")
   await press("Read down the line")
   await play(3)
-  const names = await expectNames("on its last day", knownNames)
+  const names = await expectNames("on its last day", busyNames)
 
   console.log("each name's letters stay in its room")
   const spilling = names.filter(it => !encloses(roomFor(it.words), it.edges)).map(it => it.words)
@@ -89,7 +90,7 @@ await withPage(async ({ run, until, play, texts, beforeLoading, press, openPause
 
   await press("Save the map")
   await until("window.savedPicture")
-  await expectNames("in the saved picture", knownNames, "savedPicture")
+  await expectNames("in the saved picture", busyNames, "savedPicture")
 
   console.log("the wall calendar has the date of a call that's been moved off Christmas Day")
   await beforeLoading(`localStorage.setItem("office", ${JSON.stringify(christmasOffice)})`)

@@ -35,7 +35,7 @@ view Stop(station: Station) {
 
   <li
     id="stop-{station.platform.x}-{station.platform.y}"
-    class.aside={station.topic is :aside(_, _)}
+    class.aside={station.topic is not :story(_)}
   >
     <button
       class="plain"

@@ -180,11 +180,11 @@ test "a click on the cord builds a cubicle there, which becomes a station with a
   tab = open_after_calls(1)
   expect color_of(tab, 0, 42.0, 11.0) == red
   click_floor(tab, 0, 42.0, 11.0)
-  expect tab.is_visible("New station: Hang On, I'm Snagged")
-  expect tab.texts(css("li .name")) == ["Hello, It's Me", "Hang On, I'm Snagged"]
+  expect tab.is_visible("New station: What Lunchtime's For")
+  expect tab.texts(css("li .name")) == ["Hello, It's Me", "What Lunchtime's For"]
   expect cubicle_count(tab) == 2 and tab.is_visible("39 calls to come")
   tab.click("Next station")
-  expect tab.is_visible("No, it wasn't there this morning.")
+  expect tab.is_visible("Yes, tomorrow as well. That's what lunchtime's for.")
 }
 
 test "a click on open carpet builds a cubicle that isn't a station, and one on the wall does nothing" {
@@ -293,7 +293,7 @@ test "Enter on the map shows where a cubicle would go, and then builds it" {
 
   // The middle of the first view is in front of the window, and the cord is below that.
   for key in ["down", "down", "down", "enter"] { tab.press(key) }
-  expect tab.is_visible("New station: Hang On, I'm Snagged")
+  expect tab.is_visible("New station: What Lunchtime's For")
 }
 
 test "wherever the keys have moved the map, Enter does what a click on its middle does" {

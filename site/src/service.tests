@@ -15,7 +15,7 @@ test "stations keep their names after a reload" {
   click_floor(tab, 0, 42.0, 11.0)
   tab.click("Next call")
   tab.reload()
-  expect names(tab) == ["Hello, It's Me", "Did You Eat", "Hang On, I'm Snagged"]
+  expect names(tab) == ["Hello, It's Me", "Did You Eat", "What Lunchtime's For"]
   expect tab.texts(css(".today > *")) == ["Thursday 24 November 1994", "Lunchtime call"]
 }
 
@@ -26,7 +26,7 @@ test "two tabs share one office, and don't hurry its days" {
   click_floor(second, 0, 42.0, 11.0)
   wait(24s)
   for tab in [first, second] {
-    expect names(tab) == ["Hello, It's Me", "Did You Eat", "Hang On, I'm Snagged"]
+    expect names(tab) == ["Hello, It's Me", "Did You Eat", "What Lunchtime's For"]
     expect cubicle_count(tab) == 5
   }
 }

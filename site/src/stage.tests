@@ -82,7 +82,7 @@ test "his last words can be read, and then they're off the stations but still on
   tab = open_saved(json.encode(office))
   tab.resize(width, height)
   wait(13s)
-  expect covered_stations(tab, office).has("Hang On, I'm Snagged")
+  expect covered_stations(tab, office).has("What Lunchtime's For")
   wait(17s)
   expect covered_stations(tab, office) == []
   martin = on_canvas(view_of(tab, office), at(50.0, -1.7))

@@ -5,6 +5,10 @@ import zone
 pub const last_day = 39
 
 pub type Day = Int where 0 <= it <= last_day
+
+// A day in the story's five years on which he could ring from the office.
+pub type WorkingDay = Date where date_of(0) <= it <= date_of(last_day) and is_working_day(it)
+
 pub type Season = spring | summer | autumn | winter
 
 pub table Weather | label: Str {

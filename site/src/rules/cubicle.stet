@@ -1,11 +1,26 @@
 import json { Json }
-import ./calendar { Day }
+import time { Date }
+import ./calendar { Day, WorkingDay, date_of, day_reached_by }
 import ./grid { Area, Point }
 
-// The call that a station is named from. The story has one for each day. A cubicle that a visitor
-// adds gets an aside, which is small talk from a lunchtime shortly before that day.
-pub type Topic = story(day: Day) | aside(number: Size, day: Day)
+// The call that a station is named from. The story has one for each day. The first station that a
+// visitor builds on a stretch gets that stretch's call, and the rest get small talk. Only offices
+// that were saved before that have asides, which are from a lunchtime shortly before their day.
+pub type Topic =
+  | story(day: Day)
+  | stretch_call(date: WorkingDay)
+  | small_talk(number: Size, date: WorkingDay)
+  | aside(number: Size, day: Day)
+
 pub Topic is Json
+
+// The stretch that a visitor's station is on, which has the number of the call that it begins at.
+pub fn Topic.stretch(self) -> Day? {
+  match self {
+    :stretch_call(date) | :small_talk(_, date) => day_reached_by(date)
+    :story(_) | :aside(_, _) => none
+  }
+}
 
 // `platform` is the point beside its cubicle where the red line stops.
 pub data Station { name: Text, topic: Topic, platform: Point }
@@ -37,11 +52,21 @@ pub fn Cubicle.label_area(self) -> Area? {
 
 pub fn Cubicle.is_in_story(self) -> Bool { @station?.topic is some(:story(_)) }
 
-// Whether any call that it's named from is from the day that it's due, or before.
+// The date by which its station has a place on the line. An aside has none, and may be out of
+// order.
+pub fn Cubicle.date_on_line(self) -> Date? {
+  match try @station?.topic {
+    :story(day) => date_of(day)
+    :stretch_call(date) | :small_talk(_, date) => date
+    :aside(_, _) => none
+  }
+}
+
+// Whether a call that can be recalled as soon as it's named is from the day it's due, or before.
 pub spec fn Cubicle.looks_back(self) -> Bool {
   match @station?.topic {
     some(:story(day)) | some(:aside(_, day)) => day <= @due
-    none => true
+    else => true
   }
 }
 

@@ -6,12 +6,19 @@ import ./calendar {
 import ./cubicle { Topic }
 import ./small_talk
 import ./story { Call }
+import ./stretch_calls
 
 pub data Memory { date: Date, call: Call }
 
 pub fn recall(topic: Topic) -> Memory {
   match topic {
     :story(day) => Memory { date: date_of(day), call: story.calls[day] }
+    :stretch_call(date) => {
+      written = stretch_calls.calls[day_reached_by(date)]
+      Memory { date, call: Call { ..written, weather: weather_on(date) } }
+    }
+    :small_talk(number, date) =>
+      chat(small_talk.kind_on(day_reached_by(date)), number, date, weather_on(date))
     :aside(number, day) => recall_aside(number, day)
   }
 }

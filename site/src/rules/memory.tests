@@ -60,7 +60,7 @@ fn asides_in(office: Office) -> List<Text> {
   added.map(it => recall(it.topic)).map(it => "{in_words(it.date)} · {it.call.weather.label}")
 }
 
-test "six stations that are added on the first day all recall it, and still do on the last" {
+test "six stations that are added on the first day are dated by their places, and stay so" {
   var office = Office()
   office.ring()
   for (x, y) in [(41, 11), (51, 7), (47, 14), (50, 20), (42, 21), (42, 27)] {
@@ -68,13 +68,21 @@ test "six stations that are added on the first day all recall it, and still do o
   }
 
   for _ in 0..each(0, last_day) { office.next_morning() }
-  expect asides_in(office) == List.filled(6, "Monday 3 October 1994 · Rain")
+  expect asides_in(office) == [
+    "Friday 16 December 1994 · Frost",
+    "Wednesday 29 December 1999 · Snow",
+    "Thursday 29 December 1994 · Frost",
+    "Thursday 17 September 1998 · Windy",
+    "Monday 6 February 1995 · Cloudy",
+    "Monday 7 September 1998 · Rain",
+  ]
 }
 
-test "those that are added after the second call recall days between the two" {
+test "the day on which one is added makes no difference" {
   var office = office_on(1)
   office.ring()
-  expect office.add_cubicle(Point(51, 7))?.station?.name == "Hang On, I'm Snagged"
-  expect office.add_cubicle(Point(47, 16))?.station?.name == "Is That the Kettle"
-  expect asides_in(office) == ["Monday 14 November 1994 · Rain", "Tuesday 8 November 1994 · Windy"]
+  expect office.add_cubicle(Point(51, 7))?.station?.name == "What Lunchtime's For"
+  expect office.add_cubicle(Point(47, 16))?.station?.name == "Get the Small One"
+  expect asides_in(office)
+    == ["Wednesday 29 December 1999 · Snow", "Friday 16 December 1994 · Frost"]
 }

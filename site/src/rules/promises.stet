@@ -165,5 +165,6 @@ pub proof fn calls_on_one_date_have_the_same_weather(a: Topic, b: Topic) {
       prove day == 0 and other == 0
     }
     (:aside(_, day), :aside(_, other)) => { prove day == other }
+    else => {}
   }
 }

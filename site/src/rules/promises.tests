@@ -4,6 +4,7 @@ import random
 import ./calendar { last_day }
 import ./routes { expect_threaded }
 import ./siting
+import ./stretch { expect_it_belongs }
 
 // Marks out the floor a point at a time, and expects that none is wanted twice.
 fn expect_room_for_everything(office: Office) {
@@ -29,18 +30,9 @@ fn expect_named_from_calls(office: Office) {
   expect Set.of(names).size == names.size
 }
 
-// Where the story had already been, and Mum was well, small talk comes between the calls on either
-// side of it. Elsewhere it's from the seven weeks before it was built, or before she got worse.
-fn expect_dated_by_the_line(office: Office) {
-  var next_call = 0
-  for cubicle in office.stations() {
-    if cubicle.is_in_story() {
-      next_call = cubicle.due + 1
-    } else if cubicle.station is some(station) {
-      latest = min(next_call, min(cubicle.due, 29))
-      expect date_of(latest - 1) < recall(station.topic).date <= date_of(latest)
-    }
-  }
+fn expect_dates_run_forward(office: Office) {
+  dates = office.stations().filter_map(it => it.station).map(it => recall(it.topic).date)
+  for i in 1..dates.size { expect dates[i - 1] <= dates[i] }
 }
 
 test "whatever a visitor builds, the map stays clean and can be saved" {
@@ -54,6 +46,7 @@ test "whatever a visitor builds, the map stays clean and can be saved" {
       wanted = if rng.below(2) == 0 { on_cord } else { Point(rng.below(91), rng.below(55)) }
       proposed = siting.propose(office, wanted)?.cubicle
       expect office.add_cubicle(wanted) == proposed
+      if proposed?.station is some(added) { expect_it_belongs(added, office.way, office.cubicles) }
     }
 
     office.ring()
@@ -62,7 +55,7 @@ test "whatever a visitor builds, the map stays clean and can be saved" {
     expect_no_sharp_turn(office.cord)
     expect_no_sharp_turn(office.way)
     expect_named_from_calls(office)
-    expect_dated_by_the_line(office)
+    expect_dates_run_forward(office)
     expect_threaded(office)
     expect json.try_decode<Office>(json.encode(office)) == office
     office.next_morning()

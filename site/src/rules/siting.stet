@@ -3,11 +3,11 @@
 import ./cord { arriving, leaving }
 import ./cubicle { Cubicle, Station, passing_distance }
 import ./grid { Area, Heading, Point, floor }
+import ./memory
 import ./office { Office }
-import ./red_line { position }
 import ./room { has_room }
 import ./search { Pose, step_cost }
-import ./small_talk
+import ./stretch
 
 // A cubicle goes at most this many steps from where it was asked for.
 pub const reach = 5
@@ -15,9 +15,6 @@ pub const reach = 5
 // These keep the search quick, and the detours short.
 const most_places_tried = 14
 const detour_budget = 36 * step_cost
-
-// Small talk is never from after this day of the story, when Mum stops being well enough for it.
-const last_ordinary_day = 29
 
 // A new cubicle, and the right of way that there would be with it.
 pub data Proposal { cubicle: Cubicle, way: List<Point> }
@@ -53,8 +50,6 @@ fn as_station(office: Office, place: Cubicle) -> Proposal? {
   proved require place.due == office.day
   claim if result is some(proposal) { may_join(proposal.cubicle, office) }
 
-  number = office.cubicles.count(cubicle => cubicle.station?.topic is some(:aside(_, _)))
-  name = small_talk.aside(:everyday, number).name
   stops = cord.stops_on(office.way, office.cubicles)
   var proposals = List<Proposal>()
   for side in Heading.all {
@@ -62,12 +57,9 @@ fn as_station(office: Office, place: Cubicle) -> Proposal? {
 
     platform = place.center.moved(side, steps: passing_distance)
     leg = nearest_leg(office.way, stops, platform)
-    day = min(min(office.day, last_ordinary_day), day_of_leg(office, leg))
-    cubicle = Cubicle {
-      ..place,
-      station: Station { name: copy name, topic: :aside(number, day), platform },
-    }
-
+    topic = stretch.topic_after(leg.from, office.way, office.cubicles)
+    station = Station { name: memory.recall(topic).call.name, topic, platform }
+    cubicle = Cubicle { ..place, station }
     if not has_room(cubicle, office.cubicles) { continue }
     for way in ways_past(office, leg, cubicle, platform) {
       proposals.push(Proposal { cubicle: copy cubicle, way })
@@ -77,19 +69,13 @@ fn as_station(office: Office, place: Cubicle) -> Proposal? {
   proposals.min_by(proposal => untidiness(proposal.way))
 }
 
-// A stretch of the right of way, by the positions of the stops at its ends.
+// A part of the right of way, by the positions of the stops at its ends.
 type Leg { from: Int, to: Int }
 
 fn nearest_leg(way: [Point], stops: [Int], point: Point) -> Leg {
   nearest = nearest_position(way, point)
   next = max(1, stops.partition_point(stop => stop < nearest))
   Leg { from: stops[next - 1], to: stops[next] }
-}
-
-// The day on which the story reaches this part of the line. Small talk from about then keeps the
-// dates running forward as one reads down it.
-fn day_of_leg(office: Office, leg: Leg) -> Int {
-  office.cubicles.count(it => it.is_in_story() and position(office.way, it) <= leg.from)
 }
 
 // The ways to bend a leg through a new platform, in either direction.

@@ -1,5 +1,5 @@
 import random
-import ./calendar { last_day }
+import ./calendar { last_day, on }
 import ./office { office_on }
 import ./routes { expect_threaded }
 import ./story
@@ -14,7 +14,7 @@ test "a cubicle on the cord bends it, and is named at once" {
   var office = Office()
   added = office.add_cubicle(Point(42, 11)) else panic("there was no room")
   expect added.center == Point(42, 11) and not office.cord.has(Point(42, 11))
-  expect office.stations() == [added] and added.station?.name == "Hang On, I'm Snagged"
+  expect office.stations() == [added] and added.station?.name == "What Lunchtime's For"
 }
 
 test "a second one in the same place goes beside the first" {
@@ -76,16 +76,16 @@ test "every proposal is accepted when someone keeps building on the cord" {
   expect office.stations().size >= 50
 }
 
-test "small talk is dated by where it is on the line, and is never from after Mum's last summer" {
+test "a station is dated by where it is on the line, right to its end" {
   var office = office_on(last_day)
-  expect office.add_cubicle(Point(14, 3))?.station?.topic == :aside(0, 7)
-  expect office.add_cubicle(Point(51, 8))?.station?.topic == :aside(1, 29)
+  expect office.add_cubicle(Point(14, 3))?.station?.topic == :stretch_call(on("1995-08-18"))
+  expect office.add_cubicle(Point(51, 8))?.station?.topic == :stretch_call(on("1999-12-29"))
 }
 
 test "a station between two stretches of the line is dated by the one that it joins" {
   var office = office_on(14)
   added = office.add_cubicle(Point(50, 18))
   expect office.stations()[2..5].filter_map(it => it.station?.name)
-    == ["Mind the Ice", "Hang On, I'm Snagged", "No You Hang Up"]
-  expect added?.station?.topic == :aside(0, 3)
+    == ["Mind the Ice", "Out of Salt", "No You Hang Up"]
+  expect added?.station?.topic == :stretch_call(on("1995-02-06"))
 }
