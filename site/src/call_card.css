@@ -25,6 +25,7 @@ blockquote {
   font: 1rem/1.25 Georgia, "Times New Roman", serif;
 }
 
+.not-yet { margin-top: 0.65rem; }
 .sky { display: flex; gap: 0.45rem; font-style: italic; color: #2d56a8; }
 .sky :global(svg) { flex: none; margin-top: 0.1rem; }
 

@@ -1,9 +1,9 @@
 // The card that shows Martin's half of one call.
 import icons { Icon }
 import ./recollection
-import ./rules/calendar { Weather, in_words }
+import ./rules/calendar { Weather, in_words, month_in_words }
 import ./rules/cubicle { Station }
-import ./rules/memory
+import ./service
 
 pub view CallCard() {
   <section id="call" class="call" aria-label="The call" tabindex="-1">
@@ -31,15 +31,21 @@ pub view CallCard() {
 }
 
 view Transcript(station: Station) {
-  live recalled = memory.recall(station.topic)
-
   <div aria-live={if recollection.station is none { "off" } else { "polite" }}>
     <h2>{station.name}</h2>
-    <p class="date">"{in_words(@recalled.date)} · {@recalled.call.weather.label}"</p>
-    <blockquote>
-      for line in @recalled.call.lines { <p>{line}</p> }
-      <p class="sky"><WeatherIcon weather={@recalled.call.weather}/>{@recalled.call.sky}</p>
-    </blockquote>
+    match service.office.entry_for(station) {
+      :open(recalled) => {
+        <p class="date">"{in_words(recalled.date)} · {recalled.call.weather.label}"</p>
+        <blockquote>
+          for line in recalled.call.lines { <p>{line}</p> }
+          <p class="sky"><WeatherIcon weather={recalled.call.weather}/>{recalled.call.sky}</p>
+        </blockquote>
+      }
+      :opens_in(month) => {
+        <p class="date">"Opens {month_in_words(month)}"</p>
+        <p class="not-yet">"He hasn't made this call yet."</p>
+      }
+    }
   </div>
 }
 

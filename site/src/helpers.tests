@@ -1,3 +1,4 @@
+import json
 import test_tabs { BrowserTab, TestColor, css, open_blank_tab, open_tab, wait }
 import extra/gestures { Placement }
 import ./paint/framing
@@ -68,4 +69,24 @@ pub fn click_floor(tab: BrowserTab, day: Int, x: F64, y: F64) {
 // The number in the map's description.
 pub fn cubicle_count(tab: BrowserTab) -> Int? {
   tab.name_of(map()).split(' ').list().filter_map(word => word.to_int()).first()
+}
+
+pub fn saved_office(tab: BrowserTab) -> Office {
+  json.decode<Office>(tab.stored(:local, "office") else panic("nothing is saved"))
+}
+
+// Clicks on each place in turn, once the view has taken in what the last click built.
+pub fn build_at(tab: BrowserTab, places: [(Int, Int)]) {
+  for (x, y) in places {
+    wait(2s)
+    pixel = framing.on_canvas(view_of(tab, saved_office(tab)), at(F64(x), F64(y)))
+    tab.point_at(map(), pixel.x, pixel.y)
+    tab.pointer_down()
+    tab.pointer_up()
+  }
+}
+
+// What the toasts say, newest first.
+pub fn messages(tab: BrowserTab) -> List<Text> {
+  tab.texts(css(".toast")).map(text => text.replace(" ×", ""))
 }

@@ -46,7 +46,9 @@ small { flex: none; font-size: 0.75rem; }
 }
 
 .aside button::after { border-color: var(--red); }
-li:first-child button::before { top: 50%; }
+.unopened button::after { border-style: dashed; border-width: 2px; }
+.unopened .name { color: var(--muted-foreground); }
+ol:first-child li:first-child button::before { top: 50%; }
 .terminus::before { bottom: 50%; }
 .to-come::before { background: repeating-linear-gradient(transparent 0 4px, var(--red) 4px 10px); }
 

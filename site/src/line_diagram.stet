@@ -1,10 +1,10 @@
 // The red line as a strip, like the one on a platform wall, to be read from top to bottom.
-import zone
 import ./call_card { WeatherIcon }
 import ./recollection
+import ./rules/calendar { month_in_brief }
 import ./rules/cubicle { Station }
-import ./rules/memory
 import ./rules/story
+import ./service
 
 pub view LineDiagram() {
   live to_come = story.calls.size - recollection.line.count(station => station.topic is :story(_))
@@ -21,18 +21,21 @@ pub view LineDiagram() {
 
   <section class="diagram" aria-label="Stations on the red line" follow={0}>
     <ol>
-      for station in recollection.line key station.name { <Stop station={station}/> }
+      for station in recollection.open_stations key station.name { <Stop station={station}/> }
     </ol>
     if @to_come > 0 {
       <p class="to-come">"{@to_come.with_noun("call", "calls")} to come"</p>
+    }
+    if not recollection.unopened_stations.is_empty() {
+      <ol class="unopened" aria-label="Not open yet">
+        for station in recollection.unopened_stations key station.name { <Stop station={station}/> }
+      </ol>
     }
     <p class="terminus">"The Window"</p>
   </section>
 }
 
 view Stop(station: Station) {
-  live recalled = memory.recall(station.topic)
-
   <li
     id="stop-{station.platform.x}-{station.platform.y}"
     class.aside={station.topic is not :story(_)}
@@ -43,8 +46,13 @@ view Stop(station: Station) {
       on.click={recollection.open(station)}
     >
       <span class="name">{station.name}</span>
-      <small>{zone.format("%b %Y", @recalled.date.start_of_day())}</small>
-      <WeatherIcon weather={@recalled.call.weather}/>
+      match service.office.entry_for(station) {
+        :open(recalled) => {
+          <small>{month_in_brief(recalled.date.year_month())}</small>
+          <WeatherIcon weather={recalled.call.weather}/>
+        }
+        :opens_in(month) => <small>"Opens {month_in_brief(month)}"</small>
+      }
     </button>
   </li>
 }

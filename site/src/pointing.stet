@@ -6,6 +6,7 @@ import ./paint/network { is_at_stop }
 import ./paint/stations { is_at_terminus }
 import ./paint/vector { Vector, at, spot }
 import ./recollection
+import ./rules/calendar { month_in_words }
 import ./rules/cubicle { Cubicle, Station }
 import ./rules/grid { Area, Point, floor }
 import ./rules/office { Office }
@@ -117,9 +118,16 @@ fn build_near(points: [Point]) {
   recollection.close()
   for point in points {
     cubicle = service.add_cubicle(point) else continue
-    if cubicle.station is some(station) { toasts.show("New station: {station.name}", duration: 3s) }
+    if cubicle.station is some(station) { toasts.show(news_of(station), duration: 3s) }
     return
   }
 
   toasts.show("There's no room. People have to be able to get past.", duration: 3s)
+}
+
+fn news_of(station: Station) -> Text {
+  match service.office.entry_for(station) {
+    :open(_) => "New station: {station.name}"
+    :opens_in(month) => "New station: {station.name}, opens {month_in_words(month)}"
+  }
 }

@@ -1,8 +1,8 @@
 import json
 import test_tabs { BrowserTab, TestColor, css, open_tab, wait }
 import ./helpers {
-  click_floor, color_of, cubicle_count, map, open_after_calls, open_at_size, open_saved, pixel_of,
-  red, view_of,
+  click_floor, color_of, cubicle_count, map, messages, open_after_calls, open_at_size, open_saved,
+  pixel_of, red, view_of,
 }
 import ./paint/framing
 import ./paint/vector { at }
@@ -60,8 +60,6 @@ test "every part of a station's ring, cubicle and name is that station's, at any
     }
   }
 }
-
-fn messages(tab: BrowserTab) -> List<Text> { tab.texts(css(".toast")) }
 
 // The carpet in a square round a place, where a preview would show.
 fn colors_round(tab: BrowserTab, day: Int, x: F64, y: F64) -> List<TestColor> {
@@ -176,15 +174,15 @@ test "a click on a stop ends a recollection" {
   expect not tab.is_visible("Back to today") and messages(tab) == [] and cubicle_count(tab) == 6
 }
 
-test "a click on the cord builds a cubicle there, which becomes a station with a call of its own" {
+test "a click on the cord builds a cubicle there, which becomes a station" {
   tab = open_after_calls(1)
   expect color_of(tab, 0, 42.0, 11.0) == red
   click_floor(tab, 0, 42.0, 11.0)
-  expect tab.is_visible("New station: What Lunchtime's For")
+  expect tab.is_visible("New station: What Lunchtime's For, opens December 1999")
   expect tab.texts(css("li .name")) == ["Hello, It's Me", "What Lunchtime's For"]
   expect cubicle_count(tab) == 2 and tab.is_visible("39 calls to come")
   tab.click("Next station")
-  expect tab.is_visible("Yes, tomorrow as well. That's what lunchtime's for.")
+  expect tab.texts(css(".call h2")) == ["What Lunchtime's For"]
 }
 
 test "a click on open carpet builds a cubicle that isn't a station, and one on the wall does nothing" {
@@ -293,7 +291,7 @@ test "Enter on the map shows where a cubicle would go, and then builds it" {
 
   // The middle of the first view is in front of the window, and the cord is below that.
   for key in ["down", "down", "down", "enter"] { tab.press(key) }
-  expect tab.is_visible("New station: What Lunchtime's For")
+  expect tab.is_visible("New station: What Lunchtime's For, opens December 1999")
 }
 
 test "wherever the keys have moved the map, Enter does what a click on its middle does" {

@@ -10,6 +10,9 @@ pub var times_opened = 0
 // The red line's stations, from the desk to the window.
 pub live line = service.office.stations().filter_map(cubicle => cubicle.station)
 
+pub live open_stations = @line.filter(it => service.office.is_open(it))
+pub live unopened_stations = @line.filter(it => not service.office.is_open(it))
+
 // The station on the card is the one that's recalled, or else the story's latest.
 pub live featured = if @station is none {
   @line.last_where(it => it.topic is :story(_))

@@ -1,10 +1,8 @@
 import json
 import test_tabs { BrowserTab, css, wait }
 import ./helpers {
-  click_floor, color_of, map, open_after_calls, open_at_size, open_office, open_saved, view_of,
+  build_at, color_of, open_after_calls, open_at_size, open_office, open_saved, saved_office,
 }
-import ./paint/framing
-import ./paint/vector { at }
 import ./rules/grid { Point }
 import ./rules/office { Office }
 
@@ -97,21 +95,6 @@ test "stations that an earlier version added on the first day still recall that 
     "No, I'll hold. I like listening to the kitchen.",
     "That fine rain that gets you wet.",
   ]
-}
-
-fn saved_office(tab: BrowserTab) -> Office {
-  json.decode<Office>(tab.stored(:local, "office") else panic("nothing is saved"))
-}
-
-// Clicks on each place in turn, once the view has taken in what the last click built.
-fn build_at(tab: BrowserTab, places: [(Int, Int)]) {
-  for (x, y) in places {
-    wait(2s)
-    pixel = framing.on_canvas(view_of(tab, saved_office(tab)), at(F64(x), F64(y)))
-    tab.point_at(map(), pixel.x, pixel.y)
-    tab.pointer_down()
-    tab.pointer_up()
-  }
 }
 
 fn layout(office: Office) -> (List<(Point, Point?)>, List<Point>, List<Point>) {

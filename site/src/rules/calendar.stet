@@ -1,5 +1,5 @@
 // The page shows one working day from every seven weeks, so its forty days cover five years.
-import time { Date }
+import time { Date, YearMonth }
 import zone
 
 pub const last_day = 39
@@ -68,6 +68,14 @@ pub fn day_reached_by(date: Date) -> Day {
 }
 
 pub fn in_words(date: Date) -> Text { zone.format("%A %-d %B %Y", date.start_of_day()) }
+
+pub fn month_in_words(month: YearMonth) -> Text {
+  zone.format("%B %Y", month.first_day().start_of_day())
+}
+
+pub fn month_in_brief(month: YearMonth) -> Text {
+  zone.format("%b %Y", month.first_day().start_of_day())
+}
 
 pub table season_of(month: Int) -> Season {
   3..=5  => :spring

@@ -1,6 +1,6 @@
 import json { Json }
 import time { Date }
-import ./calendar { Day, WorkingDay, date_of, day_reached_by }
+import ./calendar { Day, WorkingDay, date_of, day_reached_by, last_day }
 import ./grid { Area, Point }
 
 // The call that a station is named from. The story has one for each day. The first station that a
@@ -21,6 +21,9 @@ pub fn Topic.stretch(self) -> Day? {
     :story(_) | :aside(_, _) => none
   }
 }
+
+// The day whose call opens a visitor's station. Any other is open from when it's named.
+pub fn Topic.opening_day(self) -> Day? { min((try @stretch()) + 1, last_day) }
 
 // `platform` is the point beside its cubicle where the red line stops.
 pub data Station { name: Text, topic: Topic, platform: Point }

@@ -1,10 +1,12 @@
 // The office as it stands on one day. Its claims are the page's promises, and a saved office that
 // breaks one isn't opened.
 import json { Json }
-import ./calendar { Day, last_day }
+import time { YearMonth }
+import ./calendar { Day, date_of, last_day }
 import ./cord
-import ./cubicle { Cubicle }
+import ./cubicle { Cubicle, Station }
 import ./grid { Point }
+import ./memory { Memory, recall }
 import ./plan
 import ./red_line { position, serves }
 import ./room { all_have_room, has_room }
@@ -90,6 +92,22 @@ pub fn Office.present(self) -> List<Cubicle> { @cubicles.filter(cubicle => cubic
 pub fn Office.is_named(self, cubicle: Cubicle) -> Bool {
   is_waiting = cubicle.due == @day and cubicle.is_in_story() and not @has_rung
   cubicle.station is not none and cubicle.due <= @day and not is_waiting
+}
+
+// The day of the call that a station is still waiting for, if it is.
+fn Office.awaited_day(self, station: Station) -> Day? {
+  day = try station.topic.opening_day()
+  if day < @day or (day == @day and @has_rung) { none } else { day }
+}
+
+pub fn Office.is_open(self, station: Station) -> Bool { @awaited_day(station) is none }
+
+// All that the page may show of a station, besides its name.
+pub type Entry = open(Memory) | opens_in(YearMonth)
+
+pub fn Office.entry_for(self, station: Station) -> Entry {
+  day = @awaited_day(station) else return :open(recall(station.topic))
+  :opens_in(date_of(day).year_month())
 }
 
 // The stations that have names, from the desk to the window.

@@ -137,3 +137,18 @@ test "whatever stations a saved office has, if it opens then it can be built in 
 
   expect office.day == 3 and cubicles.all(cubicle => office.stations().has(cubicle))
 }
+
+test "a station opens with the call at the far end of its stretch, and not before" {
+  (x, y, day, month) = each((36, 11, 2, "1995-01"), (48, 7, 39, "1999-12"))
+  var office = Office()
+  station = office.add_cubicle(Point(x, y))?.station else panic("that made no station")
+  while office.day < day {
+    office.ring()
+    expect not office.is_open(station)
+    office.next_morning()
+  }
+
+  expect office.entry_for(station) is :opens_in(shown) and "{shown}" == month
+  office.ring()
+  expect office.entry_for(station) == :open(recall(station.topic))
+}
