@@ -46,7 +46,7 @@ small { flex: none; font-size: 0.75rem; }
 }
 
 .aside button::after { border-color: var(--red); }
-.unopened button::after { border-style: dashed; border-width: 2px; }
+.unopened button::after { border-style: dashed; border-width: 2px; outline: 2px solid white; }
 .unopened .name { color: var(--muted-foreground); }
 ol:first-child li:first-child button::before { top: 50%; }
 .terminus::before { bottom: 50%; }

@@ -37,6 +37,7 @@ fn draw_scene(pen: Pen) {
     ambient_seconds: 0.0,
     is_at_rest: service.is_at_rest,
     recalled: none,
+    awaited: none,
     hovered: none,
     preview: none,
     inks: Inks(0.0),

@@ -1,8 +1,13 @@
-// Which station's call is being recalled. The day waits while one is.
+// Which station has been touched. The day waits while one has.
 import ./rules/cubicle { Station }
 import ./service
 
 pub var station: Station? = none
+
+// If it isn't open yet there's nothing to recall, and the office stays on today.
+live is_open = @station is some(it) and service.office.is_open(it)
+pub live recalled = if @is_open { @station } else { none }
+pub live awaited = if @is_open { none } else { @station }
 
 // The view follows this and not the station, since the same one can be opened twice running.
 pub var times_opened = 0

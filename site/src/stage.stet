@@ -93,10 +93,11 @@ fn paint_frame(edit painter: Painter) {
     seconds: service.seconds,
     ambient_seconds: service.ambient_seconds,
     is_at_rest: service.is_at_rest,
-    recalled: recollection.station,
+    recalled: recollection.recalled,
+    awaited: recollection.awaited,
     hovered: if pointing.hovered is :station(station) { some(station) } else { none },
     preview: pointing.preview,
-    inks: Inks(if recollection.station is none { darkness } else { 0.0 }),
+    inks: Inks(if recollection.recalled is none { darkness } else { 0.0 }),
     placement: camera.placement,
     screen: camera.size,
   })

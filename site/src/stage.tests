@@ -1,15 +1,16 @@
 import json
-import test_tabs { BrowserTab, TestColor, wait }
+import test_tabs { BrowserTab, TestColor, css, wait }
 import ./helpers { color_of, map, open_after_calls, open_office, open_saved, red, view_of }
 import ./paint/framing { on_canvas }
-import ./paint/vector { spot }
+import ./paint/vector { at, spot }
 import ./rules/calendar { last_day }
 import ./rules/grid { Point }
-import ./rules/office { Office }
+import ./rules/office { Office, office_on }
 
 with test_tabs
 
 const face = TestColor { r: 242, g: 198, b: 164, a: 255 }
+const sun = TestColor { r: 255, g: 223, b: 107, a: 255 }
 const bubble_white = TestColor { r: 255, g: 255, b: 255, a: 255 }
 
 test "Martin is at the window by the end of his call, and gone at night" {
@@ -25,13 +26,37 @@ test "Martin is at the window by the end of his call, and gone at night" {
 
 test "the window shows the weather that he tells her about" {
   set_time_limit(120s)
-  sun = TestColor { r: 255, g: 223, b: 107, a: 255 }
   tab = open_after_calls(3)
   expect color_of(tab, 2, 42.3, -10.6) == sun
   tab.click("Previous station")
   wait(1s)
   expect tab.is_visible("Grey all over, like the lid's on.")
     and color_of(tab, 2, 42.3, -10.6) != sun
+}
+
+test "a station that isn't open holds the day, but leaves Martin and the window as they are" {
+  set_time_limit(240s)
+  var office = office_on(2)
+  _ = office.add_cubicle(Point(51, 7))
+  office.ring()
+  tab = open_saved(json.encode(office))
+  tab.resize(1440, 900)
+  (seconds, x, y, is_night) = each((2s, 40.0, 14.3, false), (12s, 60.0, 10.0, true))
+  wait(seconds)
+  tab.click(css("li button", showing: "What Lunchtime's For"))
+  wait(20s)
+  expect tab.texts(css(".today > *")) == ["Tuesday 10 January 1995", "Held while you remember"]
+
+  // By day this is Martin's face, and the sun of a frosty noon. The station's own day has snow.
+  [floor, sky] = [at(x, y), at(42.3, -10.6)].map(place => {
+    pixel = on_canvas(view_of(tab, office), place)
+    tab.color_at(map(), pixel.x, pixel.y)
+  }) else panic("there are two places")
+
+  expect if is_night { floor.r < 60 and sky != sun } else { floor == face and sky == sun }
+  tab.press("escape")
+  wait(1s)
+  expect tab.is_visible(if is_night { "Night service" } else { "Lunchtime call" })
 }
 
 test "zooming in moves the map, and it can be put back" {

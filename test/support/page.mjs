@@ -36,18 +36,20 @@ export const withPage = use => withTab(async (send, url) => {
     await play(3)
   }
 
-  async function click(pixel) {
+  async function useMouse(types, pixel, buttons) {
     const box = await run(`${canvas}.getBoundingClientRect().toJSON()`)
     const place = { x: box.x + pixel.x / density, y: box.y + pixel.y / density }
-    for (const type of ["mousePressed", "mouseReleased"]) {
-      await send("Input.dispatchMouseEvent", { type, ...place, button: "left", clickCount: 1 })
-    }
+    for (const type of types) await send("Input.dispatchMouseEvent", { type, ...place, ...buttons })
   }
+
+  const hover = pixel => useMouse(["mouseMoved"], pixel)
+  const click = pixel =>
+    useMouse(["mousePressed", "mouseReleased"], pixel, { button: "left", clickCount: 1 })
 
   await send("Page.enable")
   await send("Emulation.setDeviceMetricsOverride", {
     width: 1440, height: 900, deviceScaleFactor: density, mobile: false,
   })
   await beforeLoading(readFileSync("test/support/reader.js", "utf8"))
-  await use({ run, until, play, texts, beforeLoading, press, openPaused, click })
+  await use({ run, until, play, texts, beforeLoading, press, openPaused, hover, click })
 })

@@ -47,7 +47,8 @@
     }
 
     const mean = numbers => numbers.reduce((a, b) => a + b, 0) / numbers.length
-    const isLegible = Math.abs(mean(ink) - mean(paper)) > 64
+    const contrast = Math.abs(mean(ink) - mean(paper))
+    const isLegible = contrast > 64
     const edges = {
       left: (left - frame.e) / frame.a,
       right: (left + length - frame.e) / frame.a,
@@ -55,7 +56,8 @@
       bottom: (place.f + place.d * metrics.actualBoundingBoxDescent - frame.f) / frame.d,
     }
 
-    return { words, isLegible, height, edges, margin: place.e, x: left + length / 2, y: place.f }
+    const middle = { x: left + length / 2, y: place.f }
+    return { words, isLegible, contrast, height, edges, margin: place.e, ...middle }
   }
 
   // Each phrase that can be read, with the middle of its first line, in the canvas's own pixels.
@@ -122,6 +124,14 @@
   })
 
   window.readMarks = canvas => marks.get(layers.get(canvas))
+
+  // The middles of the dashed rings on a canvas, in steps of the floor.
+  const dashedRings = new WeakMap()
+  window.readDashedRings = canvas => dashedRings.get(layers.get(canvas) ?? canvas)
+  after(CanvasRenderingContext2D, "clearRect", pen => dashedRings.set(pen.canvas, []))
+  after(CanvasRenderingContext2D, "arc", (pen, x, y) => {
+    if (pen.getLineDash().length > 0) dashedRings.get(pen.canvas).push([x, y])
+  })
 
   // Frames come only when the test asks, so a slow machine sees the same pictures as a fast one.
   const waiting = new Map()

@@ -34,7 +34,10 @@ pub fn draw_people(pen: Pen, scene: Scene) {
   }
 }
 
-fn stride(scene: Scene) -> F64 { (scene.ambient_seconds * 14.0).sin() }
+// Nobody walks on the spot while the day is held.
+fn stride(scene: Scene) -> F64 {
+  if scene.awaited is none { (scene.ambient_seconds * 14.0).sin() } else { 0.0 }
+}
 
 fn martins_place(scene: Scene) -> Vector {
   cord = scene.office.cord
@@ -95,7 +98,8 @@ fn draw_colleague(pen: Pen, scene: Scene, number: Int) {
 }
 
 pub fn draw_speech(pen: Pen, scene: Scene) {
-  if scene.recalled is not none or scene.is_at_rest { return }
+  // A bubble that stood still might hide the station that's been touched.
+  if scene.recalled is not none or scene.awaited is not none or scene.is_at_rest { return }
   call = story.calls[scene.office.day]
   if timetable.words_at(scene.seconds, call) is some(words) {
     say(pen, scene, words, martins_place(scene), cord_red)

@@ -32,6 +32,7 @@ pub data Scene {
   ambient_seconds: F64,
   is_at_rest: Bool,  // Whether the story is over, and its last words have had their time.
   recalled: Station?,
+  awaited: Station?,  // One that's been touched before it opens, which holds the day as it is.
   hovered: Station?,
   preview: read Office?,  // The office with one more cubicle, where the mouse is.
   inks: Inks,
@@ -73,7 +74,7 @@ pub type MapStamp {
   changed_for: F64,
   office: (Int, Bool, Int),
   light: (F64, F64),
-  marked: (Station?, Station?),
+  marked: (Station?, Station?, Station?),
   previewed: Cubicle?,
   placement: Placement,
 }
@@ -83,7 +84,7 @@ pub fn Scene.map_stamp(self) -> MapStamp {
     changed_for: min(@changed_for, change_length),
     office: (@office.day, @office.has_rung, @office.cubicles.size),
     light: (@inks.darkness, @attendance()),
-    marked: (@recalled, @hovered),
+    marked: (@recalled, @awaited, @hovered),
     previewed: @preview?.cubicles.last(),
     placement: @placement,
   }
@@ -169,11 +170,13 @@ fn Scene.draw_stations(self, pen: Pen) {
   stations.draw_terminus(pen, @inks)
   featured = @featured().center
   for number, cubicle in @office.cubicles {
+    station = cubicle.station else continue
     if not @office.is_named(cubicle) { continue }
-    (is_featured, is_hovered) = (cubicle.center == featured, cubicle.station == @hovered)
+    is_open = @office.is_open(station)
+    is_pointed_at = station == @hovered or station == @awaited
     pen.place(Vector {}, opacity: if @is_new(number, cubicle) { @rerouted() } else { 1.0 }, () => {
-      stations.draw_name(pen, cubicle, is_featured or is_hovered, @inks)
-      stations.draw_platform(pen, cubicle, if is_hovered { 1.3 } else { 1.0 })
+      stations.draw_name(pen, cubicle, is_open, cubicle.center == featured or is_pointed_at, @inks)
+      stations.draw_platform(pen, cubicle, is_open, if is_pointed_at { 1.3 } else { 1.0 })
     })
   }
 }
@@ -183,4 +186,8 @@ fn Scene.draw_preview(self, pen: Pen) {
   cubicle = preview.cubicles.last() else return
   pen.place(Vector {}, opacity: 0.55, () => furniture.draw_cubicle(pen, cubicle, @inks))
   furniture.draw_tape(pen, spot(cubicle.center), @inks.text)
+  if cubicle.station is some(station) and not @office.is_open(station) {
+    stations.draw_name(pen, cubicle, false, false, @inks)
+    stations.draw_platform(pen, cubicle, false, 1.0)
+  }
 }

@@ -1,4 +1,5 @@
 // Draws the red line's stations and their names.
+import math { tau }
 import ../rules/cubicle { Cubicle }
 import ../rules/red_line
 import ./color { Inks, cord_red, navy, white }
@@ -8,14 +9,21 @@ import ./vector { Patch, Vector, at, spot }
 const terminus = spot(red_line.window)
 const terminus_sign = Patch { corner: terminus + at(1.7, -0.9), size: at(13.0, 1.8) }
 
-// The story's stations get a ring, and a visitor's gets a smaller, red one.
-pub fn draw_platform(pen: Pen, cubicle: Cubicle, scale: F64) {
+// The story's stations get a ring. A visitor's gets a smaller, red one, which is dashed till it
+// opens.
+pub fn draw_platform(pen: Pen, cubicle: Cubicle, is_open: Bool, scale: F64) {
   center = spot(cubicle.platform() else return)
   if cubicle.is_in_story() {
     draw_interchange(pen, center, center, scale: scale)
-  } else {
+  } else if is_open {
     pen.disc(center, 0.54 * scale, cord_red)
     pen.disc(center, 0.3 * scale, white)
+  } else {
+    // The white goes outside the dashes too, or they'd run into the cord.
+    pen.disc(center, 0.65 * scale, white)
+    radius = 0.46 * scale
+    sixth = tau * radius / 6.0
+    pen.dashed(0.3 * sixth, 0.7 * sixth, () => pen.ring(center, radius, 0.17 * scale, cord_red))
   }
 }
 
@@ -36,13 +44,18 @@ pub fn draw_interchange(pen: Pen, from: Vector, to: Vector, scale: F64 = 1.0) {
   }
 }
 
-pub fn draw_name(pen: Pen, cubicle: Cubicle, is_lit: Bool, inks: Inks) {
+pub fn draw_name(pen: Pen, cubicle: Cubicle, is_open: Bool, is_lit: Bool, inks: Inks) {
   (some(station), some(area)) = (cubicle.station, cubicle.label_area()) else return
   lines = in_two_lines(station.name, 12)
   rows = F64(area.bottom - area.top + 1)
+  ink = if is_lit { cord_red.blend(white, 0.4 * inks.darkness) } else { inks.text }
   var style = Lettering {
     size: min(1.04, (rows - 0.1) / F64(lines.size)),
-    color: if is_lit { cord_red.blend(white, 0.4 * inks.darkness) } else { inks.text },
+    color: if is_open {
+      ink
+    } else {
+      ink.blend(inks.paper, if is_lit { 0.12 } else { 0.33 })
+    },
     weight: if cubicle.is_in_story() { 600 } else { 400 },
     halo: inks.paper.faded(0.8),
     max_width: F64(area.right - area.left) + 0.4,
