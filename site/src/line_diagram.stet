@@ -1,4 +1,5 @@
 // The red line as a strip, like the one on a platform wall, to be read from top to bottom.
+import widgets/toasts
 import ./call_card { WeatherIcon }
 import ./recollection
 import ./rules/calendar { month_in_brief }
@@ -8,6 +9,20 @@ import ./service
 
 pub view LineDiagram() {
   live to_come = story.calls.size - recollection.line.count(station => station.topic is :story(_))
+  var were_unopened = recollection.unopened_stations
+
+  // This watches the list, and not the clock, since the call may be made in another tab.
+  task announce_openings {
+    restart on recollection.unopened_stations
+
+    opened = @were_unopened.filter(station => recollection.open_stations.has(station))
+    @were_unopened = recollection.unopened_stations
+    match opened {
+      [] => {}
+      [station] => toasts.show("Now open: {station.name}")
+      else => toasts.show("{opened.size} stations now open")
+    }
+  }
 
   task show_recalled_station {
     restart on recollection.times_opened

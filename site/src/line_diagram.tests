@@ -1,9 +1,9 @@
 // Follows a visitor's stations from when they're built until they open.
 import json
-import test_tabs { BrowserTab, css }
+import test_tabs { BrowserTab, becomes_true, css, wait }
 import time
-import ./helpers { build_at, messages, open_saved, saved_office }
-import ./rules/stretch { office_after_calls }
+import ./helpers { build_at, messages, open_office, open_saved, saved_office }
+import ./rules/stretch { build, office_after_calls }
 
 with test_tabs
 
@@ -18,7 +18,7 @@ fn open_paused(saved: Str) -> BrowserTab {
 fn after_calls(calls: Int) -> BrowserTab { open_paused(json.encode(office_after_calls(calls))) }
 
 // Clicks on a place, and returns the latest message.
-fn build(tab: BrowserTab, x: Int, y: Int) -> Text? {
+fn click_at(tab: BrowserTab, x: Int, y: Int) -> Text? {
   build_at(tab, [(x, y)])
   messages(tab).first()
 }
@@ -28,6 +28,11 @@ fn make_calls(tab: BrowserTab, calls: Int) {
 }
 
 fn rows(tab: BrowserTab) -> List<Text> { tab.texts(css(".diagram :is(.name, small, .to-come)")) }
+
+fn openings(tab: BrowserTab) -> List<Text> {
+  messages(tab).filter(message => not message.starts_with("New station: "))
+}
+
 fn names(tab: BrowserTab) -> List<Text> { tab.texts(css("li .name")) }
 
 // Touches a station in the list, and reads the card.
@@ -50,7 +55,7 @@ const small_one: List<Text> = [
 test "a station that's ahead of the story shows only its name and month, until it opens" {
   set_time_limit(120s)
   tab = after_calls(1)
-  expect build(tab, 36, 11) == "New station: Get the Small One, opens January 1995"
+  expect click_at(tab, 36, 11) == "New station: Get the Small One, opens January 1995"
   expect rows(tab)
     == ["Hello, It's Me", "Oct 1994", "39 calls to come", "Get the Small One", "Opens Jan 1995"]
   expect tab.count(css("#stop-27-11 svg")) == 1 and tab.count(css("#stop-40-9 svg")) == 0
@@ -63,9 +68,10 @@ test "a station that's ahead of the story shows only its name and month, until i
 
   make_calls(tab, 1)
   tab.click("Next station")
-  expect tab.texts(css(".call h2, .call p")) == unopened
+  expect tab.texts(css(".call h2, .call p")) == unopened and openings(tab) == []
 
   make_calls(tab, 1)
+  expect openings(tab) == ["Now open: Get the Small One"]
   for _ in 0..2 {
     expect tab.texts(css(".call h2")) == ["Mind the Ice"]
     expect rows(tab)[2..] == [
@@ -74,19 +80,21 @@ test "a station that's ahead of the story shows only its name and month, until i
     ]
     expect card_of(tab, "Get the Small One") == small_one
     tab.reload()
+    expect messages(tab) == []
   }
 }
 
 test "one that's beyond the last call waits for it, and is more of it" {
   set_time_limit(240s)
   tab = after_calls(1)
-  expect build(tab, 48, 7) == "New station: What Lunchtime's For, opens December 1999"
+  expect click_at(tab, 48, 7) == "New station: What Lunchtime's For, opens December 1999"
   var office = saved_office(tab)
   for _ in 0..39 { office.next_morning() }
   tab.store(:local, "office", json.encode(office))
   expect tab.is_visible("Wednesday 29 December 1999") and tab.is_visible("1 call to come")
   expect tab.texts(css("#stop-50-7 small")) == ["Opens Dec 1999"]
   make_calls(tab, 1)
+  expect openings(tab) == ["Now open: What Lunchtime's For"]
   expect names(tab)[39..] == ["Hello, It's Daddy", "What Lunchtime's For"]
   expect card_of(tab, "What Lunchtime's For")[1..3]
     == ["Wednesday 29 December 1999 · Snow", "Are you still there, Iris? I can hear you breathing."]
@@ -95,13 +103,15 @@ test "one that's beyond the last call waits for it, and is more of it" {
 test "three on one stretch are listed in line order, and open together" {
   set_time_limit(240s)
   tab = after_calls(21)
-  expect build(tab, 50, 28) == "New station: Years of Jam, opens October 1998"
-  expect build(tab, 49, 35) == "New station: Hang On, I'm Snagged, opens October 1998"
-  expect build(tab, 47, 26) == "New station: Is That the Kettle, opens October 1998"
+  expect click_at(tab, 50, 28) == "New station: Years of Jam, opens October 1998"
+  expect click_at(tab, 49, 35) == "New station: Hang On, I'm Snagged, opens October 1998"
+  expect click_at(tab, 47, 26) == "New station: Is That the Kettle, opens October 1998"
   three: List<Text> = ["Hang On, I'm Snagged", "Years of Jam", "Is That the Kettle"]
   make_calls(tab, 9)
   expect tab.texts(css(".unopened .name")) == three and tab.is_visible("10 calls to come")
+  expect openings(tab) == []
   make_calls(tab, 1)
+  expect openings(tab) == ["3 stations now open"]
   expect names(tab)[29..] == ["She's Got Your Frown"] + three + ["How Long Have You Known"]
   expect three.map(name => card_of(tab, name)[1]) == [
     "Monday 7 September 1998 · Rain",
@@ -113,7 +123,7 @@ test "three on one stretch are listed in line order, and open together" {
 test "one that's after Mum's death keeps it to itself, and he isn't talking to her" {
   set_time_limit(240s)
   tab = after_calls(33)
-  expect build(tab, 84, 24) == "New station: By the Word, opens April 1999"
+  expect click_at(tab, 84, 24) == "New station: By the Word, opens April 1999"
   make_calls(tab, 1)
   expect card_of(tab, "By the Word")[1] == "Opens April 1999"
   make_calls(tab, 1)
@@ -133,7 +143,7 @@ test "after the last call they're open at once, and the whole line reads forward
     (84, 3, "Off the Wardrobe", "Friday 9 July 1999 · Sunny"),
     (51, 9, "What Lunchtime's For", "Wednesday 29 December 1999 · Snow"),
   ] {
-    expect build(tab, x, y) == "New station: {name}"
+    expect click_at(tab, x, y) == "New station: {name}" and openings(tab) == []
     expect card_of(tab, name)[1] == date
   }
 
@@ -159,7 +169,7 @@ const snagged_office: [u8] = embed "samples/snagged_office.json"
 test "a station from before they joined the story stays open, and isn't a neighbour" {
   set_time_limit(120s)
   tab = open_paused(snagged_office.utf8_lossy())
-  expect build(tab, 44, 10) == "New station: Get the Small One, opens January 1995"
+  expect click_at(tab, 44, 10) == "New station: Get the Small One, opens January 1995"
   expect tab.texts(css(".unopened #stop-44-12 .name")) == ["Get the Small One"]
   for _ in 0..2 {
     expect card_of(tab, "Hang On, I'm Snagged") == [
@@ -173,4 +183,39 @@ test "a station from before they joined the story stays open, and isn't a neighb
   }
 
   expect card_of(tab, "Get the Small One") == small_one
+}
+
+// The morning of the call that opens Get the Small One.
+fn opening_morning() -> Text {
+  var office = office_after_calls(1)
+  _ = build(edit office, 36, 11)
+  for _ in 0..2 { office.next_morning() }
+  json.encode(office)
+}
+
+test "the page says that a station has opened when he rings, at any pace" {
+  set_time_limit(120s)
+  tab = open_saved(opening_morning())
+  tab.click(each("Stopping", "Fast", "Express"))
+  expect messages(tab) == [] and tab.is_visible("Opens Jan 1995")
+  expect becomes_true(5s, () => names(tab).has("Mind the Ice"))
+  expect messages(tab) == ["Now open: Get the Small One"]
+  expect tab.texts(css(".call h2")) == ["Mind the Ice"]
+}
+
+test "each of two tabs says so once, and one that was waiting at the station shows its call" {
+  set_time_limit(120s)
+  (waiting, other) = (open_saved(opening_morning()), open_office())
+  waiting.click(css("li button", showing: "Get the Small One"))
+  other.click("Next call")
+  wait(1s)
+  for tab in [waiting, other] { expect messages(tab) == ["Now open: Get the Small One"] }
+  expect waiting.texts(css(".call h2, .call p")) == small_one
+}
+
+test "Start again doesn't open the stations that it clears" {
+  tab = open_paused(opening_morning())
+  tab.click("Start again")
+  tab.click("Clear the floor")
+  expect names(tab) == [] and messages(tab) == []
 }
