@@ -24,7 +24,9 @@ pub type Office {
   claim serves(@way, @cubicles, last_day)
   claim all_have_room(@cubicles)
   claim every cubicle in @cubicles { cubicle.looks_back() }
-  claim every method { keeps_stations(old self, self) }
+  claim every method {
+    keeps_stations(old self, self) and keeps_them_open(old self, self)
+  }
 
 pub Office is Json
 
@@ -33,6 +35,10 @@ spec fn keeps_stations(was: Office, now: Office) -> Bool {
   every i, cubicle in was.cubicles {
     now.cubicles.get(i) == cubicle and (now.is_named(cubicle) or not was.is_named(cubicle))
   }
+}
+
+spec fn keeps_them_open(was: Office, now: Office) -> Bool {
+  every station: Station { now.is_open(station) or not was.is_open(station) }
 }
 
 pub fn Office.new() -> Office {

@@ -1,11 +1,12 @@
 // What a visitor is promised, in words that don't lean on how the red line is checked. Each is
 // proved of every office that there can be.
-import ./calendar { date_of }
-import ./cubicle { Cubicle, Topic }
+import time { Date }
+import ./calendar { date_of, day_reached_by, last_day, week_of }
+import ./cubicle { Cubicle, Station, Topic }
 import ./grid { Point, has_map_angles, never_doubles_back }
-import ./memory { recall }
+import ./memory { recall, weather_on }
 import ./office { Office }
-import ./red_line { desk, window }
+import ./red_line { desk, position, window }
 import ./routes { routes_among }
 
 pub proof fn he_can_reach_the_window(office: Office) {
@@ -139,10 +140,79 @@ spec fn has_name_on(cubicle: Cubicle, point: Point) -> Bool {
 
 pub proof fn no_station_recalls_a_day_after_today_or_before_his_first(office: Office) {
   claim every cubicle in office.cubicles {
-    if cubicle.due <= office.day and cubicle.station is some(station) {
-      date_of(0) <= recall(station.topic).date <= date_of(office.day)
+    if cubicle.due <= office.day
+        and cubicle.station is some(station)
+        and office.entry_for(station) is :open(shown) {
+      date_of(0) <= shown.date <= date_of(office.day)
     }
   }
+}
+
+pub proof fn the_dates_never_run_backwards(office: Office, i: Int, j: Int) {
+  spec line = office.stations()
+  claim if 0 <= i < j < line.size
+      and date_to_read(line[i]) is some(first)
+      and date_to_read(line[j]) is some(second) {
+    first <= second
+  }
+
+  if not 0 <= i < j < line.size { return }
+  prove office.cubicles.has(line[i]) and line[i].due <= office.day
+  prove office.cubicles.has(line[j]) and line[j].due <= office.day
+  prove position(office.cord, line[i]) <= position(office.cord, line[j])
+  an_earlier_call_is_nearer_his_desk(office, line[j], line[i])
+}
+
+proof fn an_earlier_call_is_nearer_his_desk(office: Office, a: Cubicle, b: Cubicle) {
+  require office.cubicles.has(a) and a.due <= office.day
+  require office.cubicles.has(b) and b.due <= office.day
+  claim if date_to_read(a) is some(first) and date_to_read(b) is some(second) and first < second {
+    position(office.cord, a) < position(office.cord, b)
+  }
+}
+
+// This leaves out the older asides, and a story's cubicle that has been given another day's call by
+// someone who edited the save.
+spec fn date_to_read(cubicle: Cubicle) -> Date? {
+  match try cubicle.station?.topic {
+    :aside(_, _) => none
+    :story(day) if day != cubicle.due => none
+    topic => recall(topic).date
+  }
+}
+
+// A visitor's station is open once he has made any call that's beyond it on the finished line. It's
+// not open until he has made the call after each that's before it, or the last.
+pub proof fn a_station_opens_with_the_call_that_ends_its_stretch(
+  office: Office,
+  added: Cubicle,
+  told: Cubicle,
+) {
+  claim if office.cubicles.has(added)
+      and office.cubicles.has(told)
+      and added.station is some(station)
+      and station.topic is :stretch_call(_) | :small_talk(_, _)
+      and told.station?.topic is some(:story(day)) {
+    if position(office.way, added) < position(office.way, told) {
+      is_shown(office, station) or not has_made_call(office, day)
+    } else {
+      has_made_call(office, min(day + 1, last_day)) or not is_shown(office, station)
+    }
+  }
+}
+
+pub proof fn every_other_station_is_open_and_all_are_in_the_end(office: Office, station: Station) {
+  claim if station.topic is :story(_) | :aside(_, _) or has_made_call(office, last_day) {
+    is_shown(office, station)
+  }
+}
+
+spec fn has_made_call(office: Office, day: Int) -> Bool {
+  day < office.day or (day == office.day and office.has_rung)
+}
+
+spec fn is_shown(office: Office, station: Station) -> Bool {
+  office.entry_for(station) == :open(recall(station.topic))
 }
 
 pub proof fn no_call_is_from_christmas_day_boxing_day_or_new_years_day(topic: Topic) {
@@ -154,17 +224,25 @@ pub proof fn no_call_is_from_christmas_day_boxing_day_or_new_years_day(topic: To
 pub proof fn calls_on_one_date_have_the_same_weather(a: Topic, b: Topic) {
   claim if recall(a).date == recall(b).date { recall(a).call.weather == recall(b).call.weather }
 
-  if recall(a).date != recall(b).date { return }
+  its_weather_follows_from_its_date(a)
+  its_weather_follows_from_its_date(b)
+}
 
-  // Calls on one date belong to the same day of the story.
-  prove recall(a).date.day_number() == recall(b).date.day_number()
-  match (a, b) {
-    (:story(_), :story(_)) => {}
-    (:story(day), :aside(_, other)) | (:aside(_, other), :story(day)) => {
-      // Only the first day has both a call of the story's and asides.
-      prove day == 0 and other == 0
+proof fn its_weather_follows_from_its_date(topic: Topic) {
+  spec date = recall(topic).date
+  claim date_of(0) <= date <= date_of(last_day) and recall(topic).call.weather == weather_on(date)
+
+  match topic {
+    :story(day) | :aside(_, day) if day == 0 or topic is :story(_) => {
+      prove date == date_of(day) and week_of(date) == 7 * day
+      prove day_reached_by(date) == day
     }
-    (:aside(_, day), :aside(_, other)) => { prove day == other }
+    :aside(number, day) => {
+      // A holiday doesn't move an aside out of its week.
+      prove week_of(date) == 7 * day - 1 - number % 6
+      prove day_reached_by(date) == day - 1 and date != date_of(day - 1)
+      prove (week_of(date) % 7 % 2 == 0) == (number % 2 == 0)
+    }
     else => {}
   }
 }

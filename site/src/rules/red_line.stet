@@ -15,6 +15,7 @@ pub fn serves(path: [Point], cubicles: [Cubicle], day: Int) -> Bool {
     and never_crosses_itself(path)
     and (cubicles.all(cubicle => cubicle.due > day or goes_round(path, cubicle)))
     and tells_story_in_order(path, cubicles, day)
+    and keeps_additions_in_order(path, cubicles, day)
 }
 
 // The line stops beside a station without cutting through it or its name. It keeps further from any
@@ -39,6 +40,22 @@ fn tells_story_in_order(path: [Point], cubicles: [Cubicle], day: Int) -> Bool {
 fn are_in_order(path: [Point], a: Cubicle, b: Cubicle) -> Bool {
   is_told_first = a.due < b.due and a.is_in_story() and b.is_in_story()
   not is_told_first or position(path, a) < position(path, b)
+}
+
+// Each station that's been added to a stretch is in its place among all those that have dates.
+fn keeps_additions_in_order(path: [Point], cubicles: [Cubicle], day: Int) -> Bool {
+  cubicles.all(added => {
+    if added.due > day or added.station?.topic.stretch() is none { return true }
+    place = position(path, added)
+    cubicles.all(other => other.due > day or is_in_date_order(path, added, place, other))
+  })
+}
+
+// One that shares a date with the story's station comes after it.
+fn is_in_date_order(path: [Point], added: Cubicle, place: Int, other: Cubicle) -> Bool {
+  (some(date), some(others_date)) = (added.date_on_line(), other.date_on_line()) else return true
+  if date < others_date { return place < position(path, other) }
+  (date == others_date and not other.is_in_story()) or position(path, other) < place
 }
 
 // How many steps down the line a cubicle's station is. One that isn't on it comes after the end.

@@ -1,4 +1,5 @@
-import ./cubicle { Station }
+import ./calendar { on }
+import ./cubicle { Station, Topic }
 import ./grid { path_through }
 
 const direct = path_through([desk, Point(40, 11), window])
@@ -32,6 +33,25 @@ test "it passes a cubicle if and only if that's a station" {
 test "it calls at the story's stations in order" {
   expect serves(direct, [story_cubicle(36, 9, 2), story_cubicle(31, 9, 1)], 2)
   expect not serves(direct, [story_cubicle(36, 9, 1), story_cubicle(31, 9, 2)], 2)
+}
+
+fn station_with(topic: Topic, x: Int) -> Cubicle {
+  station = Station { name: "You Too", topic, platform: Point(x, 11) }
+  Cubicle { center: Point(x, 9), due: 0, station }
+}
+
+test "and at a visitor's in order of their dates, unless they're asides" {
+  (first, second) = (Topic.stretch_call(on("1994-10-28")), Topic.small_talk(0, on("1994-10-31")))
+  (earlier, later, may_swap) = each(
+    (first, second, false),
+    (Topic.story(0), first, false),
+    (second, Topic.story(1), false),
+    (Topic.story(0), Topic.small_talk(0, on("1994-10-03")), false),
+    (second, Topic.small_talk(1, on("1994-10-31")), true),
+    (Topic.aside(0, 0), first, true),
+  )
+  expect serves(direct, [station_with(earlier, 31), station_with(later, 36)], 0)
+  expect serves(direct, [station_with(earlier, 36), station_with(later, 31)], 0) == may_swap
 }
 
 test "it can't cross itself, at a point or between two" {
