@@ -157,8 +157,6 @@ pub proof fn the_dates_never_run_backwards(office: Office, i: Int, j: Int) {
   }
 
   if not 0 <= i < j < line.size { return }
-  prove office.cubicles.has(line[i]) and line[i].due <= office.day
-  prove office.cubicles.has(line[j]) and line[j].due <= office.day
   prove position(office.cord, line[i]) <= position(office.cord, line[j])
   an_earlier_call_is_nearer_his_desk(office, line[j], line[i])
 }
@@ -224,6 +222,7 @@ pub proof fn no_call_is_from_christmas_day_boxing_day_or_new_years_day(topic: To
 pub proof fn calls_on_one_date_have_the_same_weather(a: Topic, b: Topic) {
   claim if recall(a).date == recall(b).date { recall(a).call.weather == recall(b).call.weather }
 
+  // The prover needs only one of these, but the reason is the same for both calls.
   its_weather_follows_from_its_date(a)
   its_weather_follows_from_its_date(b)
 }
