@@ -13,7 +13,7 @@ It's written in Stet, whose pages are experimental. It has only been tried in Ch
 
 - **Watch,** or press *Next call* to go at your own speed. It starts paused if your device asks for less motion.
 - **Touch a station,** on the map or in the list, to recall its call. The window goes back to that day, and today waits until you press *Back to today* or Escape.
-- **Click the floor** to add a cubicle. It goes there, or up to five steps away if that place is taken or kept for the story. On the cord it makes a new bend and a new station, if there's room for a name. Rest the mouse to see what a click would do.
+- **Click the floor** to add a cubicle. It goes there, or up to five steps away if that place is taken or kept for the story. On the cord it makes a new bend and a new station, if there's room for a name. Rest the mouse to see what a click would do, along with the name of a station that wouldn't be open yet.
 - **The terminus and the colleagues' stops** have no call to recall, and aren't floor. A touch on one, on the room for its name or sign, or as near as would recall a station, builds nothing. It still ends a recollection, and a station that's within reach comes first. Until a stop is drawn, its place is ordinary floor.
 - **With no mouse,** press Enter on the map to point at the middle of the view, bring a place there with the arrow keys, and press Enter again to click it. Escape stops pointing.
 - **Drag, scroll or pinch** to look closer. The arrow keys, + and - work when the map has the focus. *Show all* goes back to the page's own view, even from the close-up that a recalled station gets on a small screen. Touching that station again moves the view as touching any other would.
@@ -21,7 +21,7 @@ It's written in Stet, whose pages are experimental. It has only been tried in Ch
 
 If the saved office can't be opened, the page starts from the first day and says so, until you dismiss the message or *Start again*. The damaged save isn't kept for you: the new office is saved over it within seconds of playing, and the page has no way to get it back.
 
-Two windows share one office. Pausing or recalling a call holds only that window's clock, so the other can still move the day on.
+Two windows share one office, and both say when a station opens. Pausing or recalling a call holds only that window's clock, so the other can still move the day on.
 
 The last day doesn't end. Once it has stood still for eight seconds, at the window or paused, his bubble goes, and his words stay on the card.
 
@@ -31,7 +31,7 @@ They have red rings, and each belongs where it stands. A *stretch* is the part o
 
 - **Its date** is the middle working day between its two neighbours on the finished line, or the earlier of two middle ones. The neighbours may be yours, or the story's that haven't come yet. With no working day between them it has the earlier one's date, and beyond Hello, It's Daddy it's from that same day. Working days are Monday to Friday, except 25 and 26 December and 1 January, so he may ring from the office at Easter or on a bank holiday.
 - **Its words.** The first that you build on a stretch has a call written for that stretch. The rest have small talk: one kind before How Long Have You Known, another for Mum's last winter, a third from With You by Four, in which she never answers, and after Hello, It's Daddy, more of his call to Iris. When a kind runs out it repeats, with "Again" added to its names, and after that a number.
-- **It opens** when he makes the call at the far end of its stretch, or the last call for the last stretch, and the page says so. One that's built later is open at once. Until then it has a dashed ring, and shows only its name and the month that it opens. Touching it holds the day and moves the view, but the office stays on today.
+- **It opens** when he makes the call at the far end of its stretch, or the last call for the last stretch, and the page says so. One that's built later is open at once. Until then it has a dashed ring, and shows only its name and the month that it opens. Touching it holds the day and moves the view, but the office stays on today, without its speech bubbles. The card's arrows go along the cord, through open and unopened stations alike.
 
 **Stations that you added before they joined the story can still be out of order.** They stay open, with the names, words, dates and weather that they had, and new stations are dated as if they weren't there. So in an office that has some, the dates may run backwards at those stations, and he may be talking to Mum after her funeral. Only *Start again* clears them.
 
@@ -49,9 +49,11 @@ These hold of every office, whatever is built in it and whenever, and of any sav
 - **Finding the colleagues' lines never crashes the page.** Anyone who has no way through is left off the map, along with their line.
 - **Cubicles don't overlap.** They stand inside the walls, with an aisle between any two. The room for a name has no cubicle, other name or cord in it.
 - **The cubicles that the cord passes are exactly the stations.** To pass one is to come within a step of it.
-- **Stations get their names, and keep them.** Each is in the list that the page is given once it's built, or for the story's, once he has rung. No change to an office moves, removes or renames a cubicle, or takes a name off that list. *Start again* makes a new office, and only runs once you've agreed to it (app.stet). That nothing else replaces the office isn't proved.
+- **Stations get their names, and keep them.** Each is in the list that the page is given once it's built, or for the story's, once he has rung. No change to an office moves, removes or renames a cubicle, changes which call its station has, or takes a name off that list. Its date, words and weather follow from that alone. *Start again* makes a new office, and only runs once you've agreed to it (app.stet). That nothing else replaces the office isn't proved.
 - **The story's stations are in order** along the cord, and in that list.
-- **No station recalls a day later than today, or one before his first.**
+- **Down the red line, the dates never run backwards** in that list. This leaves out the stations that you added before they joined the story, and any of the story's that a hand-edited save has given another day's call. That yours gets the middle day is only tested.
+- **A station of yours opens with the call at the end of its stretch,** or the last call, and stays open. Until then, asking the office for its call gives just the month that it opens. That the page always asks, and that the month is right, are only tested.
+- **No open station recalls a day later than today, or one before his first.**
 - **No call is dated 25 December, 26 December or 1 January.**
 - **Two calls with the same date have the same weather.**
 
@@ -59,17 +61,21 @@ The proofs stop at the points and lists that the painter is given, and say nothi
 
 ### Checked as it runs
 
-- **Each cord is checked before it's used,** and its rules are proved from that check. The office always holds a right of way that has passed, and the cord falls back on it if a shortcut fails. A cubicle that has no room, or would spoil the right of way, is refused.
+- **Each cord is checked before it's used,** and its rules, including the order of the dates, are proved from that check. The office always holds a right of way that has passed, and the cord falls back on it if a shortcut fails. A cubicle that has no room, or would spoil the right of way or that order, is refused.
 - **The first floor plan** is checked whenever an office is made. The page would stop if it failed, and a test shows that it passes.
-- **A saved office** is checked as it's opened, against the rules for the cord, the cubicles and the days recalled. If it breaks one, the page starts a new one, and says so. One that's been edited by hand isn't checked for having the story's cubicles, or the right names, and is played as it stands.
+- **A saved office** is checked as it's opened, against the rules for the cord, the cubicles, the days recalled and their order. If it breaks one, the page starts a new one, and says so. One that's been edited by hand isn't checked for having the story's cubicles, or the right names, and is played as it stands.
 
 ### Only tested
 
 - That cubicles do get built: at least two each morning if you leave them room, and yours near where you ask. One test fills the floor on the first day, and then plays the whole story. Sixteen more visits build at random, and are saved and read back each day.
 - That the cord moves every morning, even if you've built all along its way ahead.
-- That your stations are dated by the stretch of line that they join, that a call which would fall on a holiday moves to the right day, and that no other moves.
+- That your stations get the right date and the right kind of words, and that none is refused for its date. A slow model checks each one in those sixteen visits, and with a station on every point of the line.
+- That the weather suits the season, and that each stretch's call is written for its date's weather.
+- That the older stations keep their words, dates and weather. One that would fall on 25 or 26 December is from 27 December, and one on 1 January from 2 January.
+- That no stretch's call, and no new name, uses a word such as "Anita" or "cat" before the story does. Whether they follow from the story, and give nothing else away, was checked by reading.
+- What's shown of a station that isn't open, and the messages when it's built and when it opens. test/canvas_unopened.mjs reads its ring and its name on the map, in the preview and in the saved picture, and the wall calendar while it's touched.
 - That every colleague does have a line, even if you build all round their stops. On a crowded floor they may share track, run under a name, or loop round from their door and meet their own line.
-- That each name is different, and is taken from its call. After 28 of your own, the small talk repeats, with "Again" added to its names.
+- That each name is different, and is taken from its call, apart from an "Again" or a number.
 - That each station's name can be read on the canvas, once, within its room, at its own station, and for the story's, not before its call. test/canvas_names.mjs reads them from the built site: on the first days, at night, in a busy office and in the saved picture.
 - That the page's own view, *Show all* and the saved picture hold every line that has arrived, from end to end, with its stops and their names, and none behind the zoom buttons.
 - That no bubble is left over a station or its name once the story has come to rest.
@@ -78,11 +84,11 @@ The proofs stop at the points and lists that the painter is given, and say nothi
 - That touching the recalled station again moves the view and the list as touching another would.
 - That the page says when a save couldn't be opened, and only then.
 - Saving, reloading, playing offices that earlier versions saved or that were edited, two tabs at once, and the controls.
-- What else is drawn. Tests read back the list, the call, the date, one page of the wall calendar and his first bubble, and sample the canvas for the cord, Anita's line, Martin, the night, the tree and the sun. The other words on the canvas, and the rest of the picture, were checked by eye.
+- What else is drawn. Tests read back the list, the call, the date, a few pages of the wall calendar and his first bubble, and sample the canvas for the cord, Anita's line, Martin, the night, the tree and the sun. The other words on the canvas, and the rest of the picture, were checked by eye.
 
 ## The code
 
-- site/src/rules has the floor, the routing and the script, with no vars or views.
+- site/src/rules has the floor, the routing and the script, with no vars or views. stretch.stet chooses the call for a station of yours. A save holds its date and its number, and not its words, so editing or adding to stretch_calls.stet or small_talk.stet would change stations that are already built.
 - site/src/paint draws a scene on a canvas.
 - site/src has the state and the views.
 - test has the scripts that read the canvas. They're JavaScript, since they have to watch the browser's own drawing calls.
