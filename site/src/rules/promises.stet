@@ -194,7 +194,7 @@ pub proof fn a_station_opens_with_the_call_that_ends_its_stretch(
     if position(office.way, added) < position(office.way, told) {
       is_shown(office, station) or not has_made_call(office, day)
     } else {
-      has_made_call(office, min(day + 1, last_day)) or not is_shown(office, station)
+      has_made_call(office, min(day + 1, last_day)) or office.entry_for(station) is :opens_in(_)
     }
   }
 }
