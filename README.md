@@ -14,6 +14,7 @@ It's written in Stet, whose pages are experimental. It has only been tried in Ch
 - **Watch,** or press *Next call* to go at your own speed. It starts paused if your device asks for less motion.
 - **Touch a station,** on the map or in the list, to recall its call. The window goes back to that day, and today waits until you press *Back to today* or Escape.
 - **Click the floor** to add a cubicle. It goes there, or up to five steps away if that place is taken or kept for the story. On the cord it makes a new bend and a new station, if there's room for a name. Rest the mouse to see what a click would do, along with the name of a station that wouldn't be open yet.
+- ***Take it back*** takes away the latest cubicle that you added, however many days ago, and another press takes the one before. It won't take one that became a station. There's more on it below.
 - **The terminus and the colleagues' stops** have no call to recall, and aren't floor. A touch on one, on the room for its name or sign, or as near as would recall a station, builds nothing. It still ends a recollection, and a station that's within reach comes first. Until a stop is drawn, its place is ordinary floor.
 - **With no mouse,** press Enter on the map to point at the middle of the view, bring a place there with the arrow keys, and press Enter again to click it. Escape stops pointing.
 - **Drag, scroll or pinch** to look closer. The arrow keys, + and - work when the map has the focus. *Show all* goes back to the page's own view, even from the close-up that a recalled station gets on a small screen. Touching that station again moves the view as touching any other would.
@@ -24,6 +25,14 @@ If the saved office can't be opened, the page starts from the first day and says
 Two windows share one office, and both say when a station opens. Pausing or recalling a call holds only that window's clock, so the other can still move the day on.
 
 The last day doesn't end. Once it has stood still for eight seconds, at the window or paused, his bubble goes, and his words stay on the card.
+
+## Taking a cubicle back
+
+A press frees the cubicle's floor at once, and the lines find their way without it. Every other cubicle stays where it is, a station keeps the bend that it was given, and the day doesn't change. A press ends a recollection. Holding Enter down counts as one press, and there's no redo.
+
+**A station can't be taken back,** open or not, because stations keep their names for good. If your latest cubicle is one, the page says so and changes nothing, and the next press goes on to the one that you added before it. *Add a cubicle* tries the cord first, so most of what it builds are stations.
+
+**The button knows only what you've added in this window since the page was opened.** A reload forgets that, and so does *Start again* in either window. With nothing left that it knows of, it's disabled.
 
 ## Your own stations
 
