@@ -30,7 +30,9 @@ pub data Station { name: Text, topic: Topic, platform: Point }
 pub Station is Json
 
 // A cubicle covers three points by three. Its place is kept clear until the day that it's `due`.
-pub data Cubicle { center: Point, due: Day, station: Station? = none }
+// A visitor's has a `receipt`, which tells it from any other that's built there on the same day,
+// even in an office that has been started again. The office's own have none.
+pub data Cubicle { center: Point, due: Day, station: Station? = none, receipt: Int? = none }
 pub Cubicle is Json
 
 // A line that's this many steps from a cubicle's center runs along its wall.

@@ -27,14 +27,25 @@ pub type Office {
   claim every method {
     keeps_stations(old self, self) and keeps_them_open(old self, self)
   }
+  claim every method except [take_back] { keeps_cubicles(old self, self) }
+  claim every method except [add_cubicle] { gives_no_receipt(old self, self) }
 
 pub Office is Json
 
-// No cubicle is ever moved, removed or renamed, and no name that's on the map comes off it.
+// No station is ever moved, removed or renamed, and no name that's on the map comes off it.
 spec fn keeps_stations(was: Office, now: Office) -> Bool {
-  every i, cubicle in was.cubicles {
-    now.cubicles.get(i) == cubicle and (now.is_named(cubicle) or not was.is_named(cubicle))
+  every cubicle in was.cubicles {
+    (cubicle.station is none or now.cubicles.has(cubicle))
+      and (now.is_named(cubicle) or not was.is_named(cubicle))
   }
+}
+
+spec fn keeps_cubicles(was: Office, now: Office) -> Bool {
+  every i, cubicle in was.cubicles { now.cubicles.get(i) == cubicle }
+}
+
+spec fn gives_no_receipt(was: Office, now: Office) -> Bool {
+  every cubicle in now.cubicles { cubicle.receipt is none or was.cubicles.has(cubicle) }
 }
 
 spec fn keeps_them_open(was: Office, now: Office) -> Bool {
@@ -42,6 +53,8 @@ spec fn keeps_them_open(was: Office, now: Office) -> Bool {
 }
 
 pub fn Office.new() -> Office {
+  claim every cubicle in result.cubicles { cubicle.receipt is none }
+
   (way, cubicles) = (plan.right_of_way(), plan.booked_cubicles())
   if not serves(way, cubicles, last_day) { panic("the floor plan breaks the red line's rules") }
   if not all_have_room(cubicles) { panic("the floor plan has no room for its own cubicles") }
@@ -75,21 +88,47 @@ fn back_office_cubicle(cubicles: [Cubicle], way: [Point], day: Day) -> Cubicle? 
 }
 
 // Builds a cubicle as near to a point as there's room for one, and returns it.
-pub fn Office.add_cubicle(edit self, wanted: Point) -> Cubicle? {
+pub fn Office.add_cubicle(edit self, wanted: Point, receipt: Int? = none) -> Cubicle? {
   claim if result is some(added) {
-    @cubicles == old @cubicles + [added]
+    @cubicles == old @cubicles + [added] and added.receipt == receipt
   } else {
     identical(self, old self)
   }
 
   proposal = try siting.propose(self, wanted)
-  more = @cubicles + [proposal.cubicle]
+  cubicle = Cubicle { ..proposal.cubicle, receipt }
+  more = @cubicles + [cubicle]
   if not serves(proposal.way, more, last_day) { return none }
 
   @cord = cord.lay(proposal.way, more, @day)
   @cubicles = more
   @way = proposal.way
-  proposal.cubicle
+  cubicle
+}
+
+pub type Refusal = not_yours | station(name: Text)
+
+// Takes away a cubicle that a visitor added, unless it's a station, whose name is there for good.
+// Only a station bends the right of way, so that stays as it is.
+pub fn Office.take_back(edit self, added: Cubicle) {
+  claim succeeds
+    == ((old @cubicles).has(added) and added.receipt is not none and added.station is none)
+  claim if fails { identical(self, old self) } else { not @cubicles.has(added) }
+  claim if succeeds {
+    any i in 0..old @cubicles.size {
+      (old @cubicles)[i] == added and @cubicles == (old @cubicles)[..i] + (old @cubicles)[i + 1..]
+    }
+  }
+
+  claim @day == old @day and @has_rung == old @has_rung
+
+  number = @cubicles.find(added) else fail Refusal.not_yours
+  if added.receipt is none { fail Refusal.not_yours }
+  if added.station is some(station) { fail Refusal.station(station.name) }
+
+  fewer = @cubicles[..number] + @cubicles[number + 1..]
+  @cord = cord.lay(@way, fewer, @day)
+  @cubicles = fewer
 }
 
 pub fn Office.present(self) -> List<Cubicle> { @cubicles.filter(cubicle => cubicle.due <= @day) }

@@ -152,3 +152,53 @@ test "a station opens with the call at the far end of its stretch, and not befor
   office.ring()
   expect office.entry_for(station) == :open(recall(station.topic))
 }
+
+fn add_at(edit office: Office, x: Int, y: Int, receipt: Int = 1) -> Cubicle {
+  office.add_cubicle(Point(x, y), receipt: receipt) else panic("there was no room")
+}
+
+test "taking a cubicle back leaves the office as it was, and its floor free" {
+  (day, x, y) = each((0, 56, 7), (20, 66, 17), (last_day, 66, 17))
+  var office = office_on(day)
+  if each(false, true) { office.ring() }
+  was = copy office
+  added = add_at(edit office, x, y)
+  office.take_back(added)
+  expect office == was and add_at(edit office, x, y) == added
+}
+
+test "the cord stops going round a cubicle that has been in its way since a later day" {
+  var office = Office()
+  added = add_at(edit office, 46, 20)
+  for _ in 0..3 { office.next_morning() }
+  expect not office.cord.has(Point(46, 20))
+  office.take_back(added)
+  expect office.cord.has(Point(46, 20)) and office == office_on(3)
+}
+
+test "a station isn't taken back, whether it's open or not" {
+  (day, x, y, is_open) = each((0, 42, 11, false), (last_day, 14, 3, true))
+  var office = office_on(day)
+  added = add_at(edit office, x, y)
+  station = added.station else panic("that made no station")
+  was = copy office
+  expect office.is_open(station) == is_open
+  expect office.take_back(added) fails Refusal.station(name) and name == station.name
+  expect office == was
+}
+
+test "nor is any cubicle that the office put there" {
+  var office = office_on(last_day)
+  for cubicle in copy office.cubicles { expect office.take_back(cubicle) fails Refusal.not_yours }
+}
+
+test "nor one that stands just where a visitor's did, on the same day of another office" {
+  var first = office_on(1)
+  theirs = first.cubicles.last() else panic("there are no cubicles")
+  expect first.take_back(Cubicle { ..theirs, receipt: 1 }) fails Refusal.not_yours
+
+  var second = copy first
+  mine = add_at(edit first, 56, 7)
+  expect add_at(edit second, 56, 7, receipt: 2).center == mine.center
+  expect second.take_back(mine) fails Refusal.not_yours
+}

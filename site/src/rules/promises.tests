@@ -2,6 +2,9 @@
 import json
 import random
 import ./calendar { last_day }
+import ./cord
+import ./office { Refusal }
+import ./room { has_room }
 import ./routes { expect_threaded }
 import ./siting
 import ./stretch { expect_it_belongs }
@@ -60,4 +63,44 @@ test "whatever a visitor builds, the map stays clean and can be saved" {
     expect json.try_decode<Office>(json.encode(office)) == office
     office.next_morning()
   }
+}
+
+test "whatever is taken back, and whenever, only that goes and its floor is free" {
+  set_time_limit(240s)
+  var rng = random.new(each(0..6))
+  var office = Office(), added = List<Cubicle>(), taken = 0
+  for day in 0..=last_day {
+    for _ in 0..rng.below(4) {
+      wanted = Point(rng.below(91), rng.below(55))
+      if office.add_cubicle(wanted, receipt: day) is some(cubicle) { added.push(cubicle) }
+    }
+
+    if rng.below(2) == 0 { office.ring() }
+
+    // With two windows open, it may be any of them that goes next.
+    rng.shuffle(edit added)
+    if added.pop() is some(chosen) {
+      was = copy office
+      if chosen.station is none {
+        office.take_back(chosen)
+        taken += 1
+        expect office.cubicles == was.cubicles.filter(it => it.center != chosen.center)
+        expect office.stations().size == was.stations().size
+        expect (office.day, office.has_rung) == (was.day, was.has_rung)
+        expect has_room(chosen, office.cubicles)
+        expect office.cord == cord.lay(office.way, office.cubicles, day)
+      } else {
+        expect office.take_back(chosen) fails Refusal.station(_)
+        expect office == was
+      }
+    }
+
+    expect_room_for_everything(office)
+    expect_named_from_calls(office)
+    expect_threaded(office)
+    expect json.try_decode<Office>(json.encode(office)) == office
+    office.next_morning()
+  }
+
+  expect taken >= 10
 }
