@@ -27,6 +27,7 @@ pub view Controls() {
     >
       <Icon name={icons.square_plus}/><span class="optional">"Add a cubicle"</span>
     </button>
+    <TakeBackButton/>
     <OnwardButton/>
   </div>
 }
@@ -47,6 +48,17 @@ view PaceButtons() {
       </button>
     }
   </div>
+}
+
+view TakeBackButton() {
+  <button
+    aria-label="Take it back"
+    data-tip="Take back the latest cubicle that you added"
+    disabled={not service.can_take_back}
+    on.click={service.take_back()}
+  >
+    <Icon name={icons.undo_2}/><span class="optional">"Take it back"</span>
+  </button>
 }
 
 // Once there are no more calls to come, it goes through the old ones.

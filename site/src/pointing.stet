@@ -67,7 +67,7 @@ pub fn press_enter() {
   toasts.show("Bring a place to the middle with the arrow keys, and press Enter again.")
 }
 
-// A cubicle is there for good, so the click that ends a recollection doesn't also build one.
+// A station is there for good, so the click that ends a recollection doesn't also build one.
 fn click(pixel: Vector) {
   leave()
   match target_at(pixel) {

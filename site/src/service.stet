@@ -1,11 +1,12 @@
 // The office's state, and the passing of its days.
+import clock
 import storage
 import widgets/toasts
 import ./recollection
 import ./rules/calendar { last_day }
 import ./rules/cubicle { Cubicle }
 import ./rules/grid { Point }
-import ./rules/office { Office }
+import ./rules/office { Office, Refusal }
 import ./rules/routes { routes_among }
 import ./rules/timetable { Phase, day_length }
 
@@ -20,6 +21,7 @@ pub table Pace | label: Str | speed: F64 | night_depth: F64 {
 const closing_time = Phase.at_window.end() - 0.1
 const reading_time = 8s
 const save_key = "office"
+const receipt_limit = 1_000_000_000_000_000
 
 // Stations keep their names for good, so the office outlasts a reload.
 live saved = storage.slot(save_key, Office(), on.outside_change: catch_up())
@@ -29,6 +31,11 @@ pub live office = @saved.value
 pub var seconds = starting_time(@office)
 pub var pace = Pace.stopping
 pub var is_paused = Window.matches_media("(prefers-reduced-motion: reduce)")
+
+// The cubicles that this window has added and not yet asked to take back, oldest first. None of them
+// is in an office that has been started again, whichever window did that.
+var additions = List<Cubicle>()
+pub live can_take_back = @additions.any(cubicle => @office.cubicles.has(cubicle))
 
 // Rain falls and clouds drift by this clock, whatever the pace.
 pub var ambient_seconds = 0.0
@@ -133,9 +140,32 @@ pub fn skip_to_next_call() {
 
 pub fn add_cubicle(wanted: Point) -> Cubicle? {
   (was, old_routes) = (copy @office, copy @routes)
-  added = try @saved.change(it => it.add_cubicle(wanted))
+  receipt = clock.random_id(receipt_limit)
+  added = try @saved.change(it => it.add_cubicle(wanted, receipt: receipt))
+  @additions.push(added)
   animate_from(was, old_routes)
   added
+}
+
+// One that's refused is forgotten too, or a station would shut off all that were added before it.
+pub fn take_back() {
+  recollection.close()
+  latest = @additions.pop() else return
+  (was, old_routes) = (copy @office, copy @routes)
+  @saved.change(it => it.take_back(latest)) catch refusal {
+    next = if @can_take_back { " Press again for the cubicle before it." } else { "" }
+    return toasts.show(reason_for(refusal) + next)
+  }
+
+  animate_from(was, old_routes)
+  toasts.show("Cubicle taken back.", duration: 3s)
+}
+
+fn reason_for(refusal: Refusal) -> Text {
+  match refusal {
+    :station(name) => "“{name}” can't be taken back. Stations keep their names for good."
+    :not_yours => "That cubicle has already gone."
+  }
 }
 
 pub fn start_again() {

@@ -1,0 +1,144 @@
+import test_tabs { BrowserTab, css, wait }
+import ./helpers { build_at, cubicle_count, map, messages, open_at_size, saved_office }
+import ./rules/grid { Point }
+
+with test_tabs
+
+const button = "Take it back"
+
+fn centers(tab: BrowserTab) -> List<(Int, Int)> {
+  saved_office(tab).present().map(it => (it.center.x, it.center.y))
+}
+
+fn date_and_call(tab: BrowserTab) -> List<Text> {
+  tab.texts(css(".today strong")) + tab.texts(css(".call h2"))
+}
+
+test "a press takes back a cubicle, and its floor can be built on again" {
+  set_time_limit(120s)
+  tab = open_at_size(1, 1440, 900)
+  expect cubicle_count(tab) == 1 and tab.is_disabled(button)
+  build_at(tab, [(56, 7)])
+  expect cubicle_count(tab) == 2
+  tab.click(button)
+  expect messages(tab) == ["Cubicle taken back."]
+  expect cubicle_count(tab) == 1 and tab.is_disabled(button)
+  expect date_and_call(tab) == ["Monday 3 October 1994", "Hello, It's Me"]
+  build_at(tab, [(56, 7)])
+  expect cubicle_count(tab) == 2 and centers(tab) == [(27, 9), (56, 7)]
+}
+
+test "two presses take back a double click, latest first" {
+  set_time_limit(120s)
+  tab = open_at_size(21, 1440, 900)
+  was = saved_office(tab)
+  build_at(tab, [(66, 17), (66, 17)])
+  expect centers(tab)[46..] == [(66, 17), (62, 17)]
+  tab.click(button)
+  expect cubicle_count(tab) == 47 and centers(tab)[46..] == [(66, 17)]
+  tab.click(button)
+  expect cubicle_count(tab) == 46 and saved_office(tab) == was and tab.is_disabled(button)
+}
+
+test "a click that built nothing doesn't count" {
+  set_time_limit(120s)
+  tab = open_at_size(21, 1440, 900)
+  was = saved_office(tab)
+  build_at(tab, [(66, 17), (11, 9)])
+  expect messages(tab) == ["There's no room. People have to be able to get past."]
+  tab.click(button)
+  expect saved_office(tab) == was and tab.is_disabled(button)
+}
+
+test "days later, a press ends a recollection and leaves the day and the other cubicles alone" {
+  set_time_limit(120s)
+  tab = open_at_size(3, 1440, 900)
+  build_at(tab, [(56, 7)])
+  for _ in 0..5 { tab.click("Next call") }
+  others = centers(tab).filter(center => center != (56, 7))
+  expect cubicle_count(tab) == 19
+  tab.click(css("li button", showing: "Mind the Ice"))
+  expect tab.is_visible("Back to today")
+  tab.click(button)
+  expect not tab.is_visible("Back to today")
+  expect cubicle_count(tab) == 18 and centers(tab) == others
+  expect date_and_call(tab) == ["Tuesday 12 September 1995", "It Came in the Post"]
+}
+
+test "a reload keeps what was taken back away, and forgets the rest" {
+  set_time_limit(120s)
+  tab = open_at_size(1, 1440, 900)
+  build_at(tab, [(56, 7), (52, 14)])
+  tab.click(button)
+  expect not tab.is_disabled(button)
+  tab.reload()
+  expect cubicle_count(tab) == 2 and centers(tab) == [(27, 9), (56, 7)] and tab.is_disabled(button)
+}
+
+test "a station stays, the page says why, and the next press takes the cubicle before it" {
+  set_time_limit(120s)
+  tab = open_at_size(1, 1440, 900)
+  build_at(tab, [(56, 7), (36, 11)])
+  was = saved_office(tab)
+  tab.click(css("li button", showing: "Get the Small One"))
+  expect tab.is_visible("Back to today")
+  tab.click(button)
+  expect messages(tab)[0]
+    == "“Get the Small One” can't be taken back. Stations keep their names for good."
+      + " Press again for the cubicle before it."
+  expect saved_office(tab) == was and not tab.is_visible("Back to today")
+  tab.click(button)
+  expect saved_office(tab).cubicles == was.cubicles.filter(it => it.center != Point(56, 7))
+  expect cubicle_count(tab) == 2 and tab.is_disabled(button)
+  expect tab.texts(css("li .name")) == ["Hello, It's Me", "Get the Small One"]
+}
+
+test "with only a station to take back, it says why once, and is then disabled" {
+  set_time_limit(120s)
+  tab = open_at_size(1, 1440, 900)
+  build_at(tab, [(36, 11)])
+  for _ in 0..2 { tab.click("Next call") }
+  was = saved_office(tab)
+  expect messages(tab)[0] == "Now open: Get the Small One"
+  tab.click(button)
+  expect messages(tab)[0]
+    == "“Get the Small One” can't be taken back. Stations keep their names for good."
+  expect saved_office(tab) == was and tab.is_disabled(button)
+}
+
+test "it knows what Add a cubicle built, and takes back all but the stations" {
+  set_time_limit(240s)
+  tab = open_at_size(1, 1440, 900)
+  for _ in 0..8 { tab.click("Add a cubicle") }
+  built = saved_office(tab).present()
+  stations = built.filter(it => it.station is not none)
+  expect built.size == 9 and 1 < stations.size < 9
+  for _ in 0..8 { tab.click(button) }
+  expect saved_office(tab).present() == stations and tab.is_disabled(button)
+}
+
+test "the keyboard takes back what Enter built" {
+  set_time_limit(120s)
+  tab = open_at_size(1, 1440, 900)
+  build_at(tab, [(56, 7), (52, 14)])
+  for _ in 0..12 { tab.press_in(map(), "down") }
+  for _ in 0..2 { tab.press("enter") }
+  expect cubicle_count(tab) == 4
+  tab.focus("Add a cubicle")
+  tab.press("tab")
+  expect tab.is_focused(button)
+  tab.press("enter")
+  expect centers(tab) == [(27, 9), (56, 7), (51, 14)]
+  tab.press("space")
+  expect centers(tab) == [(27, 9), (56, 7)]
+}
+
+test "it works when the browser can't save" {
+  set_time_limit(120s)
+  tab = open_at_size(1, 1440, 900)
+  tab.set_storage_full(true)
+  build_at(tab, [(56, 7)])
+  expect cubicle_count(tab) == 2
+  tab.click(button)
+  expect cubicle_count(tab) == 1 and tab.is_disabled(button)
+}
