@@ -52,6 +52,7 @@ view PaceButtons() {
 
 view TakeBackButton() {
   <button
+    class="take-back"
     aria-label="Take it back"
     data-tip="Take back the latest cubicle that you added"
     disabled={not service.can_take_back}

@@ -1,6 +1,11 @@
+import json
 import test_tabs { BrowserTab, css, wait }
-import ./helpers { build_at, cubicle_count, map, messages, open_at_size, saved_office }
+import ./helpers {
+  build_at, cubicle_count, map, messages, open_at_size, open_saved, pixel_of, saved_office,
+}
+import ./rules/calendar { last_day }
 import ./rules/grid { Point }
+import ./rules/office { office_on }
 
 with test_tabs
 
@@ -141,4 +146,49 @@ test "it works when the browser can't save" {
   expect cubicle_count(tab) == 2
   tab.click(button)
   expect cubicle_count(tab) == 1 and tab.is_disabled(button)
+}
+
+fn bar_buttons(onward: Str) -> List<Text> {
+  ["Play", "Stopping", "Fast", "Express", "Add a cubicle", button, onward]
+}
+
+test "on a phone every control is in sight and clear of the others, and a tap is taken back" {
+  set_time_limit(120s)
+  tab = open_at_size(21, 390, 800)
+  pixel = pixel_of(tab, 20, 66.0, 17.0)
+  tab.finger_down(map(), pixel.x, pixel.y)
+  tab.finger_up()
+  expect cubicle_count(tab) == 47
+
+  // On a phone, Save the map and Start again are at the foot of the list, which scrolls.
+  others: List<Text> = ["Zoom in", "Zoom out", "Show all", "Previous station", "Next station"]
+  boxes = (bar_buttons("Next call") + others).map(label => tab.bounding_box(label))
+  for i, box in boxes {
+    (right, bottom) = (box.x + box.width, box.y + box.height)
+    expect 0.0 <= box.x < right <= 390.0 and 0.0 <= box.y < bottom <= 800.0
+    for it in boxes[..i] {
+      expect right <= it.x
+        or it.x + it.width <= box.x
+        or bottom <= it.y
+        or it.y + it.height <= box.y
+    }
+  }
+
+  expect not tab.overflows_horizontally(css("html"))
+  tab.tap(button)
+  expect cubicle_count(tab) == 46
+}
+
+test "the buttons stay on one row, and this one has its words only where there's room" {
+  set_time_limit(120s)
+  var office = office_on(last_day)
+  office.ring()
+  tab = open_saved(json.encode(office))
+  tab.click("Pause")
+  for (width, height) in [(340, 700), (360, 740), (667, 375), (1280, 800), (1321, 800)] {
+    tab.resize(width, height)
+    boxes = bar_buttons("Read down the line").map(label => tab.bounding_box(label))
+    expect boxes.all(it => it.y < boxes[0].y + boxes[0].height)
+    expect tab.is_visible(css(".take-back span")) == (width > 1320)
+  }
 }
