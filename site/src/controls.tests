@@ -1,7 +1,8 @@
 import json
 import test_tabs { BrowserTab, css, wait }
 import ./helpers {
-  build_at, cubicle_count, map, messages, open_at_size, open_saved, pixel_of, saved_office,
+  build_at, color_of, cubicle_count, map, messages, open_at_size, open_saved, pixel_of,
+  saved_office,
 }
 import ./rules/calendar { last_day }
 import ./rules/grid { Point }
@@ -191,4 +192,104 @@ test "the buttons stay on one row, and this one has its words only where there's
     expect boxes.all(it => it.y < boxes[0].y + boxes[0].height)
     expect tab.is_visible(css(".take-back span")) == (width > 1320)
   }
+}
+
+fn open_two_windows() -> (BrowserTab, BrowserTab) {
+  (open_at_size(1, 1440, 900), open_at_size(0, 1440, 900))
+}
+
+fn start_again(tab: BrowserTab) {
+  tab.click("Start again")
+  tab.click("Clear the floor")
+}
+
+test "each window takes back its own, until either starts again" {
+  set_time_limit(240s)
+  (first, second) = open_two_windows()
+  build_at(first, [(56, 7)])
+  expect second.is_disabled(button)
+  build_at(second, [(52, 14)])
+  first.click(button)
+  expect centers(first) == [(27, 9), (51, 14)]
+  expect cubicle_count(first) == 2 and cubicle_count(second) == 2
+  expect first.is_disabled(button) and not second.is_disabled(button)
+
+  if each(false, true) { build_at(first, [(56, 7)]) }
+  start_again(first)
+  expect first.is_disabled(button) and second.is_disabled(button)
+}
+
+test "a cubicle that's built in the same place after Start again is only its own window's" {
+  set_time_limit(120s)
+  (first, second) = open_two_windows()
+  build_at(first, [(56, 7)])
+  start_again(second)
+  build_at(second, [(56, 7)])
+  expect centers(first) == [(27, 9), (56, 7)]
+  expect first.is_disabled(button) and not second.is_disabled(button)
+}
+
+test "if another window's save has lost the latest cubicle, a press says so and takes no other" {
+  set_time_limit(120s)
+  tab = open_at_size(1, 1440, 900)
+  build_at(tab, [(56, 7)])
+  earlier = saved_office(tab)
+  build_at(tab, [(52, 14)])
+  tab.store(:local, "office", json.encode(earlier))
+  tab.click(button)
+  expect messages(tab) == ["That cubicle has already gone. Press again for the cubicle before it."]
+  expect saved_office(tab) == earlier
+}
+
+// The first day's office, with a visitor's cubicle at this place.
+fn saved_with_cubicle(x: Int, y: Int) -> Text {
+  var office = office_on(0)
+  expect office.add_cubicle(Point(x, y), receipt: 1) is not none
+  json.encode(office)
+}
+
+test "a window that slept through Start again takes nothing from the new office" {
+  set_time_limit(120s)
+  tab = open_at_size(1, 1440, 900)
+  build_at(tab, [(56, 7)])
+  tab.store(:local, "office", saved_with_cubicle(56, 7), is_heard: false)
+  tab.click(button)
+  expect messages(tab) == ["That cubicle has already gone."]
+  expect tab.stored(:local, "office") == saved_with_cubicle(56, 7) and tab.is_disabled(button)
+}
+
+test "the map is redrawn if another window swaps one cubicle for another while this one is hidden" {
+  set_time_limit(120s)
+  tab = open_saved(saved_with_cubicle(56, 7))
+  tab.click("Pause")
+
+  // At this pace, a change's whole animation fits into one slow frame.
+  tab.click("Express")
+  tab.resize(1440, 900)
+  wait(2s)
+  (cubicle, carpet) = (color_of(tab, 0, 56.0, 7.0), color_of(tab, 0, 62.0, 7.0))
+  tab.hide()
+  tab.store(:local, "office", saved_with_cubicle(62, 7))
+  wait(1s)
+  tab.show()
+  wait(2s)
+  expect color_of(tab, 0, 56.0, 7.0) != cubicle and color_of(tab, 0, 62.0, 7.0) != carpet
+}
+
+test "and so is the preview" {
+  set_time_limit(120s)
+  tab = open_saved(saved_with_cubicle(56, 7))
+  tab.click("Pause")
+  tab.resize(1440, 900)
+  wait(2s)
+  carpet = color_of(tab, 0, 60.0, 7.0)
+
+  // The place is taken, so the preview is beside it.
+  pixel = pixel_of(tab, 0, 56.0, 7.0)
+  tab.point_at(map(), pixel.x, pixel.y)
+  wait(1s)
+  expect color_of(tab, 0, 60.0, 7.0) != carpet
+  tab.store(:local, "office", saved_with_cubicle(64, 7))
+  wait(2s)
+  expect color_of(tab, 0, 60.0, 7.0) == carpet
 }

@@ -30,7 +30,7 @@ pub live hovered = if @aim is some(pixel) { target_at(pixel) } else { Target.not
 pub var preview: Office? = none
 
 task look_ahead {
-  restart on @hovered, service.office.cubicles.size, service.office.day, recollection.station
+  restart on @hovered, service.office.cubicles, service.office.day, recollection.station
 
   @preview = none
   if recollection.station is not none { return }

@@ -73,6 +73,7 @@ fn Scene.on_floor(self, pen: Pen, draw: fn()) {
 pub type MapStamp {
   changed_for: F64,
   office: (Int, Bool, Int),
+  newest: Cubicle?,  // The count stays the same if one cubicle is taken back and another is built.
   light: (F64, F64),
   marked: (Station?, Station?, Station?),
   previewed: Cubicle?,
@@ -83,6 +84,7 @@ pub fn Scene.map_stamp(self) -> MapStamp {
   MapStamp {
     changed_for: min(@changed_for, change_length),
     office: (@office.day, @office.has_rung, @office.cubicles.size),
+    newest: @office.cubicles.last(),
     light: (@inks.darkness, @attendance()),
     marked: (@recalled, @awaited, @hovered),
     previewed: @preview?.cubicles.last(),
