@@ -123,7 +123,7 @@ test "it knows what Add a cubicle built, and takes back all but the stations" {
   expect saved_office(tab).present() == stations and tab.is_disabled(button)
 }
 
-test "the keyboard takes back what Enter built" {
+test "the keyboard takes back what Enter built, and a key that's held is one press" {
   set_time_limit(120s)
   tab = open_at_size(1, 1440, 900)
   build_at(tab, [(56, 7), (52, 14)])
@@ -133,7 +133,9 @@ test "the keyboard takes back what Enter built" {
   tab.focus("Add a cubicle")
   tab.press("tab")
   expect tab.is_focused(button)
-  tab.press("enter")
+  tab.key_down("enter")
+  for _ in 0..3 { tab.key_repeat("enter") }
+  tab.key_up("enter")
   expect centers(tab) == [(27, 9), (56, 7), (51, 14)]
   tab.press("space")
   expect centers(tab) == [(27, 9), (56, 7)]

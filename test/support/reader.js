@@ -123,6 +123,7 @@
     if (isRing) mark(pen, "a ring", pen.getTransform(), ...shape.edges)
   })
 
+  window.mapLayer = canvas => layers.get(canvas)
   window.readMarks = canvas => marks.get(layers.get(canvas))
 
   // The middles of the dashed rings on a canvas, in steps of the floor.
