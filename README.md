@@ -14,7 +14,7 @@ It's written in Stet, whose pages are experimental. It has only been tried in Ch
 - **Watch,** or press *Next call* to go at your own speed. It starts paused if your device asks for less motion.
 - **Touch a station,** on the map or in the list, to recall its call. The window goes back to that day, and today waits until you press *Back to today* or Escape.
 - **Click the floor** to add a cubicle. It goes there, or up to five steps away if that place is taken or kept for the story. On the cord it makes a new bend and a new station, if there's room for a name. Rest the mouse to see what a click would do, along with the name of a station that wouldn't be open yet.
-- ***Take it back*** takes away the latest cubicle that you added, however many days ago, and another press takes the one before. It won't take one that became a station. There's more on it below.
+- **Press *Take it back*,** the curved arrow beside *Add a cubicle*, to take away the latest cubicle that you added, however many days ago. Another press takes the one before. It won't take one that became a station.
 - **The terminus and the colleagues' stops** have no call to recall, and aren't floor. A touch on one, on the room for its name or sign, or as near as would recall a station, builds nothing. It still ends a recollection, and a station that's within reach comes first. Until a stop is drawn, its place is ordinary floor.
 - **With no mouse,** press Enter on the map to point at the middle of the view, bring a place there with the arrow keys, and press Enter again to click it. Escape stops pointing.
 - **Drag, scroll or pinch** to look closer. The arrow keys, + and - work when the map has the focus. *Show all* goes back to the page's own view, even from the close-up that a recalled station gets on a small screen. Touching that station again moves the view as touching any other would.
@@ -30,7 +30,7 @@ The last day doesn't end. Once it has stood still for eight seconds, at the wind
 
 A press frees the cubicle's floor at once, and the lines find their way without it. Every other cubicle stays where it is, a station keeps the bend that it was given, and the day doesn't change. A press ends a recollection. Holding Enter down counts as one press, and there's no redo.
 
-**A station can't be taken back,** open or not, because stations keep their names for good. If your latest cubicle is one, the page says so and changes nothing, and the next press goes on to the one that you added before it. *Add a cubicle* tries the cord first, so most of what it builds are stations.
+**A station can't be taken back,** open or not, because stations keep their names for good. If your latest cubicle is one, the page says so and changes nothing, and the next press goes on to the one that you added before it. *Add a cubicle* tries the cord first, so what it builds is often a station.
 
 **The button knows only what you've added in this window since the page was opened.** A reload forgets that, and so does *Start again* in either window. With nothing left that it knows of, it's disabled.
 
@@ -58,7 +58,8 @@ These hold of every office, whatever is built in it and whenever, and of any sav
 - **Finding the colleagues' lines never crashes the page.** Anyone who has no way through is left off the map, along with their line.
 - **Cubicles don't overlap.** They stand inside the walls, with an aisle between any two. The room for a name has no cubicle, other name or cord in it.
 - **The cubicles that the cord passes are exactly the stations.** To pass one is to come within a step of it.
-- **Stations get their names, and keep them.** Each is in the list that the page is given once it's built, or for the story's, once he has rung. No change to an office moves, removes or renames a cubicle, changes which call its station has, or takes a name off that list. Its date, words and weather follow from that alone. *Start again* makes a new office, and only runs once you've agreed to it (app.stet). That nothing else replaces the office isn't proved.
+- **Stations get their names, and keep them.** Each is in the list that the page is given once it's built, or for the story's, once he has rung. No change to an office moves, removes or renames a station or its cubicle, changes which call it has, or takes a name off that list. That includes taking a cubicle back. Its date, words and weather follow from that alone. *Start again* makes a new office, and only runs once you've agreed to it (app.stet). That nothing else replaces the office isn't proved.
+- **Taking a cubicle back removes just that one, and never one that the office put there.** It doesn't change the day, or whether he has rung, and no other change to an office moves or removes any cubicle. It's refused, with nothing changed, only if the cubicle is a station, isn't there, or has no receipt, which is the random number that the page gives each one that you add. That a press asks once, and for your latest, is only tested.
 - **The story's stations are in order** along the cord, and in that list.
 - **Down the red line, the dates never run backwards** in that list. This leaves out the stations that you added before they joined the story, and any of the story's that a hand-edited save has given another day's call. That yours gets the middle day is only tested.
 - **A station of yours opens with the call at the end of its stretch,** or the last call, and stays open. Until then, asking the office for its call gives just the month that it opens. That the page always asks, and that the month is right, are only tested.
@@ -91,6 +92,7 @@ The proofs stop at the points and lists that the painter is given, and say nothi
 - That a station's ring, cubicle and name recall its own call at any zoom, and that a click does what a resting mouse showed.
 - That touching a station or a stop never builds a cubicle. test/canvas_stops.mjs clicks on every ring and word that the story puts on the map, and other tests try the stops at three zooms.
 - That touching the recalled station again moves the view and the list as touching another would.
+- That *Take it back* goes through this window's cubicles, latest first, says why it can't take one, and forgets them on a reload or *Start again*. That the floor can then be built on, and the lines go back. test/canvas_take_back.mjs compares every pixel of the map and the saved picture with those from before the click.
 - That the page says when a save couldn't be opened, and only then.
 - Saving, reloading, playing offices that earlier versions saved or that were edited, two tabs at once, and the controls.
 - What else is drawn. Tests read back the list, the call, the date, a few pages of the wall calendar and his first bubble, and sample the canvas for the cord, Anita's line, Martin, the night, the tree and the sun. The other words on the canvas, and the rest of the picture, were checked by eye.
