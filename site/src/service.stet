@@ -32,8 +32,8 @@ pub var seconds = starting_time(@office)
 pub var pace = Pace.stopping
 pub var is_paused = Window.matches_media("(prefers-reduced-motion: reduce)")
 
-// The cubicles that this window has added and not yet asked to take back, oldest first. None of them
-// is in an office that has been started again, whichever window did that.
+// The cubicles that this window has added and not yet asked to take back, oldest first. None of
+// them is in an office that has been started again, whichever window did that.
 var additions = List<Cubicle>()
 pub live can_take_back = @additions.any(cubicle => @office.cubicles.has(cubicle))
 
