@@ -104,6 +104,8 @@ The proofs stop at the points and lists that the painter is given, and say nothi
 - site/src has the state and the views.
 - test has the scripts that read the canvas. They're JavaScript, since they have to watch the browser's own drawing calls.
 
+A cubicle that you add is saved with a random receipt, so a window that missed *Start again* can't mistake another for its own. The list of what a window has added is only in its memory.
+
 A saved office is checked against the floor's fixtures, so moving a landmark could shut one out. `stet check` reports such a change.
 
 It uses Stet's look, icons, dialog, toasts and tooltips, extra/gestures, and extra/zoomable's buttons. It leaves out the `Zoomable` frame, which enlarges a finished picture, because this canvas is redrawn sharply at each scale and widens its own view as the office grows. It leaves out widgets/shortcuts because Escape is the only key that the whole page has.

@@ -2,7 +2,7 @@ import json
 import test_tabs { BrowserTab, TestColor, css, open_tab, wait }
 import ./helpers {
   click_floor, color_of, cubicle_count, map, messages, open_after_calls, open_at_size, open_saved,
-  pixel_of, red, view_of,
+  pixel_of, red, saved_office, view_of,
 }
 import ./paint/framing
 import ./paint/vector { at }
@@ -294,6 +294,16 @@ test "Enter on the map shows where a cubicle would go, and then builds it" {
   expect tab.is_visible("New station: What Lunchtime's For, opens December 1999")
 }
 
+// The saved text, less the digits of its receipts, which each browser draws at random.
+fn save_without_receipts(tab: BrowserTab) -> Text? {
+  var saved = try tab.stored(:local, "office")
+  for receipt in saved_office(tab).cubicles.filter_map(it => it.receipt) {
+    saved = saved.replace(`"receipt":` + "{receipt}", `"receipt":0`)
+  }
+
+  saved
+}
+
 test "wherever the keys have moved the map, Enter does what a click on its middle does" {
   set_time_limit(240s)
   keys: List<Text> = each(
@@ -316,7 +326,7 @@ test "wherever the keys have moved the map, Enter does what a click on its middl
       for _ in 0..2 { tab.press("enter") }
     }
 
-    outcomes.push((tab.stored(:local, "office"), tab.is_visible("Back to today")))
+    outcomes.push((save_without_receipts(tab), tab.is_visible("Back to today")))
     tab.close()
   }
 
