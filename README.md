@@ -55,19 +55,24 @@ These hold of every office, whatever is built in it and whenever, and of any sav
 - **Every line stays at clean map angles.** The cord and the colleagues' lines run at multiples of 45 degrees, and no corner turns by more than a right angle.
 - **Every line stays inside the walls, and goes through no cubicle.**
 - **A colleague's line calls at their stops.** It goes from their errand, past their door, to their haunt. From the day that they reroute, it goes by the window to Martin's desk instead.
-- **Finding the colleagues' lines never crashes the page.** Anyone who has no way through is left off the map, along with their line.
+- **Finding the colleagues' lines never crashes the page,** even if someone has no way through. They just get no line.
 - **Cubicles don't overlap.** They stand inside the walls, with an aisle between any two. The room for a name has no cubicle, other name or cord in it.
 - **The cubicles that the cord passes are exactly the stations.** To pass one is to come within a step of it.
-- **Stations get their names, and keep them.** Each is in the list that the page is given once it's built, or for the story's, once he has rung. No change to an office moves, removes or renames a station or its cubicle, changes which call it has, or takes a name off that list. That includes taking a cubicle back. Its date, words and weather follow from that alone. *Start again* makes a new office, and only runs once you've agreed to it (app.stet). That nothing else replaces the office isn't proved.
-- **Taking a cubicle back removes just that one, and never one that the office put there.** It doesn't change the day, or whether he has rung, and no other change to an office moves or removes any cubicle. It's refused, with nothing changed, only if the cubicle is a station, isn't there, or has no receipt, which is the random number that the page gives each one that you add. That a press asks once, and for your latest, is only tested.
-- **The story's stations are in order** along the cord, and in that list.
-- **Down the red line, the dates never run backwards** in that list. This leaves out the stations that you added before they joined the story, and any of the story's that a hand-edited save has given another day's call. That yours gets the middle day is only tested.
-- **A station of yours opens with the call at the end of its stretch,** or the last call, and stays open. Until then, asking the office for its call gives just the month that it opens. That the page always asks, and that the month is right, are only tested.
+- **Every station gets its name.** Yours join the list of stations when they're built, and the story's when he rings.
+- **Stations keep their names.** Building, taking back, ringing and a new morning never move, remove or rename a station, or change its call.
+- ***Start again* only runs once you've agreed to it** (app.stet). That nothing else replaces the office isn't proved.
+- **Taking a cubicle back removes just that one,** and doesn't change the day or whether he has rung. Building, ringing and a new morning never move or remove a cubicle.
+- **It never takes a station, or a cubicle that the office put there.** A refusal changes nothing. Any other cubicle can go, if it was saved as yours. That the page saves yours that way, and that a press asks for just your latest, are only tested.
+- **The story's stations are in order** along the cord, and in the list of stations.
+- **Down the red line, the dates never run backwards.** This leaves out the older stations of yours that are described above, and a story's station whose call was changed by editing the save. That a new one of yours gets the middle day is only tested.
+- **A station of yours opens with the call at the end of its stretch,** or the last call, and stays open. Until then the office gives out a month in place of its call. That it's the right month, and that the page shows no more than that and the name, are only tested.
 - **No open station recalls a day later than today, or one before his first.**
 - **No call is dated 25 December, 26 December or 1 January.**
 - **Two calls with the same date have the same weather.**
 
-The proofs stop at the points and lists that the painter is given, and say nothing of what's drawn. They cover each line that the search finds, but not that it finds one, or how long it takes. Nor do they say that a cubicle is ever accepted, that the cord ever moves, that he ever rings, or that a name's letters fit its room. Some take Stet's libraries on trust.
+**The proofs follow one office through one change at a time, and don't cover saving it.** If two windows change the office within about a twentieth of a second, one change can be lost without warning. A window that's playing changes it twice in each of its days. So a new station can vanish, a cubicle that was taken back can return, the day can go back by one, or *Start again* can be undone. REVIEWS.md has the cases. To be safe, pause or close the other window.
+
+The proofs also say nothing of what's drawn, such as whether a name's letters fit its room. They cover each colleague's line that's found, but not that one is found, or how long that takes. Nor do they say that a cubicle is ever built, that the cord ever moves, or that he ever rings. Some take Stet's libraries on trust.
 
 ### Checked as it runs
 
@@ -94,7 +99,7 @@ The proofs stop at the points and lists that the painter is given, and say nothi
 - That touching the recalled station again moves the view and the list as touching another would.
 - That *Take it back* goes through this window's cubicles, latest first, says why it can't take one, and forgets them on a reload or *Start again*. That the floor can then be built on, and the lines go back. test/canvas_take_back.mjs compares every pixel of the map and the saved picture with those from before the click.
 - That the page says when a save couldn't be opened, and only then.
-- Saving, reloading, playing offices that earlier versions saved or that were edited, two tabs at once, and the controls.
+- Saving, reloading, playing offices that earlier versions saved or that were edited, two tabs that save one after the other, and the controls.
 - What else is drawn. Tests read back the list, the call, the date, a few pages of the wall calendar and his first bubble, and sample the canvas for the cord, Anita's line, Martin, the night, the tree and the sun. The other words on the canvas, and the rest of the picture, were checked by eye.
 
 ## The code
