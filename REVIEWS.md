@@ -38,3 +38,43 @@ README.md admits the first three.
 2. **Should a damaged save be kept?** With its last character cut off, an office of 21 calls gave way to the first day. The page said so, but five seconds of play saved over the old one.
 3. **Should the older stations be put in order?** Play site/src/samples/busy_office.json to its end. Its dates run backwards in several places, and the line ends with four calls to Mum from October 1994, after Hello, It's Daddy.
 4. **May a name cover a colleague's stop?** In both of my crowded offices, An Hour Out was written across Anita's door, at (30, 27). The name can still be read. README.md says only that their lines may run under a name.
+
+## 8 January 2027, a second look at the same code (9cedc6a)
+
+Two more bugs, both with one window, and neither loses data. I didn't retry the bug or the questions above, which are still open.
+
+### What I tried
+
+- **Other settings,** in the built site in Chromium: three far-off time zones and languages, dark mode, high contrast, browser zoom, and small phones, upright and on their side.
+- **Things failing under the page:** the browser's graphics restarting, storage filling up in mid-story, and a killed browser. With storage full, the page said that it couldn't save, played on, and saved everything once there was room.
+- **Other input:** double clicks, a long press, a two-finger tap, Enter held on *Add a cubicle*, and a real download of the map.
+- **A long sitting.** Three whole stories in a row on the Express took 79 seconds each, with no error, and about 5 MB of heap after each.
+- **The rules, without the page.** I asked for a cubicle at each of the cord's 9,142 points over the forty days, and played 400 random visits. No place that had been found was then refused. In the visits, the cord moved every morning and every colleague had a line.
+
+### Bug 1: the map goes blank when the browser's graphics restart
+
+A browser can lose and restore its canvases while a page is open, as when a graphics driver resets. I caused that with the DevTools command `Browser.crashGpuProcess`, so I can't say how often visitors meet it.
+
+**Input.** In a 1440 by 900 window, paused, go to the twenty-first call, Start Knitting. Let the view settle, with the mouse off the map, and send that command.
+
+**The right answer.** The map comes back along with the rest of the picture. The office hasn't changed, and the map's description still gives 46 cubicles and a red line from Martin's desk to the window.
+
+**What it did.** The wall, the window and the people came back, on an empty floor. There was no cord, cubicle, station, colleague's line or key, and no message. It was still so a minute later. This happened in all six tries, with Chromium's GPU drawing on or off.
+
+- Paused, the map came back when I moved the mouse over a station that I couldn't see.
+- Playing on Stopping, it was blank for over six seconds, until dusk.
+- After the last call, playing in a 390 by 800 touch window, it was still blank 30 seconds later. A tap on the empty-looking floor at (14, 3) brought it back, but hit the unseen cord, and built Use the Bathwater for good.
+
+### Bug 2: after a zoom, Enter doesn't click the middle of the view
+
+**Input.** In a 1440 by 900 window, paused, go to the twenty-first call. Give the map the focus and press Enter, so that the page says "Bring a place to the middle with the arrow keys, and press Enter again." Zoom the browser to 125%, which I emulated as 1152 by 720 at 1.25 pixels each, and press Enter again.
+
+**The right answer.** It clicks the middle of the view, as that message and README.md say. Zooming before the first Enter does so, and builds at (41, 21).
+
+**What it did.** It built at (55, 33). The preview did show that place first, which makes this a small bug. The same steps after the first call built a station for good, What Lunchtime's For at (52, 6), where without the zoom the page says that there's no room. At 200% the second Enter did nothing.
+
+### For the owner to decide
+
+5. **Should a double click in the *Start again* dialog reach the map?** Its second click lands on the floor behind. After the twenty-first call, a double click on *Clear the floor* left the new office with a cubicle at (61, 9). In a 1280 by 720 window, one on *Cancel* added a cubicle at (71, 32) to the office that was being kept. Neither was a station.
+6. **May messages cover the controls on a short phone?** In a 375 by 553 window, after the twenty-first call, tap (66, 17), (50, 22), (14, 3) and (3, 46). Press *Take it back* three times, a second apart. Each refusal says "Press again", but the three of them cover every button in the bar, and a fourth press takes nothing back. They clear within seconds. At 360 by 640 and 390 by 800 the bar stayed clear.
+7. **Is it all right that a killed browser loses the latest play without a word?** README.md admits this. Killed a second after I built Years of Jam, it reopened sixteen calls earlier, without that station. I had skipped through those calls just before. Killed 75 seconds after, it lost nothing.
