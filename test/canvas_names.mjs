@@ -23,7 +23,7 @@ function roomFor(name) {
 const encloses = (a, b) =>
   a.left <= b.left && b.right <= a.right && a.top <= b.top && b.bottom <= a.bottom
 
-await withPage(async ({ run, until, play, texts, beforeLoading, press, openPaused, click }) => {
+await withPage(async ({ run, play, texts, beforeLoading, press, openPaused, savePicture, click }) => {
   const read = (picture = canvas) => run(`readCanvas(${picture})`)
   const find = async words => (await read()).find(it => it.words === words)
 
@@ -88,8 +88,7 @@ await withPage(async ({ run, until, play, texts, beforeLoading, press, openPause
     assert.deepEqual(await texts(".call h2"), [name.words])
   }
 
-  await press("Save the map")
-  await until("window.savedPicture")
+  await savePicture()
   await expectNames("in the saved picture", busyNames, "savedPicture")
 
   console.log("the wall calendar has the date of a call that's been moved off Christmas Day")

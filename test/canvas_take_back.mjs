@@ -4,16 +4,14 @@ import assert from "node:assert/strict"
 import { createHash } from "node:crypto"
 import { canvas, withPage } from "./support/page.mjs"
 
-await withPage(async ({ run, until, play, press, openPaused, click }) => {
+await withPage(async ({ run, play, press, openPaused, savePicture, click }) => {
   const count = async () => Number((await run(`${canvas}.ariaLabel`)).match(/\d+/))
   const digest = async picture =>
     createHash("sha256").update(await run(`${picture}.toDataURL()`)).digest("hex")
 
   async function pictures() {
     await play(4)
-    await run("window.savedPicture = null")
-    await press("Save the map")
-    await until("window.savedPicture")
+    await savePicture()
     return { map: await digest(`mapLayer(${canvas})`), saved: await digest("savedPicture") }
   }
 

@@ -6,7 +6,7 @@ import { canvas, withPage } from "./support/page.mjs"
 
 const name = "Get the Small One"
 
-await withPage(async ({ run, until, play, texts, press, openPaused, hover, click }) => {
+await withPage(async ({ run, play, texts, press, openPaused, savePicture, hover, click }) => {
   const read = (picture = canvas) => run(`readCanvas(${picture})`)
   const find = async (words, picture) => (await read(picture)).find(it => it.words === words)
   const calendar = async () =>
@@ -19,12 +19,6 @@ await withPage(async ({ run, until, play, texts, press, openPaused, hover, click
     assert(lettering, "its name can't be read")
     assert.deepEqual(await run(`readDashedRings(${picture})`), dashedRings)
     return lettering.contrast
-  }
-
-  async function savePicture() {
-    await run("window.savedPicture = null")
-    await press("Save the map")
-    await until("window.savedPicture")
   }
 
   await openPaused()

@@ -36,6 +36,13 @@ export const withPage = use => withTab(async (send, url) => {
     await play(3)
   }
 
+  // The picture is noted before it's encoded, and the button drops presses until that's done.
+  async function savePicture() {
+    await run("window.savedPicture = null")
+    await press("Save the map")
+    await until(`window.savedPicture && !document.querySelector("button[aria-busy=true]")`)
+  }
+
   async function useMouse(types, pixel, buttons) {
     const box = await run(`${canvas}.getBoundingClientRect().toJSON()`)
     const place = { x: box.x + pixel.x / density, y: box.y + pixel.y / density }
@@ -51,5 +58,5 @@ export const withPage = use => withTab(async (send, url) => {
     width: 1440, height: 900, deviceScaleFactor: density, mobile: false,
   })
   await beforeLoading(readFileSync("test/support/reader.js", "utf8"))
-  await use({ run, until, play, texts, beforeLoading, press, openPaused, hover, click })
+  await use({ run, play, texts, beforeLoading, press, openPaused, savePicture, hover, click })
 })
