@@ -4,8 +4,7 @@ import assert from "node:assert/strict"
 import { createHash } from "node:crypto"
 import { canvas, withPage } from "./support/page.mjs"
 
-await withPage(async ({ run, play, press, openPaused, savePicture, click }) => {
-  const count = async () => Number((await run(`${canvas}.ariaLabel`)).match(/\d+/))
+await withPage(async ({ run, play, count, press, openPaused, savePicture, click }) => {
   const digest = async picture =>
     createHash("sha256").update(await run(`${picture}.toDataURL()`)).digest("hex")
 

@@ -35,8 +35,9 @@ function connect(chromium) {
   }
 }
 
-// Calls `use` with a function that sends commands to a blank tab, and with the site's address.
-export async function withTab(use) {
+// Calls `use` with a function that opens a blank window, and with the site's address. A window is a
+// function that sends it commands.
+export async function withBrowser(use) {
   const server = createServer(serve).listen(0, "127.0.0.1")
   const profile = await mkdtemp(join(tmpdir(), "office-"))
   const flags = ["--headless", "--remote-debugging-pipe", `--user-data-dir=${profile}`]
@@ -49,11 +50,14 @@ export async function withTab(use) {
   const ended = once(chromium, "exit")
   try {
     const send = connect(chromium)
-    const { targetId } = await send("Target.createTarget", { url: "about:blank" })
-    const { sessionId } = await send("Target.attachToTarget", { targetId, flatten: true })
+    async function openWindow() {
+      const { targetId } = await send("Target.createTarget", { url: "about:blank", newWindow: true })
+      const { sessionId } = await send("Target.attachToTarget", { targetId, flatten: true })
+      return (method, params) => send(method, params, sessionId)
+    }
+
     await send("Browser.setDownloadBehavior", { behavior: "deny" })
-    const url = `http://127.0.0.1:${server.address().port}/`
-    await use((method, params) => send(method, params, sessionId), url)
+    await use(openWindow, `http://127.0.0.1:${server.address().port}/`)
   } finally {
     chromium.kill()
     await ended

@@ -2,13 +2,17 @@
 import assert from "node:assert/strict"
 import { readFileSync } from "node:fs"
 import { setTimeout as sleep } from "node:timers/promises"
-import { withTab } from "./chromium.mjs"
-
-const density = 2
+import { withBrowser } from "./chromium.mjs"
 
 export const canvas = `document.querySelector("canvas")`
 
-export const withPage = use => withTab(async (send, url) => {
+// Calls `use` with a function that makes another window of the same browser each time.
+export const withPages = use => withBrowser((openWindow, url) =>
+  use(async screen => controlsOf(await openWindow(), url, screen)))
+
+export const withPage = use => withPages(async newPage => use(await newPage()))
+
+async function controlsOf(send, url, { width = 1440, height = 900, density = 2 } = {}) {
   async function run(expression) {
     const options = { expression, awaitPromise: true, returnByValue: true }
     const { result, exceptionDetails } = await send("Runtime.evaluate", options)
@@ -24,6 +28,7 @@ export const withPage = use => withTab(async (send, url) => {
   }
 
   const play = seconds => run(`play(${seconds})`)
+  const count = async () => Number((await run(`${canvas}.ariaLabel`)).match(/\d+/))
   const texts = css => run(`[...document.querySelectorAll("${css}")].map(it => it.textContent)`)
   const beforeLoading = source => send("Page.addScriptToEvaluateOnNewDocument", { source })
   const press = label => run(`[...document.querySelectorAll("button")]
@@ -52,11 +57,15 @@ export const withPage = use => withTab(async (send, url) => {
   const hover = pixel => useMouse(["mouseMoved"], pixel)
   const click = pixel =>
     useMouse(["mousePressed", "mouseReleased"], pixel, { button: "left", clickCount: 1 })
+  const clickFloor = async (x, y) => click(await run(`pixelOf(${canvas}, ${x}, ${y})`))
 
   await send("Page.enable")
   await send("Emulation.setDeviceMetricsOverride", {
-    width: 1440, height: 900, deviceScaleFactor: density, mobile: false,
+    width, height, deviceScaleFactor: density, mobile: false,
   })
   await beforeLoading(readFileSync("test/support/reader.js", "utf8"))
-  await use({ run, play, texts, beforeLoading, press, openPaused, savePicture, hover, click })
-})
+  return {
+    send, run, until, play, count, texts, beforeLoading, press, openPaused, savePicture, hover,
+    click, clickFloor,
+  }
+}

@@ -98,7 +98,7 @@
     const pixels = [[x, y], [left, y], [right, y], [x, top], [x, bottom]]
       .map(([x, y]) => pen.getTransform().transformPoint({ x, y }).toJSON())
     const middle = frame.inverse().transformPoint(pixels[0])
-    marks.get(pen.canvas)?.push({ what, place: [middle.x, middle.y].map(Math.round), pixels })
+    marks.get(pen.canvas)?.push({ what, place: [middle.x, middle.y].map(Math.round), pixels, frame })
   }
 
   after(CanvasRenderingContext2D, "fillText", (pen, words, x, y, width) => {
@@ -125,6 +125,10 @@
 
   window.mapLayer = canvas => layers.get(canvas)
   window.readMarks = canvas => marks.get(layers.get(canvas))
+
+  // The terminus is always drawn, and its frame is the floor.
+  window.pixelOf = (canvas, x, y) =>
+    readMarks(canvas).find(it => `${it.place}` === "50,1").frame.transformPoint({ x, y }).toJSON()
 
   // The middles of the dashed rings on a canvas, in steps of the floor.
   const dashedRings = new WeakMap()
