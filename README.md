@@ -22,9 +22,21 @@ It's written in Stet, whose pages are experimental. It has only been tried in Ch
 
 If the saved office can't be opened, the page starts from the first day and says so, until you dismiss the message or *Start again*. The damaged save isn't kept for you: the new office is saved over it within seconds of playing, and the page has no way to get it back.
 
-Two windows share one office, and both say when a station opens. Pausing or recalling a call holds only that window's clock, so the other can still move the day on.
-
 The last day doesn't end. Once it has stood still for eight seconds, at the window or paused, his bubble goes, and his words stay on the card.
+
+## Two windows
+
+They share one office, and both say when a station opens. Pausing or recalling a call holds only that window's clock, so the other can still move the day on.
+
+**They take turns to change it,** so two changes that come together both count, as if made one after the other. Two presses of *Next call* make two calls, but two windows that play to the same morning pass only one day. The page shows and announces a change once it has been made.
+
+**A press waits up to two seconds for other windows.** After that, or if you hide its window while it's waiting, it's refused with "The office was busy, so that wasn't done. Try again." A window that's playing doesn't refuse, and its clock stands until it gets a turn. Closing or hiding a window frees its turn. One that hangs in the middle of a change holds the others up until it recovers or is closed.
+
+A change can still be lost to another window in these cases:
+
+- The page isn't served over https or from localhost, so the browser gives it no locks, or the other window has an older version of the page open.
+- The page has said that it couldn't save.
+- The browser still hasn't passed a save on to the other window ten seconds later, or by the time that the window which made it has gone. In Chromium that takes milliseconds, and closing a window straight after its change lost nothing in 25 tries.
 
 ## Taking a cubicle back
 
@@ -70,7 +82,7 @@ These hold of every office, whatever is built in it and whenever, and of any sav
 - **No call is dated 25 December, 26 December or 1 January.**
 - **Two calls with the same date have the same weather.**
 
-**The proofs follow one office through one change at a time, and don't cover saving it.** If two windows change the office within about a twentieth of a second, one change can be lost without warning. A window that's playing changes it twice in each of its days. So a new station can vanish, a cubicle that was taken back can return, the day can go back by one, or *Start again* can be undone. REVIEWS.md has the cases. To be safe, pause or close the other window.
+**The proofs follow one office through one change at a time, and don't cover saving it.** That two windows make their changes one at a time is only tested.
 
 The proofs also say nothing of what's drawn, such as whether a name's letters fit its room. They cover each colleague's line that's found, but not that one is found, or how long that takes. Nor do they say that a cubicle is ever built, that the cord ever moves, or that he ever rings. Some take Stet's libraries on trust.
 
@@ -99,15 +111,16 @@ The proofs also say nothing of what's drawn, such as whether a name's letters fi
 - That touching the recalled station again moves the view and the list as touching another would.
 - That *Take it back* goes through this window's cubicles, latest first, says why it can't take one, and forgets them on a reload or *Start again*. That the floor can then be built on, and the lines go back. test/canvas_take_back.mjs compares every pixel of the map and the saved picture with those from before the click.
 - That the page says when a save couldn't be opened, and only then.
-- Saving, reloading, playing offices that earlier versions saved or that were edited, two tabs that save one after the other, and the controls.
+- That two windows lose no change. test/windows_together.mjs races two real windows, and test/windows_lagging.mjs compares every pair of changes with a plain model while one window hears late. test/windows_waiting.mjs has the refusal, and windows that stall, sleep or close.
+- Saving, reloading, playing offices that earlier versions saved or that were edited, and the controls.
 - What else is drawn. Tests read back the list, the call, the date, a few pages of the wall calendar and his first bubble, and sample the canvas for the cord, Anita's line, Martin, the night, the tree and the sun. The other words on the canvas, and the rest of the picture, were checked by eye.
 
 ## The code
 
 - site/src/rules has the floor, the routing and the script, with no vars or views. stretch.stet chooses the call for a station of yours. A save holds its date and its number, and not its words, so editing or adding to stretch_calls.stet or small_talk.stet would change stations that are already built.
 - site/src/paint draws a scene on a canvas.
-- site/src has the state and the views.
-- test has the scripts that read the canvas. They're JavaScript, since they have to watch the browser's own drawing calls.
+- site/src has the state and the views. Every change to the office goes through turns.stet, and a claim in app.stet lists the code that may save.
+- test has the scripts that read the canvas or race two windows. They're JavaScript, since they have to watch the browser's own drawing calls, and act in two windows at once.
 
 A cubicle that you add is saved with a random receipt, so a window that missed *Start again* can't mistake another for its own. The list of what a window has added is only in its memory.
 

@@ -2,6 +2,8 @@
 // Tries every pair of changes in two windows, where the second hears late of what the first saved.
 // The office has to end as if they had been made one after the other.
 import assert from "node:assert/strict"
+import { setTimeout as sleep } from "node:timers/promises"
+import { isDeepStrictEqual } from "node:util"
 import { withPages } from "./support/page.mjs"
 
 // This runs in the window. It keeps its copy of the storage as it is until `hear` is called.
@@ -62,12 +64,14 @@ await withPages(async newPage => {
   const pages = [first.page, second.page]
 
   const saved = page => page.run(`localStorage.getItem("office")`)
-  const shown = async page => [await page.count(), await page.texts(".today strong, li .name")]
-  const hasHeard = (page, text) =>
-    page.until(`localStorage.getItem("office") === ${JSON.stringify(text)}`)
-  const share = async from => {
-    const text = await saved(from)
-    for (const page of pages) await hasHeard(page, text)
+  const view = async page =>
+    `${await saved(page)} ${await page.count()} ${await page.texts(".today strong, li .name")}`
+
+  async function expectAgreement() {
+    for (let tries = 0; await view(first.page) !== await view(second.page); tries++) {
+      assert(tries < 1000, "the windows never came to show the same office")
+      await sleep(10)
+    }
   }
 
   async function office() {
@@ -79,17 +83,18 @@ await withPages(async newPage => {
   // Each window has a cubicle to take back, and is a frame from the morning or from the call.
   async function prepare(hasRung) {
     await changes["Start again"].make(first)
+    await expectAgreement()
     await first.page.press("Next call")
-    await share(first.page)
+    await expectAgreement()
     for (const { page, own } of [first, second]) {
       await page.clickFloor(...own)
-      await share(page)
+      await expectAgreement()
     }
 
     await Promise.all(pages.map(page => page.play(1.5)))
     if (!hasRung) {
       await first.page.play(0.25)
-      await share(first.page)
+      await expectAgreement()
       await Promise.all(pages.map(page => page.play(0.25)))
     }
 
@@ -112,14 +117,12 @@ await withPages(async newPage => {
         await a.make(first)
         const heard = second.page.run(`new Promise(done => setTimeout(() => done(hear()), 100))`)
         await Promise.all([b.make(second), heard])
-        await share(second.page)
+        await expectAgreement()
 
         const expected = b.model(a.model(start, first, start), second, start)
-        try {
-          assert.deepEqual(await office(), expected)
-          assert.deepEqual(await shown(first.page), await shown(second.page))
-        } catch (error) {
-          wrong.push(`${earlier} and ${later}, ${hasRung ? "after" : "before"} the call: ${error.message}`)
+        const actual = await office()
+        if (!isDeepStrictEqual(actual, expected)) {
+          wrong.push(`${earlier}, then ${later}: ${JSON.stringify({ start, expected, actual })}`)
         }
       }
     }

@@ -14,6 +14,15 @@ import ./stage { Stage }
 // This takes every station's name away, so it's only done for someone who has agreed to that.
 claim before service.start_again() { dialog.confirm returned true }
 
+// These save the office in their window's turn. Anything else could undo another window's change.
+claim never uses Storage.set except [
+  service.move_on,
+  service.skip_to_next_call,
+  service.build_near,
+  service.take_back,
+  service.start_again,
+]
+
 view Page() {
   <main class="light" on.keydown.escape={recollection.close()}>
     <Stage/>
@@ -45,7 +54,6 @@ fn start_again() {
     accept: "Clear the floor",
     is_destructive: true,
   ) {
-    service.start_again()
-    camera.zoom(0.0)
+    if await service.start_again() { camera.zoom(0.0) }
   }
 }

@@ -6,7 +6,6 @@ import ./paint/network { is_at_stop }
 import ./paint/stations { is_at_terminus }
 import ./paint/vector { Vector, at, spot }
 import ./recollection
-import ./rules/calendar { month_in_words }
 import ./rules/cubicle { Cubicle, Station }
 import ./rules/grid { Area, Point, floor }
 import ./rules/office { Office }
@@ -72,7 +71,7 @@ fn click(pixel: Vector) {
   leave()
   match target_at(pixel) {
     :station(station) => recollection.open(station)
-    :carpet(point) if recollection.station is none => build_near([point])
+    :carpet(point) if recollection.station is none => service.build_near([point])
     else => recollection.close()
   }
 }
@@ -111,23 +110,7 @@ fn nearest_coordinate(value: F64) -> Int { value.round().to_int_clamped(low: -10
 pub fn build_anywhere() {
   cord = service.office.cord
   on_cord = List.filled_by(4, _ => cord[Random.below(cord.size)])
-  build_near(on_cord + floor.points().filter(point => point.x % 10 == 5 and point.y % 10 == 4))
-}
-
-fn build_near(points: [Point]) {
-  recollection.close()
-  for point in points {
-    cubicle = service.add_cubicle(point) else continue
-    if cubicle.station is some(station) { toasts.show(news_of(station), duration: 3s) }
-    return
-  }
-
-  toasts.show("There's no room. People have to be able to get past.", duration: 3s)
-}
-
-fn news_of(station: Station) -> Text {
-  match service.office.entry_for(station) {
-    :open(_) => "New station: {station.name}"
-    :opens_in(month) => "New station: {station.name}, opens {month_in_words(month)}"
-  }
+  service.build_near(
+    on_cord + floor.points().filter(point => point.x % 10 == 5 and point.y % 10 == 4)
+  )
 }

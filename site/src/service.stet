@@ -3,12 +3,13 @@ import clock
 import storage
 import widgets/toasts
 import ./recollection
-import ./rules/calendar { last_day }
-import ./rules/cubicle { Cubicle }
+import ./rules/calendar { last_day, month_in_words }
+import ./rules/cubicle { Cubicle, Station }
 import ./rules/grid { Point }
 import ./rules/office { Office, Refusal }
 import ./rules/routes { routes_among }
 import ./rules/timetable { Phase, day_length }
+import ./turns
 
 // On the express the nights are faint, or the screen would flash.
 pub table Pace | label: Str | speed: F64 | night_depth: F64 {
@@ -110,19 +111,51 @@ pub fn tick(elapsed: F64) {
   if recollection.station is none { pass_time(elapsed) }
 }
 
+// At the call and at the morning, the clock stands until the office has been changed.
 fn pass_time(elapsed: F64) {
-  @seconds += elapsed * @pace.speed
-  if @day == last_day { @seconds = min(@seconds, closing_time) }
-  if @seconds >= Phase.talking.start and not @office.has_rung { @saved.change(it => it.ring()) }
-  if @seconds >= day_length { next_morning() }
+  var later = @seconds + elapsed * @pace.speed
+  if @day == last_day { later = min(later, closing_time) }
+  due = if @office.has_rung { day_length } else { Phase.talking.start }
+  if later < due { @seconds = later } else { move_on(later) }
 }
 
-// If two tabs get to the morning together, only one day passes.
+// If two tabs get there together, only one day passes. If there's no turn, the next frame asks
+// again.
+action move_on(to: F64) {
+  skip if running
+
+  from = (@day, @office.has_rung)
+  _ = await turns.in_turn(() => {
+    @saved.read_again()
+    if (@day, @office.has_rung) != from { return }
+    if @office.has_rung { next_morning() } else { ring(to) }
+  })
+}
+
+// What a press does is decided in its turn, since another tab may change the office before then.
+fn change_or_refuse(change: fn()) -> ignorable Bool {
+  recollection.close()
+  is_done = await turns.in_turn(() => {
+    @saved.read_again()
+    change()
+  })
+
+  if not is_done {
+    toasts.show("The office was busy, so that wasn't done. Try again.", kind: :warning)
+  }
+
+  is_done
+}
+
+fn ring(time: F64) {
+  @seconds = time
+  @saved.change(it => it.ring())
+}
+
 fn next_morning() {
   animate_from(@office, @routes)
   @seconds = 0.0
-  today = @day
-  @saved.change(it => if it.day == today { it.next_morning() })
+  @saved.change(it => it.next_morning())
 }
 
 fn animate_from(was: Office, old_routes: [List<Point>?]) {
@@ -131,14 +164,31 @@ fn animate_from(was: Office, old_routes: [List<Point>?]) {
   @changed_for = 0.0
 }
 
-pub fn skip_to_next_call() {
-  recollection.close()
-  if @office.has_rung { next_morning() }
-  @seconds = Phase.talking.start
-  @saved.change(it => it.ring())
+pub action skip_to_next_call() {
+  overlap if running
+
+  await change_or_refuse(() => {
+    if @office.has_rung { next_morning() }
+    ring(Phase.talking.start)
+  })
 }
 
-pub fn add_cubicle(wanted: Point) -> Cubicle? {
+// Builds at the first of these places that has room.
+pub action build_near(points: List<Point>) {
+  overlap if running
+
+  await change_or_refuse(() => {
+    for point in points {
+      cubicle = add_cubicle(point) else continue
+      if cubicle.station is some(station) { toasts.show(news_of(station), duration: 3s) }
+      return
+    }
+
+    toasts.show("There's no room. People have to be able to get past.", duration: 3s)
+  })
+}
+
+fn add_cubicle(wanted: Point) -> Cubicle? {
   (was, old_routes) = (copy @office, copy @routes)
   receipt = clock.random_id(receipt_limit)
   added = try @saved.change(it => it.add_cubicle(wanted, receipt: receipt))
@@ -147,9 +197,21 @@ pub fn add_cubicle(wanted: Point) -> Cubicle? {
   added
 }
 
+fn news_of(station: Station) -> Text {
+  match @office.entry_for(station) {
+    :open(_) => "New station: {station.name}"
+    :opens_in(month) => "New station: {station.name}, opens {month_in_words(month)}"
+  }
+}
+
+pub action take_back() {
+  overlap if running
+
+  await change_or_refuse(() => take_back_latest())
+}
+
 // One that's refused is forgotten too, or a station would shut off all that were added before it.
-pub fn take_back() {
-  recollection.close()
+fn take_back_latest() {
   latest = @additions.pop() else return
   (was, old_routes) = (copy @office, copy @routes)
   @saved.change(it => it.take_back(latest)) catch refusal {
@@ -168,8 +230,9 @@ fn reason_for(refusal: Refusal) -> Text {
   }
 }
 
-pub fn start_again() {
-  recollection.close()
+pub fn start_again() -> Bool { await change_or_refuse(() => clear_the_floor()) }
+
+fn clear_the_floor() {
   @has_started_again = true
 
   // The slot doesn't save an office that it's already showing, which would leave a damaged save.

@@ -32,7 +32,7 @@ async function controlsOf(send, url, { width = 1440, height = 900, density = 2 }
   const texts = css => run(`[...document.querySelectorAll("${css}")].map(it => it.textContent)`)
   const beforeLoading = source => send("Page.addScriptToEvaluateOnNewDocument", { source })
   const press = label => run(`[...document.querySelectorAll("button")]
-    .find(it => (it.ariaLabel ?? it.textContent) === "${label}").click()`)
+    .find(it => (it.ariaLabel ?? it.textContent) === "${label}").click(), settle()`)
 
   async function openPaused() {
     await send("Page.navigate", { url })
@@ -52,6 +52,7 @@ async function controlsOf(send, url, { width = 1440, height = 900, density = 2 }
     const box = await run(`${canvas}.getBoundingClientRect().toJSON()`)
     const place = { x: box.x + pixel.x / density, y: box.y + pixel.y / density }
     for (const type of types) await send("Input.dispatchMouseEvent", { type, ...place, ...buttons })
+    await run("settle()")
   }
 
   const hover = pixel => useMouse(["mouseMoved"], pixel)

@@ -138,6 +138,19 @@
     if (pen.getLineDash().length > 0) dashedRings.get(pen.canvas).push([x, y])
   })
 
+  // A change waits for its turn, and is made in the task that gives it a lock.
+  const asking = new Set()
+  const { request } = LockManager.prototype
+  LockManager.prototype.request = function (name, options, use) {
+    const done = () => asking.delete(options)
+    asking.add(options)
+    return request.call(this, name, options, lock => (done(), use(lock))).finally(done)
+  }
+  window.settle = async () => {
+    do await new Promise(resolve => setTimeout(resolve))
+    while (asking.size > 0)
+  }
+
   // Frames come only when the test asks, so a slow machine sees the same pictures as a fast one.
   const waiting = new Map()
   let requests = 0
@@ -153,7 +166,7 @@
       const due = [...waiting.values()]
       waiting.clear()
       for (const draw of due) draw(now)
-      await new Promise(resolve => setTimeout(resolve))
+      await settle()
     }
   }
 }
