@@ -60,6 +60,20 @@ async function controlsOf(send, url, { width = 1440, height = 900, density = 2 }
     useMouse(["mousePressed", "mouseReleased"], pixel, { button: "left", clickCount: 1 })
   const clickFloor = async (x, y) => click(await run(`pixelOf(${canvas}, ${x}, ${y})`))
 
+  // This returns once the browser has given the page its canvases back.
+  async function restartGraphics() {
+    await run(`window.restored = new Set()
+      for (const it of [${canvas}, mapLayer(${canvas})]) {
+        it.addEventListener("contextrestored", () => restored.add(it), { once: true })
+      }`)
+    await send("Browser.crashGpuProcess")
+    for (let tries = 0; (await run("restored.size")) < 2; tries++) {
+      assert(tries < 1200, "the browser didn't restore its canvases")
+      await play(0.25)
+      await sleep(50)
+    }
+  }
+
   await send("Page.enable")
   await send("Emulation.setDeviceMetricsOverride", {
     width, height, deviceScaleFactor: density, mobile: false,
@@ -67,6 +81,6 @@ async function controlsOf(send, url, { width = 1440, height = 900, density = 2 }
   await beforeLoading(readFileSync("test/support/reader.js", "utf8"))
   return {
     send, run, until, play, count, texts, beforeLoading, press, openPaused, savePicture, hover,
-    click, clickFloor,
+    click, clickFloor, restartGraphics,
   }
 }
