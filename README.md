@@ -110,6 +110,7 @@ The proofs also say nothing of what's drawn, such as whether a name's letters fi
 - That touching a station or a stop never builds a cubicle. test/canvas_stops.mjs clicks on every ring and word that the story puts on the map, and other tests try the stops at three zooms.
 - That touching the recalled station again moves the view and the list as touching another would.
 - That *Take it back* goes through this window's cubicles, latest first, says why it can't take one, and forgets them on a reload or *Start again*. That the floor can then be built on, and the lines go back. test/canvas_take_back.mjs compares every pixel of the map and the saved picture with those from before the click.
+- That the picture comes back by itself when the browser's graphics restart. test/canvas_restart.mjs crashes them, and compares every pixel.
 - That the page says when a save couldn't be opened, and only then.
 - That two windows lose no change. test/windows_together.mjs races two real windows, and test/windows_lagging.mjs compares every pair of changes with a plain model while one window hears late. test/windows_waiting.mjs has the refusal, and windows that stall, sleep or close.
 - Saving, reloading, playing offices that earlier versions saved or that were edited, and the controls.

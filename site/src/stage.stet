@@ -6,7 +6,7 @@ import ./camera
 import ./paint/color { Inks }
 import ./paint/pen { Pen }
 import ./paint/scene { MapStamp, Scene }
-import ./paint/vector { at }
+import ./paint/vector { Vector, at }
 import ./pointing
 import ./recollection
 import ./rules/timetable
@@ -52,6 +52,7 @@ fn animate(canvas: HTMLCanvasElement) {
     map: Pen.offscreen() else return,
   }
 
+  painter.map.context.canvas.on_contextrestored(_ => @times_wiped += 1)
   var last_frame = await Window.next_frame()
   loop {
     now = await Window.next_frame()
@@ -66,14 +67,21 @@ fn animate(canvas: HTMLCanvasElement) {
   }
 }
 
-// The map is kept on a canvas of its own from one frame to the next.
-type Painter { screen: Pen, map: Pen, map_stamp: MapStamp? = none }
+// When the browser's graphics restart, it gives each canvas back blank.
+var times_wiped = 0
 
-fn Painter.paint(edit self, scene: Scene) {
-  @screen.start(scene.screen, window.device_pixel_ratio)
-  if @map_stamp != scene.map_stamp() or @map.size() != @screen.size() {
-    @map_stamp = scene.map_stamp()
-    @map.start(scene.screen, window.device_pixel_ratio)
+// The map is kept on a canvas of its own from one frame to the next, until its scene or that canvas
+// changes.
+type Painter { screen: Pen, map: Pen, drawn: Drawn? = none }
+type Drawn { stamp: MapStamp, size: Vector, density: F64, times_wiped: Int }
+
+fn Painter.paint(edit self, scene: Scene, times_wiped: Int) {
+  density = window.device_pixel_ratio
+  @screen.start(scene.screen, density)
+  wanted = Drawn { stamp: scene.map_stamp(), size: scene.screen, density, times_wiped }
+  if @drawn != wanted {
+    @drawn = wanted
+    @map.start(scene.screen, density)
     scene.draw_map(@map)
   }
 
@@ -84,7 +92,7 @@ fn Painter.paint(edit self, scene: Scene) {
 
 fn paint_frame(edit painter: Painter) {
   darkness = timetable.darkness_at(service.seconds) * service.pace.night_depth
-  painter.paint(Scene {
+  scene = Scene {
     office: service.office,
     routes: service.routes,
     before: service.before,
@@ -100,5 +108,7 @@ fn paint_frame(edit painter: Painter) {
     inks: Inks(if recollection.recalled is none { darkness } else { 0.0 }),
     placement: camera.placement,
     screen: camera.size,
-  })
+  }
+
+  painter.paint(scene, @times_wiped)
 }

@@ -17,7 +17,7 @@ pub fn Pen.offscreen() -> Pen? {
   Pen { context: try canvas.get_context("2d") }
 }
 
-pub fn Pen.size(self) -> Vector { at(F64(@context.canvas.width), F64(@context.canvas.height)) }
+fn Pen.size(self) -> Vector { at(F64(@context.canvas.width), F64(@context.canvas.height)) }
 
 // Gives the pen a blank canvas of this size, with `density` pixels to each unit.
 pub fn Pen.start(self, size: Vector, density: F64) {
