@@ -332,3 +332,35 @@ test "wherever the keys have moved the map, Enter does what a click on its middl
 
   expect outcomes[0] == outcomes[1]
 }
+
+// Two clicks on the middle of a button, wherever the second lands.
+fn double_click(tab: BrowserTab, button: Str) {
+  tab.hover(button)
+  for pause in [150ms, 0ms] {
+    tab.pointer_down()
+    tab.pointer_up()
+    wait(pause)
+  }
+}
+
+test "a double click on Cancel leaves the office as it was" {
+  set_time_limit(120s)
+  tab = open_at_size(21, 1280, 720)
+  tab.click("Start again")
+  wait(1s)
+  double_click(tab, "Cancel")
+  expect cubicle_count(tab) == 46 and messages(tab) == []
+  expect not tab.is_visible("Back to today") and tab.is_disabled("Take it back")
+}
+
+test "a double click on Clear the floor leaves it clear, and a click a second later builds" {
+  set_time_limit(120s)
+  tab = open_at_size(21, 1440, 900)
+  tab.click("Start again")
+  wait(1s)
+  double_click(tab, "Clear the floor")
+  expect cubicle_count(tab) == 1
+  wait(1s)
+  click_floor(tab, 0, 56.0, 7.0)
+  expect cubicle_count(tab) == 2
+}
