@@ -364,3 +364,62 @@ test "a double click on Clear the floor leaves it clear, and a click a second la
   click_floor(tab, 0, 56.0, 7.0)
   expect cubicle_count(tab) == 2
 }
+
+fn press_on(tab: BrowserTab, target: Str, pixel: Vector, is_finger: Bool) {
+  if is_finger {
+    tab.finger_down(target, pixel.x, pixel.y)
+    tab.finger_up()
+  } else {
+    tab.point_at(target, pixel.x, pixel.y)
+    tab.pointer_down()
+    tab.pointer_up()
+  }
+}
+
+// A press on the map gives it the focus, and would end the recollection, begin another or build.
+fn what_the_map_affects(tab: BrowserTab) -> (Bool, List<Text>, Int?) {
+  (tab.is_focused(map()), tab.texts(css(".call")), cubicle_count(tab))
+}
+
+test "whatever is in front of the map, more presses on the spot do only what the first does" {
+  set_time_limit(240s)
+  (width, height, is_finger, gap) = each(
+    (1280, 720, false, 0ms),
+    (1280, 720, false, 450ms),
+    (390, 800, true, 150ms),
+    (900, 400, true, 300ms),
+  )
+  tab = open_at_size(1, width, height)
+  tab.set_frame_rate(2)
+  click_floor(tab, 0, 60.0, 7.0)
+  for (opener, button) in [
+    ("Take it back", "Dismiss"), ("Zoom in", "Show all"), ("Start again", "Cancel"),
+    ("Start again", "Clear the floor"),
+  ] {
+    tab.click(css("li button", showing: "Hello, It's Me"))
+    tab.click(opener)
+    wait(1s)
+    box = tab.bounding_box(button)
+    middle = at(box.width, box.height) / 2.0
+    press_on(tab, button, middle, is_finger)
+    after_one = what_the_map_affects(tab)
+    for drift in [2.0, 4.0] {
+      wait(gap)
+      press_on(tab, css("main"), at(box.x + drift, box.y) + middle, is_finger)
+      expect what_the_map_affects(tab) == after_one
+    }
+
+    wait(1s)
+  }
+}
+
+test "a double click on the floor builds two, even just after a dialog's button" {
+  set_time_limit(120s)
+  tab = open_at_size(1, 1440, 900)
+  tab.click("Start again")
+  tab.click("Cancel")
+  pixel = pixel_of(tab, 0, 60.0, 7.0)
+  tab.point_at(map(), pixel.x, pixel.y)
+  tab.double_click(map())
+  expect cubicle_count(tab) == 3
+}
