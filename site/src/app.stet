@@ -6,6 +6,7 @@ import ./call_card { CallCard }
 import ./camera
 import ./controls { Controls }
 import ./line_diagram { LineDiagram }
+import ./pointing
 import ./poster
 import ./recollection
 import ./service
@@ -40,8 +41,10 @@ view Page() {
         </button>
       </footer>
     </div>
-    <dialog.ConfirmDialog/>
-    <toasts.ToastList/>
+    <div class="in-front" on.pointerup={pointing.press_in_front(event)}>
+      <dialog.ConfirmDialog/>
+      <toasts.ToastList/>
+    </div>
     <tooltips.Tooltips/>
   </main>
 }

@@ -24,6 +24,7 @@ pub view Stage() {
       class.over-carpet={pointing.hovered is :carpet(_) and recollection.station is none}
       on.mount={await animate(element)}
       on.pointerdown={pointing.press(event)}
+      on.mousedown={if pointing.is_left_over(event) { event.prevent_default() }}
       on.pointermove={pointing.move(event)}
       on.pointerup={pointing.lift(event)}
       on.pointercancel={pointing.cancel(event)}
