@@ -423,3 +423,22 @@ test "a double click on the floor builds two, even just after a dialog's button"
   tab.double_click(map())
   expect cubicle_count(tab) == 3
 }
+
+test "Enter clicks the middle of the view after the window has been resized or zoomed" {
+  set_time_limit(240s)
+  (calls, pixel_ratio) = (each(21, 1), each(1.0, 1.25))
+  tab = open_at_size(calls, 1440, 900)
+  was = saved_office(tab).cubicles.size
+  tab.hover("Start again")
+  tab.press_in(map(), "enter")
+  tab.resize(1152, 720, pixel_ratio: pixel_ratio)
+  wait(1s)
+  tab.press("enter")
+  built = saved_office(tab).cubicles[was..].map(it => it.center)
+  if calls == 21 {
+    expect messages(tab)[0] == "New station: Out of Salt" and built == [Point(41, 21)]
+  } else {
+    expect messages(tab)[0] == "There's no room. People have to be able to get past."
+      and built == []
+  }
+}
