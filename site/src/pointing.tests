@@ -442,3 +442,47 @@ test "Enter clicks the middle of the view after the window has been resized or z
       and built == []
   }
 }
+
+// The map around the middle of the view, where a preview would show.
+fn colors_in_middle(tab: BrowserTab) -> List<TestColor> {
+  box = tab.bounding_box(map())
+  Area.around(Point(0, 0), 2).points().map(offset => {
+    pixel = at(box.width, box.height) / 2.0 + spot(offset) * 11.0
+    tab.color_at(map(), pixel.x, pixel.y)
+  })
+}
+
+test "however the view changes once Enter is pointing, it shows and does what a mouse in the middle would" {
+  set_time_limit(240s)
+  tab = open_at_size(1, 1440, 900)
+  saved = tab.stored(:local, "office")
+  for (width, height, pixel_ratio, is_mouse_on_map) in [
+    (1152, 720, 1.25, false), (1440, 1000, 1.0, false), (720, 450, 2.0, true),
+    (500, 900, 1.0, true),
+  ] {
+    tab.resize(1440, 900)
+    tab.click("Show all")
+    wait(3s)
+
+    // The smaller map slides out from under this mouse.
+    if is_mouse_on_map { tab.point_at(map(), 1000.0, 700.0) }
+    for key in ["escape", "enter"] { tab.press_in(map(), key) }
+    tab.resize(width, height, pixel_ratio: pixel_ratio)
+    wait(1s)
+    for _ in 0..4 { tab.press("down") }
+    wait(1s)
+    shown = colors_in_middle(tab)
+    tab.press("enter")
+    built = save_without_receipts(tab)
+    expect cubicle_count(tab) == 2
+
+    tab.store(:local, "office", saved)
+    wait(6s)
+    tab.hover(map())
+    wait(1s)
+    expect colors_in_middle(tab) == shown
+    tab.click(map())
+    expect save_without_receipts(tab) == built
+    tab.store(:local, "office", saved)
+  }
+}
