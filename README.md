@@ -17,7 +17,7 @@ It's written in Stet, whose pages are experimental. It has only been tried in Ch
 - **Press *Take it back*,** the curved arrow beside *Add a cubicle*, to take away the latest cubicle that you added, however many days ago. Another press takes the one before. It won't take one that became a station.
 - **The terminus and the colleagues' stops** have no call to recall, and aren't floor. A touch on one, on the room for its name or sign, or as near as would recall a station, builds nothing. It still ends a recollection, and a station that's within reach comes first. Until a stop is drawn, its place is ordinary floor.
 - **A double click on a dialog's button or a message's** does only what one click does. The map ignores a press that's within 0.7 seconds and 40 pixels of the last one there. A double click on the floor builds two.
-- **With no mouse,** press Enter on the map to point at the middle of the view, bring a place there with the arrow keys, and press Enter again to click it. Escape stops pointing.
+- **With no mouse,** press Enter on the map to point at the middle of the view, bring a place there with the arrow keys, and press Enter again to click it. It keeps to the middle if the window is resized or zoomed. Escape stops pointing.
 - **Drag, scroll or pinch** to look closer. The arrow keys, + and - work when the map has the focus. *Show all* goes back to the page's own view, even from the close-up that a recalled station gets on a small screen. Touching that station again moves the view as touching any other would.
 - **Save the map** downloads it as a picture. The office stays in your browser until you *Start again*, though a browser that's killed may lose the last minute.
 
@@ -109,6 +109,7 @@ The proofs also say nothing of what's drawn, such as whether a name's letters fi
 - That no bubble is left over a station or its name once the story has come to rest.
 - That a station's ring, cubicle and name recall its own call at any zoom, and that a click does what a resting mouse showed.
 - That touching a station or a stop never builds a cubicle. test/canvas_stops.mjs clicks on every ring and word that the story puts on the map, and other tests try the stops at three zooms.
+- That Enter shows and does what a mouse in the middle of the view would, after a resize or a zoom too.
 - That a double click or tap on a dialog's button, or a message's, never reaches the map.
 - That touching the recalled station again moves the view and the list as touching another would.
 - That *Take it back* goes through this window's cubicles, latest first, says why it can't take one, and forgets them on a reload or *Start again*. That the floor can then be built on, and the lines go back. test/canvas_take_back.mjs compares every pixel of the map and the saved picture with those from before the click.

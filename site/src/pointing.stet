@@ -25,9 +25,18 @@ pub type Target = station(Station) | carpet(Point) | nothing
 
 var pointers = gestures.Pointers.new()
 
-// This is a pixel of the canvas, since the map can move and change under a mouse that's at rest.
-var aim: Vector? = none
-pub live hovered = if @aim is some(pixel) { target_at(pixel) } else { Target.nothing }
+// A mouse rests on a pixel of the canvas, since the map can move and change under it. Enter points
+// at the middle, wherever that now is.
+type Aim = mouse(Vector) | middle | nowhere
+var aim = Aim.nowhere
+
+live aimed_pixel = match @aim {
+  :mouse(pixel) => some(pixel)
+  :middle => some(camera.size / 2.0)
+  :nowhere => none
+}
+
+pub live hovered = if @aimed_pixel is some(pixel) { target_at(pixel) } else { Target.nothing }
 
 // The office as a click would leave it, once the mouse has rested for a moment.
 pub var preview: Office? = none
@@ -64,11 +73,17 @@ pub fn move(event: PointerEvent) {
     camera.follow(motion)
     leave()
   } else if not event.touch {
-    @aim = at(event.x, event.y)
+    @aim = :mouse(at(event.x, event.y))
   }
 }
 
-pub fn leave() { @aim = none }
+pub fn leave() { @aim = :nowhere }
+
+// Resizing the window can take the map from under a mouse, and Enter goes on pointing.
+pub fn mouse_left() {
+  if @aim is :mouse(_) { leave() }
+}
+
 pub fn cancel(event: PointerEvent) { @pointers.cancel(event) }
 
 pub fn lift(event: PointerEvent) {
@@ -77,8 +92,8 @@ pub fn lift(event: PointerEvent) {
 
 // The first press points at the middle of the view, as a resting mouse would, and the next clicks.
 pub fn press_enter() {
-  if @aim is some(pixel) { return click(pixel) }
-  @aim = camera.size / 2.0
+  if @aimed_pixel is some(pixel) { return click(pixel) }
+  @aim = :middle
   toasts.show("Bring a place to the middle with the arrow keys, and press Enter again.")
 }
 

@@ -28,7 +28,7 @@ pub view Stage() {
       on.pointermove={pointing.move(event)}
       on.pointerup={pointing.lift(event)}
       on.pointercancel={pointing.cancel(event)}
-      on.pointerleave={pointing.leave()}
+      on.pointerleave={pointing.mouse_left()}
       on.wheel.prevent={camera.follow(gestures.wheel(event, always_zooms: true))}
       on.blur={pointing.leave()}
       on.keydown.escape={pointing.leave()}
