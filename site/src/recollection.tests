@@ -1,10 +1,12 @@
 import json
 import test_tabs { BrowserTab, css, wait }
 import ./helpers {
-  build_at, color_of, open_after_calls, open_at_size, open_office, open_saved, saved_office,
+  build_at, color_of, messages, open_after_calls, open_at_size, open_office, open_saved,
+  saved_office,
 }
+import ./rules/calendar { last_day }
 import ./rules/grid { Point }
-import ./rules/office { Office }
+import ./rules/office { Office, office_on }
 
 with test_tabs
 
@@ -135,4 +137,26 @@ test "the stations in that office keep their names and places, and aren't from a
     tab.click(css("#stop-{platform} button"))
     expect tab.texts(css(".call h2, .call .date")) == [name, date]
   }
+}
+
+fn read_next(tab: BrowserTab) -> Text {
+  tab.click("Read down the line")
+  tab.texts(css(".call h2"))[0]
+}
+
+test "Read down the line begins at the top, even with a station of yours at the end" {
+  set_time_limit(240s)
+  var office = office_on(last_day)
+  office.ring()
+  tab = open_saved(json.encode(office))
+  tab.click("Pause")
+  tab.resize(1440, 900)
+  build_at(tab, [(51, 9)])
+  expect messages(tab) == ["New station: What Lunchtime's For"]
+  shown = List.filled_by(43, _ => read_next(tab))
+  expect shown[0] == "Hello, It's Me"
+  expect shown[39..]
+    == ["Hello, It's Daddy", "What Lunchtime's For", "Hello, It's Me", "Did You Eat"]
+  tab.click("Back to today")
+  expect read_next(tab) == "Hello, It's Me"
 }
