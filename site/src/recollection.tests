@@ -160,3 +160,22 @@ test "Read down the line begins at the top, even with a station of yours at the 
   tab.click("Back to today")
   expect read_next(tab) == "Hello, It's Me"
 }
+
+const busy_office: [u8] = embed "samples/busy_office.json"
+
+test "whatever has been built, it reads the list from top to bottom, and then from the top again" {
+  set_time_limit(240s)
+  var office = each(office_on(0), json.decode<Office>(busy_office.utf8_lossy()))
+  while office.day < last_day { office.next_morning() }
+  office.ring()
+  for point in [office.cord[4], Point(51, 9)] { _ = office.add_cubicle(point) }
+  tab = open_saved(json.encode(office))
+  tab.click("Pause")
+  listed = tab.texts(css("li .name"))
+  expect listed.last() != "Hello, It's Daddy"
+  expect List.filled_by(listed.size + 2, _ => read_next(tab)) == listed + listed[..2]
+
+  // It starts over however the recollection ends.
+  tab.press("escape")
+  expect read_next(tab) == listed[0]
+}
