@@ -35,8 +35,8 @@ pub fn close() { @station = none }
 // The station that's this many stops down the line from the featured one.
 pub fn neighbor(stops: Int) -> Station? { @line.get((try @line.find(try @featured)) + stops) }
 
-// Goes to the next station, or from the last one back to the first.
+// Begins at the top, and then goes to the next station, or from the last one back to the first.
 pub fn read_on() {
-  next = if neighbor(1) is none { @line.first() } else { neighbor(1) }
+  next = if @station is none or neighbor(1) is none { @line.first() } else { neighbor(1) }
   if next is some(chosen) { open(chosen) }
 }
