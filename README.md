@@ -26,6 +26,8 @@ If the saved office can't be opened, the page starts from the first day and says
 
 The last day doesn't end. Once it has stood still for eight seconds, at the window or paused, his bubble goes, and his words stay on the card.
 
+On a crowded floor, a station's name may cover the stop at a colleague's door. On a short screen, several messages at once may cover the controls for a few seconds.
+
 ## Two windows
 
 They share one office, and both say when a station opens. Pausing or recalling a call holds only that window's clock, so the other can still move the day on.
