@@ -147,8 +147,6 @@ test "after the last call they're open at once, and the whole line reads forward
     expect card_of(tab, name)[1] == date
   }
 
-  // It begins beyond Hello, It's Daddy, and then goes back to the top.
-  tab.click("Read down the line")
   var dates = List<(Int, Int, Int)>()
   for name in names(tab) {
     tab.click("Read down the line")
