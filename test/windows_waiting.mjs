@@ -76,6 +76,13 @@ await withPages(async newPage => {
     assert.equal(await calls(), was + 2)
   }
 
+  console.log("a station that's recalled while Start again waits goes with the rest")
+  await stall(page)
+  await page.press("Start again")
+  await page.run(`document.querySelector("dialog button:last-of-type").click()`)
+  await page.run(`document.querySelector("li button").click(), letGo(), settle()`)
+  assert.deepEqual(await page.texts(".call h2"), ["Nearly lunchtime"])
+
   console.log("it plays where the browser has no locks, or refuses them")
   for (const script of [
     "delete Navigator.prototype.locks",

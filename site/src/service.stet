@@ -134,9 +134,9 @@ action move_on(to: F64) {
 
 // What a press does is decided in its turn, since another tab may change the office before then.
 fn change_or_refuse(change: fn()) -> ignorable Bool {
-  recollection.close()
   is_done = await turns.in_turn(() => {
     @saved.read_again()
+    recollection.close()
     change()
   })
 
