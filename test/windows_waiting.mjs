@@ -23,6 +23,11 @@ await withPages(async newPage => {
   const saved = () => page.run(`localStorage.getItem("office")`)
   const calls = async () => (await page.texts("li:not(.aside) .name")).length
 
+  async function dismissMessages() {
+    await page.run(`document.querySelectorAll(".toast button").forEach(it => it.click())`)
+    await page.until(`!document.querySelector(".toast")`)
+  }
+
   console.log("presses that come faster than turns all count, in order")
   await page.press("Next call")
   await page.clickFloor(56, 7)
@@ -37,8 +42,7 @@ await withPages(async newPage => {
   const before = await saved()
   await page.press("Start again")
   for (const label of ["Clear the floor", "Next call", "Take it back", "Add a cubicle"]) {
-    await page.run(`document.querySelectorAll(".toast button").forEach(it => it.click())`)
-    await page.until(`!document.querySelector(".toast")`)
+    await dismissMessages()
     await page.press(label)
     assert.deepEqual(await page.texts(".toast span"), [refusal])
   }
@@ -56,13 +60,47 @@ await withPages(async newPage => {
   console.log("a window that's put to sleep as it waits gives up its turn, and says so")
   other = await open()
   await stall(page)
-  await other.run(click("Next call"))
+  await other.run(click("Next call") + "new Promise(done => setTimeout(done, 100))")
   await other.send("Page.setWebLifecycleState", { state: "frozen" })
   await page.run("letGo()")
   await page.press("Next call")
   assert.equal(await calls(), 5)
   await other.send("Page.setWebLifecycleState", { state: "active" })
   assert.deepEqual(await other.texts(".toast span"), [refusal])
+
+  console.log("one that falls asleep with its lock on the way costs this one a press")
+  other = await open()
+  await other.run(`new Promise(given => {
+    const { request } = LockManager.prototype
+    const wake = new Promise(done => (window.deliver = done))
+    LockManager.prototype.request = function (name, options, use) {
+      return request.call(this, name, options, lock => (given(), wake.then(() => use(lock))))
+    }
+    ${click("Next call")}
+  })`)
+  await other.send("Page.setWebLifecycleState", { state: "frozen" })
+  await dismissMessages()
+  for (const expected of [5, 6]) {
+    await page.press("Next call")
+    assert.equal(await calls(), expected)
+    if (expected === 5) assert.deepEqual(await page.texts(".toast span"), [refusal])
+  }
+
+  const afterSix = await saved()
+  await other.send("Page.setWebLifecycleState", { state: "active" })
+  await other.run("deliver(), settle()")
+  assert.deepEqual(await other.texts(".toast span"), [refusal])
+  assert.equal(await other.run(`localStorage.getItem("office")`), afterSix)
+
+  console.log("and one that's only hidden then lets the lock go")
+  other = await open()
+  await other.run(click("Next call") + `
+    Object.defineProperties(document, { visibilityState: { value: "hidden" }, hidden: { value: true } })
+    document.dispatchEvent(new Event("visibilitychange", { bubbles: true }))
+    settle()`)
+  assert.deepEqual(await other.texts(".toast span"), [refusal])
+  await page.press("Next call")
+  assert.equal(await calls(), 7)
 
   console.log("one that's put to sleep or closed just after its turn keeps its change")
   for (const leave of [["Page.setWebLifecycleState", { state: "frozen" }], ["Page.close"]]) {

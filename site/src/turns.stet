@@ -6,10 +6,10 @@
 // that's behind asks for a lock that has been used, and is kept out until it catches up.
 import browser
 import page
-import storage
 import tab
 
 const token_key = "turn"
+const abandoned_key = "abandoned turn"
 
 // How long a change waits for other windows, and how long a used lock keeps out those that lag.
 const patience = 2s
@@ -21,7 +21,6 @@ var tickets = List<Text>()
 // The turn that the oldest has asked for. It's missed if another window had it first.
 type Turn = awaited | given | missed | used
 var turn = Turn.used
-live _news = storage.watch(token_key, on.outside_change: if @turn is :awaited { @turn = :missed })
 
 // Runs `change` once this window has all that the others have saved, and none of them can save.
 // Returns false, without running it, if that takes too long or the window is hidden meanwhile.
@@ -38,15 +37,8 @@ pub fn in_turn(change: fn()) -> Bool {
   await race(
     () => {
       await until @tickets.first() == ticket
-      while not await try_turn(change) {}
-      true
+      await keep_trying(change)
     },
-    () => {
-      await until @tickets.first() == ticket
-      await sleep(patience)
-      false
-    },
-    // A hidden window can be put to sleep, and would then sit on its lock.
     () => {
       await until tab.visible
       await until not tab.visible
@@ -55,14 +47,31 @@ pub fn in_turn(change: fn()) -> Bool {
   )
 }
 
+fn keep_trying(change: fn()) -> Bool {
+  start = Clock.monotonic()
+  while not await try_turn(change) {
+    if Clock.monotonic() - start > patience {
+      pass_over_abandoned_turn()
+      return false
+    }
+
+    await sleep(10ms)
+  }
+
+  true
+}
+
 fn token() -> Text { Storage.get(:local, token_key) else "" }
 
-// Returns false if this window turns out to have been behind.
 fn try_turn(change: fn()) -> Bool {
   last = token()
   @turn = :awaited
   hold_lock(last)
-  on_exit(() => if @turn is not :used { hold_lock.stop_for(last) })
+  on_exit(() => {
+    if @turn is :awaited { _ = Storage.set(:local, abandoned_key, last) }
+    if @turn is not :used { hold_lock.stop_for(last) }
+  })
+
   await until @turn is not :awaited
   if @turn is :missed or token() != last { return false }
 
@@ -73,14 +82,20 @@ fn try_turn(change: fn()) -> Bool {
   true
 }
 
+// A window that's hidden as it asks can be put to sleep with the lock, so it says that it won't use
+// it. Any that pass over that turn have to agree on the next, so this token isn't random.
+fn pass_over_abandoned_turn() {
+  if Storage.get(:local, abandoned_key) == token() {
+    _ = Storage.set(:local, token_key, token() + "+")
+  }
+}
+
 action hold_lock(last: Text) {
   restart if running for last
 
-  request = AbortController()
-  on_exit(() => request.abort())
-  _ = await navigator.locks.request("turn after {last}", LockOptions(signal: request.signal), _ => {
-    @turn = :given
-    await sleep(longest_lag)
+  _ = await navigator.locks.request("turn after {last}", LockOptions(if_available: true), lock => {
+    @turn = if lock is none { :missed } else { :given }
+    if lock is not none { await sleep(longest_lag) }
   }) catch _ {
     // A browser that blocks storage refuses locks too, and then there's no save to share.
     @turn = :given

@@ -138,17 +138,21 @@
     if (pen.getLineDash().length > 0) dashedRings.get(pen.canvas).push([x, y])
   })
 
-  // A change waits for its turn, and is made in the task that gives it a lock.
-  const asking = new Set()
+  // A change is made in the task that gives it a lock. If it's denied one, or that turn is over,
+  // it sets a timer to ask again, unless it has given up.
+  let asking = 0
   const { request } = LockManager.prototype
   LockManager.prototype.request = function (name, options, use) {
-    const done = () => asking.delete(options)
-    asking.add(options)
-    return request.call(this, name, options, lock => (done(), use(lock))).finally(done)
+    asking++
+    return request.call(this, name, options, lock => {
+      if (lock && name === `turn after ${localStorage.getItem("turn") ?? ""}`) asking--
+      else setTimeout(() => asking--, 100)
+      return use(lock)
+    })
   }
   window.settle = async () => {
     do await new Promise(resolve => setTimeout(resolve))
-    while (asking.size > 0)
+    while (asking > 0)
   }
 
   // Frames come only when the test asks, so a slow machine sees the same pictures as a fast one.
