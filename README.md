@@ -34,7 +34,7 @@ They share one office, and both say when a station opens. Pausing or recalling a
 
 **They take turns to change it,** so two changes that come together both count, as if made one after the other. Two presses of *Next call* make two calls, but two windows that play to the same morning pass only one day. The page shows and announces a change once it has been made.
 
-**A press waits up to two seconds for other windows,** once its own window's earlier changes are over. After that, or if you hide its window while it's waiting, it's refused with "The office was busy, so that wasn't done. Try again." A window that's playing doesn't refuse, and its clock stands until it gets a turn. Closing or hiding a window frees its turn, though if the browser puts it to sleep at the very moment that it asks for one, the other's next press is refused, and the one after that works. One that hangs in the middle of a change holds the others up until it recovers or is closed.
+**A press waits up to two seconds for other windows,** once its own window's earlier changes are over. After that, or if you hide its window while it's waiting, it's refused with "The office was busy, so that wasn't done. Try again." A call or a morning that comes by playing isn't refused, and the clock stands until it gets a turn. Closing or hiding a window frees its turn, though if the browser puts it to sleep at the very moment that it asks for one, the other's next press is refused, and the one after that works. One that hangs in the middle of a change holds the others up until it recovers or is closed.
 
 A change can still be lost to another window in these cases:
 
