@@ -1,5 +1,5 @@
 import test_tabs { TestColor, becomes_true, css, open_blank_tab, wait }
-import ./helpers { color_of, map, open_after_calls, open_office, red }
+import ./helpers { color_of, make_calls, map, open_office, open_paused, red }
 
 with test_tabs
 
@@ -18,17 +18,16 @@ test "a day goes from morning to the night service, and then more cubicles come"
 }
 
 test "the cord is drawn straight at first, and then round the cubicle that lands on it" {
-  tab = open_after_calls(0)
+  tab = open_paused()
   expect color_of(tab, 0, 33.0, 11.0) == red and color_of(tab, 0, 31.0, 12.0) != red
-  tab.click("Next call")
-  tab.click("Next call")
+  make_calls(tab, 2)
   wait(3s)
   expect color_of(tab, 1, 33.0, 11.0) != red and color_of(tab, 1, 31.0, 12.0) == red
   expect color_of(tab, 1, 50.0, 3.0) == red
 }
 
 test "Pause stops the day, and the express takes two seconds over one" {
-  tab = open_after_calls(0)
+  tab = open_paused()
   expect tab.is_visible("Morning deliveries")
   tab.click("Express")
   tab.click("Play")
@@ -45,10 +44,10 @@ test "it waits to be played for someone who has asked for less motion" {
 
 test "the tree in the window turns with the seasons" {
   set_time_limit(120s)
-  tab = open_after_calls(1)
+  tab = open_paused(calls: 1)
   october = color_of(tab, 0, 35.4, -8.6)
   expect october.r > october.g and october.g > october.b
-  for _ in 0..5 { tab.click("Next call") }
+  make_calls(tab, 5)
   wait(3s)
   june = color_of(tab, 5, 35.4, -8.6)
   expect june.g > june.r + 40 and june.g > june.b + 40
@@ -57,7 +56,7 @@ test "the tree in the window turns with the seasons" {
 test "Anita's line goes to the fax, until she reroutes it by the window to Martin's desk" {
   set_time_limit(120s)
   purple = TestColor { r: 155, g: 58, b: 150, a: 255 }
-  tab = open_after_calls(8)
+  tab = open_paused(calls: 8)
   expect color_of(tab, 7, 32.0, 20.0) == purple and color_of(tab, 7, 35.0, 5.0) != purple
   tab.click("Next call")
   wait(3s)
@@ -65,7 +64,7 @@ test "Anita's line goes to the fax, until she reroutes it by the window to Marti
 }
 
 test "the map is saved as a large picture" {
-  tab = open_after_calls(2)
+  tab = open_paused(calls: 2)
   tab.click("Save the map")
   expect becomes_true(20s, () => tab.downloads().size == 1)
   png = tab.downloads()[0].body
@@ -73,7 +72,6 @@ test "the map is saved as a large picture" {
 }
 
 test "it fits a phone" {
-  tab = open_after_calls(2)
-  tab.resize(340, 700)
+  tab = open_paused(calls: 2, size: (340, 700))
   expect not tab.overflows_horizontally(css("html, .controls, .panel"))
 }

@@ -1,6 +1,8 @@
 import json
 import test_tabs { BoundingBox, BrowserTab, TestColor, css, wait }
-import ./helpers { click_floor, map, open_after_calls, open_at_size, open_saved, pixel_of, red }
+import ./helpers {
+  click_floor, desktop, make_calls, map, open_paused, open_saved, phone, pixel_of, red,
+}
 import ./rules/office { office_on }
 
 with test_tabs
@@ -20,12 +22,9 @@ fn expect_name_in_sight(tab: BrowserTab, day: Int, x: F64, y: F64) {
 
 test "the ends of the colleagues' lines are in sight, with their names" {
   set_time_limit(120s)
-  (width, height) = each((1440, 900), (390, 800))
-  tab = open_after_calls(3)
-  tab.resize(width, height)
-  wait(1s)
+  tab = open_paused(calls: 3, size: each(desktop, phone))
   expect_name_in_sight(tab, 2, 78.0, 22.1)  // Kettle
-  for _ in 3..12 { tab.click("Next call") }
+  make_calls(tab, 9)
   wait(3s)
 
   // These are Kettle, Copier, Post Room and Stationery.
@@ -44,9 +43,7 @@ test "on a phone, the zoom buttons don't hide Was I Like This" {
 
 test "on a phone, Show all leaves the close-up of a station, and the next one gets its own" {
   set_time_limit(120s)
-  tab = open_after_calls(8)
-  tab.resize(390, 800)
-  wait(1s)
+  tab = open_paused(calls: 8, size: phone)
   cord = pixel_of(tab, 7, 50.0, 4.0)
   for (button, shows_all) in [
     ("Previous station", false), ("Show all", true), ("Previous station", false),
@@ -73,7 +70,7 @@ fn touch_in_list(tab: BrowserTab, name: Str) {
 
 test "on a phone, touching the recalled station after Show all closes in on it again" {
   set_time_limit(120s)
-  tab = open_at_size(20, 390, 800)
+  tab = open_paused(calls: 20, size: phone)
   touch_in_list(tab, "Mind the Ice")
   first_time = glimpse(tab)
   tab.click("Show all")
@@ -86,9 +83,9 @@ test "on a phone, touching the recalled station after Show all closes in on it a
 test "wherever the view has got to, touching a station moves it the same, recalled or not" {
   set_time_limit(240s)
   away: List<Text> = ["+", "+", "+", "right", "right", "right", "right", "right", "right"]
-  (width, height, keys, is_on_map) =
-    each((390, 800, List<Text>(), true), (390, 800, away, false), (1440, 900, away, false))
-  tab = open_at_size(9, width, height)
+  (screen, keys, is_on_map) =
+    each((phone, List<Text>(), true), (phone, away, false), (desktop, away, false))
+  tab = open_paused(calls: 9, size: screen)
   var outcomes = List<(List<TestColor>, BoundingBox)>()
   for recalled in ["Did You Eat", "Mind the Ice"] {
     touch_in_list(tab, recalled)

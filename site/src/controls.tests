@@ -1,12 +1,11 @@
 import json
 import test_tabs { BrowserTab, css, wait }
 import ./helpers {
-  build_at, color_of, cubicle_count, map, messages, open_at_size, open_saved, pixel_of,
-  saved_office,
+  build_at, color_of, cubicle_count, desktop, make_calls, map, messages, open_paused, phone,
+  pixel_of, saved_office,
 }
-import ./rules/calendar { last_day }
 import ./rules/grid { Point }
-import ./rules/office { office_on }
+import ./rules/office { office_after_calls, office_on }
 
 with test_tabs
 
@@ -22,7 +21,7 @@ fn date_and_call(tab: BrowserTab) -> List<Text> {
 
 test "a press takes back a cubicle, and its floor can be built on again" {
   set_time_limit(120s)
-  tab = open_at_size(1, 1440, 900)
+  tab = open_paused(calls: 1, size: desktop)
   expect cubicle_count(tab) == 1 and tab.is_disabled(button)
   build_at(tab, [(56, 7)])
   expect cubicle_count(tab) == 2
@@ -36,7 +35,7 @@ test "a press takes back a cubicle, and its floor can be built on again" {
 
 test "two presses take back a double click, latest first" {
   set_time_limit(120s)
-  tab = open_at_size(21, 1440, 900)
+  tab = open_paused(calls: 21, size: desktop)
   was = saved_office(tab)
   build_at(tab, [(66, 17), (66, 17)])
   expect centers(tab)[46..] == [(66, 17), (62, 17)]
@@ -48,7 +47,7 @@ test "two presses take back a double click, latest first" {
 
 test "a click that built nothing doesn't count" {
   set_time_limit(120s)
-  tab = open_at_size(21, 1440, 900)
+  tab = open_paused(calls: 21, size: desktop)
   was = saved_office(tab)
   build_at(tab, [(66, 17), (11, 9)])
   expect messages(tab) == ["There's no room. People have to be able to get past."]
@@ -58,9 +57,9 @@ test "a click that built nothing doesn't count" {
 
 test "days later, a press ends a recollection and leaves the day and the other cubicles alone" {
   set_time_limit(120s)
-  tab = open_at_size(3, 1440, 900)
+  tab = open_paused(calls: 3, size: desktop)
   build_at(tab, [(56, 7)])
-  for _ in 0..5 { tab.click("Next call") }
+  make_calls(tab, 5)
   others = centers(tab).filter(center => center != (56, 7))
   expect cubicle_count(tab) == 19
   tab.click(css("li button", showing: "Mind the Ice"))
@@ -73,7 +72,7 @@ test "days later, a press ends a recollection and leaves the day and the other c
 
 test "a reload keeps what was taken back away, and forgets the rest" {
   set_time_limit(120s)
-  tab = open_at_size(1, 1440, 900)
+  tab = open_paused(calls: 1, size: desktop)
   build_at(tab, [(56, 7), (52, 14)])
   tab.click(button)
   expect not tab.is_disabled(button)
@@ -83,7 +82,7 @@ test "a reload keeps what was taken back away, and forgets the rest" {
 
 test "a station stays, the page says why, and the next press takes the cubicle before it" {
   set_time_limit(120s)
-  tab = open_at_size(1, 1440, 900)
+  tab = open_paused(calls: 1, size: desktop)
   build_at(tab, [(56, 7), (36, 11)])
   was = saved_office(tab)
   tab.click(css("li button", showing: "Get the Small One"))
@@ -101,9 +100,9 @@ test "a station stays, the page says why, and the next press takes the cubicle b
 
 test "with only a station to take back, it says why once, and is then disabled" {
   set_time_limit(120s)
-  tab = open_at_size(1, 1440, 900)
+  tab = open_paused(calls: 1, size: desktop)
   build_at(tab, [(36, 11)])
-  for _ in 0..2 { tab.click("Next call") }
+  make_calls(tab, 2)
   was = saved_office(tab)
   expect messages(tab)[0] == "Now open: Get the Small One"
   tab.click(button)
@@ -114,7 +113,7 @@ test "with only a station to take back, it says why once, and is then disabled" 
 
 test "it knows what Add a cubicle built, and takes back all but the stations" {
   set_time_limit(240s)
-  tab = open_at_size(1, 1440, 900)
+  tab = open_paused(calls: 1, size: desktop)
   for _ in 0..8 { tab.click("Add a cubicle") }
   built = saved_office(tab).present()
   stations = built.filter(it => it.station is not none)
@@ -125,7 +124,7 @@ test "it knows what Add a cubicle built, and takes back all but the stations" {
 
 test "the keyboard takes back what Enter built, and a key that's held is one press" {
   set_time_limit(120s)
-  tab = open_at_size(1, 1440, 900)
+  tab = open_paused(calls: 1, size: desktop)
   build_at(tab, [(56, 7), (52, 14)])
   for _ in 0..12 { tab.press_in(map(), "down") }
   for _ in 0..2 { tab.press("enter") }
@@ -143,7 +142,7 @@ test "the keyboard takes back what Enter built, and a key that's held is one pre
 
 test "it works when the browser can't save" {
   set_time_limit(120s)
-  tab = open_at_size(1, 1440, 900)
+  tab = open_paused(calls: 1, size: desktop)
   tab.set_storage_full(true)
   build_at(tab, [(56, 7)])
   expect cubicle_count(tab) == 2
@@ -157,7 +156,7 @@ fn bar_buttons(onward: Str) -> List<Text> {
 
 test "on a phone every control is in sight and clear of the others, and a tap is taken back" {
   set_time_limit(120s)
-  tab = open_at_size(21, 390, 800)
+  tab = open_paused(calls: 21, size: phone)
   pixel = pixel_of(tab, 20, 66.0, 17.0)
   tab.finger_down(map(), pixel.x, pixel.y)
   tab.finger_up()
@@ -184,10 +183,7 @@ test "on a phone every control is in sight and clear of the others, and a tap is
 
 test "the buttons stay on one row, and this one has its words only where there's room" {
   set_time_limit(120s)
-  var office = office_on(last_day)
-  office.ring()
-  tab = open_saved(json.encode(office))
-  tab.click("Pause")
+  tab = open_paused(saved: json.encode(office_after_calls(40)))
   for (width, height) in [(340, 700), (360, 740), (667, 375), (1280, 800), (1321, 800)] {
     tab.resize(width, height)
     boxes = bar_buttons("Read down the line").map(label => tab.bounding_box(label))
@@ -197,7 +193,7 @@ test "the buttons stay on one row, and this one has its words only where there's
 }
 
 fn open_two_windows() -> (BrowserTab, BrowserTab) {
-  (open_at_size(1, 1440, 900), open_at_size(0, 1440, 900))
+  (open_paused(calls: 1, size: desktop), open_paused(size: desktop))
 }
 
 fn start_again(tab: BrowserTab) {
@@ -233,7 +229,7 @@ test "a cubicle that's built in the same place after Start again is only its own
 
 test "if another window's save has lost the latest cubicle, a press says so and takes no other" {
   set_time_limit(120s)
-  tab = open_at_size(1, 1440, 900)
+  tab = open_paused(calls: 1, size: desktop)
   build_at(tab, [(56, 7)])
   earlier = saved_office(tab)
   build_at(tab, [(52, 14)])
@@ -252,7 +248,7 @@ fn saved_with_cubicle(x: Int, y: Int) -> Text {
 
 test "a window that slept through Start again takes nothing from the new office" {
   set_time_limit(120s)
-  tab = open_at_size(1, 1440, 900)
+  tab = open_paused(calls: 1, size: desktop)
   build_at(tab, [(56, 7)])
   tab.store(:local, "office", saved_with_cubicle(56, 7), is_heard: false)
   tab.click(button)
@@ -262,13 +258,10 @@ test "a window that slept through Start again takes nothing from the new office"
 
 test "the map is redrawn if another window swaps one cubicle for another while this one is hidden" {
   set_time_limit(120s)
-  tab = open_saved(saved_with_cubicle(56, 7))
-  tab.click("Pause")
+  tab = open_paused(saved: saved_with_cubicle(56, 7), size: desktop)
 
   // At this pace, a change's whole animation fits into one slow frame.
   tab.click("Express")
-  tab.resize(1440, 900)
-  wait(2s)
   (cubicle, carpet) = (color_of(tab, 0, 56.0, 7.0), color_of(tab, 0, 62.0, 7.0))
   tab.hide()
   tab.store(:local, "office", saved_with_cubicle(62, 7))
@@ -280,10 +273,7 @@ test "the map is redrawn if another window swaps one cubicle for another while t
 
 test "and so is the preview" {
   set_time_limit(120s)
-  tab = open_saved(saved_with_cubicle(56, 7))
-  tab.click("Pause")
-  tab.resize(1440, 900)
-  wait(2s)
+  tab = open_paused(saved: saved_with_cubicle(56, 7), size: desktop)
   carpet = color_of(tab, 0, 60.0, 7.0)
 
   // The place is taken, so the preview is beside it.

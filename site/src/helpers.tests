@@ -8,13 +8,17 @@ import ./rules/routes { routes_among }
 
 pub fn map() -> Text { css("canvas") }
 
-// A few frames a second are enough, and keep the tests quick.
-pub fn open_office() -> BrowserTab {
-  tab = open_tab("/")
+pub const desktop = (1440, 900)
+pub const phone = (390, 800)
+
+// Opens the page, playing. A few frames a second are enough, and keep the tests quick.
+pub fn open_office(browser: Str = "tab") -> BrowserTab {
+  tab = open_tab("/", browser: browser)
   tab.set_frame_rate(5)
   tab
 }
 
+// Opens the page, playing, in a browser that has this text as its saved office.
 pub fn open_saved(saved: Str) -> BrowserTab {
   tab = open_blank_tab()
   tab.store(:local, "office", saved)
@@ -23,21 +27,28 @@ pub fn open_saved(saved: Str) -> BrowserTab {
   tab
 }
 
-// Opens the page, paused, once it has had this many calls and the view has settled.
-pub fn open_after_calls(calls: Int) -> BrowserTab {
-  tab = open_office()
+// Opens the page, pauses it, makes this many calls, and lets the view settle. Without a `size`, the
+// window is 1280 by 800.
+pub fn open_paused(
+  saved: Str? = none,
+  calls: Int = 0,
+  size: (Int, Int)? = none,
+  browser: Str = "tab",
+) -> BrowserTab {
+  tab = if saved is some(text) { open_saved(text) } else { open_office(browser: browser) }
   tab.click("Pause")
-  for _ in 0..calls { tab.click("Next call") }
+  make_calls(tab, calls)
   wait(3s)
+  if size is some((width, height)) {
+    tab.resize(width, height)
+    wait(1s)
+  }
+
   tab
 }
 
-// The same, in a window of this size.
-pub fn open_at_size(calls: Int, width: Int, height: Int) -> BrowserTab {
-  tab = open_after_calls(calls)
-  tab.resize(width, height)
-  wait(1s)
-  tab
+pub fn make_calls(tab: BrowserTab, calls: Int) {
+  for _ in 0..calls { tab.click("Next call") }
 }
 
 // The view that the page chooses for an office.

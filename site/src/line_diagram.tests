@@ -2,29 +2,19 @@
 import json
 import test_tabs { BrowserTab, becomes_true, css, wait }
 import time
-import ./helpers { build_at, messages, open_office, open_saved, saved_office }
-import ./rules/stretch { build, office_after_calls }
+import ./helpers {
+  build_at, desktop, make_calls, messages, open_office, open_paused, open_saved, saved_office,
+}
+import ./rules/office { office_after_calls }
+import ./rules/stretch { build }
+import ./samples { snagged_office }
 
 with test_tabs
-
-// Opens the page, paused, in a desktop's window.
-fn open_paused(saved: Str) -> BrowserTab {
-  tab = open_saved(saved)
-  tab.click("Pause")
-  tab.resize(1440, 900)
-  tab
-}
-
-fn after_calls(calls: Int) -> BrowserTab { open_paused(json.encode(office_after_calls(calls))) }
 
 // Clicks on a place, and returns the latest message.
 fn click_at(tab: BrowserTab, x: Int, y: Int) -> Text? {
   build_at(tab, [(x, y)])
   messages(tab).first()
-}
-
-fn make_calls(tab: BrowserTab, calls: Int) {
-  for _ in 0..calls { tab.click("Next call") }
 }
 
 fn rows(tab: BrowserTab) -> List<Text> { tab.texts(css(".diagram :is(.name, small, .to-come)")) }
@@ -54,7 +44,7 @@ const small_one: List<Text> = [
 
 test "a station that's ahead of the story shows only its name and month, until it opens" {
   set_time_limit(120s)
-  tab = after_calls(1)
+  tab = open_paused(saved: json.encode(office_after_calls(1)), size: desktop)
   expect click_at(tab, 36, 11) == "New station: Get the Small One, opens January 1995"
   expect rows(tab)
     == ["Hello, It's Me", "Oct 1994", "39 calls to come", "Get the Small One", "Opens Jan 1995"]
@@ -86,7 +76,7 @@ test "a station that's ahead of the story shows only its name and month, until i
 
 test "one that's beyond the last call waits for it, and is more of it" {
   set_time_limit(240s)
-  tab = after_calls(1)
+  tab = open_paused(saved: json.encode(office_after_calls(1)), size: desktop)
   expect click_at(tab, 48, 7) == "New station: What Lunchtime's For, opens December 1999"
   var office = saved_office(tab)
   for _ in 0..39 { office.next_morning() }
@@ -102,7 +92,7 @@ test "one that's beyond the last call waits for it, and is more of it" {
 
 test "three on one stretch are listed in line order, and open together" {
   set_time_limit(240s)
-  tab = after_calls(21)
+  tab = open_paused(saved: json.encode(office_after_calls(21)), size: desktop)
   expect click_at(tab, 50, 28) == "New station: Years of Jam, opens October 1998"
   expect click_at(tab, 49, 35) == "New station: Hang On, I'm Snagged, opens October 1998"
   expect click_at(tab, 47, 26) == "New station: Is That the Kettle, opens October 1998"
@@ -122,7 +112,7 @@ test "three on one stretch are listed in line order, and open together" {
 
 test "one that's after Mum's death keeps it to itself, and he isn't talking to her" {
   set_time_limit(240s)
-  tab = after_calls(33)
+  tab = open_paused(saved: json.encode(office_after_calls(33)), size: desktop)
   expect click_at(tab, 84, 24) == "New station: By the Word, opens April 1999"
   make_calls(tab, 1)
   expect card_of(tab, "By the Word")[1] == "Opens April 1999"
@@ -136,7 +126,7 @@ test "one that's after Mum's death keeps it to itself, and he isn't talking to h
 
 test "after the last call they're open at once, and the whole line reads forward" {
   set_time_limit(240s)
-  tab = after_calls(40)
+  tab = open_paused(saved: json.encode(office_after_calls(40)), size: desktop)
   for (x, y, name, date) in [
     (47, 44, "You Beat the Postcard", "Friday 22 August 1997 · Sunny"),
     (44, 47, "Hang On, I'm Snagged", "Tuesday 12 August 1997 · Cloudy"),
@@ -162,11 +152,9 @@ test "after the last call they're open at once, and the whole line reads forward
   expect dates.size == 44 and dates == dates.sorted()
 }
 
-const snagged_office: [u8] = embed "samples/snagged_office.json"
-
 test "a station from before they joined the story stays open, and isn't a neighbour" {
   set_time_limit(120s)
-  tab = open_paused(snagged_office.utf8_lossy())
+  tab = open_paused(saved: snagged_office, size: desktop)
   expect click_at(tab, 44, 10) == "New station: Get the Small One, opens January 1995"
   expect tab.texts(css(".unopened #stop-44-12 .name")) == ["Get the Small One"]
   for _ in 0..2 {
@@ -212,7 +200,7 @@ test "each of two tabs says so once, and one that was waiting at the station sho
 }
 
 test "Start again doesn't open the stations that it clears" {
-  tab = open_paused(opening_morning())
+  tab = open_paused(saved: opening_morning(), size: desktop)
   tab.click("Start again")
   tab.click("Clear the floor")
   expect names(tab) == [] and messages(tab) == []

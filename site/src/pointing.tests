@@ -1,7 +1,7 @@
 import json
-import test_tabs { BrowserTab, TestColor, css, open_tab, wait }
+import test_tabs { BrowserTab, TestColor, css, wait }
 import ./helpers {
-  click_floor, color_of, cubicle_count, map, messages, open_after_calls, open_at_size, open_saved,
+  click_floor, color_of, cubicle_count, desktop, map, messages, open_paused, open_saved, phone,
   pixel_of, red, saved_office, view_of,
 }
 import ./paint/framing
@@ -9,11 +9,12 @@ import ./paint/vector { at }
 import ./rules/calendar { last_day }
 import ./rules/office { office_on }
 import ./rules/staff { colleagues }
+import ./samples { busy_office }
 
 with test_tabs
 
 test "a station is recalled by its platform, its cubicle or its name" {
-  tab = open_after_calls(4)
+  tab = open_paused(calls: 4)
   for (x, y, name) in [
     (40.0, 17.0, "Mind the Ice"), (34.0, 11.0, "Did You Eat"), (25.0, 13.0, "Hello, It's Me"),
   ] {
@@ -24,21 +25,17 @@ test "a station is recalled by its platform, its cubicle or its name" {
 
 test "a click on the edge of a station's ring recalls it, and builds nothing" {
   set_time_limit(120s)
-  tab = open_after_calls(1)
-  tab.resize(1440, 900)
-  wait(1s)
+  tab = open_paused(calls: 1, size: desktop)
   click_floor(tab, 0, 26.4, 11.0)
   expect cubicle_count(tab) == 1 and tab.is_visible("Back to today")
 }
 
-const busy_office: [u8] = embed "samples/busy_office.json"
-
 test "on a phone, touching a name recalls its call, even if another's platform is near" {
   set_time_limit(120s)
-  tab = open_saved(busy_office.utf8_lossy())
+  tab = open_saved(busy_office)
   tab.resize(390, 800)
   wait(1s)
-  view = view_of(tab, json.decode<Office>(busy_office.utf8_lossy()))
+  view = view_of(tab, json.decode<Office>(busy_office))
   pixel = framing.on_canvas(view, at(40.0, 50.0))
   tab.finger_down(map(), pixel.x, pixel.y)
   tab.finger_up()
@@ -47,7 +44,7 @@ test "on a phone, touching a name recalls its call, even if another's platform i
 
 test "every part of a station's ring, cubicle and name is that station's, at any zoom" {
   set_time_limit(120s)
-  office = json.decode<Office>(busy_office.utf8_lossy())
+  office = json.decode<Office>(busy_office)
   stations = office.stations()
   scale = each(3.0, 4.0, 11.0, 23.0, 48.0)
   for cubicle in stations {
@@ -72,7 +69,7 @@ fn colors_round(tab: BrowserTab, day: Int, x: F64, y: F64) -> List<TestColor> {
 
 test "the terminus and its sign preview nothing and build nothing" {
   set_time_limit(120s)
-  tab = open_at_size(1, 1440, 900)
+  tab = open_paused(calls: 1, size: desktop)
   x = each(50.0, 58.0)
   carpet = colors_round(tab, 0, x, 5.0)
   pixel = pixel_of(tab, 0, x, 1.0)
@@ -97,14 +94,14 @@ test "nor does a colleague's stop or its name, an interchange, or a disused stop
     (9, 27.0, 5.0, 20),   // Pass It On
     (9, 29.0, 17.0, 20),  // Fax
   )
-  tab = open_at_size(calls, 1440, 900)
+  tab = open_paused(calls: calls, size: desktop)
   click_floor(tab, calls - 1, x, y)
   expect messages(tab) == [] and cubicle_count(tab) == cubicles
 }
 
 test "on a phone, nor does a finger that's just beside a stop" {
   set_time_limit(120s)
-  tab = open_at_size(3, 390, 800)
+  tab = open_paused(calls: 3, size: phone)
   kettle = pixel_of(tab, 2, 78.0, 21.0)
   tab.finger_down(map(), kettle.x - 8.0, kettle.y)
   tab.finger_up()
@@ -113,7 +110,7 @@ test "on a phone, nor does a finger that's just beside a stop" {
 
 test "nor does Enter on the terminus" {
   set_time_limit(120s)
-  tab = open_at_size(1, 1440, 900)
+  tab = open_paused(calls: 1, size: desktop)
 
   // The terminus is dragged to the middle, six steps to its left.
   (from, to) = (pixel_of(tab, 0, 50.0, 1.0), pixel_of(tab, 0, 44.0, 1.0))
@@ -167,7 +164,7 @@ test "a touch that's within reach of both a station and a stop recalls the stati
 
 test "a click on a stop ends a recollection" {
   set_time_limit(120s)
-  tab = open_at_size(3, 1440, 900)
+  tab = open_paused(calls: 3, size: desktop)
   tab.click(css("li button", showing: "Did You Eat"))
   expect tab.is_visible("Back to today")
   click_floor(tab, 2, 78.0, 21.0)
@@ -175,7 +172,7 @@ test "a click on a stop ends a recollection" {
 }
 
 test "a click on the cord builds a cubicle there, which becomes a station" {
-  tab = open_after_calls(1)
+  tab = open_paused(calls: 1)
   expect color_of(tab, 0, 42.0, 11.0) == red
   click_floor(tab, 0, 42.0, 11.0)
   expect tab.is_visible("New station: What Lunchtime's For, opens December 1999")
@@ -186,21 +183,21 @@ test "a click on the cord builds a cubicle there, which becomes a station" {
 }
 
 test "a click on open carpet builds a cubicle that isn't a station, and one on the wall does nothing" {
-  tab = open_after_calls(1)
+  tab = open_paused(calls: 1)
   click_floor(tab, 0, 60.0, 7.0)
   click_floor(tab, 0, 45.0, -8.0)
   expect cubicle_count(tab) == 2 and tab.count(css("li .name")) == 1
 }
 
 test "nothing can be built in front of the window, and the page says why" {
-  tab = open_after_calls(1)
+  tab = open_paused(calls: 1)
   click_floor(tab, 0, 36.0, 0.0)
   expect cubicle_count(tab) == 1
   expect tab.is_visible("There's no room. People have to be able to get past.")
 }
 
 test "the click that ends a recollection builds nothing" {
-  tab = open_after_calls(1)
+  tab = open_paused(calls: 1)
   click_floor(tab, 0, 27.0, 11.0)
   expect tab.is_visible("Back to today")
   click_floor(tab, 0, 60.0, 7.0)
@@ -208,7 +205,7 @@ test "the click that ends a recollection builds nothing" {
 }
 
 test "resting the mouse shows where a cubicle would go, without building it" {
-  tab = open_after_calls(1)
+  tab = open_paused(calls: 1)
   carpet = color_of(tab, 0, 60.0, 7.8)
   pixel = pixel_of(tab, 0, 60.0, 7.0)
   tab.point_at(map(), pixel.x, pixel.y)
@@ -221,7 +218,7 @@ test "resting the mouse shows where a cubicle would go, without building it" {
 
 test "the cubicle that's shown stays under a resting mouse when the view widens" {
   set_time_limit(120s)
-  tab = open_after_calls(2)
+  tab = open_paused(calls: 2)
   pixel = pixel_of(tab, 2, 60.0, 7.0)
   tab.point_at(map(), pixel.x, pixel.y)
   tab.press_in("Next call", "enter")
@@ -243,7 +240,7 @@ test "whatever changes under a resting mouse, a click does what the cursor says"
     (1, map()[..], "left"),
     (1, "Fast", "enter"),
   )
-  tab = open_after_calls(calls)
+  tab = open_paused(calls: calls)
   pixel = pixel_of(tab, max(calls - 1, 0), 27.0, 9.0)
   tab.point_at(map(), pixel.x, pixel.y)
   tab.press_in(control, key)
@@ -255,7 +252,7 @@ test "whatever changes under a resting mouse, a click does what the cursor says"
 }
 
 test "a drag moves the map, and builds nothing" {
-  tab = open_after_calls(1)
+  tab = open_paused(calls: 1)
   (from, to) = (pixel_of(tab, 0, 60.0, 7.0), pixel_of(tab, 0, 60.0, 12.0))
   tab.point_at(map(), from.x, from.y)
   tab.pointer_down()
@@ -266,7 +263,7 @@ test "a drag moves the map, and builds nothing" {
 }
 
 test "a right click and an interrupted touch build nothing" {
-  tab = open_after_calls(1)
+  tab = open_paused(calls: 1)
   pixel = pixel_of(tab, 0, 60.0, 7.0)
   tab.point_at(map(), pixel.x, pixel.y)
   tab.right_click(map())
@@ -279,13 +276,13 @@ test "a right click and an interrupted touch build nothing" {
 }
 
 test "a cubicle can be added from the keyboard" {
-  tab = open_after_calls(1)
+  tab = open_paused(calls: 1)
   for _ in 0..3 { tab.press_in("Add a cubicle", "enter") }
   expect cubicle_count(tab) == 4
 }
 
 test "Enter on the map shows where a cubicle would go, and then builds it" {
-  tab = open_after_calls(1)
+  tab = open_paused(calls: 1)
   tab.press_in(map(), "enter")
   expect cubicle_count(tab) == 1
 
@@ -315,10 +312,7 @@ test "wherever the keys have moved the map, Enter does what a click on its middl
 
   var outcomes = List<(Text?, Bool)>()
   for browser in ["mouse", "keyboard"] {
-    tab = open_tab("/", browser: browser)
-    tab.set_frame_rate(5)
-    for button in ["Pause", "Next call"] { tab.click(button) }
-    wait(1s)
+    tab = open_paused(calls: 1, browser: browser)
     for key in keys { tab.press_in(map(), key) }
     if browser == "mouse" {
       tab.click(map())
@@ -345,7 +339,7 @@ fn double_click(tab: BrowserTab, button: Str) {
 
 test "a double click on Cancel leaves the office as it was" {
   set_time_limit(120s)
-  tab = open_at_size(21, 1280, 720)
+  tab = open_paused(calls: 21, size: (1280, 720))
   tab.click("Start again")
   wait(1s)
   double_click(tab, "Cancel")
@@ -355,7 +349,7 @@ test "a double click on Cancel leaves the office as it was" {
 
 test "a double click on Clear the floor leaves it clear, and a click a second later builds" {
   set_time_limit(120s)
-  tab = open_at_size(21, 1440, 900)
+  tab = open_paused(calls: 21, size: desktop)
   tab.click("Start again")
   wait(1s)
   double_click(tab, "Clear the floor")
@@ -383,13 +377,13 @@ fn what_the_map_affects(tab: BrowserTab) -> (Bool, List<Text>, Int?) {
 
 test "whatever is in front of the map, more presses on the spot do only what the first does" {
   set_time_limit(240s)
-  (width, height, is_finger, gap) = each(
-    (1280, 720, false, 0ms),
-    (1280, 720, false, 450ms),
-    (390, 800, true, 150ms),
-    (900, 400, true, 300ms),
+  (size, is_finger, gap) = each(
+    ((1280, 720), false, 0ms),
+    ((1280, 720), false, 450ms),
+    (phone, true, 150ms),
+    ((900, 400), true, 300ms),
   )
-  tab = open_at_size(1, width, height)
+  tab = open_paused(calls: 1, size: size)
   tab.set_frame_rate(2)
   click_floor(tab, 0, 60.0, 7.0)
   for (opener, button) in [
@@ -415,7 +409,7 @@ test "whatever is in front of the map, more presses on the spot do only what the
 
 test "a double click on the floor builds two, even just after a dialog's button" {
   set_time_limit(120s)
-  tab = open_at_size(1, 1440, 900)
+  tab = open_paused(calls: 1, size: desktop)
   tab.click("Start again")
   tab.click("Cancel")
   pixel = pixel_of(tab, 0, 60.0, 7.0)
@@ -427,7 +421,7 @@ test "a double click on the floor builds two, even just after a dialog's button"
 test "Enter clicks the middle of the view after the window has been resized or zoomed" {
   set_time_limit(240s)
   (calls, pixel_ratio) = (each(21, 1), each(1.0, 1.25))
-  tab = open_at_size(calls, 1440, 900)
+  tab = open_paused(calls: calls, size: desktop)
   was = saved_office(tab).cubicles.size
   tab.hover("Start again")
   tab.press_in(map(), "enter")
@@ -454,7 +448,7 @@ fn colors_in_middle(tab: BrowserTab) -> List<TestColor> {
 
 test "however the view changes once Enter is pointing, it shows and does what a mouse in the middle would" {
   set_time_limit(240s)
-  tab = open_at_size(1, 1440, 900)
+  tab = open_paused(calls: 1, size: desktop)
   saved = tab.stored(:local, "office")
   for (width, height, pixel_ratio, is_mouse_on_map) in [
     (1152, 720, 1.25, false), (1440, 1000, 1.0, false), (720, 450, 2.0, true),

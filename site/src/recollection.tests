@@ -1,12 +1,12 @@
 import json
 import test_tabs { BrowserTab, css, wait }
 import ./helpers {
-  build_at, color_of, messages, open_after_calls, open_at_size, open_office, open_saved,
-  saved_office,
+  build_at, color_of, desktop, messages, open_office, open_paused, open_saved, phone, saved_office,
 }
 import ./rules/calendar { last_day }
 import ./rules/grid { Point }
-import ./rules/office { Office, office_on }
+import ./rules/office { Office, office_after_calls, office_on }
+import ./samples { busy_office, christmas_office, first_day_office }
 
 with test_tabs
 
@@ -19,7 +19,7 @@ test "the first call comes by itself at lunchtime" {
 }
 
 test "the stations are listed down the line, and each recalls its own call" {
-  tab = open_after_calls(4)
+  tab = open_paused(calls: 4)
   expect tab.texts(css("li .name"))
     == ["Hello, It's Me", "Did You Eat", "Mind the Ice", "No You Hang Up"]
   expect tab.texts(css("li small")) == ["Oct 1994", "Nov 1994", "Jan 1995", "Mar 1995"]
@@ -35,7 +35,7 @@ test "the stations are listed down the line, and each recalls its own call" {
 }
 
 test "the arrows go along the line, and stop at its ends" {
-  tab = open_after_calls(2)
+  tab = open_paused(calls: 2)
   expect tab.is_disabled("Next station")
   tab.click("Previous station")
   expect tab.texts(css(".call h2")) == ["Hello, It's Me"] and tab.is_disabled("Previous station")
@@ -45,7 +45,7 @@ test "the arrows go along the line, and stop at its ends" {
 
 test "while a call is recalled, the window shows its season and today waits" {
   set_time_limit(120s)
-  tab = open_after_calls(6)
+  tab = open_paused(calls: 6)
   tab.click("Play")
   tab.click(css("li button", showing: "Hello, It's Me"))
   wait(12s)
@@ -57,7 +57,7 @@ test "while a call is recalled, the window shows its season and today waits" {
 }
 
 test "Play and Next call both come back to today" {
-  tab = open_after_calls(2)
+  tab = open_paused(calls: 2)
   for button in ["Play", "Next call"] {
     tab.click("Previous station")
     expect tab.is_visible("Back to today")
@@ -68,20 +68,16 @@ test "Play and Next call both come back to today" {
 
 test "on a phone, choosing a station far down the list brings its call into sight" {
   set_time_limit(120s)
-  tab = open_after_calls(9)
-  tab.resize(390, 800)
+  tab = open_paused(calls: 9, size: phone)
   tab.click(css("li button", showing: "Anita Says Fog"))
   wait(1s)
   (heading, panel) = (tab.bounding_box(css(".call h2")), tab.bounding_box(css(".panel")))
   expect panel.y <= heading.y < 700.0
 }
 
-// The page's first version saved this, once six stations had been added on the first day.
-const first_day_office: [u8] = embed "samples/first_day_office.json"
-
 test "stations that an earlier version added on the first day still recall that day" {
   set_time_limit(120s)
-  tab = open_saved(first_day_office.utf8_lossy())
+  tab = open_saved(first_day_office)
   for (platform, name) in [
     ("43-11", "Hang On, I'm Snagged"), ("53-5", "Is That the Kettle"),
     ("47-17", "Cheese and Pickle"), ("49-25", "Seven Letters"), ("43-24", "I've Got a Coat"),
@@ -103,12 +99,9 @@ fn layout(office: Office) -> (List<(Point, Point?)>, List<Point>, List<Point>) {
   (office.cubicles.map(it => (it.center, it.platform())), office.way, office.cord)
 }
 
-// The version that had him at work on Christmas Day saved this, with the nine cubicles below.
-const christmas_office: [u8] = embed "samples/christmas_office.json"
-
 test "clicks put cubicles and bends just where an earlier version did" {
   set_time_limit(240s)
-  tab = open_at_size(18, 1440, 900)
+  tab = open_paused(calls: 18, size: desktop)
   build_at(tab, [(50, 6), (50, 14), (32, 49)])
 
   // These are added through the office, since a click on (73, 14) would touch a station.
@@ -117,12 +110,12 @@ test "clicks put cubicles and bends just where an earlier version did" {
     _ = office.add_cubicle(Point(x, y))
   }
 
-  expect layout(office) == layout(json.decode<Office>(christmas_office.utf8_lossy()))
+  expect layout(office) == layout(json.decode<Office>(christmas_office))
 }
 
 test "the stations in that office keep their names and places, and aren't from a holiday" {
   set_time_limit(120s)
-  tab = open_saved(christmas_office.utf8_lossy())
+  tab = open_saved(christmas_office)
   for (platform, name, date) in [
     ("52-6", "Hang On, I'm Snagged", "Monday 6 January 1997 · Cloudy"),
     ("50-16", "Is That the Kettle", "Tuesday 31 December 1996 · Frost"),
@@ -146,11 +139,7 @@ fn read_next(tab: BrowserTab) -> Text {
 
 test "Read down the line begins at the top, even with a station of yours at the end" {
   set_time_limit(240s)
-  var office = office_on(last_day)
-  office.ring()
-  tab = open_saved(json.encode(office))
-  tab.click("Pause")
-  tab.resize(1440, 900)
+  tab = open_paused(saved: json.encode(office_after_calls(40)), size: desktop)
   build_at(tab, [(51, 9)])
   expect messages(tab) == ["New station: What Lunchtime's For"]
   shown = List.filled_by(43, _ => read_next(tab))
@@ -161,16 +150,13 @@ test "Read down the line begins at the top, even with a station of yours at the 
   expect read_next(tab) == "Hello, It's Me"
 }
 
-const busy_office: [u8] = embed "samples/busy_office.json"
-
 test "whatever has been built, it reads the list from top to bottom, and then from the top again" {
   set_time_limit(240s)
-  var office = each(office_on(0), json.decode<Office>(busy_office.utf8_lossy()))
+  var office = each(office_on(0), json.decode<Office>(busy_office))
   while office.day < last_day { office.next_morning() }
   office.ring()
   for point in [office.cord[4], Point(51, 9)] { _ = office.add_cubicle(point) }
-  tab = open_saved(json.encode(office))
-  tab.click("Pause")
+  tab = open_paused(saved: json.encode(office))
   listed = tab.texts(css("li .name"))
   expect listed.last() != "Hello, It's Daddy"
   expect List.filled_by(listed.size + 2, _ => read_next(tab)) == listed + listed[..2]

@@ -1,17 +1,20 @@
 import json
 import test_tabs { BrowserTab, TestColor, css, wait }
-import ./helpers { click_floor, color_of, cubicle_count, open_after_calls, open_office, open_saved }
+import ./helpers {
+  click_floor, color_of, cubicle_count, make_calls, open_office, open_paused, open_saved,
+}
 import ./rules/cubicle { Station }
 import ./rules/grid { Point }
-import ./rules/office { office_on, written_by_hand }
+import ./rules/office { office_after_calls, office_on, written_by_hand }
 import ./rules/story
+import ./samples { busy_office }
 
 with test_tabs
 
 fn names(tab: BrowserTab) -> List<Text> { tab.texts(css("li .name")) }
 
 test "stations keep their names after a reload" {
-  tab = open_after_calls(1)
+  tab = open_paused(calls: 1)
   click_floor(tab, 0, 42.0, 11.0)
   tab.click("Next call")
   tab.reload()
@@ -42,39 +45,36 @@ test "a call that's asked for in one tab isn't cut short by the night in another
 
 test "a call that's recalled in one tab stays open while another goes on" {
   set_time_limit(120s)
-  (reading, other) = (open_after_calls(3), open_office())
+  (reading, other) = (open_paused(calls: 3), open_office())
   reading.click("Previous station")
   other.click("Next call")
   expect reading.texts(css(".call h2")) == ["Did You Eat"]
 }
 
-fn saved_on(day: Int, has_rung: Bool) -> Text {
-  var on_day = office_on(day)
-  if has_rung { on_day.ring() }
-  json.encode(on_day)
-}
-
 test "whichever day another tab moves to, this one has all of its call" {
   set_time_limit(240s)
-  tab = open_saved(saved_on(2, true))
+  tab = open_saved(json.encode(office_after_calls(3)))
   wait(12s)
   expect tab.is_visible("Night service")
   (number, date) = each((0, "Monday 3 October 1994"), (3, "Friday 3 March 1995"))
-  tab.store(:local, "office", saved_on(number, each(false, true)))
+  newer = each(office_on(number), office_after_calls(number + 1))
+  tab.store(:local, "office", json.encode(newer))
   wait(8s)
   expect tab.texts(css(".today > *")) == [date, "Lunchtime call"]
 }
 
 test "whatever another tab saves, a call stays recalled for as long as its station is there" {
   set_time_limit(240s)
-  tab = open_saved(saved_on(2, true))
+  tab = open_saved(json.encode(office_after_calls(3)))
   tab.click("Previous station")
-  tab.store(:local, "office", saved_on(each(0, 1, 3), each(false, true)))
+  number = each(0, 1, 3)
+  newer = each(office_on(number), office_after_calls(number + 1))
+  tab.store(:local, "office", json.encode(newer))
   expect tab.is_visible("Back to today") == names(tab).has("Did You Eat")
 }
 
 test "Start again asks first" {
-  tab = open_after_calls(3)
+  tab = open_paused(calls: 3)
   tab.click("Previous station")
   tab.click("Start again")
   tab.click("Cancel")
@@ -96,7 +96,7 @@ fn says_office_is_lost(tab: BrowserTab) -> Bool {
 }
 
 fn cut_off_save() -> Text {
-  whole = saved_on(3, true)
+  whole = json.encode(office_after_calls(4))
   whole[..whole.size / 2]
 }
 
@@ -123,8 +123,7 @@ test "it doesn't say so again once the new office has been saved" {
 test "nor on a first visit" { expect not says_office_is_lost(open_office()) }
 
 test "nor after Start again, whatever was saved before" {
-  tab = open_saved(each(saved_on(3, true), cut_off_save()))
-  tab.click("Pause")
+  tab = open_paused(saved: each(json.encode(office_after_calls(4)), cut_off_save()))
   tab.click("Start again")
   tab.click("Clear the floor")
   wait(1s)
@@ -135,7 +134,7 @@ test "nor after Start again, whatever was saved before" {
 
 test "whatever is saved, and whenever, the page says so if and only if it loses the office" {
   set_time_limit(240s)
-  good = saved_on(3, true)
+  good = json.encode(office_after_calls(4))
   text: Text = each(
     copy good,
     "",
@@ -149,19 +148,16 @@ test "whatever is saved, and whenever, the page says so if and only if it loses 
   // It's there when the page opens, or else another tab saves it later. A tab that already has an
   // office keeps that if it can't read the new one.
   is_saved_later = each(false, true)
-  tab = open_saved(if is_saved_later { saved_on(1, true) } else { copy text })
+  tab = open_saved(if is_saved_later { json.encode(office_after_calls(2)) } else { copy text })
   if is_saved_later { tab.store(:local, "office", text) }
   stations = if text == good { 4 } else if is_saved_later { 2 } else { 0 }
   expect names(tab).size == stations
   expect says_office_is_lost(tab) == (stations == 0)
 }
 
-// An earlier version saved this, after six clicks on each of 31 days.
-const busy_office: [u8] = embed "samples/busy_office.json"
-
 test "a busy office that an earlier version saved still opens, with all its stations" {
   set_time_limit(120s)
-  tab = open_saved(busy_office.utf8_lossy())
+  tab = open_saved(busy_office)
   expect cubicle_count(tab) == 116 and names(tab).size == 49
 }
 
@@ -201,9 +197,9 @@ test "or with two stations on one platform" {
 }
 
 test "the story goes on when the browser can't save it" {
-  tab = open_after_calls(1)
+  tab = open_paused(calls: 1)
   tab.set_storage_full(true)
-  for _ in 0..2 { tab.click("Next call") }
+  make_calls(tab, 2)
   expect names(tab) == ["Hello, It's Me", "Did You Eat", "Mind the Ice"]
 }
 

@@ -1,11 +1,13 @@
 import json
 import test_tabs { BrowserTab, TestColor, css, wait }
-import ./helpers { color_of, map, open_after_calls, open_office, open_saved, red, view_of }
+import ./helpers {
+  color_of, desktop, map, open_office, open_paused, open_saved, phone, red, view_of,
+}
 import ./paint/framing { on_canvas }
 import ./paint/vector { at, spot }
 import ./rules/calendar { last_day }
 import ./rules/grid { Point }
-import ./rules/office { Office, office_on }
+import ./rules/office { Office, office_after_calls }
 
 with test_tabs
 
@@ -15,7 +17,7 @@ const bubble_white = TestColor { r: 255, g: 255, b: 255, a: 255 }
 
 test "Martin is at the window by the end of his call, and gone at night" {
   set_time_limit(120s)
-  tab = open_after_calls(1)
+  tab = open_paused(calls: 1)
   expect color_of(tab, 0, 30.0, 8.4) == face and color_of(tab, 0, 50.0, -1.6) != face
   tab.click("Play")
   wait(8s)
@@ -26,7 +28,7 @@ test "Martin is at the window by the end of his call, and gone at night" {
 
 test "the window shows the weather that he tells her about" {
   set_time_limit(120s)
-  tab = open_after_calls(3)
+  tab = open_paused(calls: 3)
   expect color_of(tab, 2, 42.3, -10.6) == sun
   tab.click("Previous station")
   wait(1s)
@@ -36,9 +38,8 @@ test "the window shows the weather that he tells her about" {
 
 test "a station that isn't open holds the day, but leaves Martin and the window as they are" {
   set_time_limit(240s)
-  var office = office_on(2)
+  var office = office_after_calls(3)
   _ = office.add_cubicle(Point(51, 7))
-  office.ring()
   tab = open_saved(json.encode(office))
   tab.resize(1440, 900)
   (seconds, x, y, is_night) = each((2s, 40.0, 14.3, false), (12s, 60.0, 10.0, true))
@@ -61,7 +62,7 @@ test "a station that isn't open holds the day, but leaves Martin and the window 
 
 test "zooming in moves the map, and it can be put back" {
   set_time_limit(120s)
-  tab = open_after_calls(1)
+  tab = open_paused(calls: 1)
   tab.click("Zoom in")
   wait(2s)
   expect color_of(tab, 0, 42.0, 11.0) != red
@@ -102,7 +103,7 @@ fn visited_office_on(day: Int) -> Office {
 
 test "his last words can be read, and then they're off the stations but still on the card" {
   set_time_limit(120s)
-  (width, height) = each((390, 800), (1440, 900))
+  (width, height) = each(phone, desktop)
   office = visited_office_on(last_day)
   tab = open_saved(json.encode(office))
   tab.resize(width, height)
@@ -126,9 +127,7 @@ test "however the story comes to rest, no bubble is left over a station" {
 
   // On any other day, a bubble stays for as long as the page is paused.
   eve = visited_office_on(last_day - 1)
-  tab = open_saved(json.encode(eve))
-  tab.click("Pause")
-  tab.resize(390, 800)
+  tab = open_paused(saved: json.encode(eve), size: phone)
   wait(10s)
   expect covered_stations(tab, eve) != []
 

@@ -1,6 +1,6 @@
 import ./calendar { in_words, last_day }
 import ./grid { Point }
-import ./office { Office, office_on }
+import ./office { Office, office_after_calls }
 import ./stretch_calls
 
 test "an aside has the weather, and the words for it, that it always had" {
@@ -61,8 +61,7 @@ fn asides_in(office: Office) -> List<Text> {
 }
 
 test "six stations that are added on the first day are dated by their places, and stay so" {
-  var office = Office()
-  office.ring()
+  var office = office_after_calls(1)
   for (x, y) in [(41, 11), (51, 7), (47, 14), (50, 20), (42, 21), (42, 27)] {
     _ = office.add_cubicle(Point(x, y))
   }
@@ -79,8 +78,7 @@ test "six stations that are added on the first day are dated by their places, an
 }
 
 test "the day on which one is added makes no difference" {
-  var office = office_on(1)
-  office.ring()
+  var office = office_after_calls(2)
   expect office.add_cubicle(Point(51, 7))?.station?.name == "What Lunchtime's For"
   expect office.add_cubicle(Point(47, 16))?.station?.name == "Get the Small One"
   expect asides_in(office)

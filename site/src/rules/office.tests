@@ -9,6 +9,12 @@ pub fn office_on(day: Int) -> Office {
   office
 }
 
+pub fn office_after_calls(calls: Int) -> Office {
+  var office = office_on(calls - 1)
+  office.ring()
+  office
+}
+
 // The office on a morning, before which a visitor has built at each of these (day, x, y).
 pub fn office_after(clicks: [(Int, Int, Int)], day: Int) -> Office {
   var office = Office()

@@ -1,20 +1,15 @@
 import json
 import random
 import time { Date }
+import ../samples { snagged_office }
 import ./calendar { in_words, last_day, on }
 import ./cubicle { Station }
 import ./memory { recall }
-import ./office { Office, office_on }
+import ./office { Office, office_after_calls }
 import ./plan
 import ./small_talk
 import ./story
 import ./stretch_calls
-
-pub fn office_after_calls(calls: Int) -> Office {
-  var office = office_on(calls - 1)
-  office.ring()
-  office
-}
 
 pub fn build(edit office: Office, x: Int, y: Int) -> Station {
   office.add_cubicle(Point(x, y))?.station else panic("that made no station")
@@ -48,11 +43,8 @@ test "all that are beyond the last call are from that day, and are more of it" {
   expect recall(topic).call.name == "Are You Nodding" and recall(topic).call.weather == :snow
 }
 
-// The version before stations joined the story saved this, after one call and a click on (36, 11).
-const snagged_office: [u8] = embed "../samples/snagged_office.json"
-
 test "an older station isn't a neighbour or a stretch's first, but it keeps its name to itself" {
-  var office = json.decode<Office>(snagged_office.utf8_lossy())
+  var office = json.decode<Office>(snagged_office)
   added = build(edit office, 44, 10)
   expect added.platform == Point(44, 12)
   expect summary(added) == "Get the Small One: Friday 16 December 1994"
