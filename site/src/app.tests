@@ -9,9 +9,9 @@ test "a day goes from morning to the night service, and then more cubicles come"
   expect tab.name_of(map()).contains("with 1 cubicle.")
   expect tab.texts(css(".today > *")) == ["Monday 3 October 1994", "Morning deliveries"]
   wait(5s)
-  expect tab.is_visible("Lunchtime call") and color_of(tab, 0, 60.0, 10.0).r > 230
+  expect tab.is_visible("Lunchtime call") and color_of(tab, 60.0, 10.0).r > 230
   wait(11s)
-  expect tab.is_visible("Night service") and color_of(tab, 0, 60.0, 10.0).r < 40
+  expect tab.is_visible("Night service") and color_of(tab, 60.0, 10.0).r < 40
   wait(3s)
   expect tab.texts(css(".today > *")) == ["Thursday 24 November 1994", "Morning deliveries"]
   expect tab.name_of(map()).contains("with 3 cubicles.")
@@ -19,11 +19,11 @@ test "a day goes from morning to the night service, and then more cubicles come"
 
 test "the cord is drawn straight at first, and then round the cubicle that lands on it" {
   tab = open_paused()
-  expect color_of(tab, 0, 33.0, 11.0) == red and color_of(tab, 0, 31.0, 12.0) != red
+  expect color_of(tab, 33.0, 11.0) == red and color_of(tab, 31.0, 12.0) != red
   make_calls(tab, 2)
   wait(3s)
-  expect color_of(tab, 1, 33.0, 11.0) != red and color_of(tab, 1, 31.0, 12.0) == red
-  expect color_of(tab, 1, 50.0, 3.0) == red
+  expect color_of(tab, 33.0, 11.0) != red and color_of(tab, 31.0, 12.0) == red
+  expect color_of(tab, 50.0, 3.0) == red
 }
 
 test "Pause stops the day, and the express takes two seconds over one" {
@@ -45,11 +45,11 @@ test "it waits to be played for someone who has asked for less motion" {
 test "the tree in the window turns with the seasons" {
   set_time_limit(120s)
   tab = open_paused(calls: 1)
-  october = color_of(tab, 0, 35.4, -8.6)
+  october = color_of(tab, 35.4, -8.6)
   expect october.r > october.g and october.g > october.b
   make_calls(tab, 5)
   wait(3s)
-  june = color_of(tab, 5, 35.4, -8.6)
+  june = color_of(tab, 35.4, -8.6)
   expect june.g > june.r + 40 and june.g > june.b + 40
 }
 
@@ -57,10 +57,10 @@ test "Anita's line goes to the fax, until she reroutes it by the window to Marti
   set_time_limit(120s)
   purple = TestColor { r: 155, g: 58, b: 150, a: 255 }
   tab = open_paused(calls: 8)
-  expect color_of(tab, 7, 32.0, 20.0) == purple and color_of(tab, 7, 35.0, 5.0) != purple
+  expect color_of(tab, 32.0, 20.0) == purple and color_of(tab, 35.0, 5.0) != purple
   tab.click("Next call")
   wait(3s)
-  expect color_of(tab, 8, 32.0, 20.0) != purple and color_of(tab, 8, 35.0, 5.0) == purple
+  expect color_of(tab, 32.0, 20.0) != purple and color_of(tab, 35.0, 5.0) == purple
 }
 
 test "the map is saved as a large picture" {

@@ -8,28 +8,28 @@ import ./rules/office { office_on }
 with test_tabs
 
 // The name that's written here is all on the canvas, and isn't behind the zoom buttons.
-fn expect_name_in_sight(tab: BrowserTab, day: Int, x: F64, y: F64) {
-  (from, to) = (pixel_of(tab, day, x - 2.6, y - 1.6), pixel_of(tab, day, x + 2.6, y + 0.6))
+fn expect_name_in_sight(tab: BrowserTab, x: F64, y: F64) {
+  (from, to) = (pixel_of(tab, x - 2.6, y - 1.6), pixel_of(tab, x + 2.6, y + 0.6))
   canvas = tab.bounding_box(map())
   expect 0.0 <= from.x and to.x <= canvas.width and 0.0 <= from.y and to.y <= canvas.height
   box = BoundingBox { x: from.x, y: from.y, width: to.x - from.x, height: to.y - from.y }
   expect not box.overlaps(tab.bounding_box(css(".zoomable-buttons")))
 
   // Some of it is darker than the carpet.
-  middle = pixel_of(tab, day, x, y)
+  middle = pixel_of(tab, x, y)
   expect [-2.0, -1.0, 0.0, 1.0, 2.0].any(dx => tab.color_at(map(), middle.x + dx, middle.y).r < 210)
 }
 
 test "the ends of the colleagues' lines are in sight, with their names" {
   set_time_limit(120s)
   tab = open_paused(calls: 3, size: each(desktop, phone))
-  expect_name_in_sight(tab, 2, 78.0, 22.1)  // Kettle
+  expect_name_in_sight(tab, 78.0, 22.1)  // Kettle
   make_calls(tab, 9)
   wait(3s)
 
   // These are Kettle, Copier, Post Room and Stationery.
   for (x, y) in [(78.0, 22.1), (78.0, 44.1), (14.0, 46.1), (3.0, 35.1)] {
-    expect_name_in_sight(tab, 11, x, y)
+    expect_name_in_sight(tab, x, y)
   }
 }
 
@@ -38,13 +38,13 @@ test "on a phone, the zoom buttons don't hide Was I Like This" {
   tab = open_saved(json.encode(office_on(26)))
   tab.resize(390, 800)
   wait(2s)
-  expect_name_in_sight(tab, 26, 75.0, 53.1)
+  expect_name_in_sight(tab, 75.0, 53.1)
 }
 
 test "on a phone, Show all leaves the close-up of a station, and the next one gets its own" {
   set_time_limit(120s)
   tab = open_paused(calls: 8, size: phone)
-  cord = pixel_of(tab, 7, 50.0, 4.0)
+  cord = pixel_of(tab, 50.0, 4.0)
   for (button, shows_all) in [
     ("Previous station", false), ("Show all", true), ("Previous station", false),
   ] {
@@ -96,7 +96,7 @@ test "wherever the view has got to, touching a station moves it the same, recall
     // On a phone this leaves the card out of sight.
     tab.scroll_by(css(".panel"), 0.0, 2000.0)
     if is_on_map {
-      click_floor(tab, 8, 40.0, 17.0)
+      click_floor(tab, 40.0, 17.0)
       wait(3s)
     } else {
       touch_in_list(tab, "Mind the Ice")

@@ -1,8 +1,8 @@
 import json
 import test_tabs { BrowserTab, css, wait }
 import ./helpers {
-  build_at, color_of, cubicle_count, desktop, make_calls, map, messages, open_paused, phone,
-  pixel_of, saved_office,
+  agree_to_start_again, click_floor, color_of, cubicle_count, desktop, make_calls, map, messages,
+  names, open_paused, phone, point_at_floor, saved_office,
 }
 import ./rules/grid { Point }
 import ./rules/office { office_after_calls, office_on }
@@ -23,13 +23,13 @@ test "a press takes back a cubicle, and its floor can be built on again" {
   set_time_limit(120s)
   tab = open_paused(calls: 1, size: desktop)
   expect cubicle_count(tab) == 1 and tab.is_disabled(button)
-  build_at(tab, [(56, 7)])
+  click_floor(tab, 56.0, 7.0)
   expect cubicle_count(tab) == 2
   tab.click(button)
   expect messages(tab) == ["Cubicle taken back."]
   expect cubicle_count(tab) == 1 and tab.is_disabled(button)
   expect date_and_call(tab) == ["Monday 3 October 1994", "Hello, It's Me"]
-  build_at(tab, [(56, 7)])
+  click_floor(tab, 56.0, 7.0)
   expect cubicle_count(tab) == 2 and centers(tab) == [(27, 9), (56, 7)]
 }
 
@@ -37,7 +37,8 @@ test "two presses take back a double click, latest first" {
   set_time_limit(120s)
   tab = open_paused(calls: 21, size: desktop)
   was = saved_office(tab)
-  build_at(tab, [(66, 17), (66, 17)])
+  click_floor(tab, 66.0, 17.0)
+  click_floor(tab, 66.0, 17.0)
   expect centers(tab)[46..] == [(66, 17), (62, 17)]
   tab.click(button)
   expect cubicle_count(tab) == 47 and centers(tab)[46..] == [(66, 17)]
@@ -49,7 +50,8 @@ test "a click that built nothing doesn't count" {
   set_time_limit(120s)
   tab = open_paused(calls: 21, size: desktop)
   was = saved_office(tab)
-  build_at(tab, [(66, 17), (11, 9)])
+  click_floor(tab, 66.0, 17.0)
+  click_floor(tab, 11.0, 9.0)
   expect messages(tab) == ["There's no room. People have to be able to get past."]
   tab.click(button)
   expect saved_office(tab) == was and tab.is_disabled(button)
@@ -58,7 +60,7 @@ test "a click that built nothing doesn't count" {
 test "days later, a press ends a recollection and leaves the day and the other cubicles alone" {
   set_time_limit(120s)
   tab = open_paused(calls: 3, size: desktop)
-  build_at(tab, [(56, 7)])
+  click_floor(tab, 56.0, 7.0)
   make_calls(tab, 5)
   others = centers(tab).filter(center => center != (56, 7))
   expect cubicle_count(tab) == 19
@@ -73,7 +75,8 @@ test "days later, a press ends a recollection and leaves the day and the other c
 test "a reload keeps what was taken back away, and forgets the rest" {
   set_time_limit(120s)
   tab = open_paused(calls: 1, size: desktop)
-  build_at(tab, [(56, 7), (52, 14)])
+  click_floor(tab, 56.0, 7.0)
+  click_floor(tab, 52.0, 14.0)
   tab.click(button)
   expect not tab.is_disabled(button)
   tab.reload()
@@ -83,7 +86,8 @@ test "a reload keeps what was taken back away, and forgets the rest" {
 test "a station stays, the page says why, and the next press takes the cubicle before it" {
   set_time_limit(120s)
   tab = open_paused(calls: 1, size: desktop)
-  build_at(tab, [(56, 7), (36, 11)])
+  click_floor(tab, 56.0, 7.0)
+  click_floor(tab, 36.0, 11.0)
   was = saved_office(tab)
   tab.click(css("li button", showing: "Get the Small One"))
   expect tab.is_visible("Back to today")
@@ -95,13 +99,13 @@ test "a station stays, the page says why, and the next press takes the cubicle b
   tab.click(button)
   expect saved_office(tab).cubicles == was.cubicles.filter(it => it.center != Point(56, 7))
   expect cubicle_count(tab) == 2 and tab.is_disabled(button)
-  expect tab.texts(css("li .name")) == ["Hello, It's Me", "Get the Small One"]
+  expect names(tab) == ["Hello, It's Me", "Get the Small One"]
 }
 
 test "with only a station to take back, it says why once, and is then disabled" {
   set_time_limit(120s)
   tab = open_paused(calls: 1, size: desktop)
-  build_at(tab, [(36, 11)])
+  click_floor(tab, 36.0, 11.0)
   make_calls(tab, 2)
   was = saved_office(tab)
   expect messages(tab)[0] == "Now open: Get the Small One"
@@ -125,7 +129,8 @@ test "it knows what Add a cubicle built, and takes back all but the stations" {
 test "the keyboard takes back what Enter built, and a key that's held is one press" {
   set_time_limit(120s)
   tab = open_paused(calls: 1, size: desktop)
-  build_at(tab, [(56, 7), (52, 14)])
+  click_floor(tab, 56.0, 7.0)
+  click_floor(tab, 52.0, 14.0)
   for _ in 0..12 { tab.press_in(map(), "down") }
   for _ in 0..2 { tab.press("enter") }
   expect cubicle_count(tab) == 4
@@ -144,7 +149,7 @@ test "it works when the browser can't save" {
   set_time_limit(120s)
   tab = open_paused(calls: 1, size: desktop)
   tab.set_storage_full(true)
-  build_at(tab, [(56, 7)])
+  click_floor(tab, 56.0, 7.0)
   expect cubicle_count(tab) == 2
   tab.click(button)
   expect cubicle_count(tab) == 1 and tab.is_disabled(button)
@@ -157,9 +162,7 @@ fn bar_buttons(onward: Str) -> List<Text> {
 test "on a phone every control is in sight and clear of the others, and a tap is taken back" {
   set_time_limit(120s)
   tab = open_paused(calls: 21, size: phone)
-  pixel = pixel_of(tab, 20, 66.0, 17.0)
-  tab.finger_down(map(), pixel.x, pixel.y)
-  tab.finger_up()
+  click_floor(tab, 66.0, 17.0, with_finger: true)
   expect cubicle_count(tab) == 47
 
   // On a phone, Save the map and Start again are at the foot of the list, which scrolls.
@@ -196,33 +199,28 @@ fn open_two_windows() -> (BrowserTab, BrowserTab) {
   (open_paused(calls: 1, size: desktop), open_paused(size: desktop))
 }
 
-fn start_again(tab: BrowserTab) {
-  tab.click("Start again")
-  tab.click("Clear the floor")
-}
-
 test "each window takes back its own, until either starts again" {
   set_time_limit(240s)
   (first, second) = open_two_windows()
-  build_at(first, [(56, 7)])
+  click_floor(first, 56.0, 7.0)
   expect second.is_disabled(button)
-  build_at(second, [(52, 14)])
+  click_floor(second, 52.0, 14.0)
   first.click(button)
   expect centers(first) == [(27, 9), (51, 14)]
   expect cubicle_count(first) == 2 and cubicle_count(second) == 2
   expect first.is_disabled(button) and not second.is_disabled(button)
 
-  if each(false, true) { build_at(first, [(56, 7)]) }
-  start_again(first)
+  if each(false, true) { click_floor(first, 56.0, 7.0) }
+  agree_to_start_again(first)
   expect first.is_disabled(button) and second.is_disabled(button)
 }
 
 test "a cubicle that's built in the same place after Start again is only its own window's" {
   set_time_limit(120s)
   (first, second) = open_two_windows()
-  build_at(first, [(56, 7)])
-  start_again(second)
-  build_at(second, [(56, 7)])
+  click_floor(first, 56.0, 7.0)
+  agree_to_start_again(second)
+  click_floor(second, 56.0, 7.0)
   expect centers(first) == [(27, 9), (56, 7)]
   expect first.is_disabled(button) and not second.is_disabled(button)
 }
@@ -230,9 +228,9 @@ test "a cubicle that's built in the same place after Start again is only its own
 test "if another window's save has lost the latest cubicle, a press says so and takes no other" {
   set_time_limit(120s)
   tab = open_paused(calls: 1, size: desktop)
-  build_at(tab, [(56, 7)])
+  click_floor(tab, 56.0, 7.0)
   earlier = saved_office(tab)
-  build_at(tab, [(52, 14)])
+  click_floor(tab, 52.0, 14.0)
   tab.store(:local, "office", json.encode(earlier))
   tab.click(button)
   expect messages(tab) == ["That cubicle has already gone. Press again for the cubicle before it."]
@@ -249,7 +247,7 @@ fn saved_with_cubicle(x: Int, y: Int) -> Text {
 test "a window that slept through Start again takes nothing from the new office" {
   set_time_limit(120s)
   tab = open_paused(calls: 1, size: desktop)
-  build_at(tab, [(56, 7)])
+  click_floor(tab, 56.0, 7.0)
   tab.store(:local, "office", saved_with_cubicle(56, 7), is_heard: false)
   tab.click(button)
   expect messages(tab) == ["That cubicle has already gone."]
@@ -262,26 +260,25 @@ test "the map is redrawn if another window swaps one cubicle for another while t
 
   // At this pace, a change's whole animation fits into one slow frame.
   tab.click("Express")
-  (cubicle, carpet) = (color_of(tab, 0, 56.0, 7.0), color_of(tab, 0, 62.0, 7.0))
+  (cubicle, carpet) = (color_of(tab, 56.0, 7.0), color_of(tab, 62.0, 7.0))
   tab.hide()
   tab.store(:local, "office", saved_with_cubicle(62, 7))
   wait(1s)
   tab.show()
   wait(2s)
-  expect color_of(tab, 0, 56.0, 7.0) != cubicle and color_of(tab, 0, 62.0, 7.0) != carpet
+  expect color_of(tab, 56.0, 7.0) != cubicle and color_of(tab, 62.0, 7.0) != carpet
 }
 
 test "and so is the preview" {
   set_time_limit(120s)
   tab = open_paused(saved: saved_with_cubicle(56, 7), size: desktop)
-  carpet = color_of(tab, 0, 60.0, 7.0)
+  carpet = color_of(tab, 60.0, 7.0)
 
   // The place is taken, so the preview is beside it.
-  pixel = pixel_of(tab, 0, 56.0, 7.0)
-  tab.point_at(map(), pixel.x, pixel.y)
+  point_at_floor(tab, 56.0, 7.0)
   wait(1s)
-  expect color_of(tab, 0, 60.0, 7.0) != carpet
+  expect color_of(tab, 60.0, 7.0) != carpet
   tab.store(:local, "office", saved_with_cubicle(64, 7))
   wait(2s)
-  expect color_of(tab, 0, 60.0, 7.0) == carpet
+  expect color_of(tab, 60.0, 7.0) == carpet
 }

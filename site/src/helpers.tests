@@ -3,7 +3,7 @@ import test_tabs { BrowserTab, TestColor, css, open_blank_tab, open_tab, wait }
 import extra/gestures { Placement }
 import ./paint/framing
 import ./paint/vector { Vector, at }
-import ./rules/office { Office, office_on }
+import ./rules/office { Office }
 import ./rules/routes { routes_among }
 
 pub fn map() -> Text { css("canvas") }
@@ -51,6 +51,16 @@ pub fn make_calls(tab: BrowserTab, calls: Int) {
   for _ in 0..calls { tab.click("Next call") }
 }
 
+pub fn agree_to_start_again(tab: BrowserTab) {
+  tab.click("Start again")
+  tab.click("Clear the floor")
+}
+
+// Nothing is saved until the first change, and until then the page has a new office.
+pub fn saved_office(tab: BrowserTab) -> Office {
+  json.decode<Office>(tab.stored(:local, "office") else return Office())
+}
+
 // The view that the page chooses for an office.
 pub fn view_of(tab: BrowserTab, office: Office) -> Placement {
   box = tab.bounding_box(map())
@@ -58,23 +68,45 @@ pub fn view_of(tab: BrowserTab, office: Office) -> Placement {
   framing.whole_office(office, routes, at(box.width, box.height))
 }
 
-// Where a point of the floor is on the canvas, when that shows the whole office on this day.
-pub fn pixel_of(tab: BrowserTab, day: Int, x: F64, y: F64) -> Vector {
-  framing.on_canvas(view_of(tab, office_on(day)), at(x, y))
+// Where a place on the floor is on the canvas, when that has the page's own view of its office.
+pub fn pixel_of(tab: BrowserTab, x: F64, y: F64) -> Vector {
+  framing.on_canvas(view_of(tab, saved_office(tab)), at(x, y))
 }
 
-pub fn color_of(tab: BrowserTab, day: Int, x: F64, y: F64) -> TestColor {
-  pixel = pixel_of(tab, day, x, y)
+pub fn color_of(tab: BrowserTab, x: F64, y: F64) -> TestColor {
+  pixel = pixel_of(tab, x, y)
   tab.color_at(map(), pixel.x, pixel.y)
 }
 
 pub const red = TestColor { r: 220, g: 36, b: 31, a: 255 }
 
-pub fn click_floor(tab: BrowserTab, day: Int, x: F64, y: F64) {
-  pixel = pixel_of(tab, day, x, y)
+pub fn point_at_floor(tab: BrowserTab, x: F64, y: F64) {
+  pixel = pixel_of(tab, x, y)
   tab.point_at(map(), pixel.x, pixel.y)
-  tab.pointer_down()
-  tab.pointer_up()
+}
+
+// It waits first, so that the view has taken in the last change.
+pub fn click_floor(
+  tab: BrowserTab,
+  x: F64,
+  y: F64,
+  with_finger: Bool = false,
+  delay: Duration = 2s,
+) {
+  wait(delay)
+  click_pixel(tab, map(), pixel_of(tab, x, y), with_finger: with_finger)
+}
+
+// The pixel is measured from the target's corner, and whatever is in front there gets the click.
+pub fn click_pixel(tab: BrowserTab, target: Str, pixel: Vector, with_finger: Bool = false) {
+  if with_finger {
+    tab.finger_down(target, pixel.x, pixel.y)
+    tab.finger_up()
+  } else {
+    tab.point_at(target, pixel.x, pixel.y)
+    tab.pointer_down()
+    tab.pointer_up()
+  }
 }
 
 // The number in the map's description.
@@ -82,20 +114,8 @@ pub fn cubicle_count(tab: BrowserTab) -> Int? {
   tab.name_of(map()).split(' ').list().filter_map(word => word.to_int()).first()
 }
 
-pub fn saved_office(tab: BrowserTab) -> Office {
-  json.decode<Office>(tab.stored(:local, "office") else panic("nothing is saved"))
-}
-
-// Clicks on each place in turn, once the view has taken in what the last click built.
-pub fn build_at(tab: BrowserTab, places: [(Int, Int)]) {
-  for (x, y) in places {
-    wait(2s)
-    pixel = framing.on_canvas(view_of(tab, saved_office(tab)), at(F64(x), F64(y)))
-    tab.point_at(map(), pixel.x, pixel.y)
-    tab.pointer_down()
-    tab.pointer_up()
-  }
-}
+// The stations in the list, from top to bottom.
+pub fn names(tab: BrowserTab) -> List<Text> { tab.texts(css("li .name")) }
 
 // What the toasts say, newest first.
 pub fn messages(tab: BrowserTab) -> List<Text> {

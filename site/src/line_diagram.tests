@@ -3,7 +3,8 @@ import json
 import test_tabs { BrowserTab, becomes_true, css, wait }
 import time
 import ./helpers {
-  build_at, desktop, make_calls, messages, open_office, open_paused, open_saved, saved_office,
+  agree_to_start_again, click_floor, desktop, make_calls, messages, names, open_office, open_paused,
+  open_saved, saved_office,
 }
 import ./rules/office { office_after_calls }
 import ./rules/stretch { build }
@@ -11,19 +12,11 @@ import ./samples { snagged_office }
 
 with test_tabs
 
-// Clicks on a place, and returns the latest message.
-fn click_at(tab: BrowserTab, x: Int, y: Int) -> Text? {
-  build_at(tab, [(x, y)])
-  messages(tab).first()
-}
-
 fn rows(tab: BrowserTab) -> List<Text> { tab.texts(css(".diagram :is(.name, small, .to-come)")) }
 
 fn openings(tab: BrowserTab) -> List<Text> {
   messages(tab).filter(message => not message.starts_with("New station: "))
 }
-
-fn names(tab: BrowserTab) -> List<Text> { tab.texts(css("li .name")) }
 
 // Touches a station in the list, and reads the card.
 fn card_of(tab: BrowserTab, name: Str) -> List<Text> {
@@ -45,7 +38,8 @@ const small_one: List<Text> = [
 test "a station that's ahead of the story shows only its name and month, until it opens" {
   set_time_limit(120s)
   tab = open_paused(saved: json.encode(office_after_calls(1)), size: desktop)
-  expect click_at(tab, 36, 11) == "New station: Get the Small One, opens January 1995"
+  click_floor(tab, 36.0, 11.0)
+  expect messages(tab)[0] == "New station: Get the Small One, opens January 1995"
   expect rows(tab)
     == ["Hello, It's Me", "Oct 1994", "39 calls to come", "Get the Small One", "Opens Jan 1995"]
   expect tab.count(css("#stop-27-11 svg")) == 1 and tab.count(css("#stop-40-9 svg")) == 0
@@ -77,7 +71,8 @@ test "a station that's ahead of the story shows only its name and month, until i
 test "one that's beyond the last call waits for it, and is more of it" {
   set_time_limit(240s)
   tab = open_paused(saved: json.encode(office_after_calls(1)), size: desktop)
-  expect click_at(tab, 48, 7) == "New station: What Lunchtime's For, opens December 1999"
+  click_floor(tab, 48.0, 7.0)
+  expect messages(tab)[0] == "New station: What Lunchtime's For, opens December 1999"
   var office = saved_office(tab)
   for _ in 0..39 { office.next_morning() }
   tab.store(:local, "office", json.encode(office))
@@ -93,9 +88,12 @@ test "one that's beyond the last call waits for it, and is more of it" {
 test "three on one stretch are listed in line order, and open together" {
   set_time_limit(240s)
   tab = open_paused(saved: json.encode(office_after_calls(21)), size: desktop)
-  expect click_at(tab, 50, 28) == "New station: Years of Jam, opens October 1998"
-  expect click_at(tab, 49, 35) == "New station: Hang On, I'm Snagged, opens October 1998"
-  expect click_at(tab, 47, 26) == "New station: Is That the Kettle, opens October 1998"
+  click_floor(tab, 50.0, 28.0)
+  expect messages(tab)[0] == "New station: Years of Jam, opens October 1998"
+  click_floor(tab, 49.0, 35.0)
+  expect messages(tab)[0] == "New station: Hang On, I'm Snagged, opens October 1998"
+  click_floor(tab, 47.0, 26.0)
+  expect messages(tab)[0] == "New station: Is That the Kettle, opens October 1998"
   three: List<Text> = ["Hang On, I'm Snagged", "Years of Jam", "Is That the Kettle"]
   make_calls(tab, 9)
   expect tab.texts(css(".unopened .name")) == three and tab.is_visible("10 calls to come")
@@ -113,7 +111,8 @@ test "three on one stretch are listed in line order, and open together" {
 test "one that's after Mum's death keeps it to itself, and he isn't talking to her" {
   set_time_limit(240s)
   tab = open_paused(saved: json.encode(office_after_calls(33)), size: desktop)
-  expect click_at(tab, 84, 24) == "New station: By the Word, opens April 1999"
+  click_floor(tab, 84.0, 24.0)
+  expect messages(tab)[0] == "New station: By the Word, opens April 1999"
   make_calls(tab, 1)
   expect card_of(tab, "By the Word")[1] == "Opens April 1999"
   make_calls(tab, 1)
@@ -128,12 +127,13 @@ test "after the last call they're open at once, and the whole line reads forward
   set_time_limit(240s)
   tab = open_paused(saved: json.encode(office_after_calls(40)), size: desktop)
   for (x, y, name, date) in [
-    (47, 44, "You Beat the Postcard", "Friday 22 August 1997 · Sunny"),
-    (44, 47, "Hang On, I'm Snagged", "Tuesday 12 August 1997 · Cloudy"),
-    (84, 3, "Off the Wardrobe", "Friday 9 July 1999 · Sunny"),
-    (51, 9, "What Lunchtime's For", "Wednesday 29 December 1999 · Snow"),
+    (47.0, 44.0, "You Beat the Postcard", "Friday 22 August 1997 · Sunny"),
+    (44.0, 47.0, "Hang On, I'm Snagged", "Tuesday 12 August 1997 · Cloudy"),
+    (84.0, 3.0, "Off the Wardrobe", "Friday 9 July 1999 · Sunny"),
+    (51.0, 9.0, "What Lunchtime's For", "Wednesday 29 December 1999 · Snow"),
   ] {
-    expect click_at(tab, x, y) == "New station: {name}" and openings(tab) == []
+    click_floor(tab, x, y)
+    expect messages(tab)[0] == "New station: {name}" and openings(tab) == []
     expect card_of(tab, name)[1] == date
   }
 
@@ -155,7 +155,8 @@ test "after the last call they're open at once, and the whole line reads forward
 test "a station from before they joined the story stays open, and isn't a neighbour" {
   set_time_limit(120s)
   tab = open_paused(saved: snagged_office, size: desktop)
-  expect click_at(tab, 44, 10) == "New station: Get the Small One, opens January 1995"
+  click_floor(tab, 44.0, 10.0)
+  expect messages(tab)[0] == "New station: Get the Small One, opens January 1995"
   expect tab.texts(css(".unopened #stop-44-12 .name")) == ["Get the Small One"]
   for _ in 0..2 {
     expect card_of(tab, "Hang On, I'm Snagged") == [
@@ -201,7 +202,6 @@ test "each of two tabs says so once, and one that was waiting at the station sho
 
 test "Start again doesn't open the stations that it clears" {
   tab = open_paused(saved: opening_morning(), size: desktop)
-  tab.click("Start again")
-  tab.click("Clear the floor")
+  agree_to_start_again(tab)
   expect names(tab) == [] and messages(tab) == []
 }

@@ -1,8 +1,8 @@
 import json
 import test_tabs { BrowserTab, TestColor, css, wait }
 import ./helpers {
-  click_floor, color_of, cubicle_count, desktop, map, messages, open_paused, open_saved, phone,
-  pixel_of, red, saved_office, view_of,
+  click_floor, click_pixel, color_of, cubicle_count, desktop, map, messages, names, open_paused,
+  open_saved, phone, pixel_of, point_at_floor, red, saved_office, view_of,
 }
 import ./paint/framing
 import ./paint/vector { at }
@@ -18,7 +18,7 @@ test "a station is recalled by its platform, its cubicle or its name" {
   for (x, y, name) in [
     (40.0, 17.0, "Mind the Ice"), (34.0, 11.0, "Did You Eat"), (25.0, 13.0, "Hello, It's Me"),
   ] {
-    click_floor(tab, 3, x, y)
+    click_floor(tab, x, y)
     expect tab.texts(css(".call h2")) == [name]
   }
 }
@@ -26,7 +26,7 @@ test "a station is recalled by its platform, its cubicle or its name" {
 test "a click on the edge of a station's ring recalls it, and builds nothing" {
   set_time_limit(120s)
   tab = open_paused(calls: 1, size: desktop)
-  click_floor(tab, 0, 26.4, 11.0)
+  click_floor(tab, 26.4, 11.0)
   expect cubicle_count(tab) == 1 and tab.is_visible("Back to today")
 }
 
@@ -34,11 +34,7 @@ test "on a phone, touching a name recalls its call, even if another's platform i
   set_time_limit(120s)
   tab = open_saved(busy_office)
   tab.resize(390, 800)
-  wait(1s)
-  view = view_of(tab, json.decode<Office>(busy_office))
-  pixel = framing.on_canvas(view, at(40.0, 50.0))
-  tab.finger_down(map(), pixel.x, pixel.y)
-  tab.finger_up()
+  click_floor(tab, 40.0, 50.0, with_finger: true)
   expect tab.texts(css(".call h2")) == ["Turn the Radio Down"]
 }
 
@@ -59,8 +55,8 @@ test "every part of a station's ring, cubicle and name is that station's, at any
 }
 
 // The carpet in a square round a place, where a preview would show.
-fn colors_round(tab: BrowserTab, day: Int, x: F64, y: F64) -> List<TestColor> {
-  view = view_of(tab, office_on(day))
+fn colors_round(tab: BrowserTab, x: F64, y: F64) -> List<TestColor> {
+  view = view_of(tab, saved_office(tab))
   Area.around(Point(0, 0), 2).points().map(offset => {
     pixel = framing.on_canvas(view, at(x, y) + spot(offset) * 2.0)
     tab.color_at(map(), pixel.x, pixel.y)
@@ -71,16 +67,15 @@ test "the terminus and its sign preview nothing and build nothing" {
   set_time_limit(120s)
   tab = open_paused(calls: 1, size: desktop)
   x = each(50.0, 58.0)
-  carpet = colors_round(tab, 0, x, 5.0)
-  pixel = pixel_of(tab, 0, x, 1.0)
-  tab.point_at(map(), pixel.x, pixel.y)
+  carpet = colors_round(tab, x, 5.0)
+  point_at_floor(tab, x, 1.0)
   wait(1s)
-  expect colors_round(tab, 0, x, 5.0) == carpet and tab.count(css(".over-carpet")) == 0
-  click_floor(tab, 0, x, 1.0)
+  expect colors_round(tab, x, 5.0) == carpet and tab.count(css(".over-carpet")) == 0
+  click_floor(tab, x, 1.0)
   expect messages(tab) == [] and cubicle_count(tab) == 1
 
   // Dot's stop isn't drawn yet.
-  click_floor(tab, 0, 56.0, 17.0)
+  click_floor(tab, 56.0, 17.0)
   expect cubicle_count(tab) == 2
 }
 
@@ -95,16 +90,15 @@ test "nor does a colleague's stop or its name, an interchange, or a disused stop
     (9, 29.0, 17.0, 20),  // Fax
   )
   tab = open_paused(calls: calls, size: desktop)
-  click_floor(tab, calls - 1, x, y)
+  click_floor(tab, x, y)
   expect messages(tab) == [] and cubicle_count(tab) == cubicles
 }
 
 test "on a phone, nor does a finger that's just beside a stop" {
   set_time_limit(120s)
   tab = open_paused(calls: 3, size: phone)
-  kettle = pixel_of(tab, 2, 78.0, 21.0)
-  tab.finger_down(map(), kettle.x - 8.0, kettle.y)
-  tab.finger_up()
+  kettle = pixel_of(tab, 78.0, 21.0)
+  click_pixel(tab, map(), kettle - at(8.0, 0.0), with_finger: true)
   expect messages(tab) == [] and cubicle_count(tab) == 6
 }
 
@@ -113,7 +107,7 @@ test "nor does Enter on the terminus" {
   tab = open_paused(calls: 1, size: desktop)
 
   // The terminus is dragged to the middle, six steps to its left.
-  (from, to) = (pixel_of(tab, 0, 50.0, 1.0), pixel_of(tab, 0, 44.0, 1.0))
+  (from, to) = (pixel_of(tab, 50.0, 1.0), pixel_of(tab, 44.0, 1.0))
   tab.point_at(map(), from.x, from.y)
   tab.pointer_down()
   tab.point_at(map(), to.x, to.y)
@@ -167,16 +161,16 @@ test "a click on a stop ends a recollection" {
   tab = open_paused(calls: 3, size: desktop)
   tab.click(css("li button", showing: "Did You Eat"))
   expect tab.is_visible("Back to today")
-  click_floor(tab, 2, 78.0, 21.0)
+  click_floor(tab, 78.0, 21.0)
   expect not tab.is_visible("Back to today") and messages(tab) == [] and cubicle_count(tab) == 6
 }
 
 test "a click on the cord builds a cubicle there, which becomes a station" {
   tab = open_paused(calls: 1)
-  expect color_of(tab, 0, 42.0, 11.0) == red
-  click_floor(tab, 0, 42.0, 11.0)
+  expect color_of(tab, 42.0, 11.0) == red
+  click_floor(tab, 42.0, 11.0)
   expect tab.is_visible("New station: What Lunchtime's For, opens December 1999")
-  expect tab.texts(css("li .name")) == ["Hello, It's Me", "What Lunchtime's For"]
+  expect names(tab) == ["Hello, It's Me", "What Lunchtime's For"]
   expect cubicle_count(tab) == 2 and tab.is_visible("39 calls to come")
   tab.click("Next station")
   expect tab.texts(css(".call h2")) == ["What Lunchtime's For"]
@@ -184,49 +178,50 @@ test "a click on the cord builds a cubicle there, which becomes a station" {
 
 test "a click on open carpet builds a cubicle that isn't a station, and one on the wall does nothing" {
   tab = open_paused(calls: 1)
-  click_floor(tab, 0, 60.0, 7.0)
-  click_floor(tab, 0, 45.0, -8.0)
+  click_floor(tab, 60.0, 7.0)
+  click_floor(tab, 45.0, -8.0)
   expect cubicle_count(tab) == 2 and tab.count(css("li .name")) == 1
 }
 
 test "nothing can be built in front of the window, and the page says why" {
   tab = open_paused(calls: 1)
-  click_floor(tab, 0, 36.0, 0.0)
+  click_floor(tab, 36.0, 0.0)
   expect cubicle_count(tab) == 1
   expect tab.is_visible("There's no room. People have to be able to get past.")
 }
 
 test "the click that ends a recollection builds nothing" {
   tab = open_paused(calls: 1)
-  click_floor(tab, 0, 27.0, 11.0)
+  click_floor(tab, 27.0, 11.0)
   expect tab.is_visible("Back to today")
-  click_floor(tab, 0, 60.0, 7.0)
+  click_floor(tab, 60.0, 7.0)
   expect not tab.is_visible("Back to today") and cubicle_count(tab) == 1
 }
 
 test "resting the mouse shows where a cubicle would go, without building it" {
   tab = open_paused(calls: 1)
-  carpet = color_of(tab, 0, 60.0, 7.8)
-  pixel = pixel_of(tab, 0, 60.0, 7.0)
-  tab.point_at(map(), pixel.x, pixel.y)
+  carpet = color_of(tab, 60.0, 7.8)
+  point_at_floor(tab, 60.0, 7.0)
   wait(1s)
-  expect color_of(tab, 0, 60.0, 7.8) != carpet and cubicle_count(tab) == 1
+  expect color_of(tab, 60.0, 7.8) != carpet and cubicle_count(tab) == 1
   tab.hover("Next call")
   wait(1s)
-  expect color_of(tab, 0, 60.0, 7.8) == carpet
+  expect color_of(tab, 60.0, 7.8) == carpet
 }
 
 test "the cubicle that's shown stays under a resting mouse when the view widens" {
   set_time_limit(120s)
   tab = open_paused(calls: 2)
-  pixel = pixel_of(tab, 2, 60.0, 7.0)
+
+  // This is where (60, 7) will be on the next day.
+  pixel = framing.on_canvas(view_of(tab, office_on(2)), at(60.0, 7.0))
   tab.point_at(map(), pixel.x, pixel.y)
   tab.press_in("Next call", "enter")
   wait(4s)
-  shown = color_of(tab, 2, 60.0, 7.8)
+  shown = color_of(tab, 60.0, 7.8)
   tab.hover("Next call")
   wait(1s)
-  expect shown != color_of(tab, 2, 60.0, 7.8)
+  expect shown != color_of(tab, 60.0, 7.8)
 }
 
 test "whatever changes under a resting mouse, a click does what the cursor says" {
@@ -241,8 +236,7 @@ test "whatever changes under a resting mouse, a click does what the cursor says"
     (1, "Fast", "enter"),
   )
   tab = open_paused(calls: calls)
-  pixel = pixel_of(tab, max(calls - 1, 0), 27.0, 9.0)
-  tab.point_at(map(), pixel.x, pixel.y)
+  point_at_floor(tab, 27.0, 9.0)
   tab.press_in(control, key)
   wait(3s)
   offers_station = tab.count(css(".over-station")) == 1
@@ -253,25 +247,24 @@ test "whatever changes under a resting mouse, a click does what the cursor says"
 
 test "a drag moves the map, and builds nothing" {
   tab = open_paused(calls: 1)
-  (from, to) = (pixel_of(tab, 0, 60.0, 7.0), pixel_of(tab, 0, 60.0, 12.0))
+  (from, to) = (pixel_of(tab, 60.0, 7.0), pixel_of(tab, 60.0, 12.0))
   tab.point_at(map(), from.x, from.y)
   tab.pointer_down()
   tab.point_at(map(), to.x, to.y)
   tab.pointer_up()
   wait(1s)
-  expect color_of(tab, 0, 42.0, 16.0) == red and cubicle_count(tab) == 1
+  expect color_of(tab, 42.0, 16.0) == red and cubicle_count(tab) == 1
 }
 
 test "a right click and an interrupted touch build nothing" {
   tab = open_paused(calls: 1)
-  pixel = pixel_of(tab, 0, 60.0, 7.0)
+  pixel = pixel_of(tab, 60.0, 7.0)
   tab.point_at(map(), pixel.x, pixel.y)
   tab.right_click(map())
   tab.finger_down(map(), pixel.x, pixel.y)
   tab.cancel_touch()
   expect cubicle_count(tab) == 1
-  tab.finger_down(map(), pixel.x, pixel.y)
-  tab.finger_up()
+  click_pixel(tab, map(), pixel, with_finger: true)
   expect cubicle_count(tab) == 2
 }
 
@@ -354,20 +347,8 @@ test "a double click on Clear the floor leaves it clear, and a click a second la
   wait(1s)
   double_click(tab, "Clear the floor")
   expect cubicle_count(tab) == 1
-  wait(1s)
-  click_floor(tab, 0, 56.0, 7.0)
+  click_floor(tab, 56.0, 7.0, delay: 1s)
   expect cubicle_count(tab) == 2
-}
-
-fn press_on(tab: BrowserTab, target: Str, pixel: Vector, is_finger: Bool) {
-  if is_finger {
-    tab.finger_down(target, pixel.x, pixel.y)
-    tab.finger_up()
-  } else {
-    tab.point_at(target, pixel.x, pixel.y)
-    tab.pointer_down()
-    tab.pointer_up()
-  }
 }
 
 // A press on the map gives it the focus, and would end the recollection, begin another or build.
@@ -385,7 +366,7 @@ test "whatever is in front of the map, more presses on the spot do only what the
   )
   tab = open_paused(calls: 1, size: size)
   tab.set_frame_rate(2)
-  click_floor(tab, 0, 60.0, 7.0)
+  click_floor(tab, 60.0, 7.0)
   for (opener, button) in [
     ("Take it back", "Dismiss"), ("Zoom in", "Show all"), ("Start again", "Cancel"),
     ("Start again", "Clear the floor"),
@@ -395,11 +376,11 @@ test "whatever is in front of the map, more presses on the spot do only what the
     wait(1s)
     box = tab.bounding_box(button)
     middle = at(box.width, box.height) / 2.0
-    press_on(tab, button, middle, is_finger)
+    click_pixel(tab, button, middle, with_finger: is_finger)
     after_one = what_the_map_affects(tab)
     for drift in [2.0, 4.0] {
       wait(gap)
-      press_on(tab, css("main"), at(box.x + drift, box.y) + middle, is_finger)
+      click_pixel(tab, css("main"), at(box.x + drift, box.y) + middle, with_finger: is_finger)
       expect what_the_map_affects(tab) == after_one
     }
 
@@ -412,8 +393,7 @@ test "a double click on the floor builds two, even just after a dialog's button"
   tab = open_paused(calls: 1, size: desktop)
   tab.click("Start again")
   tab.click("Cancel")
-  pixel = pixel_of(tab, 0, 60.0, 7.0)
-  tab.point_at(map(), pixel.x, pixel.y)
+  point_at_floor(tab, 60.0, 7.0)
   tab.double_click(map())
   expect cubicle_count(tab) == 3
 }

@@ -1,7 +1,8 @@
 import json
 import test_tabs { BrowserTab, css, wait }
 import ./helpers {
-  build_at, color_of, desktop, messages, open_office, open_paused, open_saved, phone, saved_office,
+  click_floor, color_of, desktop, messages, names, open_office, open_paused, open_saved, phone,
+  saved_office,
 }
 import ./rules/calendar { last_day }
 import ./rules/grid { Point }
@@ -20,8 +21,7 @@ test "the first call comes by itself at lunchtime" {
 
 test "the stations are listed down the line, and each recalls its own call" {
   tab = open_paused(calls: 4)
-  expect tab.texts(css("li .name"))
-    == ["Hello, It's Me", "Did You Eat", "Mind the Ice", "No You Hang Up"]
+  expect names(tab) == ["Hello, It's Me", "Did You Eat", "Mind the Ice", "No You Hang Up"]
   expect tab.texts(css("li small")) == ["Oct 1994", "Nov 1994", "Jan 1995", "Mar 1995"]
   tab.click(css("li button", showing: "Mind the Ice"))
   expect tab.texts(css(".call h2, .call p")) == [
@@ -49,7 +49,7 @@ test "while a call is recalled, the window shows its season and today waits" {
   tab.click("Play")
   tab.click(css("li button", showing: "Hello, It's Me"))
   wait(12s)
-  leaves = color_of(tab, 5, 35.4, -8.6)
+  leaves = color_of(tab, 35.4, -8.6)
   expect leaves.r > leaves.g and tab.is_visible("Held while you remember")
   tab.press("escape")
   wait(12s)
@@ -102,7 +102,9 @@ fn layout(office: Office) -> (List<(Point, Point?)>, List<Point>, List<Point>) {
 test "clicks put cubicles and bends just where an earlier version did" {
   set_time_limit(240s)
   tab = open_paused(calls: 18, size: desktop)
-  build_at(tab, [(50, 6), (50, 14), (32, 49)])
+  click_floor(tab, 50.0, 6.0)
+  click_floor(tab, 50.0, 14.0)
+  click_floor(tab, 32.0, 49.0)
 
   // These are added through the office, since a click on (73, 14) would touch a station.
   var office = saved_office(tab)
@@ -140,7 +142,7 @@ fn read_next(tab: BrowserTab) -> Text {
 test "Read down the line begins at the top, even with a station of yours at the end" {
   set_time_limit(240s)
   tab = open_paused(saved: json.encode(office_after_calls(40)), size: desktop)
-  build_at(tab, [(51, 9)])
+  click_floor(tab, 51.0, 9.0)
   expect messages(tab) == ["New station: What Lunchtime's For"]
   shown = List.filled_by(43, _ => read_next(tab))
   expect shown[0] == "Hello, It's Me"
@@ -157,7 +159,7 @@ test "whatever has been built, it reads the list from top to bottom, and then fr
   office.ring()
   for point in [office.cord[4], Point(51, 9)] { _ = office.add_cubicle(point) }
   tab = open_paused(saved: json.encode(office))
-  listed = tab.texts(css("li .name"))
+  listed = names(tab)
   expect listed.last() != "Hello, It's Daddy"
   expect List.filled_by(listed.size + 2, _ => read_next(tab)) == listed + listed[..2]
 

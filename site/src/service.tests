@@ -1,7 +1,8 @@
 import json
 import test_tabs { BrowserTab, TestColor, css, wait }
 import ./helpers {
-  click_floor, color_of, cubicle_count, make_calls, open_office, open_paused, open_saved,
+  agree_to_start_again, click_floor, color_of, cubicle_count, make_calls, names, open_office,
+  open_paused, open_saved,
 }
 import ./rules/cubicle { Station }
 import ./rules/grid { Point }
@@ -11,11 +12,9 @@ import ./samples { busy_office }
 
 with test_tabs
 
-fn names(tab: BrowserTab) -> List<Text> { tab.texts(css("li .name")) }
-
 test "stations keep their names after a reload" {
   tab = open_paused(calls: 1)
-  click_floor(tab, 0, 42.0, 11.0)
+  click_floor(tab, 42.0, 11.0)
   tab.click("Next call")
   tab.reload()
   expect names(tab) == ["Hello, It's Me", "Did You Eat", "What Lunchtime's For"]
@@ -25,8 +24,8 @@ test "stations keep their names after a reload" {
 test "two tabs share one office, and don't hurry its days" {
   set_time_limit(120s)
   (first, second) = (open_office(), open_office())
-  click_floor(first, 0, 60.0, 7.0)
-  click_floor(second, 0, 42.0, 11.0)
+  click_floor(first, 60.0, 7.0, delay: 0s)
+  click_floor(second, 42.0, 11.0, delay: 0s)
   wait(24s)
   for tab in [first, second] {
     expect names(tab) == ["Hello, It's Me", "Did You Eat", "What Lunchtime's For"]
@@ -79,8 +78,7 @@ test "Start again asks first" {
   tab.click("Start again")
   tab.click("Cancel")
   expect names(tab).size == 3
-  tab.click("Start again")
-  tab.click("Clear the floor")
+  agree_to_start_again(tab)
   expect names(tab) == [] and cubicle_count(tab) == 1 and tab.is_visible("Nearly lunchtime")
 }
 
@@ -124,8 +122,7 @@ test "nor on a first visit" { expect not says_office_is_lost(open_office()) }
 
 test "nor after Start again, whatever was saved before" {
   tab = open_paused(saved: each(json.encode(office_after_calls(4)), cut_off_save()))
-  tab.click("Start again")
-  tab.click("Clear the floor")
+  agree_to_start_again(tab)
   wait(1s)
   expect not says_office_is_lost(tab)
   tab.reload()
@@ -212,7 +209,7 @@ test "the last day doesn't end, and the whole line can then be read from the top
   expect names(tab) == story.calls.map(call => call.name) and tab.count(css(".to-come")) == 0
 
   // Anita, in purple, has stopped at the window.
-  expect color_of(tab, last_day, 31.5, 3.8) == TestColor { r: 155, g: 58, b: 150, a: 255 }
+  expect color_of(tab, 31.5, 3.8) == TestColor { r: 155, g: 58, b: 150, a: 255 }
   for name in ["Hello, It's Me", "Did You Eat"] {
     tab.click("Read down the line")
     expect tab.texts(css(".call h2")) == [name]

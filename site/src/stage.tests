@@ -4,7 +4,7 @@ import ./helpers {
   color_of, desktop, map, open_office, open_paused, open_saved, phone, red, view_of,
 }
 import ./paint/framing { on_canvas }
-import ./paint/vector { at, spot }
+import ./paint/vector { spot }
 import ./rules/calendar { last_day }
 import ./rules/grid { Point }
 import ./rules/office { Office, office_after_calls }
@@ -18,22 +18,21 @@ const bubble_white = TestColor { r: 255, g: 255, b: 255, a: 255 }
 test "Martin is at the window by the end of his call, and gone at night" {
   set_time_limit(120s)
   tab = open_paused(calls: 1)
-  expect color_of(tab, 0, 30.0, 8.4) == face and color_of(tab, 0, 50.0, -1.6) != face
+  expect color_of(tab, 30.0, 8.4) == face and color_of(tab, 50.0, -1.6) != face
   tab.click("Play")
   wait(8s)
-  expect color_of(tab, 0, 30.0, 8.4) != face and color_of(tab, 0, 50.0, -1.6) == face
+  expect color_of(tab, 30.0, 8.4) != face and color_of(tab, 50.0, -1.6) == face
   wait(4s)
-  expect color_of(tab, 0, 50.0, -1.6) != face
+  expect color_of(tab, 50.0, -1.6) != face
 }
 
 test "the window shows the weather that he tells her about" {
   set_time_limit(120s)
   tab = open_paused(calls: 3)
-  expect color_of(tab, 2, 42.3, -10.6) == sun
+  expect color_of(tab, 42.3, -10.6) == sun
   tab.click("Previous station")
   wait(1s)
-  expect tab.is_visible("Grey all over, like the lid's on.")
-    and color_of(tab, 2, 42.3, -10.6) != sun
+  expect tab.is_visible("Grey all over, like the lid's on.") and color_of(tab, 42.3, -10.6) != sun
 }
 
 test "a station that isn't open holds the day, but leaves Martin and the window as they are" {
@@ -49,11 +48,7 @@ test "a station that isn't open holds the day, but leaves Martin and the window 
   expect tab.texts(css(".today > *")) == ["Tuesday 10 January 1995", "Held while you remember"]
 
   // By day this is Martin's face, and the sun of a frosty noon. The station's own day has snow.
-  [floor, sky] = [at(x, y), at(42.3, -10.6)].map(place => {
-    pixel = on_canvas(view_of(tab, office), place)
-    tab.color_at(map(), pixel.x, pixel.y)
-  }) else panic("there are two places")
-
+  (floor, sky) = (color_of(tab, x, y), color_of(tab, 42.3, -10.6))
   expect if is_night { floor.r < 60 and sky != sun } else { floor == face and sky == sun }
   tab.press("escape")
   wait(1s)
@@ -65,10 +60,10 @@ test "zooming in moves the map, and it can be put back" {
   tab = open_paused(calls: 1)
   tab.click("Zoom in")
   wait(2s)
-  expect color_of(tab, 0, 42.0, 11.0) != red
+  expect color_of(tab, 42.0, 11.0) != red
   tab.click("Show all")
   wait(3s)
-  expect color_of(tab, 0, 42.0, 11.0) == red
+  expect color_of(tab, 42.0, 11.0) == red
 }
 
 test "nothing that's done at random breaks the page" {
@@ -111,8 +106,7 @@ test "his last words can be read, and then they're off the stations but still on
   expect covered_stations(tab, office).has("What Lunchtime's For")
   wait(17s)
   expect covered_stations(tab, office) == []
-  martin = on_canvas(view_of(tab, office), at(50.0, -1.7))
-  expect tab.color_at(map(), martin.x, martin.y) == face
+  expect color_of(tab, 50.0, -1.7) == face
   expect tab.is_visible("What's it doing? That's right. It's doing that here too.")
 }
 
