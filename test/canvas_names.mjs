@@ -23,10 +23,10 @@ function roomFor(name) {
 const encloses = (a, b) =>
   a.left <= b.left && b.right <= a.right && a.top <= b.top && b.bottom <= a.bottom
 
-await withPage(async ({ run, play, texts, beforeLoading, press, openPaused, savePicture, click }) => {
-  const read = (picture = canvas) => run(`readCanvas(${picture})`)
-  const find = async words => (await read()).find(it => it.words === words)
-
+await withPage(async ({
+  run, play, texts, read, find, calendar, beforeLoading, press, openPaused, savePicture, click,
+  clickFloor,
+}) => {
   // Each of these names can be read once, and no other station's can.
   async function expectNames(when, expected, picture = canvas) {
     console.log(when)
@@ -46,11 +46,9 @@ await withPage(async ({ run, play, texts, beforeLoading, press, openPaused, save
   await press("Next call")
   await play(3)
   const firstTwo = ["Hello, It's Me", "Did You Eat"]
-  const [hello, eat] = await expectNames("after the second", firstTwo)
+  await expectNames("after the second", firstTwo)
 
-  // Those names are in columns 27 and 34, and the first is near row 13. This clicks on (51, 7).
-  const step = (eat.x - hello.x) / 7
-  await click({ x: hello.x + 24 * step, y: hello.y - 5.65 * step })
+  await clickFloor(51, 7)
   await play(3)
   await expectNames("once a visitor has built on the cord", [...firstTwo, "What Lunchtime's For"])
 
@@ -97,6 +95,5 @@ await withPage(async ({ run, play, texts, beforeLoading, press, openPaused, save
   await run(`document.querySelector("#stop-37-51 button").click()`)
   await play(1)
   assert.deepEqual(await texts(".call h2"), ["Cheese and Pickle"])
-  const words = (await read()).map(it => it.words).join(" ")
-  assert.equal(words.match(/[A-Z]{3} \d{4} \d+ \w+/)?.[0], "DEC 1996 27 Friday")
+  assert.equal(await calendar(), "DEC 1996 27 Friday")
 })

@@ -4,7 +4,7 @@ import assert from "node:assert/strict"
 import { createHash } from "node:crypto"
 import { canvas, withPage } from "./support/page.mjs"
 
-await withPage(async ({ run, play, count, press, openPaused, savePicture, click }) => {
+await withPage(async ({ run, play, count, press, openPaused, savePicture, clickFloor }) => {
   const digest = async picture =>
     createHash("sha256").update(await run(`${picture}.toDataURL()`)).digest("hex")
 
@@ -18,16 +18,9 @@ await withPage(async ({ run, play, count, press, openPaused, savePicture, click 
   for (let calls = 0; calls < 21; calls++) await press("Next call")
   const before = await pictures()
 
-  // Dot's door is at (56, 17), so (66, 17) is ten steps along her line.
-  const rings = await run(`readMarks(${canvas}).filter(it => it.what === "a ring")`)
-  const ringAt = place => rings.find(it => `${it.place}` === place).pixels[0]
-  const door = ringAt("56,17")
-  const step = (door.x - ringAt("27,11").x) / 29
-  const place = { x: door.x + 10 * step, y: door.y }
-
-  await click(place)
+  await clickFloor(66, 17)
   const withOne = await pictures()
-  await click(place)
+  await clickFloor(66, 17)
   const withTwo = await pictures()
   assert.equal(await count(), 48)
   for (const kind of ["map", "saved"]) {

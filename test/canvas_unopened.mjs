@@ -6,12 +6,9 @@ import { canvas, withPage } from "./support/page.mjs"
 
 const name = "Get the Small One"
 
-await withPage(async ({ run, play, texts, press, openPaused, savePicture, hover, click }) => {
-  const read = (picture = canvas) => run(`readCanvas(${picture})`)
-  const find = async (words, picture) => (await read(picture)).find(it => it.words === words)
-  const calendar = async () =>
-    (await read()).map(it => it.words).join(" ").match(/[A-Z]{3} \d{4} \d+ \w+/)?.[0]
-
+await withPage(async ({
+  run, play, texts, find, calendar, press, openPaused, savePicture, click, clickFloor, hoverFloor,
+}) => {
   // Its name can be read, and this returns how strongly.
   async function expectStation(when, dashedRings, picture = canvas) {
     console.log(when)
@@ -26,11 +23,7 @@ await withPage(async ({ run, play, texts, press, openPaused, savePicture, hover,
   await play(3)
   assert.equal(await find(name), undefined)
 
-  // This name is in column 27, near row 13. The mouse rests on (36, 11).
-  const hello = await find("Hello, It's Me")
-  const step = (await find("Change Here for Mum")).height / 1.1
-  const place = { x: hello.x + 9 * step, y: hello.y - 1.15 * step }
-  await hover(place)
+  await hoverFloor(36, 11)
   for (let tries = 0; tries < 200 && !(await find(name)); tries++) {
     await sleep(50)
     await play(0.25)
@@ -38,7 +31,7 @@ await withPage(async ({ run, play, texts, press, openPaused, savePicture, hover,
   await expectStation("in the preview", [[40, 9]])
   assert.deepEqual(await texts("li .name"), ["Hello, It's Me"])
 
-  await click(place)
+  await clickFloor(36, 11)
   await play(3)
   const pale = await expectStation("on the map", [[40, 9]])
   await savePicture()

@@ -63,9 +63,8 @@ await withPages(async newPage => {
   const second = { page: await newPage(screen), own: [62, 7], next: [66, 7] }
   const pages = [first.page, second.page]
 
-  const saved = page => page.run(`localStorage.getItem("office")`)
   const view = async page =>
-    `${await saved(page)} ${await page.count()} ${await page.texts(".today strong, li .name")}`
+    `${await page.saved()} ${await page.count()} ${await page.texts(".today strong, li .name")}`
 
   async function expectAgreement() {
     for (let tries = 0; await view(first.page) !== await view(second.page); tries++) {
@@ -75,7 +74,7 @@ await withPages(async newPage => {
   }
 
   async function office() {
-    const { day, has_rung, cubicles } = JSON.parse(await saved(second.page))
+    const { day, has_rung, cubicles } = JSON.parse(await second.page.saved())
     const built = cubicles.filter(it => it.receipt).map(it => `${it.center.x},${it.center.y}`)
     return { day, hasRung: has_rung, built }
   }

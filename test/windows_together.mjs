@@ -9,11 +9,10 @@ const thirtyFirstOfJuly = "Thursday 31 July 1997"
 await withPages(async newPage => {
   const windows = [await newPage({ density: 1 }), await newPage({ density: 1 })]
   const [first, second] = windows
-  const saved = page => page.run(`localStorage.getItem("office")`)
 
   await first.openPaused()
   for (let calls = 0; calls < 21; calls++) await first.press("Next call")
-  const startKnitting = await saved(first)
+  const startKnitting = await first.saved()
 
   async function openBoth(when) {
     console.log(when)
@@ -64,7 +63,7 @@ await withPages(async newPage => {
   await together(() => first.press("Take it back"), nextCall)
   await expectBoth(thirtyFirstOfJuly, 48)
   for (const page of windows) {
-    assert(!(await saved(page)).includes(`"center":{"x":66,"y":17}`))
+    assert(!(await page.saved()).includes(`"center":{"x":66,"y":17}`))
     assert.deepEqual(await page.run("dates"), [thirtyFirstOfJuly])
   }
 

@@ -20,7 +20,6 @@ await withPages(async newPage => {
   }
 
   const page = await open()
-  const saved = () => page.run(`localStorage.getItem("office")`)
   const calls = async () => (await page.texts("li:not(.aside) .name")).length
 
   async function dismissMessages() {
@@ -34,12 +33,12 @@ await withPages(async newPage => {
   await page.run(click("Next call").repeat(2) + click("Add a cubicle") + click("Take it back"))
   await page.until(`document.querySelectorAll("li:not(.aside)").length === 3`)
   await page.run("settle()")
-  assert((await saved()).includes(`"center":{"x":56,"y":7}`))
+  assert((await page.saved()).includes(`"center":{"x":56,"y":7}`))
 
   console.log("while another window stalls, each press is refused, and the clock waits")
   let other = await open()
   await stall(other)
-  const before = await saved()
+  const before = await page.saved()
   await page.press("Start again")
   for (const label of ["Clear the floor", "Next call", "Take it back", "Add a cubicle"]) {
     await dismissMessages()
@@ -48,14 +47,14 @@ await withPages(async newPage => {
   }
   for (const label of ["Express", "Play"]) await page.press(label)
   await page.play(2)
-  assert.equal(await saved(), before)
+  assert.equal(await page.saved(), before)
 
   console.log("closing that window frees this one")
   await other.send("Page.close")
   await page.play(1)
   assert.equal(await calls(), 4)
   await page.press("Take it back")
-  assert(!(await saved()).includes(`"center":{"x":56,"y":7}`))
+  assert(!(await page.saved()).includes(`"center":{"x":56,"y":7}`))
 
   console.log("a window that's put to sleep as it waits gives up its turn, and says so")
   other = await open()
@@ -86,11 +85,11 @@ await withPages(async newPage => {
     if (expected === 5) assert.deepEqual(await page.texts(".toast span"), [refusal])
   }
 
-  const afterSix = await saved()
+  const afterSix = await page.saved()
   await other.send("Page.setWebLifecycleState", { state: "active" })
   await other.run("deliver(), settle()")
   assert.deepEqual(await other.texts(".toast span"), [refusal])
-  assert.equal(await other.run(`localStorage.getItem("office")`), afterSix)
+  assert.equal(await other.saved(), afterSix)
 
   console.log("and one that's only hidden then lets the lock go")
   other = await open()

@@ -30,9 +30,16 @@ async function controlsOf(send, url, { width = 1440, height = 900, density = 2 }
   const play = seconds => run(`play(${seconds})`)
   const count = async () => Number((await run(`${canvas}.ariaLabel`)).match(/\d+/))
   const texts = css => run(`[...document.querySelectorAll("${css}")].map(it => it.textContent)`)
+  const saved = () => run(`localStorage.getItem("office")`)
   const beforeLoading = source => send("Page.addScriptToEvaluateOnNewDocument", { source })
   const press = label => run(`[...document.querySelectorAll("button")]
     .find(it => (it.ariaLabel ?? it.textContent) === "${label}").click(), settle()`)
+
+  // What can be read on the page's canvas, or on another picture.
+  const read = (picture = canvas) => run(`readCanvas(${picture})`)
+  const find = async (words, picture) => (await read(picture)).find(it => it.words === words)
+  const calendar = async () =>
+    (await read()).map(it => it.words).join(" ").match(/[A-Z]{3} \d{4} \d+ \w+/)?.[0]
 
   async function openPaused() {
     await send("Page.navigate", { url })
@@ -55,10 +62,11 @@ async function controlsOf(send, url, { width = 1440, height = 900, density = 2 }
     await run("settle()")
   }
 
-  const hover = pixel => useMouse(["mouseMoved"], pixel)
   const click = pixel =>
     useMouse(["mousePressed", "mouseReleased"], pixel, { button: "left", clickCount: 1 })
-  const clickFloor = async (x, y) => click(await run(`pixelOf(${canvas}, ${x}, ${y})`))
+  const pixelOf = (x, y) => run(`pixelOf(${canvas}, ${x}, ${y})`)
+  const clickFloor = async (x, y) => click(await pixelOf(x, y))
+  const hoverFloor = async (x, y) => useMouse(["mouseMoved"], await pixelOf(x, y))
 
   // This returns once the browser has given the page its canvases back.
   async function restartGraphics() {
@@ -80,7 +88,7 @@ async function controlsOf(send, url, { width = 1440, height = 900, density = 2 }
   })
   await beforeLoading(readFileSync("test/support/reader.js", "utf8"))
   return {
-    send, run, until, play, count, texts, beforeLoading, press, openPaused, savePicture, hover,
-    click, clickFloor, restartGraphics,
+    send, run, until, play, count, texts, saved, read, find, calendar, beforeLoading, press,
+    openPaused, savePicture, click, clickFloor, hoverFloor, restartGraphics,
   }
 }
