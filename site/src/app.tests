@@ -35,7 +35,7 @@ test "Pause stops the day, and the express takes two seconds over one" {
   expect tab.is_visible("Tuesday 10 January 1995")
 }
 
-test "it waits to be played for someone who has asked for less motion" {
+test "the page waits to be played for someone who has asked for less motion" {
   tab = open_blank_tab()
   tab.set_reduced_motion(true)
   tab.visit("/")
@@ -71,7 +71,7 @@ test "the map is saved as a large picture" {
   expect png[1..4] == "PNG".bytes and png.be32(16) == 2880 and png.be32(20) == 2190
 }
 
-test "it fits a phone" {
+test "the page fits a phone" {
   tab = open_paused(calls: 2, size: (340, 700))
   expect not tab.overflows_horizontally(css("html, .controls, .panel"))
 }

@@ -3,6 +3,7 @@ import test_tabs { BrowserTab, TestColor, css, open_blank_tab, open_tab, wait }
 import extra/gestures { Placement }
 import ./paint/framing
 import ./paint/vector { Vector, at }
+import ./rules/grid { Point }
 import ./rules/office { Office }
 import ./rules/routes { routes_among }
 
@@ -59,6 +60,13 @@ pub fn agree_to_start_again(tab: BrowserTab) {
 // Nothing is saved until the first change, and until then the page has a new office.
 pub fn saved_office(tab: BrowserTab) -> Office {
   json.decode<Office>(tab.stored(:local, "office") else return Office())
+}
+
+// A save of the first day's office, with a visitor's cubicle at this place.
+pub fn saved_with_cubicle(x: Int, y: Int) -> Text {
+  var office = Office()
+  expect office.add_cubicle(Point(x, y), receipt: 1) is not none
+  json.encode(office)
 }
 
 // The view that the page chooses for an office.

@@ -68,7 +68,7 @@ test "a station that's ahead of the story shows only its name and month, until i
   }
 }
 
-test "one that's beyond the last call waits for it, and is more of it" {
+test "a station that's beyond the last call waits for it, and is more of it" {
   set_time_limit(240s)
   tab = open_paused(saved: json.encode(office_after_calls(1)), size: desktop)
   click_floor(tab, 48.0, 7.0)
@@ -85,7 +85,7 @@ test "one that's beyond the last call waits for it, and is more of it" {
     == ["Wednesday 29 December 1999 · Snow", "Are you still there, Iris? I can hear you breathing."]
 }
 
-test "three on one stretch are listed in line order, and open together" {
+test "three stations on one stretch are listed in line order, and open together" {
   set_time_limit(240s)
   tab = open_paused(saved: json.encode(office_after_calls(21)), size: desktop)
   click_floor(tab, 50.0, 28.0)
@@ -108,7 +108,7 @@ test "three on one stretch are listed in line order, and open together" {
   ]
 }
 
-test "one that's after Mum's death keeps it to itself, and he isn't talking to her" {
+test "a station that's after Mum's death keeps it to itself, and he isn't talking to her" {
   set_time_limit(240s)
   tab = open_paused(saved: json.encode(office_after_calls(33)), size: desktop)
   click_floor(tab, 84.0, 24.0)
@@ -123,7 +123,7 @@ test "one that's after Mum's death keeps it to itself, and he isn't talking to h
   ]
 }
 
-test "after the last call they're open at once, and the whole line reads forward" {
+test "after the last call a new station is open at once, and the whole line reads forward" {
   set_time_limit(240s)
   tab = open_paused(saved: json.encode(office_after_calls(40)), size: desktop)
   for (x, y, name, date) in [
@@ -190,7 +190,7 @@ test "the page says that a station has opened when he rings, at any pace" {
   expect tab.texts(css(".call h2")) == ["Mind the Ice"]
 }
 
-test "each of two tabs says so once, and one that was waiting at the station shows its call" {
+test "two windows each say once that a station has opened, and one that's on it shows its call" {
   set_time_limit(120s)
   (waiting, other) = (open_saved(opening_morning()), open_office())
   waiting.click(css("li button", showing: "Get the Small One"))

@@ -79,7 +79,7 @@ test "the terminus and its sign preview nothing and build nothing" {
   expect cubicle_count(tab) == 2
 }
 
-test "nor does a colleague's stop or its name, an interchange, or a disused stop" {
+test "a click on a colleague's stop or its name, an interchange or a disused stop builds nothing" {
   set_time_limit(240s)
   (calls, x, y, cubicles) = each(
     (3, 78.0, 21.0, 6),  // Kettle
@@ -94,7 +94,7 @@ test "nor does a colleague's stop or its name, an interchange, or a disused stop
   expect messages(tab) == [] and cubicle_count(tab) == cubicles
 }
 
-test "on a phone, nor does a finger that's just beside a stop" {
+test "on a phone, a finger that's just beside a stop builds nothing" {
   set_time_limit(120s)
   tab = open_paused(calls: 3, size: phone)
   kettle = pixel_of(tab, 78.0, 21.0)
@@ -102,7 +102,7 @@ test "on a phone, nor does a finger that's just beside a stop" {
   expect messages(tab) == [] and cubicle_count(tab) == 6
 }
 
-test "nor does Enter on the terminus" {
+test "Enter on the terminus builds nothing" {
   set_time_limit(120s)
   tab = open_paused(calls: 1, size: desktop)
 

@@ -115,7 +115,7 @@ test "clicks put cubicles and bends just where an earlier version did" {
   expect layout(office) == layout(json.decode<Office>(christmas_office))
 }
 
-test "the stations in that office keep their names and places, and aren't from a holiday" {
+test "the Christmas office's stations keep their names and places, and aren't from a holiday" {
   set_time_limit(120s)
   tab = open_saved(christmas_office)
   for (platform, name, date) in [
@@ -152,7 +152,7 @@ test "Read down the line begins at the top, even with a station of yours at the 
   expect read_next(tab) == "Hello, It's Me"
 }
 
-test "whatever has been built, it reads the list from top to bottom, and then from the top again" {
+test "whatever has been built, Read down the line goes through the list, and then starts over" {
   set_time_limit(240s)
   var office = each(office_on(0), json.decode<Office>(busy_office))
   while office.day < last_day { office.next_morning() }

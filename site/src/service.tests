@@ -110,7 +110,7 @@ test "the page says that a damaged save couldn't be opened, until that's dismiss
   expect not says_office_is_lost(tab)
 }
 
-test "it doesn't say so again once the new office has been saved" {
+test "the page stops reporting a damaged save once the new office has been saved" {
   tab = open_saved(cut_off_save())
   tab.click("Next call")
   expect says_office_is_lost(tab)
@@ -118,9 +118,9 @@ test "it doesn't say so again once the new office has been saved" {
   expect names(tab) == ["Hello, It's Me"] and not says_office_is_lost(tab)
 }
 
-test "nor on a first visit" { expect not says_office_is_lost(open_office()) }
+test "a first visit reports no lost office" { expect not says_office_is_lost(open_office()) }
 
-test "nor after Start again, whatever was saved before" {
+test "no lost office is reported after Start again, whatever was saved before" {
   tab = open_paused(saved: each(json.encode(office_after_calls(4)), cut_off_save()))
   agree_to_start_again(tab)
   wait(1s)
@@ -129,7 +129,7 @@ test "nor after Start again, whatever was saved before" {
   expect not says_office_is_lost(tab)
 }
 
-test "whatever is saved, and whenever, the page says so if and only if it loses the office" {
+test "whatever is saved, and whenever, the page reports a lost office if and only if it lost one" {
   set_time_limit(240s)
   good = json.encode(office_after_calls(4))
   text: Text = each(
@@ -185,11 +185,11 @@ fn expect_playable(cubicles: List<Cubicle>) {
 
 test "an edited save can be played with no station at his desk" { expect_playable([]) }
 
-test "or with a platform that's a knight's move from its cubicle" {
+test "an edited save can be played with a platform that's a knight's move from its cubicle" {
   expect_playable([station_at(Point(41, 9), Point(42, 11))])
 }
 
-test "or with two stations on one platform" {
+test "an edited save can be played with two stations on one platform" {
   expect_playable([38, 42].map(x => station_at(Point(x, 9), Point(40, 11))))
 }
 

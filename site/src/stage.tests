@@ -1,7 +1,8 @@
 import json
 import test_tabs { BrowserTab, TestColor, css, wait }
 import ./helpers {
-  color_of, desktop, map, open_office, open_paused, open_saved, phone, red, view_of,
+  color_of, desktop, map, open_office, open_paused, open_saved, phone, point_at_floor, red,
+  saved_with_cubicle, view_of,
 }
 import ./paint/framing { on_canvas }
 import ./paint/vector { spot }
@@ -134,4 +135,33 @@ test "however the story comes to rest, no bubble is left over a station" {
   wait(10s)
   expect tab.is_visible("End of the line")
   expect covered_stations(tab, last) == []
+}
+
+test "the map is redrawn if another window swaps one cubicle for another while this one is hidden" {
+  set_time_limit(120s)
+  tab = open_paused(saved: saved_with_cubicle(56, 7), size: desktop)
+
+  // At this pace, a change's whole animation fits into one slow frame.
+  tab.click("Express")
+  (cubicle, carpet) = (color_of(tab, 56.0, 7.0), color_of(tab, 62.0, 7.0))
+  tab.hide()
+  tab.store(:local, "office", saved_with_cubicle(62, 7))
+  wait(1s)
+  tab.show()
+  wait(2s)
+  expect color_of(tab, 56.0, 7.0) != cubicle and color_of(tab, 62.0, 7.0) != carpet
+}
+
+test "the preview is redrawn if another window swaps one cubicle for another" {
+  set_time_limit(120s)
+  tab = open_paused(saved: saved_with_cubicle(56, 7), size: desktop)
+  carpet = color_of(tab, 60.0, 7.0)
+
+  // The place is taken, so the preview is beside it.
+  point_at_floor(tab, 56.0, 7.0)
+  wait(1s)
+  expect color_of(tab, 60.0, 7.0) != carpet
+  tab.store(:local, "office", saved_with_cubicle(64, 7))
+  wait(2s)
+  expect color_of(tab, 60.0, 7.0) == carpet
 }

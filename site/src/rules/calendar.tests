@@ -12,7 +12,7 @@ test "a date between two others is the middle working day, or the earlier of two
   expect midway(on(earlier), on(later)) == on(middle)
 }
 
-test "with no working day between them, it's the earlier one" {
+test "a date between two that have no working day between them is the earlier one" {
   (earlier, later) = each(
     ("1995-12-22", "1995-12-27"),
     ("1995-12-29", "1996-01-02"),

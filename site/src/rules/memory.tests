@@ -77,7 +77,7 @@ test "six stations that are added on the first day are dated by their places, an
   ]
 }
 
-test "the day on which one is added makes no difference" {
+test "the day on which a station is added makes no difference to its date" {
   var office = office_after_calls(2)
   expect office.add_cubicle(Point(51, 7))?.station?.name == "What Lunchtime's For"
   expect office.add_cubicle(Point(47, 16))?.station?.name == "Get the Small One"

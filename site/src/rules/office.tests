@@ -99,12 +99,12 @@ test "a saved office isn't opened if its cord leaves the floor, doubles back or 
   }
 }
 
-test "nor if a cubicle has no room" {
+test "a saved office isn't opened if a cubicle has no room" {
   expect opens(written_by_hand([plain(45, 25), plain(49, 25)]))
   expect not opens(written_by_hand([plain(45, 25), plain(each(45, 48, 90, 1000), 25)]))
 }
 
-test "nor if a station recalls a day that hasn't come" {
+test "a saved office isn't opened if a station recalls a day that hasn't come" {
   day = each(0, 1, last_day)
   topic = each(Topic.story(day), Topic.aside(0, day))
   expect opens(written_by_hand([station_at(42, topic)])) == (day == 0)
@@ -193,12 +193,12 @@ test "a station isn't taken back, whether it's open or not" {
   expect office == was
 }
 
-test "nor is any cubicle that the office put there" {
+test "no cubicle that the office put there is taken back" {
   var office = office_on(last_day)
   for cubicle in copy office.cubicles { expect office.take_back(cubicle) fails Refusal.not_yours }
 }
 
-test "nor one that stands just where a visitor's did, on the same day of another office" {
+test "a cubicle isn't taken back for standing where a visitor's did in another office" {
   var first = office_on(1)
   theirs = first.cubicles.last() else panic("there are no cubicles")
   expect first.take_back(Cubicle { ..theirs, receipt: 1 }) fails Refusal.not_yours

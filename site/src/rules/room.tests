@@ -15,7 +15,7 @@ test "a cubicle or its name may touch a wall, but not go through one" {
   expect (fitting + too_far + [plain(1000, 1000)]).filter(it => has_room(it, [])) == fitting
 }
 
-test "neither may be on the kettle" {
+test "neither a cubicle nor its name may be on the kettle" {
   expect has_room(plain(78, 19), []) and not has_room(plain(78, 20), [])
   expect has_room(named(78, 16), []) and not has_room(named(78, 17), [])
 }

@@ -17,7 +17,7 @@ test "a cubicle on the cord bends it, and is named at once" {
   expect office.stations() == [added] and added.station?.name == "What Lunchtime's For"
 }
 
-test "a second one in the same place goes beside the first" {
+test "a second cubicle in the same place goes beside the first" {
   var office = Office()
   _ = office.add_cubicle(Point(46, 25))
   expect office.add_cubicle(Point(46, 25))?.center == Point(46, 21)

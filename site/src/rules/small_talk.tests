@@ -19,7 +19,7 @@ test "the kind of talk changes at three of the story's calls" {
   ]
 }
 
-test "each kind repeats once it has run out" {
+test "each kind of small talk repeats once it has run out" {
   expect [0, 28, 56].map(number => aside(:everyday, number).name)
     == ["Hang On, I'm Snagged", "Hang On, I'm Snagged Again", "Hang On, I'm Snagged 3"]
   expect [1, 7, 13].map(number => aside(:unanswered, number).name)

@@ -25,7 +25,7 @@ test "a station is dated between its neighbours, even if the story hasn't come t
   expect summary(build(edit office, 44, 10)) == "Hang On, I'm Snagged: Thursday 29 December 1994"
 }
 
-test "the first on a stretch has its call, wherever the others go" {
+test "the first station on a stretch has its call, wherever the others go" {
   var office = office_after_calls(21)
   for (x, y) in [(50, 28), (49, 35), (47, 26)] { _ = build(edit office, x, y) }
   expect office.stations()[21..].filter_map(it => it.station).map(summary) == [
@@ -35,7 +35,7 @@ test "the first on a stretch has its call, wherever the others go" {
   ]
 }
 
-test "all that are beyond the last call are from that day, and are more of it" {
+test "all stations that are beyond the last call are from that day, and are more of it" {
   var office = office_after_calls(1)
   expect summary(build(edit office, 48, 7)) == "What Lunchtime's For: Wednesday 29 December 1999"
   topic = topic_after(office.way.size - 2, office.way, office.cubicles)
@@ -64,7 +64,7 @@ fn topic_between(earlier: Topic, later: Topic) -> Topic {
   topic_after(10, way, neighbours)
 }
 
-test "with no working day between its neighbours, it has the earlier one's date and weather" {
+test "a station with no working day between its neighbours has the earlier's date and weather" {
   (earlier, later) = each(
     (Topic.small_talk(0, on("1995-12-22")), Topic.small_talk(1, on("1995-12-27"))),
     (Topic.story(8), Topic.small_talk(0, on("1995-11-06"))),  // This is a foggy Friday.

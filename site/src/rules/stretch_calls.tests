@@ -39,7 +39,7 @@ test "no call speaks of anyone or anything that the story hasn't come to" {
   expect mentions(calls[8].sky, "anita") and mentions(calls[24].lines[0], "cardigan")
 }
 
-test "and no name does, since it can be on the map from the first day" {
+test "no name gives the story's news away, since it can be on the map from the first day" {
   kinds = [small_talk.Kind.last_winter, :unanswered, :to_iris]
   asides = kinds.flat_map(kind => List.filled_by(6, number => small_talk.aside(kind, number)))
   for name in calls.map(it => it.name) + asides.map(it => it.name) {
