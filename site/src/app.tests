@@ -1,5 +1,5 @@
-import test_tabs { TestColor, becomes_true, css, open_blank_tab, wait }
-import ./helpers { color_of, make_calls, map, open_office, open_paused, red }
+import test_tabs { BrowserTab, TestColor, becomes_true, css, open_blank_tab, wait }
+import ./helpers { color_of, desktop, make_calls, map, open_office, open_paused, red }
 
 with test_tabs
 
@@ -63,10 +63,15 @@ test "Anita's line goes to the fax, until she reroutes it by the window to Marti
   expect color_of(tab, 32.0, 20.0) != purple and color_of(tab, 35.0, 5.0) == purple
 }
 
+fn save_the_map(tab: BrowserTab) {
+  count = tab.downloads().size
+  tab.click("Save the map")
+  expect becomes_true(20s, () => tab.downloads().size == count + 1)
+}
+
 test "the map is saved as a large picture" {
   tab = open_paused(calls: 2)
-  tab.click("Save the map")
-  expect becomes_true(20s, () => tab.downloads().size == 1)
+  save_the_map(tab)
   png = tab.downloads()[0].body
   expect png[1..4] == "PNG".bytes and png.be32(16) == 2880 and png.be32(20) == 2190
 }
@@ -74,4 +79,24 @@ test "the map is saved as a large picture" {
 test "the page fits a phone" {
   tab = open_paused(calls: 2, size: (340, 700))
   expect not tab.overflows_horizontally(css("html, .controls, .panel"))
+}
+
+test "the saved picture is the same while a call is recalled, zoomed in, and at night" {
+  set_time_limit(240s)
+  tab = open_paused(calls: 21, size: desktop)
+  save_the_map(tab)
+
+  tab.click(css("li button", showing: "Mind the Ice"))
+  tab.click("Zoom in")
+  wait(2s)
+  save_the_map(tab)
+
+  tab.click("Play")
+  wait(12.3s)
+  tab.click("Pause")
+  expect tab.texts(css(".today > *")) == ["Monday 9 June 1997", "Night service"]
+  save_the_map(tab)
+
+  pictures = tab.downloads()
+  expect pictures.all(it => it.name == "change-here-for-mum.png" and it.body == pictures[0].body)
 }

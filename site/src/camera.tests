@@ -1,7 +1,8 @@
 import json
 import test_tabs { BoundingBox, BrowserTab, TestColor, css, wait }
 import ./helpers {
-  click_floor, desktop, make_calls, map, open_paused, open_saved, phone, pixel_of, red,
+  agree_to_start_again, click_floor, cubicle_count, desktop, make_calls, map, open_paused,
+  open_saved, phone, pixel_of, red,
 }
 import ./rules/office { office_on }
 
@@ -108,4 +109,28 @@ test "wherever the view has got to, touching a station moves it the same, recall
 
   expect outcomes[0].1 == outcomes[1].1
   expect outcomes[0].0 == outcomes[1].0
+}
+
+test "Start again brings back the first day's view if it's agreed to, and keeps the pace and pause" {
+  set_time_limit(120s)
+  tab = open_paused(size: desktop)
+  first_day = glimpse(tab)
+  make_calls(tab, 3)
+  tab.click("Fast")
+  wait(3s)
+  own_view = glimpse(tab)
+  for _ in 0..2 { tab.click("Zoom in") }
+  wait(3s)
+  zoomed = glimpse(tab)
+  expect zoomed != own_view
+
+  tab.click("Start again")
+  tab.click("Cancel")
+  wait(3s)
+  expect glimpse(tab) == zoomed
+
+  agree_to_start_again(tab)
+  wait(3s)
+  expect glimpse(tab) == first_day and cubicle_count(tab) == 1
+  expect tab.is_visible("Play") and tab.attribute("Fast", "aria-pressed") == "true"
 }

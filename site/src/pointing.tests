@@ -284,6 +284,16 @@ test "Enter on the map shows where a cubicle would go, and then builds it" {
   expect tab.is_visible("New station: What Lunchtime's For, opens December 1999")
 }
 
+test "Escape stops Enter's pointing, so that the next Enter only points again" {
+  set_time_limit(120s)
+  tab = open_paused(calls: 21, size: desktop)
+  for key in ["enter", "escape", "enter"] { tab.press_in(map(), key) }
+  how_to_point = "Bring a place to the middle with the arrow keys, and press Enter again."
+  expect cubicle_count(tab) == 46 and messages(tab) == [how_to_point, how_to_point]
+  tab.press("enter")
+  expect cubicle_count(tab) == 47
+}
+
 // The saved text, less the digits of its receipts, which each browser draws at random.
 fn save_without_receipts(tab: BrowserTab) -> Text? {
   var saved = try tab.stored(:local, "office")

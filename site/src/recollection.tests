@@ -1,8 +1,8 @@
 import json
-import test_tabs { BrowserTab, css, wait }
+import test_tabs { BrowserTab, TestColor, css, wait }
 import ./helpers {
-  click_floor, color_of, desktop, messages, names, open_office, open_paused, open_saved, phone,
-  saved_office,
+  click_floor, color_of, desktop, make_calls, messages, names, open_office, open_paused, open_saved,
+  phone, saved_office,
 }
 import ./rules/calendar { last_day }
 import ./rules/grid { Point }
@@ -166,4 +166,21 @@ test "whatever has been built, Read down the line goes through the list, and the
   // It starts over however the recollection ends.
   tab.press("escape")
   expect read_next(tab) == listed[0]
+}
+
+test "Mum's swimming badge is on the wall from A Whole Width, but not for an earlier call" {
+  set_time_limit(120s)
+  blue = TestColor { r: 63, g: 134, b: 214, a: 255 }
+  tab = open_paused(calls: 11, size: desktop)
+  bare_wall = color_of(tab, 71.0, -11.8)
+  make_calls(tab, 1)
+  wait(3s)
+  expect tab.texts(css(".call h2")) == ["A Whole Width"]
+  expect color_of(tab, 71.0, -11.8) == blue and bare_wall != blue
+  tab.click(css("li button", showing: "Mind the Ice"))
+  wait(1s)
+  expect color_of(tab, 71.0, -11.8) == bare_wall
+  tab.click("Back to today")
+  wait(1s)
+  expect color_of(tab, 71.0, -11.8) == blue
 }

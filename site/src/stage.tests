@@ -165,3 +165,18 @@ test "the preview is redrawn if another window swaps one cubicle for another" {
   wait(2s)
   expect color_of(tab, 60.0, 7.0) == carpet
 }
+
+test "the night is dark on Stopping and on Fast, and only dimmed on the Express" {
+  set_time_limit(120s)
+  tab = open_paused(calls: 1, size: desktop)
+  tab.click("Play")
+  wait(12.3s)
+  tab.click("Pause")
+  expect tab.is_visible("Night service")
+  for pace in ["Stopping", "Fast", "Express", "Stopping"] {
+    tab.click(pace)
+    wait(1s)
+    carpet = color_of(tab, 60.0, 10.0)
+    expect if pace == "Express" { carpet.r > 200 } else { carpet.r < 40 }
+  }
+}
