@@ -1,5 +1,6 @@
 // The bar under the map.
 import icons { Icon }
+import ./additions
 import ./pointing
 import ./recollection
 import ./rules/calendar { date_of, in_words }
@@ -55,7 +56,7 @@ view TakeBackButton() {
     class="take-back"
     aria-label="Take it back"
     data-tip="Take back the latest cubicle that you added"
-    disabled={not service.can_take_back}
+    disabled={not additions.can_take_back}
     on.click={service.take_back()}
   >
     <Icon name={icons.undo_2}/><span class="optional">"Take it back"</span>

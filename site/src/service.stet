@@ -1,14 +1,15 @@
 // The office's state, and the passing of its days.
-import clock
 import storage
-import widgets/toasts
+import ./additions
+import ./notices
 import ./recollection
-import ./rules/calendar { last_day, month_in_words }
-import ./rules/cubicle { Cubicle, Station }
+import ./rules/calendar { last_day }
+import ./rules/cubicle { Cubicle }
 import ./rules/grid { Point }
-import ./rules/office { Office, Refusal }
+import ./rules/office { Office }
 import ./rules/routes { routes_among }
 import ./rules/timetable { Phase, day_length }
+import ./transition
 import ./turns
 
 // On the express the nights are faint, or the screen would flash.
@@ -22,7 +23,6 @@ pub table Pace | label: Str | speed: F64 | night_depth: F64 {
 const closing_time = Phase.at_window.end() - 0.1
 const reading_time = 8s
 const save_key = "office"
-const receipt_limit = 1_000_000_000_000_000
 
 // Stations keep their names for good, so the office outlasts a reload.
 live saved = storage.slot(save_key, Office(), on.outside_change: catch_up())
@@ -33,18 +33,8 @@ pub var seconds = starting_time(@office)
 pub var pace = Pace.stopping
 pub var is_paused = Window.matches_media("(prefers-reduced-motion: reduce)")
 
-// The cubicles that this window has added and not yet asked to take back, oldest first. None of
-// them is in an office that has been started again, whichever window did that.
-var additions = List<Cubicle>()
-pub live can_take_back = @additions.any(cubicle => @office.cubicles.has(cubicle))
-
 // Rain falls and clouds drift by this clock, whatever the pace.
 pub var ambient_seconds = 0.0
-
-// The map before its latest change, and the seconds since, by which the change is animated.
-pub var before = @office
-pub var routes_before = List<List<Point>?>()
-pub var changed_for = 0.0
 
 // The routes take a while to find, so they follow just the parts of the office that they depend on.
 live day = @office.day
@@ -83,18 +73,15 @@ task start_the_day {
 // Another tab has changed the office, so this one's clock may be on the wrong side of lunch.
 fn catch_up() {
   if recollection.station is some(it) and not recollection.line.has(it) { recollection.close() }
-  animate_from(@office, @routes)
+  transition.cut()
   if @office.has_rung != (@seconds >= Phase.talking.start) { @seconds = starting_time(@office) }
 }
 
 // Only opening the page can lose an office, since a tab that has one keeps it if the save goes bad.
-// The toast has a button because that kind goes when its task is stopped.
 task report_lost_office {
   run while not @has_started_again
 
-  if not @saved.is_unreadable { return }
-  message = "Your saved office couldn't be opened, so this is a new one."
-  _ = await toasts.show_with_button(message, "OK", kind: :warning, duration: 0s)
+  if @saved.is_unreadable { await notices.office_lost() }
 }
 
 pub fn set_pace(to: Pace) { @pace = to }
@@ -105,7 +92,7 @@ pub fn toggle_pause() {
 }
 
 pub fn tick(elapsed: F64) {
-  @changed_for += elapsed * @pace.speed
+  transition.tick(elapsed * @pace.speed)
   if @is_paused { return }
   @ambient_seconds += elapsed
   if recollection.station is none { pass_time(elapsed) }
@@ -140,10 +127,7 @@ fn change_or_refuse(change: fn()) -> ignorable Bool {
     change()
   })
 
-  if not is_done {
-    toasts.show("The office was busy, so that wasn't done. Try again.", kind: :warning)
-  }
-
+  if not is_done { notices.office_busy() }
   is_done
 }
 
@@ -153,15 +137,8 @@ fn ring(time: F64) {
 }
 
 fn next_morning() {
-  animate_from(@office, @routes)
   @seconds = 0.0
-  @saved.change(it => it.next_morning())
-}
-
-fn animate_from(was: Office, old_routes: [List<Point>?]) {
-  @before = was
-  @routes_before = old_routes
-  @changed_for = 0.0
+  transition.animate(() => @saved.change(it => it.next_morning()))
 }
 
 pub action skip_to_next_call() {
@@ -180,28 +157,20 @@ pub action build_near(points: List<Point>) {
   await change_or_refuse(() => {
     for point in points {
       cubicle = add_cubicle(point) else continue
-      if cubicle.station is some(station) { toasts.show(news_of(station), duration: 3s) }
+      if cubicle.station is some(station) { notices.new_station(station, @office) }
       return
     }
 
-    toasts.show("There's no room. People have to be able to get past.", duration: 3s)
+    notices.no_room()
   })
 }
 
 fn add_cubicle(wanted: Point) -> Cubicle? {
-  (was, old_routes) = (copy @office, copy @routes)
-  receipt = clock.random_id(receipt_limit)
-  added = try @saved.change(it => it.add_cubicle(wanted, receipt: receipt))
-  @additions.push(added)
-  animate_from(was, old_routes)
+  receipt = additions.new_receipt()
+  added =
+    try transition.animate(() => @saved.change(it => it.add_cubicle(wanted, receipt: receipt)))
+  additions.remember(added)
   added
-}
-
-fn news_of(station: Station) -> Text {
-  match @office.entry_for(station) {
-    :open(_) => "New station: {station.name}"
-    :opens_in(month) => "New station: {station.name}, opens {month_in_words(month)}"
-  }
 }
 
 pub action take_back() {
@@ -212,22 +181,12 @@ pub action take_back() {
 
 // One that's refused is forgotten too, or a station would shut off all that were added before it.
 fn take_back_latest() {
-  latest = @additions.pop() else return
-  (was, old_routes) = (copy @office, copy @routes)
-  @saved.change(it => it.take_back(latest)) catch refusal {
-    next = if @can_take_back { " Press again for the cubicle before it." } else { "" }
-    return toasts.show(reason_for(refusal) + next)
+  latest = additions.pop_latest() else return
+  transition.animate(() => @saved.change(it => it.take_back(latest))) catch refusal {
+    return notices.not_taken_back(refusal, additions.can_take_back)
   }
 
-  animate_from(was, old_routes)
-  toasts.show("Cubicle taken back.", duration: 3s)
-}
-
-fn reason_for(refusal: Refusal) -> Text {
-  match refusal {
-    :station(name) => "“{name}” can't be taken back. Stations keep their names for good."
-    :not_yours => "That cubicle has already gone."
-  }
+  notices.taken_back()
 }
 
 pub fn start_again() -> Bool { await change_or_refuse(() => clear_the_floor()) }
@@ -238,6 +197,6 @@ fn clear_the_floor() {
   // The slot doesn't save an office that it's already showing, which would leave a damaged save.
   if @saved.is_unreadable { _ = Storage.set(:local, save_key, none) }
   @saved.set(Office())
-  animate_from(@office, [])
+  transition.cut()
   @seconds = 0.0
 }

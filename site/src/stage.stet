@@ -11,6 +11,7 @@ import ./pointing
 import ./recollection
 import ./rules/timetable
 import ./service
+import ./transition
 
 pub view Stage() {
   live cubicles = service.office.present().size.with_noun("cubicle", "cubicles")
@@ -96,9 +97,9 @@ fn paint_frame(edit painter: Painter) {
   scene = Scene {
     office: service.office,
     routes: service.routes,
-    before: service.before,
-    routes_before: service.routes_before,
-    changed_for: service.changed_for,
+    before: transition.office_before,
+    routes_before: transition.routes_before,
+    changed_for: transition.seconds,
     seconds: service.seconds,
     ambient_seconds: service.ambient_seconds,
     is_at_rest: service.is_at_rest,
