@@ -56,6 +56,11 @@ await withPages(async newPage => {
   await page.press("Take it back")
   assert(!(await page.saved()).includes(`"center":{"x":56,"y":7}`))
 
+  // Add a cubicle chose its place at random, so a station there could open with any later call, and
+  // add a message of its own.
+  for (const label of ["Start again", "Clear the floor"]) await page.press(label)
+  for (let made = 0; made < 4; made++) await page.press("Next call")
+
   console.log("a window that's put to sleep as it waits gives up its turn, and says so")
   other = await open()
   await stall(page)
