@@ -1,7 +1,7 @@
 // The cubicles that this window has added, which are the ones that it can take back.
 import clock
 import ./rules/cubicle { Cubicle }
-import ./service
+import ./store
 
 const receipt_limit = 1_000_000_000_000_000
 
@@ -9,7 +9,7 @@ const receipt_limit = 1_000_000_000_000_000
 // been started again, whichever window did that.
 var added = List<Cubicle>()
 
-pub live can_take_back = @added.any(cubicle => service.office.cubicles.has(cubicle))
+pub live can_take_back = @added.any(cubicle => store.office.cubicles.has(cubicle))
 
 pub fn new_receipt() -> Int { clock.random_id(receipt_limit) }
 

@@ -3,25 +3,26 @@ import widgets/dialog
 import widgets/toasts
 import widgets/tooltips
 import ./call_card { CallCard }
-import ./camera
 import ./controls { Controls }
+import ./day_clock
 import ./line_diagram { LineDiagram }
 import ./pointing
 import ./poster
+import ./presses
 import ./recollection
-import ./service
 import ./stage { Stage }
+import ./store
 
 // This takes every station's name away, so it's only done for someone who has agreed to that.
-claim before service.start_again() { dialog.confirm returned true }
+claim before store.clear() { dialog.confirm returned true }
 
 // These save the office in their window's turn. Anything else could undo another window's change.
 claim never uses Storage.set except [
-  service.move_on,
-  service.skip_to_next_call,
-  service.build_near,
-  service.take_back,
-  service.start_again,
+  day_clock.move_on,
+  presses.next_call,
+  presses.build_near,
+  presses.take_back,
+  presses.start_again,
 ]
 
 view Page() {
@@ -36,7 +37,7 @@ view Page() {
         <button class="ghost small" on.click={await poster.save()}>
           <Icon name={icons.download}/>"Save the map"
         </button>
-        <button class="ghost small" on.click={await start_again()}>
+        <button class="ghost small" on.click={await presses.start_again()}>
           <Icon name={icons.rotate_ccw}/>"Start again"
         </button>
       </footer>
@@ -47,16 +48,4 @@ view Page() {
     </div>
     <tooltips.Tooltips/>
   </main>
-}
-
-fn start_again() {
-  detail = "Every station will go, along with the cubicles that you added."
-  if await dialog.confirm(
-    "Go back to the first day?",
-    detail: detail,
-    accept: "Clear the floor",
-    is_destructive: true,
-  ) {
-    if await service.start_again() { camera.zoom(0.0) }
-  }
 }

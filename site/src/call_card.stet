@@ -3,7 +3,7 @@ import icons { Icon }
 import ./recollection
 import ./rules/calendar { Weather, in_words, month_in_words }
 import ./rules/cubicle { Station }
-import ./service
+import ./store
 
 pub view CallCard() {
   <section id="call" class="call" aria-label="The call" tabindex="-1">
@@ -33,7 +33,7 @@ pub view CallCard() {
 view Transcript(station: Station) {
   <div aria-live={if recollection.station is none { "off" } else { "polite" }}>
     <h2>{station.name}</h2>
-    match service.office.entry_for(station) {
+    match store.office.entry_for(station) {
       :open(recalled) => {
         <p class="date">"{in_words(recalled.date)} · {recalled.call.weather.label}"</p>
         <blockquote>

@@ -3,7 +3,7 @@ import extra/gestures { Motion, Placement }
 import ./paint/framing
 import ./paint/vector { Vector, at, spot }
 import ./recollection
-import ./service
+import ./store
 
 // These are in pixels to a step of the grid.
 const largest_scale = 48.0
@@ -14,7 +14,7 @@ pub var placement = Placement {}
 var chosen: Placement? = none
 var has_left_close_up = false
 
-live whole_office = framing.whole_office(service.office, service.routes, @size)
+live whole_office = framing.whole_office(store.office, store.routes, @size)
 live smallest_scale = min(min(framing.whole_floor(@size).scale, @whole_office.scale), largest_scale)
 live target = @chosen else (@close_up else @whole_office)
 

@@ -1,23 +1,25 @@
 // The bar under the map.
 import icons { Icon }
 import ./additions
+import ./day_clock { Pace }
 import ./pointing
+import ./presses
 import ./recollection
 import ./rules/calendar { date_of, in_words }
-import ./service { Pace }
+import ./store
 
 live status = if recollection.station is not none {
   "Held while you remember"
-} else if service.has_last_call_begun {
+} else if day_clock.has_last_call_begun {
   "End of the line"
 } else {
-  service.phase.label
+  day_clock.phase.label
 }
 
 pub view Controls() {
   <div class="controls">
     <p class="today">
-      <strong>{in_words(date_of(service.office.day))}</strong><span>{@status}</span>
+      <strong>{in_words(date_of(store.office.day))}</strong><span>{@status}</span>
     </p>
     <PauseButton/>
     <PaceButtons/>
@@ -34,17 +36,17 @@ pub view Controls() {
 }
 
 view PauseButton() {
-  live label = if service.is_paused { "Play" } else { "Pause" }
+  live label = if day_clock.is_paused { "Play" } else { "Pause" }
 
-  <button class="icon" aria-label={@label} data-tip={@label} on.click={service.toggle_pause()}>
-    <Icon name={if service.is_paused { icons.play } else { icons.pause }}/>
+  <button class="icon" aria-label={@label} data-tip={@label} on.click={day_clock.toggle_pause()}>
+    <Icon name={if day_clock.is_paused { icons.play } else { icons.pause }}/>
   </button>
 }
 
 view PaceButtons() {
   <div class="segmented" role="group" aria-label="Pace">
     for pace in Pace.all {
-      <button aria-pressed={pace == service.pace} on.click={service.set_pace(pace)}>
+      <button aria-pressed={pace == day_clock.pace} on.click={day_clock.set_pace(pace)}>
         {pace.label}
       </button>
     }
@@ -57,7 +59,7 @@ view TakeBackButton() {
     aria-label="Take it back"
     data-tip="Take back the latest cubicle that you added"
     disabled={not additions.can_take_back}
-    on.click={service.take_back()}
+    on.click={presses.take_back()}
   >
     <Icon name={icons.undo_2}/><span class="optional">"Take it back"</span>
   </button>
@@ -65,13 +67,13 @@ view TakeBackButton() {
 
 // Once there are no more calls to come, it goes through the old ones.
 view OnwardButton() {
-  live is_over = service.has_last_call_begun
+  live is_over = day_clock.has_last_call_begun
   live label = if @is_over { "Read down the line" } else { "Next call" }
 
   <button
     class="primary"
     aria-label={@label}
-    on.click={if @is_over { recollection.read_on() } else { service.skip_to_next_call() }}
+    on.click={if @is_over { recollection.read_on() } else { presses.next_call() }}
   >
     <Icon name={if @is_over { icons.book_open } else { icons.skip_forward }}/>
     <span class="optional">{@label}</span>

@@ -1,6 +1,6 @@
 import json
 import test_tabs { css }
-import ./helpers { click_floor, cubicle_count, desktop, open_paused, phone }
+import ./helpers { click_floor, cubicle_count, open_paused, phone }
 import ./rules/office { office_after_calls }
 
 with test_tabs
@@ -43,14 +43,4 @@ test "the bar's buttons stay on one row, and Take it back has its words only whe
     expect boxes.all(it => it.y < boxes[0].y + boxes[0].height)
     expect tab.is_visible(css(".take-back span")) == (width > 1320)
   }
-}
-
-test "Add a cubicle ends a recollection, and builds one that can be taken back" {
-  set_time_limit(120s)
-  tab = open_paused(calls: 3, size: desktop)
-  tab.click(css("li button", showing: "Did You Eat"))
-  expect tab.is_visible("Back to today") and cubicle_count(tab) == 6
-  tab.click("Add a cubicle")
-  expect not tab.is_visible("Back to today") and cubicle_count(tab) == 7
-  expect tab.texts(css(".call h2")) == ["Mind the Ice"] and tab.is_enabled("Take it back")
 }

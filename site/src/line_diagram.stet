@@ -5,13 +5,13 @@ import ./recollection
 import ./rules/calendar { month_in_brief }
 import ./rules/cubicle { Station }
 import ./rules/story
-import ./service
+import ./store
 
 pub view LineDiagram() {
   live to_come = story.calls.size - recollection.line.count(station => station.topic is :story(_))
   var were_unopened = recollection.unopened_stations
 
-  // This watches the list, and not the clock, since the call may be made in another tab.
+  // This watches the list, and not the clock, since the call may be made in another window.
   task announce_openings {
     restart on recollection.unopened_stations
 
@@ -61,7 +61,7 @@ view Stop(station: Station) {
       on.click={recollection.open(station)}
     >
       <span class="name">{station.name}</span>
-      match service.office.entry_for(station) {
+      match store.office.entry_for(station) {
         :open(recalled) => {
           <small>{month_in_brief(recalled.date.year_month())}</small>
           <WeatherIcon weather={recalled.call.weather}/>

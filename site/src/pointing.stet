@@ -5,11 +5,12 @@ import ./camera
 import ./paint/network { is_at_stop }
 import ./paint/stations { is_at_terminus }
 import ./paint/vector { Vector, at, spot }
+import ./presses
 import ./recollection
 import ./rules/cubicle { Cubicle, Station }
 import ./rules/grid { Area, Point, floor }
 import ./rules/office { Office }
-import ./service
+import ./store
 
 // How near to a platform a touch has to be, in pixels.
 const touch_radius = 12.0
@@ -42,13 +43,13 @@ pub live hovered = if @aimed_pixel is some(pixel) { target_at(pixel) } else { Ta
 pub var preview: Office? = none
 
 task look_ahead {
-  restart on @hovered, service.office.cubicles, service.office.day, recollection.station
+  restart on @hovered, store.office.cubicles, store.office.day, recollection.station
 
   @preview = none
   if recollection.station is not none { return }
   :carpet(point) = @hovered else return
   await sleep(120ms)
-  var office = copy service.office
+  var office = copy store.office
   if office.add_cubicle(point) is not none { @preview = office }
 }
 
@@ -102,14 +103,14 @@ fn click(pixel: Vector) {
   leave()
   match target_at(pixel) {
     :station(station) => recollection.open(station)
-    :carpet(point) if recollection.station is none => service.build_near([point])
+    :carpet(point) if recollection.station is none => presses.build_near([point])
     else => recollection.close()
   }
 }
 
 fn target_at(pixel: Vector) -> Target {
   place = camera.place_under(pixel)
-  target_among(service.office.stations(), service.office.day, place, camera.placement.scale)
+  target_among(store.office.stations(), store.office.day, place, camera.placement.scale)
 }
 
 // What's drawn at a place comes before a platform that's only near it.
@@ -139,9 +140,9 @@ fn nearest_coordinate(value: F64) -> Int { value.round().to_int_clamped(low: -10
 
 // For someone who has no pointer, this tries some places along the cord, and then anywhere.
 pub fn build_anywhere() {
-  cord = service.office.cord
+  cord = store.office.cord
   on_cord = List.filled_by(4, _ => cord[Random.below(cord.size)])
-  service.build_near(
+  presses.build_near(
     on_cord + floor.points().filter(point => point.x % 10 == 5 and point.y % 10 == 4)
   )
 }

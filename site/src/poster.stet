@@ -1,13 +1,14 @@
 // Saves the map as a picture, with Martin at the window.
 import browser
 import widgets/toasts
+import ./day_clock
 import ./paint/color { Inks }
 import ./paint/framing
 import ./paint/pen { Pen }
 import ./paint/scene { Scene }
 import ./paint/vector { at }
 import ./rules/timetable { Phase }
-import ./service
+import ./store
 
 const size = at(1440.0, 1095.0)
 
@@ -28,20 +29,20 @@ fn draw() -> Blob? {
 
 fn draw_scene(pen: Pen) {
   scene = Scene {
-    office: service.office,
-    routes: service.routes,
-    before: service.office,
-    routes_before: service.routes,
+    office: store.office,
+    routes: store.routes,
+    before: store.office,
+    routes_before: store.routes,
     changed_for: 0.0,
     seconds: Phase.going_back.start,
     ambient_seconds: 0.0,
-    is_at_rest: service.is_at_rest,
+    is_at_rest: day_clock.is_at_rest,
     recalled: none,
     awaited: none,
     hovered: none,
     preview: none,
     inks: Inks(0.0),
-    placement: framing.whole_office(service.office, service.routes, size),
+    placement: framing.whole_office(store.office, store.routes, size),
     screen: size,
   }
 

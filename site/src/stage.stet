@@ -3,6 +3,7 @@ import browser
 import extra/gestures
 import extra/zoomable/buttons
 import ./camera
+import ./day_clock
 import ./paint/color { Inks }
 import ./paint/pen { Pen }
 import ./paint/scene { MapStamp, Scene }
@@ -10,11 +11,11 @@ import ./paint/vector { Vector, at }
 import ./pointing
 import ./recollection
 import ./rules/timetable
-import ./service
+import ./store
 import ./transition
 
 pub view Stage() {
-  live cubicles = service.office.present().size.with_noun("cubicle", "cubicles")
+  live cubicles = store.office.present().size.with_noun("cubicle", "cubicles")
 
   <div class="stage">
     <canvas
@@ -63,7 +64,8 @@ fn animate(canvas: HTMLCanvasElement) {
     seconds = min(now - last_frame, 250.0) / 1000.0
     last_frame = now
     camera.resize(at(F64(max(canvas.client_width, 4)), F64(max(canvas.client_height, 4))))
-    service.tick(seconds)
+    transition.tick(seconds * day_clock.pace.speed)
+    day_clock.tick(seconds)
     camera.glide(seconds)
     paint_frame(edit painter)
   }
@@ -93,16 +95,16 @@ fn Painter.paint(edit self, scene: Scene, times_wiped: Int) {
 }
 
 fn paint_frame(edit painter: Painter) {
-  darkness = timetable.darkness_at(service.seconds) * service.pace.night_depth
+  darkness = timetable.darkness_at(day_clock.seconds) * day_clock.pace.night_depth
   scene = Scene {
-    office: service.office,
-    routes: service.routes,
+    office: store.office,
+    routes: store.routes,
     before: transition.office_before,
     routes_before: transition.routes_before,
     changed_for: transition.seconds,
-    seconds: service.seconds,
-    ambient_seconds: service.ambient_seconds,
-    is_at_rest: service.is_at_rest,
+    seconds: day_clock.seconds,
+    ambient_seconds: day_clock.ambient_seconds,
+    is_at_rest: day_clock.is_at_rest,
     recalled: recollection.recalled,
     awaited: recollection.awaited,
     hovered: if pointing.hovered is :station(station) { some(station) } else { none },

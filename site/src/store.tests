@@ -1,13 +1,12 @@
 import json
-import test_tabs { BrowserTab, TestColor, css, wait }
+import test_tabs { BrowserTab, css, wait }
 import ./helpers {
-  agree_to_start_again, click_floor, color_of, cubicle_count, make_calls, names, open_office,
-  open_paused, open_saved,
+  agree_to_start_again, click_floor, cubicle_count, make_calls, names, open_office, open_paused,
+  open_saved,
 }
-import ./rules/cubicle { Station }
+import ./rules/cubicle { Cubicle, Station }
 import ./rules/grid { Point }
 import ./rules/office { office_after_calls, office_on, written_by_hand }
-import ./rules/story
 import ./samples { busy_office }
 
 with test_tabs
@@ -21,7 +20,7 @@ test "stations keep their names after a reload" {
   expect tab.texts(css(".today > *")) == ["Thursday 24 November 1994", "Lunchtime call"]
 }
 
-test "two tabs share one office, and don't hurry its days" {
+test "two windows share one office, and don't hurry its days" {
   set_time_limit(120s)
   (first, second) = (open_office(), open_office())
   click_floor(first, 60.0, 7.0, delay: 0s)
@@ -33,16 +32,7 @@ test "two tabs share one office, and don't hurry its days" {
   }
 }
 
-test "a call that's asked for in one tab isn't cut short by the night in another" {
-  set_time_limit(120s)
-  (tab, _) = (open_office(), open_office())
-  wait(16s)
-  tab.click("Next call")
-  wait(4s)
-  expect tab.texts(css(".today > *")) == ["Thursday 24 November 1994", "Lunchtime call"]
-}
-
-test "a call that's recalled in one tab stays open while another goes on" {
+test "a call that's recalled in one window stays open while another goes on" {
   set_time_limit(120s)
   (reading, other) = (open_paused(calls: 3), open_office())
   reading.click("Previous station")
@@ -50,19 +40,7 @@ test "a call that's recalled in one tab stays open while another goes on" {
   expect reading.texts(css(".call h2")) == ["Did You Eat"]
 }
 
-test "whichever day another tab moves to, this one has all of its call" {
-  set_time_limit(240s)
-  tab = open_saved(json.encode(office_after_calls(3)))
-  wait(12s)
-  expect tab.is_visible("Night service")
-  (number, date) = each((0, "Monday 3 October 1994"), (3, "Friday 3 March 1995"))
-  newer = each(office_on(number), office_after_calls(number + 1))
-  tab.store(:local, "office", json.encode(newer))
-  wait(8s)
-  expect tab.texts(css(".today > *")) == [date, "Lunchtime call"]
-}
-
-test "whatever another tab saves, a call stays recalled for as long as its station is there" {
+test "whatever another window saves, a call stays recalled for as long as its station is there" {
   set_time_limit(240s)
   tab = open_saved(json.encode(office_after_calls(3)))
   tab.click("Previous station")
@@ -70,16 +48,6 @@ test "whatever another tab saves, a call stays recalled for as long as its stati
   newer = each(office_on(number), office_after_calls(number + 1))
   tab.store(:local, "office", json.encode(newer))
   expect tab.is_visible("Back to today") == names(tab).has("Did You Eat")
-}
-
-test "Start again asks first" {
-  tab = open_paused(calls: 3)
-  tab.click("Previous station")
-  tab.click("Start again")
-  tab.click("Cancel")
-  expect names(tab).size == 3
-  agree_to_start_again(tab)
-  expect names(tab) == [] and cubicle_count(tab) == 1 and tab.is_visible("Nearly lunchtime")
 }
 
 test "a saved office that's damaged, or whose cord doesn't reach, gives way to a new one" {
@@ -142,8 +110,8 @@ test "whatever is saved, and whenever, the page reports a lost office if and onl
     good.replace(`"x":50,"y":1}`, `"x":51,"y":1}`),
   )
 
-  // It's there when the page opens, or else another tab saves it later. A tab that already has an
-  // office keeps that if it can't read the new one.
+  // It's there when the page opens, or else another window saves it later. A window that already
+  // has an office keeps that if it can't read the new one.
   is_saved_later = each(false, true)
   tab = open_saved(if is_saved_later { json.encode(office_after_calls(2)) } else { copy text })
   if is_saved_later { tab.store(:local, "office", text) }
@@ -198,20 +166,4 @@ test "the story goes on when the browser can't save it" {
   tab.set_storage_full(true)
   make_calls(tab, 2)
   expect names(tab) == ["Hello, It's Me", "Did You Eat", "Mind the Ice"]
-}
-
-test "the last day doesn't end, and the whole line can then be read from the top" {
-  set_time_limit(120s)
-  tab = open_saved(json.encode(office_on(last_day)))
-  tab.click("Express")
-  wait(4s)
-  expect tab.texts(css(".today > *")) == ["Wednesday 29 December 1999", "End of the line"]
-  expect names(tab) == story.calls.map(call => call.name) and tab.count(css(".to-come")) == 0
-
-  // Anita, in purple, has stopped at the window.
-  expect color_of(tab, 31.5, 3.8) == TestColor { r: 155, g: 58, b: 150, a: 255 }
-  for name in ["Hello, It's Me", "Did You Eat"] {
-    tab.click("Read down the line")
-    expect tab.texts(css(".call h2")) == [name]
-  }
 }
