@@ -20,7 +20,7 @@ await withPages(async newPage => {
   }
 
   const page = await open()
-  const calls = async () => (await page.texts("li:not(.aside) .name")).length
+  const calls = async () => (await page.texts("li:not(.added) .name")).length
 
   async function dismissMessages() {
     await page.run(`document.querySelectorAll(".toast button").forEach(it => it.click())`)
@@ -31,7 +31,7 @@ await withPages(async newPage => {
   await page.press("Next call")
   await page.clickFloor(56, 7)
   await page.run(click("Next call").repeat(2) + click("Add a cubicle") + click("Take it back"))
-  await page.until(`document.querySelectorAll("li:not(.aside)").length === 3`)
+  await page.until(`document.querySelectorAll("li:not(.added)").length === 3`)
   await page.run("settle()")
   assert((await page.saved()).includes(`"center":{"x":56,"y":7}`))
 

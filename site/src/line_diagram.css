@@ -20,7 +20,7 @@ button[aria-current="true"] { color: #b81a16; background: #fbe9e2; }
 button :global(svg), small, .to-come { color: var(--muted-foreground); }
 small { flex: none; font-size: 0.75rem; }
 .name { flex: 1; font-weight: 600; text-align: left; }
-.aside .name { font-weight: 400; }
+.added .name { font-weight: 400; }
 .to-come { min-height: 2.75rem; font-size: 0.85rem; font-style: italic; }
 .terminus { font-weight: 600; }
 
@@ -45,7 +45,7 @@ small { flex: none; font-size: 0.75rem; }
   background: white;
 }
 
-.aside button::after { border-color: var(--red); }
+.added button::after { border-color: var(--red); }
 .unopened button::after { border-style: dashed; border-width: 2px; outline: 2px solid white; }
 .unopened .name { color: var(--muted-foreground); }
 ol:first-child li:first-child button::before { top: 50%; }

@@ -53,7 +53,7 @@ pub view LineDiagram() {
 view Stop(station: Station) {
   <li
     id="stop-{station.platform.x}-{station.platform.y}"
-    class.aside={station.topic is not :story(_)}
+    class.added={station.topic is not :story(_)}
   >
     <button
       class="plain"

@@ -4,8 +4,10 @@ import ./calendar { Day, WorkingDay, date_of, day_reached_by, last_day }
 import ./grid { Area, Point }
 
 // The call that a station is named from. The story has one for each day. The first station that a
-// visitor builds on a stretch gets that stretch's call, and the rest get small talk. Only offices
-// that were saved before that have asides, which are from a lunchtime shortly before their day.
+// visitor builds on a stretch gets that stretch's call, and the rest get small talk.
+//
+// An aside is a visitor's station from before they joined the story, so only old saves have any. It
+// has everyday small talk, from a lunchtime shortly before its day.
 pub type Topic =
   | story(day: Day)
   | stretch_call(date: WorkingDay)

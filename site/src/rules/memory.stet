@@ -18,7 +18,7 @@ pub fn recall(topic: Topic) -> Memory {
       Memory { date, call: Call { ..written, weather: weather_on(date) } }
     }
     :small_talk(number, date) =>
-      chat(small_talk.kind_on(day_reached_by(date)), number, date, weather_on(date))
+      recall_small_talk(small_talk.kind_on(day_reached_by(date)), number, date, weather_on(date))
     :aside(number, day) => recall_aside(number, day)
   }
 }
@@ -29,13 +29,13 @@ fn recall_aside(number: Size, day: Int) -> Memory {
   weekday = if day == 0 { date_of(0) } else { weekday_in(7 * day - 1 - number % 6, number) }
   date = past_holidays(weekday)
   weather = ordinary_weather(season_of(date.month), day == 0 or number % 2 == 0)
-  chat(:everyday, number, date, weather)
+  recall_small_talk(:everyday, number, date, weather)
 }
 
-fn chat(kind: small_talk.Kind, number: Size, date: Date, weather: Weather) -> Memory {
-  aside = small_talk.aside(kind, number)
+fn recall_small_talk(kind: small_talk.Kind, number: Size, date: Date, weather: Weather) -> Memory {
+  talk = small_talk.numbered(kind, number)
   sky = small_talk.sky(kind, weather, season_of(date.month))
-  Memory { date, call: Call { name: aside.name, weather, lines: aside.lines, sky } }
+  Memory { date, call: Call { name: talk.name, weather, lines: talk.lines, sky } }
 }
 
 // Between the story's days, the weeks are dull and bright by turns, just as they are for an aside.

@@ -34,9 +34,10 @@ test "every date's weather suits its season" {
 }
 
 test "no two stations have the same name, however many there are" {
-  asides = small_talk.Kind.all.flat_map(kind => List.filled_by(300, i => small_talk.aside(kind, i)))
+  talks =
+    small_talk.Kind.all.flat_map(kind => List.filled_by(300, i => small_talk.numbered(kind, i)))
   calls = story.calls + stretch_calls.calls
-  expect Set.of(asides.map(it => it.name) + calls.map(it => it.name)).size == 1280
+  expect Set.of(talks.map(it => it.name) + calls.map(it => it.name)).size == 1280
 }
 
 test "an aside is from a working day between two of the story's" {
@@ -55,7 +56,7 @@ test "a call that would fall on a holiday is from the day after it, and no other
 }
 
 // The date and the weather of each station that a visitor has added, oldest first.
-fn asides_in(office: Office) -> List<Text> {
+fn dates_of_additions(office: Office) -> List<Text> {
   added = office.cubicles.filter(it => not it.is_in_story()).filter_map(it => it.station)
   added.map(it => recall(it.topic)).map(it => "{in_words(it.date)} · {it.call.weather.label}")
 }
@@ -67,7 +68,7 @@ test "six stations that are added on the first day are dated by their places, an
   }
 
   for _ in 0..each(0, last_day) { office.next_morning() }
-  expect asides_in(office) == [
+  expect dates_of_additions(office) == [
     "Friday 16 December 1994 · Frost",
     "Wednesday 29 December 1999 · Snow",
     "Thursday 29 December 1994 · Frost",
@@ -81,6 +82,6 @@ test "the day on which a station is added makes no difference to its date" {
   var office = office_after_calls(2)
   expect office.add_cubicle(Point(51, 7))?.station?.name == "What Lunchtime's For"
   expect office.add_cubicle(Point(47, 16))?.station?.name == "Get the Small One"
-  expect asides_in(office)
+  expect dates_of_additions(office)
     == ["Wednesday 29 December 1999 · Snow", "Friday 16 December 1994 · Frost"]
 }

@@ -1,11 +1,11 @@
 import ./story
 
-expect Kind.all.map(kind => kind.asides().size) == [28, 6, 6, 6]
+expect Kind.all.map(kind => kind.talks().size) == [28, 6, 6, 6]
 
-test "an aside is named for something that he says" {
-  for aside in Kind.all.flat_map(kind => kind.asides()) {
-    expect aside.lines.size >= 2
-    expect aside.lines.any(line => line.lower_ascii().contains(aside.name.lower_ascii()))
+test "small talk is named for something that he says" {
+  for talk in Kind.all.flat_map(kind => kind.talks()) {
+    expect talk.lines.size >= 2
+    expect talk.lines.any(line => line.lower_ascii().contains(talk.name.lower_ascii()))
   }
 }
 
@@ -20,8 +20,8 @@ test "the kind of talk changes at three of the story's calls" {
 }
 
 test "each kind of small talk repeats once it has run out" {
-  expect [0, 28, 56].map(number => aside(:everyday, number).name)
+  expect [0, 28, 56].map(number => numbered(:everyday, number).name)
     == ["Hang On, I'm Snagged", "Hang On, I'm Snagged Again", "Hang On, I'm Snagged 3"]
-  expect [1, 7, 13].map(number => aside(:unanswered, number).name)
+  expect [1, 7, 13].map(number => numbered(:unanswered, number).name)
     == ["Two Stops Past", "Two Stops Past Again", "Two Stops Past 3"]
 }

@@ -134,8 +134,8 @@ pub fn expect_it_belongs(added: Station, way: [Point], cubicles: [Cubicle]) {
 
   kind = model_kind(calls)
   alike = others.count(it => model_kind(it.1) == kind and it.0.topic is :small_talk(_, _))
-  aside = small_talk.aside(kind, alike + (if kind == :everyday { older } else { 0 }))
-  expect added.name == aside.name and recalled.call.lines == aside.lines
+  talk = small_talk.numbered(kind, alike + (if kind == :everyday { older } else { 0 }))
+  expect added.name == talk.name and recalled.call.lines == talk.lines
 }
 
 // This ignores the room that cubicles need, so it crowds the line far more than clicks can.

@@ -41,8 +41,8 @@ test "no call speaks of anyone or anything that the story hasn't come to" {
 
 test "no name gives the story's news away, since it can be on the map from the first day" {
   kinds = [small_talk.Kind.last_winter, :unanswered, :to_iris]
-  asides = kinds.flat_map(kind => List.filled_by(6, number => small_talk.aside(kind, number)))
-  for name in calls.map(it => it.name) + asides.map(it => it.name) {
+  talks = kinds.flat_map(kind => List.filled_by(6, number => small_talk.numbered(kind, number)))
+  for name in calls.map(it => it.name) + talks.map(it => it.name) {
     expect not news.any(((word, _)) => mentions(name, word))
   }
 }
