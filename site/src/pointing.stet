@@ -2,27 +2,17 @@
 import extra/gestures
 import widgets/toasts
 import ./camera
-import ./paint/network { is_at_stop }
-import ./paint/stations { is_at_terminus }
-import ./paint/vector { Vector, at, spot }
+import ./paint/vector { Vector, at }
 import ./presses
 import ./recollection
-import ./rules/cubicle { Cubicle, Station }
-import ./rules/grid { Area, Point, floor }
+import ./rules/grid { floor }
 import ./rules/office { Office }
 import ./store
-
-// How near to a platform a touch has to be, in pixels.
-const touch_radius = 12.0
-
-// The largest that a platform's ring is drawn, in steps.
-const ring_radius = 0.85
+import ./target { Target, target_among }
 
 // A press that's within this many milliseconds and pixels of the last is part of one double click.
 const double_click_time = 700.0
 const double_click_reach = 40.0
-
-pub type Target = station(Station) | carpet(Point) | nothing
 
 var pointers = gestures.Pointers.new()
 
@@ -112,31 +102,6 @@ fn target_at(pixel: Vector) -> Target {
   place = camera.place_under(pixel)
   target_among(store.office.stations(), store.office.day, place, camera.placement.scale)
 }
-
-// What's drawn at a place comes before a platform that's only near it.
-fn target_among(stations: [Cubicle], day: Int, place: Vector, scale: F64) -> Target {
-  if platform_within(ring_radius, place, stations) is some(station) { return :station(station) }
-
-  point = Point(nearest_coordinate(place.x), nearest_coordinate(place.y))
-  under = stations.first_where(cubicle => cubicle.covers(Area.around(point, 0)))
-  if under?.station is some(station) { return :station(station) }
-
-  reach = max(ring_radius, touch_radius / scale)
-  if platform_within(reach, place, stations) is some(station) { return :station(station) }
-
-  // These look like stations, but have no call to recall.
-  if is_at_terminus(place, reach) or is_at_stop(place, reach, day) { return :nothing }
-  if floor.has(point) { :carpet(point) } else { :nothing }
-}
-
-fn platform_within(steps: F64, place: Vector, stations: [Cubicle]) -> Station? {
-  stations
-    .filter_map(cubicle => cubicle.station)
-    .filter(station => (spot(station.platform) - place).length() <= steps)
-    .min_by(station => (spot(station.platform) - place).length())
-}
-
-fn nearest_coordinate(value: F64) -> Int { value.round().to_int_clamped(low: -1000, high: 1000) }
 
 // For someone who has no pointer, this tries some places along the cord, and then anywhere.
 pub fn build_anywhere() {

@@ -176,9 +176,10 @@ fn Scene.draw_stations(self, pen: Pen) {
     if not @office.is_named(cubicle) { continue }
     is_open = @office.is_open(station)
     is_pointed_at = station == @hovered or station == @awaited
+    is_lit = is_pointed_at or cubicle.center == featured
     pen.place(Vector {}, opacity: if @is_new(number, cubicle) { @rerouted() } else { 1.0 }, () => {
-      stations.draw_name(pen, cubicle, is_open, cubicle.center == featured or is_pointed_at, @inks)
-      stations.draw_platform(pen, cubicle, is_open, if is_pointed_at { 1.3 } else { 1.0 })
+      stations.draw_name(pen, cubicle, @inks, is_open: is_open, is_lit: is_lit)
+      stations.draw_platform(pen, cubicle, is_open: is_open, is_pointed_at: is_pointed_at)
     })
   }
 }
@@ -189,7 +190,7 @@ fn Scene.draw_preview(self, pen: Pen) {
   pen.place(Vector {}, opacity: 0.55, () => furniture.draw_cubicle(pen, cubicle, @inks))
   furniture.draw_tape(pen, spot(cubicle.center), @inks.text)
   if cubicle.station is some(station) and not @office.is_open(station) {
-    stations.draw_name(pen, cubicle, false, false, @inks)
-    stations.draw_platform(pen, cubicle, false, 1.0)
+    stations.draw_name(pen, cubicle, @inks, is_open: false)
+    stations.draw_platform(pen, cubicle, is_open: false)
   }
 }

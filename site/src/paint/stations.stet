@@ -9,18 +9,40 @@ import ./vector { Patch, Vector, at, spot }
 const terminus = spot(red_line.window)
 const terminus_sign = Patch { corner: terminus + at(1.7, -0.9), size: at(13.0, 1.8) }
 
+// The outer edge of each kind of ring, in steps, and how much one grows when it's pointed at.
+const interchange_radius = 0.64
+const open_radius = 0.54
+const unopened_radius = 0.65
+const pointed_at_scale = 1.3
+const terminus_scale = 1.3
+
+// A touch that's this near to a platform counts as being on its ring.
+pub const largest_ring_radius = 0.85
+
+expect [interchange_radius, open_radius, unopened_radius].all(
+  radius => radius * pointed_at_scale <= largest_ring_radius
+)
+
+expect interchange_radius * terminus_scale <= largest_ring_radius
+
 // The story's stations get a ring. A visitor's gets a smaller, red one, which is dashed till it
 // opens.
-pub fn draw_platform(pen: Pen, cubicle: Cubicle, is_open: Bool, scale: F64) {
+pub fn draw_platform(
+  pen: Pen,
+  cubicle: Cubicle,
+  is_open: Bool = true,
+  is_pointed_at: Bool = false,
+) {
   center = spot(cubicle.platform() else return)
+  scale = if is_pointed_at { pointed_at_scale } else { 1.0 }
   if cubicle.is_in_story() {
     draw_interchange(pen, center, center, scale: scale)
   } else if is_open {
-    pen.disc(center, 0.54 * scale, cord_red)
+    pen.disc(center, open_radius * scale, cord_red)
     pen.disc(center, 0.3 * scale, white)
   } else {
     // The white goes outside the dashes too, or they'd run into the cord.
-    pen.disc(center, 0.65 * scale, white)
+    pen.disc(center, unopened_radius * scale, white)
     radius = 0.46 * scale
     sixth = tau * radius / 6.0
     pen.dashed(0.3 * sixth, 0.7 * sixth, () => pen.ring(center, radius, 0.17 * scale, cord_red))
@@ -38,13 +60,19 @@ pub fn draw_ringing(pen: Pen, cubicle: Cubicle, seconds: F64) {
 
 // A ring, which is stretched if its two ends are apart.
 pub fn draw_interchange(pen: Pen, from: Vector, to: Vector, scale: F64 = 1.0) {
-  for (radius, color) in [(0.64 * scale, navy), (0.42 * scale, white)] {
+  for (radius, color) in [(interchange_radius * scale, navy), (0.42 * scale, white)] {
     reach = at(radius, radius)
     pen.box(from - reach, to - from + reach * 2.0, color, radius: radius)
   }
 }
 
-pub fn draw_name(pen: Pen, cubicle: Cubicle, is_open: Bool, is_lit: Bool, inks: Inks) {
+pub fn draw_name(
+  pen: Pen,
+  cubicle: Cubicle,
+  inks: Inks,
+  is_open: Bool = true,
+  is_lit: Bool = false,
+) {
   (some(station), some(area)) = (cubicle.station, cubicle.label_area()) else return
   lines = in_two_lines(station.name, 12)
   rows = F64(area.bottom - area.top + 1)
@@ -77,7 +105,7 @@ pub fn draw_name(pen: Pen, cubicle: Cubicle, is_open: Bool, is_lit: Bool, inks: 
 }
 
 pub fn draw_terminus(pen: Pen, inks: Inks) {
-  draw_interchange(pen, terminus, terminus, scale: 1.3)
+  draw_interchange(pen, terminus, terminus, scale: terminus_scale)
   pen.box(
     terminus_sign.corner,
     terminus_sign.size,
