@@ -23,7 +23,6 @@ main {
 .stage canvas { position: absolute; inset: 0; width: 100%; height: 100%; touch-action: none; outline-offset: -2px; }
 .over-station { cursor: pointer; }
 .over-carpet { cursor: copy; }
-.in-front { display: contents; }
 .toasts { --toasts-inset: 1rem auto auto 1rem; }
 
 .panel {

@@ -5,8 +5,8 @@ import widgets/tooltips
 import ./call_card { CallCard }
 import ./controls { Controls }
 import ./day_clock
+import ./double_click_guard { InFrontOfMap }
 import ./line_diagram { LineDiagram }
-import ./pointing
 import ./poster
 import ./presses
 import ./recollection
@@ -42,10 +42,10 @@ view Page() {
         </button>
       </footer>
     </div>
-    <div class="in-front" on.pointerup={pointing.press_in_front(event)}>
+    <InFrontOfMap>
       <dialog.ConfirmDialog/>
       <toasts.ToastList/>
-    </div>
+    </InFrontOfMap>
     <tooltips.Tooltips/>
   </main>
 }

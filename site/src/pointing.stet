@@ -10,10 +10,6 @@ import ./rules/office { Office }
 import ./store
 import ./target { Target, target_among }
 
-// A press that's within this many milliseconds and pixels of the last is part of one double click.
-const double_click_time = 700.0
-const double_click_reach = 40.0
-
 var pointers = gestures.Pointers.new()
 
 // A mouse rests on a pixel of the canvas, since the map can move and change under it. Enter points
@@ -43,19 +39,7 @@ task look_ahead {
   if office.add_cubicle(point) is not none { @preview = office }
 }
 
-// A dialog or a message goes at the first half of a double click, and the rest lands on the map.
-var last_in_front: PointerEvent? = none
-
-pub fn press_in_front(event: PointerEvent) { @last_in_front = event }
-
-pub fn is_left_over(event: PointerEvent) -> Bool {
-  last = @last_in_front else return false
-  drift = at(event.client_x - last.client_x, event.client_y - last.client_y)
-  event.time_stamp - last.time_stamp < double_click_time and drift.length() < double_click_reach
-}
-
 pub fn press(event: PointerEvent) {
-  if is_left_over(event) { return press_in_front(event) }
   if event.button == 0 { @pointers.press(event) }
 }
 

@@ -4,6 +4,7 @@ import extra/gestures
 import extra/zoomable/buttons
 import ./camera
 import ./day_clock
+import ./double_click_guard
 import ./paint/color { Inks }
 import ./paint/pen { Pen }
 import ./paint/scene { MapStamp, Scene }
@@ -25,8 +26,8 @@ pub view Stage() {
       class.over-station={pointing.hovered is :station(_)}
       class.over-carpet={pointing.hovered is :carpet(_) and recollection.station is none}
       on.mount={await animate(element)}
-      on.pointerdown={pointing.press(event)}
-      on.mousedown={if pointing.is_left_over(event) { event.prevent_default() }}
+      on.pointerdown={if not double_click_guard.absorbs(event) { pointing.press(event) }}
+      on.mousedown={double_click_guard.keep_focus_away(event)}
       on.pointermove={pointing.move(event)}
       on.pointerup={pointing.lift(event)}
       on.pointercancel={pointing.cancel(event)}
