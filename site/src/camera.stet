@@ -56,11 +56,14 @@ pub fn follow(motion: Motion) {
   @chosen = @placement
 }
 
-// A factor of 0 goes back to following the office, even from a close-up.
 pub fn zoom(factor: F64) {
-  if factor == 0.0 { @has_left_close_up = true }
-  motion = Motion { x: @size.x / 2.0, y: @size.y / 2.0, scale: factor }
-  @chosen = if factor == 0.0 { none } else { moved(@target, motion) }
+  @chosen = moved(@target, Motion { x: @size.x / 2.0, y: @size.y / 2.0, scale: factor })
+}
+
+// Goes back to following the office, even from a close-up.
+pub fn show_all() {
+  @has_left_close_up = true
+  @chosen = none
 }
 
 fn moved(from: Placement, motion: Motion) -> Placement {

@@ -2,7 +2,6 @@
 import icons { Icon }
 import ./additions
 import ./day_clock { Pace }
-import ./pointing
 import ./presses
 import ./recollection
 import ./rules/calendar { date_of, in_words }
@@ -26,7 +25,7 @@ pub view Controls() {
     <button
       aria-label="Add a cubicle"
       data-tip="To choose where, click the floor or press Enter on the map"
-      on.click={pointing.build_anywhere()}
+      on.click={presses.build_anywhere()}
     >
       <Icon name={icons.square_plus}/><span class="optional">"Add a cubicle"</span>
     </button>

@@ -1,11 +1,10 @@
-// What a mouse or a finger does on the map.
+// Where a mouse, a finger or Enter is aiming on the map, and what a click there does.
 import extra/gestures
 import widgets/toasts
 import ./camera
 import ./paint/vector { Vector, at }
 import ./presses
 import ./recollection
-import ./rules/grid { floor }
 import ./rules/office { Office }
 import ./store
 import ./target { Target, target_among }
@@ -85,13 +84,4 @@ fn click(pixel: Vector) {
 fn target_at(pixel: Vector) -> Target {
   place = camera.place_under(pixel)
   target_among(store.office.stations(), store.office.day, place, camera.placement.scale)
-}
-
-// For someone who has no pointer, this tries some places along the cord, and then anywhere.
-pub fn build_anywhere() {
-  cord = store.office.cord
-  on_cord = List.filled_by(4, _ => cord[Random.below(cord.size)])
-  presses.build_near(
-    on_cord + floor.points().filter(point => point.x % 10 == 5 and point.y % 10 == 4)
-  )
 }

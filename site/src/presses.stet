@@ -6,9 +6,18 @@ import ./camera
 import ./day_clock
 import ./notices
 import ./recollection
-import ./rules/grid { Point }
+import ./rules/grid { Point, floor }
+import ./rules/siting
 import ./rules/timetable { Phase }
 import ./store
+
+// Each try on the cord may search for a detour, so there are only a few.
+const tries_on_cord = 4
+
+// A cubicle can go up to `reach` from where it's asked for, so places this far apart leave no gap.
+// The first is in row 4, so that the last is on the floor too, in row 54.
+const spare_spacing = 2 * siting.reach
+const first_spare_place = Point(5, 4)
 
 pub action next_call() {
   overlap if running
@@ -34,6 +43,17 @@ pub action build_near(points: List<Point>) {
 
     notices.no_room()
   })
+}
+
+// Add a cubicle names no place, so this tries a few along the cord, and then the whole floor.
+pub fn build_anywhere() {
+  cord = store.office.cord
+  on_cord = List.filled_by(tries_on_cord, _ => cord[Random.below(cord.size)])
+  build_near(on_cord + floor.points().filter(is_spare_place))
+}
+
+fn is_spare_place(point: Point) -> Bool {
+  point.x % spare_spacing == first_spare_place.x and point.y % spare_spacing == first_spare_place.y
 }
 
 // One that's refused is forgotten too, or a station would shut off all that were added before it.
@@ -64,7 +84,7 @@ pub fn start_again() {
     day_clock.reset()
   })
 
-  if is_done { camera.zoom(0.0) }
+  if is_done { camera.show_all() }
 }
 
 // Does both once this window has its turn. If it doesn't get one, this does neither, says so, and

@@ -22,3 +22,9 @@ test "Start again asks first" {
   agree_to_start_again(tab)
   expect names(tab) == [] and cubicle_count(tab) == 1 and tab.is_visible("Nearly lunchtime")
 }
+
+test "every point of the floor is within reach of a place that Add a cubicle tries" {
+  places = floor.points().filter(is_spare_place)
+  expect places.size == 54
+  expect floor.points().all(point => places.any(place => place.steps_to(point) <= siting.reach))
+}

@@ -15,6 +15,9 @@ import ./rules/timetable
 import ./store
 import ./transition
 
+// The zoom buttons send this for Show all.
+const show_all_factor = 0.0
+
 pub view Stage() {
   live cubicles = store.office.present().size.with_noun("cubicle", "cubicles")
 
@@ -45,7 +48,7 @@ pub view Stage() {
     <buttons.Buttons
       can_zoom_in={camera.can_zoom_in}
       can_zoom_out={camera.can_zoom_out}
-      on.zoom={camera.zoom(value)}
+      on.zoom={if value == show_all_factor { camera.show_all() } else { camera.zoom(value) }}
     />
   </div>
 }
