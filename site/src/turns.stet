@@ -1,4 +1,5 @@
-// Windows take turns to change the office.
+// Windows take turns to change the office. A window is any of the browser's that has the page open,
+// even as a tab.
 //
 // One lock wouldn't do. Each window reads its own copy of the browser's storage, which lags, so it
 // could get the lock and still save over a change that it hadn't heard of. So a turn ends by
@@ -8,19 +9,20 @@ import browser
 import page
 import tab
 
+// A window that has an older page open goes by these keys and this name too, so they can't change.
 const token_key = "turn"
 const abandoned_key = "abandoned turn"
+
+fn lock_name(last_token: Str) -> Text { "turn after {last_token}" }
+
+fn stored_token() -> Text { Storage.get(:local, token_key) else "" }
 
 // How long a change waits for other windows, and how long a used lock keeps out those that lag.
 const patience = 2s
 const longest_lag = 10s
 
-// This window's changes that are waiting, oldest first.
+// This window's changes that are waiting, oldest first. Only the oldest asks for a turn.
 var tickets = List<Text>()
-
-// The turn that the oldest has asked for. It's missed if another window had it first.
-type Turn = awaited | given | missed | used
-var turn = Turn.used
 
 // Runs `change` once this window has all that the others have saved, and none of them can save.
 // Returns false, without running it, if that takes too long or the window is hidden meanwhile.
@@ -40,11 +42,17 @@ pub fn in_turn(change: fn()) -> Bool {
       await keep_trying(change)
     },
     () => {
-      await until tab.visible
-      await until not tab.visible
+      await until_window_is_hidden()
       false
     },
   )
+}
+
+// A hidden window may be put to sleep, so hiding one ends its wait. One that's hidden from the
+// start has to be shown first, or its change would be refused before it had even asked for a turn.
+fn until_window_is_hidden() {
+  await until tab.visible
+  await until not tab.visible
 }
 
 fn keep_trying(change: fn()) -> Bool {
@@ -61,44 +69,60 @@ fn keep_trying(change: fn()) -> Bool {
   true
 }
 
-fn token() -> Text { Storage.get(:local, token_key) else "" }
+// However a try ends, even if it's stopped, its lock is let go, since the next try may need it.
+unique type Attempt { token: Text } cleanup let_go(token)
 
+fn let_go(token: Text) { hold_lock.stop_for(token) }
+
+// But a used lock stays held, since it's all that keeps out a window that still has the old token.
+fn Attempt.leave_lock_held(take self) { @cancel_cleanup() }
+
+// Returns false if another window has this turn, or has already had it.
 fn try_turn(change: fn()) -> Bool {
-  last = token()
-  @turn = :awaited
-  hold_lock(last)
-  on_exit(() => {
-    if @turn is :awaited { _ = Storage.set(:local, abandoned_key, last) }
-    if @turn is not :used { hold_lock.stop_for(last) }
-  })
-
-  await until @turn is not :awaited
-  if @turn is :missed or token() != last { return false }
-
+  token = stored_token()
+  attempt = Attempt { token }
+  if not await get_lock(token) or stored_token() != token { return false }
   change()
 
   // If the token can't be replaced, the next turn needs this same lock.
-  if Storage.set(:local, token_key, page.uuid()) { @turn = :used }
+  if Storage.set(:local, token_key, page.uuid()) { attempt.leave_lock_held() }
   true
 }
 
-// A window that's hidden as it asks can be put to sleep with the lock, so it says that it won't use
-// it. Any that pass over that turn have to agree on the next, so this token isn't random.
-fn pass_over_abandoned_turn() {
-  if Storage.get(:local, abandoned_key) == token() {
-    _ = Storage.set(:local, token_key, token() + "+")
-  }
+// A lock outlasts the call that asks for it, so an action holds it. An action has no result, and
+// leaves the browser's answer here. This is none while the answer is on its way.
+var is_lock_given: Bool? = none
+
+// Returns false if another window holds the lock. It never queues, since a browser may give a
+// queued lock to a window that's asleep.
+fn get_lock(token: Text) -> Bool {
+  @is_lock_given = none
+  hold_lock(token)
+  on_exit(() => if @is_lock_given is none { abandon_turn(token) })
+  await until @is_lock_given is not none
+  @is_lock_given == true
 }
 
-action hold_lock(last: Text) {
-  restart if running for last
+action hold_lock(token: Text) {
+  restart if running for token
 
-  _ = await navigator.locks.request("turn after {last}", LockOptions(if_available: true), lock => {
-    @turn = if lock is none { :missed } else { :given }
+  _ = await navigator.locks.request(lock_name(token), LockOptions(if_available: true), lock => {
+    @is_lock_given = lock is not none
     if lock is not none { await sleep(longest_lag) }
   }) catch _ {
     // A browser that blocks storage refuses locks too, and then there's no save to share.
-    @turn = :given
+    @is_lock_given = true
+  }
+}
+
+// A window that's hidden as it asks can be put to sleep with the lock, so it says that it won't use
+// it.
+fn abandon_turn(token: Str) { _ = Storage.set(:local, abandoned_key, token) }
+
+// Any windows that pass over that turn have to agree on the next, so this token isn't random.
+fn pass_over_abandoned_turn() {
+  if Storage.get(:local, abandoned_key) == stored_token() {
+    _ = Storage.set(:local, token_key, stored_token() + "+")
   }
 }
 
