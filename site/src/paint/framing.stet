@@ -2,7 +2,7 @@
 import extra/gestures { Placement }
 import ../rules/grid { Area, Point }
 import ../rules/office { Office }
-import ../rules/staff { colleagues }
+import ../rules/staff { arrived_by }
 import ./vector { Vector, at, spot }
 
 // The first day's view, which has the desk and the window in it.
@@ -41,9 +41,8 @@ pub fn whole_office(office: Office, routes: [List<Point>?], canvas: Vector) -> P
 
 // A haunt keeps its name on the map after its line has left it.
 fn name_areas(office: Office) -> List<Area> {
-  arrived = colleagues.filter(it => it.arrives <= office.day)
   office.present().filter_map(cubicle => cubicle.label_area())
-    + arrived.flat_map(it => [it.errand.area(), it.haunt.area()])
+    + arrived_by(office.day).flat_map(it => [it.errand.area(), it.haunt.area()])
 }
 
 fn is_behind_buttons(placement: Placement, area: Area, canvas: Vector) -> Bool {

@@ -1,6 +1,7 @@
 import random
 import ../rules/calendar { last_day }
 import ../rules/routes { routes_among }
+import ../rules/staff { colleagues }
 
 // These are the canvases of a desktop, a phone held each way, and the saved picture.
 const usual_canvases = [at(1112.0, 847.0), at(390.0, 343.0), at(472.0, 315.0), at(1440.0, 1095.0)]

@@ -1,5 +1,5 @@
 // Draws the stops on the colleagues' lines, and the key to those lines.
-import ../rules/staff { Landmark, colleagues }
+import ../rules/staff { Landmark, arrived_by, colleagues }
 import ./color { Color, Inks, cord_red, hex, white }
 import ./pen { Lettering, Pen }
 import ./stations { draw_interchange }
@@ -13,8 +13,7 @@ const key_corner = at(1.0, -13.3)
 const name_size = at(5.2, 1.3)
 
 pub fn draw_stops(pen: Pen, day: Int, inks: Inks) {
-  for i, colleague in colleagues {
-    if colleague.arrives > day { continue }
+  for i, colleague in arrived_by(day) {
     draw_landmark(pen, colleague.errand, line_colors[i], inks)
     draw_stop(pen, spot(colleague.door.point), line_colors[i])
 
@@ -33,7 +32,7 @@ pub fn draw_stops(pen: Pen, day: Int, inks: Inks) {
 // Whether a place is on the name of a stop that's drawn on this day, or within `reach` of the
 // middle of its ring.
 pub fn is_at_stop(place: Vector, reach: F64, day: Int) -> Bool {
-  arrived = colleagues.filter(it => it.arrives <= day)
+  arrived = arrived_by(day)
   var rings = arrived
     .flat_map(it => [it.errand.pose, it.door, it.haunt.pose])
     .map(pose => Patch { corner: spot(pose.point) })
@@ -98,7 +97,7 @@ fn draw_relay(pen: Pen, relay: Relay, inks: Inks) {
 // The key is pinned up with the third colleague, by when the view is wide enough to have room for
 // it.
 pub fn draw_key(pen: Pen, day: Int, inks: Inks) {
-  arrived = colleagues.filter(it => it.arrives <= day)
+  arrived = arrived_by(day)
   if arrived.size < 3 { return }
   pen.place(key_corner, () => {
     pen.box(Vector {}, at(17.0, 4.0 + 1.35 * F64(arrived.size)), inks.paper, radius: 0.3)

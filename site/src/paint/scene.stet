@@ -71,22 +71,30 @@ fn Scene.on_floor(self, pen: Pen, draw: fn()) {
 
 // The map is most of a frame's work, and only has to be drawn again when one of these changes.
 pub type MapStamp {
+  day: Int,
+  has_rung: Bool,
+  cubicles: List<Cubicle>,
   changed_for: F64,
-  office: (Int, Bool, Int),
-  newest: Cubicle?,  // The count stays the same if one cubicle is taken back and another is built.
-  light: (F64, F64),
-  marked: (Station?, Station?, Station?),
+  darkness: F64,
+  attendance: F64,
+  recalled: Station?,
+  awaited: Station?,
+  hovered: Station?,
   previewed: Cubicle?,
   placement: Placement,
 }
 
 pub fn Scene.map_stamp(self) -> MapStamp {
   MapStamp {
+    day: @office.day,
+    has_rung: @office.has_rung,
+    cubicles: @office.cubicles,
     changed_for: min(@changed_for, change_length),
-    office: (@office.day, @office.has_rung, @office.cubicles.size),
-    newest: @office.cubicles.last(),
-    light: (@inks.darkness, @attendance()),
-    marked: (@recalled, @awaited, @hovered),
+    darkness: @inks.darkness,
+    attendance: @attendance(),
+    recalled: @recalled,
+    awaited: @awaited,
+    hovered: @hovered,
     previewed: @preview?.cubicles.last(),
     placement: @placement,
   }

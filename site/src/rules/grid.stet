@@ -21,8 +21,6 @@ pub table Heading | dx: Int | dy: Int {
   north_east      | 1       | -1
 }
 
-pub Heading is Json
-
 // Turns clockwise, by eighths of a circle.
 pub fn Heading.turned(self, eighths: Int) -> Heading {
   Heading.all[(Int(self) + eighths).floor_mod(8)]

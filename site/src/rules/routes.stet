@@ -1,5 +1,5 @@
 // Threads the colleagues' lines between the cubicles.
-import ./staff { Colleague, colleagues }
+import ./staff { Colleague, arrived_by, colleagues }
 import ./cubicle { Cubicle }
 import ./grid { Area, Point, floor, has_map_angles, never_doubles_back }
 import ./plan
@@ -21,7 +21,7 @@ pub fn routes_among(cubicles: [Cubicle], cord: [Point], day: Int) -> List<List<P
     }
   }
 
-  arrived = colleagues.filter(colleague => colleague.arrives <= day)
+  arrived = arrived_by(day)
   var terrain = terrain_of(cubicles, cord)
   var routes: List<List<Point>?> = List.filled(arrived.size, none)
 

@@ -28,7 +28,8 @@ test "nothing can be built outside the walls" {
   expect office.add_cubicle(each(Point(45, -8), Point(-30, 20), Point(1000, 1000))) is none
 }
 
-// Nothing overlaps, which the claims don't cover.
+// Nothing overlaps, as promises.stet also proves, and every colleague has a line, which isn't
+// proved.
 fn expect_legible(office: Office) {
   present = office.present()
   for i, cubicle in present {

@@ -73,6 +73,10 @@ pub const colleagues: List<Colleague> = [
   },
 ]
 
+// Those who have come by this day. They're listed in the order that they arrive, so each has the
+// same position here as in `colleagues`.
+pub fn arrived_by(day: Int) -> List<Colleague> { colleagues.filter(it => it.arrives <= day) }
+
 fn pose(x: Int, y: Int, heading: Heading) -> Pose { Pose { point: Point(x, y), heading } }
 
 fn landmark(name: Str, x: Int, y: Int, heading: Heading) -> Landmark {
