@@ -1,7 +1,34 @@
 import test_tabs { BrowserTab, TestColor, becomes_true, css, open_blank_tab, wait }
-import ./helpers { color_of, desktop, make_calls, map, open_office, open_paused, red }
+import ./helpers {
+  click_floor, color_of, desktop, make_calls, map, messages, open_office, open_paused, red,
+}
 
 with test_tabs
+
+test "the first visit in README.md goes as it says" {
+  set_time_limit(120s)
+  tab = open_office()
+  wait(5s)
+  tab.click("Pause")
+  expect tab.texts(css(".call h2, .call .date"))
+    == ["Hello, It's Me", "Monday 3 October 1994 · Rain"]
+
+  // These are the foot, the middle and the top of the slope.
+  (x, y) = each((44.0, 11.0), (47.0, 8.0), (50.0, 5.0))
+  click_floor(tab, x, y)
+  expect messages(tab) == ["New station: What Lunchtime's For, opens December 1999"]
+
+  make_calls(tab, 2)
+  expect tab.texts(css(".call h2")) == ["Mind the Ice"]
+
+  tab.click(css("li button", showing: "Did You Eat"))
+  expect tab.is_visible("Never mind that. Did you eat?")
+    and tab.is_visible("Held while you remember")
+
+  for button in ["Back to today", "Play"] { tab.click(button) }
+  wait(15s)
+  expect tab.is_visible("Friday 3 March 1995")
+}
 
 test "a day goes from morning to the night service, and then more cubicles come" {
   set_time_limit(120s)
