@@ -64,7 +64,7 @@ fn animate(canvas: HTMLCanvasElement) {
   loop {
     now = await Window.next_frame()
 
-    // A hidden tab gets no frames, and the story waits for it to come back.
+    // A hidden window gets no frames, and the story waits for it to come back.
     seconds = min(now - last_frame, 250.0) / 1000.0
     last_frame = now
     camera.resize(at(F64(max(canvas.client_width, 4)), F64(max(canvas.client_height, 4))))

@@ -1,5 +1,5 @@
-// This runs in the tab before the page does. It notes what's written on each canvas, and can then
-// say which of those words still show in its pixels, and where the map's rings and words are.
+// This runs in the window before the page does. It notes what's written on each canvas, and can
+// then say which of those words still show in its pixels, and where the map's rings and words are.
 {
   const written = new WeakMap()
   const linesOn = canvas => written.get(canvas) ?? []
